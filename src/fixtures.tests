@@ -1,0 +1,27 @@
+// Code tables that the tests share.
+import ./code { CodeTable }
+
+const ita2_file: [u8] = embed "../samples/ita2.txt"
+
+pub fn ita2_text() -> Text { ita2_file.utf8_lossy() }
+
+// ITA2 uses the row of five holes as its letters shift. The others move the controls about: one has
+// a separate ERASE, and one also shifts to figures on blank tape, as Ferranti's computers did.
+pub type Dialect = ita2 | with_erase | blank_shifts
+
+pub fn table_text(dialect: Dialect) -> Text {
+  with_erase = ita2_text().replace("11111 LTRS", "11111 ERASE").replace("10001 Z +", "10001 LTRS")
+  match dialect {
+    :ita2 => ita2_text()
+    :with_erase => with_erase
+    :blank_shifts => with_erase.replace("11011 FIGS", "11011 Ø SPACE").replace("BLANK", "FIGS")
+  }
+}
+
+fn parsed(dialect: Dialect) -> CodeTable {
+  code.parse(table_text(dialect)) catch e { panic("{e}") }
+}
+
+const tables: List<CodeTable> = Dialect.all.map(dialect => parsed(dialect))
+
+pub fn table_of(dialect: Dialect) -> read CodeTable { tables[Int(dialect)] }
