@@ -1,4 +1,4 @@
-// Code tables that the tests share.
+// Code tables and tapes that the tests share.
 import ./code { CodeTable }
 
 const ita2_file: [u8] = embed "../samples/ita2.txt"
@@ -25,3 +25,32 @@ fn parsed(dialect: Dialect) -> CodeTable {
 const tables: List<CodeTable> = Dialect.all.map(dialect => parsed(dialect))
 
 pub fn table_of(dialect: Dialect) -> read CodeTable { tables[Int(dialect)] }
+
+// Generated bytes are seldom shifts, and seldom fill a block. So a generated tape is made of
+// pieces.
+pub type Piece =
+  | rows(List<Row>)
+  | repeated(Row, Repeats)
+  | blanks(Repeats)
+  | letters
+  | figures
+  | byte(u8)
+
+pub type Row = u8 where it <= 31
+pub type Repeats = Int where 0 <= it <= 140
+
+pub fn rows_of(pieces: [Piece], table: CodeTable) -> List<u8> {
+  var rows = List<u8>()
+  for piece in pieces {
+    match piece {
+      :rows(more) => for row in more { rows.push(row) }
+      :repeated(row, count) => rows.grow_by(count, row)
+      :blanks(count) => rows.grow_by(count, 0)
+      :letters => rows.push(table.letters_shift)
+      :figures => rows.push(table.figures_shift)
+      :byte(byte) => rows.push(byte)
+    }
+  }
+
+  rows
+}
