@@ -1,5 +1,5 @@
 // Code tables and tapes that the tests share.
-import ./code { CodeTable }
+import ./code { CodeTable, Shift }
 
 const ita2_file: [u8] = embed "../samples/ita2.txt"
 
@@ -53,4 +53,45 @@ pub fn rows_of(pieces: [Piece], table: CodeTable) -> List<u8> {
   }
 
   rows
+}
+
+// Punches text in ITA2, with a shift wherever one is needed. `_` is a blank row, `[` and `]` are an
+// extra FIGS and LTRS, and `^` is an LTRS that was lost: it has no row, but the typist thinks it
+// has.
+pub fn punch(text: Str) -> List<u8> {
+  var rows = List<u8>(), shift = Shift.letters
+  for char in text.chars {
+    match char {
+      '_' => rows.push(0)
+      '\r' => rows.push(8)
+      '^' => shift = :letters
+      '[' | ']' => {
+        shift = if char == '[' { :figures } else { :letters }
+        rows.push(shift_row(shift))
+      }
+      else => {
+        if row_for(char, shift) is none {
+          shift = if shift is :letters { :figures } else { :letters }
+          rows.push(shift_row(shift))
+        }
+
+        rows.push(row_for(char, shift) else panic("ITA2 has the character"))
+      }
+    }
+  }
+
+  rows
+}
+
+fn shift_row(shift: Shift) -> u8 {
+  if shift is :letters { 31 } else { 27 }
+}
+
+fn row_for(char: Char, shift: Shift) -> u8? {
+  text = "{char}"
+  for row in u8(0)..32 {
+    if table_of(:ita2).glyph(row, shift).text == text { return row }
+  }
+
+  none
 }

@@ -12,3 +12,11 @@ pub fn shifts(rows: [u8], table: CodeTable) -> List<Shift> {
 
   after_each
 }
+
+// What each row prints.
+pub fn row_texts(rows: [u8], table: CodeTable) -> List<Text> {
+  after_each = shifts(rows, table)
+  List.filled_by(rows.size, at => copy table.glyph(rows[at], after_each[at]).text)
+}
+
+pub fn decode(rows: [u8], table: CodeTable) -> Text { row_texts(rows, table).join("") }

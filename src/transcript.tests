@@ -1,0 +1,49 @@
+import ./fixtures { Dialect, Piece, punch, rows_of, table_of }
+import ./plain
+
+fn transcript_of(rows: [u8], table: CodeTable, span: Span) -> Text {
+  var out = List<u8>()
+  Printer(table).transcribe(Tape(rows, table), span, edit out)
+  out.into_text() else panic("a transcript is UTF-8")
+}
+
+fn transcript(rows: [u8], dialect: Dialect = :ita2) -> Text {
+  transcript_of(rows, table_of(dialect), Span { start: 0, end: rows.size })
+}
+
+test "tapes that were decoded by hand" {
+  expect transcript([]) == ""
+  expect transcript([0, 20, 6, 4, 27, 20, 16, 31, 28, 8, 2, 0]) == "HI £5M\n"
+  expect transcript([27, 1, 200, 1, 11]) == "3�3<BELL>"
+  expect transcript(punch("12 ^MEN")) == "12 .3,"
+}
+
+test "a punched-out row shifts only if the table says so" {
+  expect transcript([27, 1, 31, 31, 1], :ita2) == "3E"
+  expect transcript([27, 1, 31, 31, 1], :with_erase) == "33"
+}
+
+test "the transcript is the plain decoder's" (dialect: Dialect, pieces: List<Piece>) {
+  rows = rows_of(pieces, table_of(dialect))
+  expect transcript(rows, dialect) == plain.decode(rows, table_of(dialect))
+}
+
+test "so is that of any span" (dialect: Dialect, pieces: List<Piece>, a: u16, b: u16) {
+  table = table_of(dialect)
+  rows = rows_of(pieces, table)
+  start = Int(a) % (rows.size + 1)
+  end = start + Int(b) % (rows.size - start + 1)
+  expect transcript_of(rows, table, Span { start, end })
+    == plain.row_texts(rows, table)[start..end].join("")
+}
+
+test "every byte, in each shift, at the edges of a block" {
+  dialect = each(Dialect.all)
+  table = table_of(dialect)
+  var rows = List.filled(130, u8(1))
+  rows[0] = each(table.letters_shift, table.figures_shift)
+  for byte in 0..256 {
+    for at in [1, 31, 32, 63, 64, 129] { rows[at] = u8(byte) }
+    expect transcript(rows, dialect) == plain.decode(rows, table)
+  }
+}
