@@ -1,22 +1,27 @@
 // papertape --code TABLE TAPE...
 //
-// Reads the files, and prints each tape's transcript. Only this module uses ports.
+// Reads the files, and prints a report on each tape. Only this module uses ports.
 import cli
 import io
+import printf
 import system
 import ./code { CodeTable }
+import ./messages { LeaderSize }
+import ./report { Reporter }
 import ./tape { Tape }
-import ./transcript { Printer }
 
 // Transcribes five-hole paper tapes.
 data Options {
-  code: cli.File,  // the code table
-  tapes: Tapes,    // captures, with one byte for each row of holes
+  code: cli.File,           // the code table
+  leader: LeaderSize = 10,  // the fewest blank rows that separate two messages
+  tapes: Tapes,             // captures, with one byte for each row of holes
 }
 
 type Tapes = List<cli.File> where it.size > 0
 
-Options is cli.Cli { code as "-c --code TABLE", tapes as "TAPE" }
+Options is cli.Cli {
+  code as "-c --code TABLE", leader as "--leader ROWS", tapes as "TAPE"
+}
 
 const exit_damaged: u8 = 1
 const exit_bad_input: u8 = 2
@@ -24,10 +29,14 @@ const exit_bad_input: u8 = 2
 fn main() -> u8 {
   options = cli.read<Options>("papertape") catch e { return cli.report(e) }
   table = read_table(options.code) catch e { return complain(exit_bad_input, e.message) }
+  reporter = Reporter(table, options.leader)
 
   // One bad tape doesn't hold back the rest of the box.
   var exit_code: u8 = 0
-  for file in options.tapes { exit_code = max(exit_code, print_tape(file, table)) }
+  for file in options.tapes {
+    exit_code = max(exit_code, print_tape(file, table, reporter))
+  }
+
   exit_code
 }
 
@@ -39,12 +48,10 @@ fn read_table(file: cli.File) -> CodeTable fails BadInput {
 }
 
 // Returns the exit code that this tape calls for.
-fn print_tape(file: cli.File, table: CodeTable) -> u8 {
+fn print_tape(file: cli.File, table: CodeTable, reporter: Reporter) -> u8 {
   rows = io.read(file.path()) catch e { return complain(exit_bad_input, e.unquoted()) }
   tape = Tape(rows, table)
-  var text = List<u8>()
-  Printer(table).transcribe(tape, tape.whole(), edit text)
-  io.with_stdout(add => add(text))
+  io.with_stdout(add => reporter.write(printf.replace_control_chars(file.text()), tape, add))
 
   first = tape.find(0, tape.size, block => block.unreadable)
   if first == tape.size { return 0 }

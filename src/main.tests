@@ -1,6 +1,6 @@
 // These tests run the real main on a simulated machine.
 import server/scenarios { CommandResult, run_command, start_command, write_file }
-import ./fixtures { ita2_text, punch }
+import ./fixtures { ita2_text, punch, table_text }
 
 // Runs a test's commands on a machine that has the table, and this tape in the file `a`.
 fn with_tape(rows: [u8], scene: fn()) {
@@ -12,7 +12,29 @@ fn with_tape(rows: [u8], scene: fn()) {
 
 test "a tape is transcribed" with scenarios {
   with_tape(punch("__SEND £5\r\n__"), () => {
-    expect run_command("--code ita2 a") == CommandResult { stdout: "SEND £5\n" }
+    expect run_command("--code ita2 a")
+      == CommandResult { stdout: "== a, message 1, rows 3-12\nSEND £5\n\n" }
+  })
+}
+
+test "ten blank rows separate messages, and the shift carries over them" with scenarios {
+  with_tape(punch("A_________1__________2"), () => {
+    expect run_command("-c ita2 a").stdout
+      == "== a, message 1, rows 1-12\nA1\n\n== a, message 2, rows 23-23\n2\n\n"
+    expect run_command("-c ita2 --leader 11 a").stdout == "== a, message 1, rows 1-23\nA12\n\n"
+  })
+}
+
+test "a blank tape is reported too" with scenarios {
+  with_tape([0, 0], () => {
+    expect run_command("-c ita2 a") == CommandResult { stdout: "== a, no messages\n\n" }
+  })
+}
+
+test "punched-out rows are left out, and counted" with scenarios {
+  with_tape([20, 31, 31, 6], () => {
+    write_file("table", table_text(:with_erase))
+    expect run_command("-c table a").stdout == "== a, message 1, rows 1-4, 2 punched out\nHI\n\n"
   })
 }
 
@@ -20,7 +42,7 @@ test "a damaged tape is still transcribed" with scenarios {
   with_tape([1, 200, 1, 32], () => {
     expect run_command("-c ita2 a") == CommandResult {
       exit_code: 1,
-      stdout: "E�E�",
+      stdout: "== a, message 1, rows 1-4\nE�E�\n\n",
       stderr: "papertape: a: 2 rows have more than five holes, starting at row 2\n",
     }
   })
@@ -30,7 +52,7 @@ test "a missing tape doesn't hold back the others" with scenarios {
   with_tape(punch("E\n"), () => {
     expect run_command("-c ita2 x a") == CommandResult {
       exit_code: 2,
-      stdout: "E\n",
+      stdout: "== a, message 1, rows 1-2\nE\n\n",
       stderr: "papertape: x: no such file or folder\n",
     }
   })
@@ -46,6 +68,7 @@ test "a bad table or command line is refused" with scenarios {
 
     expect run_command("-c x a")
       == CommandResult { exit_code: 2, stderr: "papertape: x: no such file or folder\n" }
+    expect run_command("-c ita2 --leader 0 a").exit_code == 2
     expect run_command("a").exit_code == 2
     expect run_command("-c ita2").exit_code == 2
     expect run_command("--help").stdout.contains("usage")
