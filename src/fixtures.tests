@@ -95,3 +95,36 @@ fn row_for(char: Char, shift: Shift) -> u8? {
 
   none
 }
+
+// A passage has no shifts. These pieces make one that has words, numbers and noise, in ITA2.
+pub type Phrase =
+  | word(Word)
+  | number(u16)
+  | space
+  | line_end
+  | stop
+  | blank
+  | noise(Row)
+  | unreadable
+
+pub type Word = a | to | the | he | here | there | train | coach | ore | smith | london
+
+pub const word_list = "A TO THE HE HERE THERE TRAIN COACH ORE ON"
+
+pub fn passage_of(phrases: [Phrase]) -> List<u8> {
+  var rows = List<u8>()
+  for phrase in phrases {
+    match phrase {
+      :word(word) => rows.append(punch(" {word.name.upper_ascii()}"))
+      :number(number) => rows.append(punch("{number}"))
+      :space => rows.append(punch(" "))
+      :line_end => rows.append(punch("\r\n"))
+      :stop => rows.append(punch("."))
+      :blank => rows.push(0)
+      :noise(row) => rows.push(row)
+      :unreadable => rows.push(200)
+    }
+  }
+
+  rows.filter(row => row != shift_row(:letters) and row != shift_row(:figures))
+}

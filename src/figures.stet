@@ -1,0 +1,63 @@
+// Tells figures that someone meant, such as £12.50 or (3/4), from words that were read in the wrong
+// shift, such as 5#3. A *group* is a run of figures between spaces.
+import ./code { CodeTable, Glyph }
+
+pub type Class = digit | opener | joiner | dash | mark | silent | space
+
+// What the start of a group looks like. A plausible group has a number, or none, and then at most
+// two marks. A number is digits, perhaps after an opener, with single joiners between them.
+pub type Shape = empty | opened | number | joined | one_mark | two_marks | garbled
+
+table next_shape(shape: Shape, class: Class) -> Shape {
+  :empty or :opened or :number or :joined | :digit           => :number
+  :empty                                  | :opener or :dash => :opened
+  :number                                 | :joiner or :dash => :joined
+  :empty or :number                       | _                => :one_mark
+  _                                       | :digit           => :garbled
+  :opened or :joined or :one_mark         | _                => :two_marks
+  _                                       | _                => :garbled
+}
+
+pub fn Shape.after(self, class: Class) -> Shape {
+  if class is :silent { self } else { next_shape(self, class) }
+}
+
+pub type Figures { classes: [Class; 256] }
+
+pub fn Figures.new(table: CodeTable) -> Figures {
+  var classes = [Class.mark; 256]
+  for byte in 0..256 { classes[byte] = class_of(table.glyph(u8(byte), :figures)) }
+  Figures { classes }
+}
+
+fn class_of(glyph: Glyph) -> Class {
+  match glyph.kind {
+    :digit => :digit
+    :silent => :silent
+    :space => :space
+    :letter | :mark => match glyph.text[..] {
+      "(" | "£" | "$" | "+" => :opener
+      "." | "," | ":" | "/" => :joiner
+      "-" => :dash  // It can open a number or join two.
+      else => :mark
+    }
+  }
+}
+
+pub fn Figures.class(self, row: u8) -> Class { @classes[row] }
+
+// A group's rows end at a space or with the passage. There may be none.
+pub data Group { end: Size, is_garbled: Bool }
+
+pub fn Figures.group_from(self, rows: [u8], start: Size) -> Group {
+  require start <= rows.size
+  claim start <= result.end <= rows.size
+
+  var shape = Shape.empty, end = start
+  while end < rows.size and @class(rows[end]) is not :space {
+    shape = shape.after(@class(rows[end]))
+    end += 1
+  }
+
+  Group { end, is_garbled: shape is :garbled }
+}

@@ -1,0 +1,29 @@
+import ./fixtures { punch, table_of }
+import ./plain_score
+
+const ita2 = Figures(table_of(:ita2))
+
+fn is_garbled(rows: [u8]) -> Bool { ita2.group_from(rows, 0).is_garbled }
+
+test "numbers and punctuation are plausible" {
+  group = each("", "1943", "£12/6", "(3.5),", "-40", "1,000", "12:30.", "1939-45", "5%", ".", ").")
+  expect not is_garbled(punch(group))
+}
+
+test "most words aren't, when they're read in figures" {
+  expect is_garbled(punch(each("THE", "AND", "NOT", "STATION", "SMITH")))
+  expect not is_garbled(punch(each("TO", "HER", "TRAIN")))  // These are 59, £34 and 54-8,
+}
+
+test "a group ends at a space or a line's end" {
+  expect ita2.group_from(punch("1_2 5£3"), 0) == Group { end: 4, is_garbled: false }
+  expect ita2.group_from(punch("1 5£3\r\n"), 3) == Group { end: 6, is_garbled: true }
+}
+
+test "every short group agrees with the plain rule" {
+  rows: [u8; 6] = [1, 15, 28, 3, 25, 0]  // One of each class: 3 ( . - ? and a blank.
+  for number in 0..6.pow(5) {
+    group = List.filled_by(5, place => rows[number / 6.pow(place) % 6])
+    expect is_garbled(group) == not plain_score.is_plausible(plain_score.text_in(group, :figures))
+  }
+}

@@ -1,0 +1,19 @@
+import ./fixtures { Phrase, passage_of, punch, table_of, word_list }
+import ./plain_score
+
+const scorer = Scorer(word_list, table_of(:ita2))
+
+test "scores that were worked out by hand" {
+  rows = punch("12 ^THE TRAIN")[1..]
+  expect scorer.passage(rows, rows.size) == -2  // 12 5£3 54-8,
+  expect scorer.passage(rows, 0) == 6           // QW THE TRAIN
+  expect scorer.passage(rows, 3) == 8           // 12 THE TRAIN
+  expect scorer.passage(rows, 4) == 7           // 12 5HE TRAIN
+  expect scorer.passage([], 0) == 0
+}
+
+test "agrees with the plain score" (phrases: List<Phrase>, position: u16) {
+  rows = passage_of(phrases)
+  shift_at = Int(position) % (rows.size + 1)
+  expect scorer.passage(rows, shift_at) == plain_score.passage(rows, shift_at, word_list)
+}
