@@ -1,0 +1,86 @@
+// Searches a passage of figures for the place where a letters shift would score best. It keeps
+// running scores, and doesn't score the passage again for each row that it tries.
+import ./figures { Shape }
+import ./score { Scorer, garbled_group_score }
+
+// The letters after a shift have to score this much, so that a stray A or I isn't enough.
+const min_letters_score = 2
+
+data Candidate { at: Size, score: Int, letters_score: Int }
+
+// Returns the row that the best shift would go before, or none if there's no case for one. A tie
+// goes to the earliest row, so that a name which isn't listed is recovered with the words after it.
+pub fn best_shift(rows: [u8], scorer: Scorer) -> Size? {
+  // A shift has to turn some garbled figures into letters, so most passages stop here.
+  search_end = last_garbled_end(rows, scorer)
+  if search_end == 0 { return none }
+
+  var best: Candidate? = none, ahead = WordsAhead.new(rows, scorer)
+  var figures_score = 0, start = opening_punctuation_end(rows, scorer)
+  while start < search_end {
+    group = scorer.figures.group_from(rows, start)
+    var shape = Shape.empty
+    for at in start..group.end {
+      class = scorer.figures.class(rows[at])
+      if class is :silent { continue }
+
+      letters_score = ahead.score_from(at, rows, scorer)
+      score = figures_score + letters_score
+      if best.map(rival => score > rival.score) else true {
+        best = Candidate { at, score, letters_score }
+      }
+
+      // A plausible group is never split, and a split never leaves a garbled part before it.
+      shape = shape.after(class)
+      if not group.is_garbled or shape is :garbled { break }
+    }
+
+    if group.is_garbled { figures_score += garbled_group_score }
+    start = group.end + 1
+  }
+
+  winner = try best
+  if winner.letters_score >= min_letters_score { winner.at } else { none }
+}
+
+// Returns where the last garbled group ends, or 0 if there's none.
+fn last_garbled_end(rows: [u8], scorer: Scorer) -> Size {
+  var found: Size = 0, start: Size = 0
+  while start < rows.size {
+    group = scorer.figures.group_from(rows, start)
+    if group.is_garbled { found = group.end }
+    start = group.end + 1
+  }
+
+  found
+}
+
+// If a passage opens with a full stop or the like, that's what the operator shifted to figures for,
+// and it isn't the word M. Returns where that punctuation ends, or 0 if there's none.
+fn opening_punctuation_end(rows: [u8], scorer: Scorer) -> Size {
+  start = rows.find_where(row => scorer.figures.class(row) is not :space | :silent) else return 0
+  group = scorer.figures.group_from(rows, start)
+  has_digit = rows[start..group.end].any(row => scorer.figures.class(row) is :digit)
+  if group.is_garbled or has_digit { 0 } else { group.end }
+}
+
+// The score of the rest of a passage in letters, for a position that only moves forward.
+type WordsAhead {
+  word_end: Size,    // Where the word at the position ends.
+  later_score: Int,  // The score of the words after that one.
+}
+
+fn WordsAhead.new(rows: [u8], scorer: Scorer) -> WordsAhead {
+  word_end = scorer.words.word_end(rows, 0)
+  WordsAhead { word_end, later_score: scorer.in_letters(rows[word_end..]) }
+}
+
+fn WordsAhead.score_from(edit self, at: Size, rows: [u8], scorer: Scorer) -> Int {
+  while @word_end < at {
+    start = @word_end + 1
+    @word_end = scorer.words.word_end(rows, start)
+    @later_score -= scorer.word(rows[start..@word_end])
+  }
+
+  scorer.word(rows[at..@word_end]) + @later_score
+}
