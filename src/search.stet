@@ -1,5 +1,6 @@
 // Searches a passage of figures for the place where a letters shift would score best. It keeps
 // running scores, and doesn't score the passage again for each row that it tries.
+import ./code { max_row }
 import ./figures { Shape }
 import ./score { Scorer, garbled_group_score }
 
@@ -11,6 +12,8 @@ data Candidate { at: Size, score: Int, letters_score: Int }
 // Returns the row that the best shift would go before, or none if there's no case for one. A tie
 // goes to the earliest row, so that a name which isn't listed is recovered with the words after it.
 pub fn best_shift(rows: [u8], scorer: Scorer) -> Size? {
+  claim if result is some(at) { at < rows.size }
+
   // A shift has to turn some garbled figures into letters, so most passages stop here.
   search_end = last_garbled_end(rows, scorer)
   if search_end == 0 { return none }
@@ -24,10 +27,13 @@ pub fn best_shift(rows: [u8], scorer: Scorer) -> Size? {
       class = scorer.figures.class(rows[at])
       if class is :silent { continue }
 
-      letters_score = ahead.score_from(at, rows, scorer)
-      score = figures_score + letters_score
-      if best.map(rival => score > rival.score) else true {
-        best = Candidate { at, score, letters_score }
+      // An unreadable row looks the same in either shift, so the shift goes after it.
+      if rows[at] <= max_row {
+        letters_score = ahead.score_from(at, rows, scorer)
+        score = figures_score + letters_score
+        if best.map(rival => score > rival.score) else true {
+          best = Candidate { at, score, letters_score }
+        }
       }
 
       // A plausible group is never split, and a split never leaves a garbled part before it.

@@ -51,7 +51,8 @@ fn is_allowed(rows: [u8], at: Int) -> Bool {
   is_opening_punctuation =
     before.is_blank() and is_plausible(group) and not group.chars.any(char => char.is_digit())
 
-  not text_in(rows[at..at + 1], :figures).is_blank()
+  rows[at] <= 31
+    and not text_in(rows[at..at + 1], :figures).is_blank()
     and "{kept}{after}".words().any(later => not is_plausible(later))
     and (kept == "" or (is_plausible(kept) and not is_plausible(group)))
     and not is_opening_punctuation

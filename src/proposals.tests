@@ -1,0 +1,84 @@
+import ./fixtures { Phrase, passage_of, punch, table_of, word_list }
+import ./plain
+import ./plain_score
+
+const ita2 = table_of(:ita2)
+const scorer = Scorer(word_list, ita2)
+
+fn proposals_for(rows: [u8]) -> List<Proposal> {
+  tape = Tape(rows, ita2)
+  in_message(tape, tape.whole(), scorer)
+}
+
+fn with_shift(rows: [u8], before: Size) -> List<u8> {
+  concat([rows[..before], [ita2.letters_shift], rows[before..]])
+}
+
+test "a shift that's cut out is put back at the same row, wherever the blocks fall" {
+  for padding in 0..130 {
+    sound = punch("E".repeat(padding) + " 1200 THE COACH 3")
+    lost_at = padding + 7
+    var damaged = copy sound
+    expect damaged.remove(lost_at) == ita2.letters_shift
+
+    expect proposals_for(sound) == []
+    expect proposals_for(damaged).map(proposal => proposal.row) == [lost_at]
+  }
+}
+
+test "each passage gets its own proposal" {
+  expect proposals_for(punch("1 ^THE 2 HERE 3 ^COACH")) == [
+    Proposal { passage: Span { start: 1, end: 7 }, row: 3, literal_score: -2, proposed_score: 3 },
+    Proposal {
+      passage: Span { start: 17, end: 24 },
+      row: 19,
+      literal_score: -2,
+      proposed_score: 5,
+    },
+  ]
+}
+
+test "a passage stays inside its message" {
+  tape = Tape(punch("1 ^THE___COACH"), ita2)
+  expect in_message(tape, Span { start: 0, end: 6 }, scorer).map(proposal => proposal.passage)
+    == [Span { start: 1, end: 6 }]
+  expect in_message(tape, Span { start: 9, end: 14 }, scorer).map(proposal => proposal.row) == [9]
+}
+
+test "splicing in a proposed shift changes that row first, and improves the score" (
+  passages: List<(Bool, List<Phrase>)>,
+) {
+  rows = passages.flat_map(((is_in_figures, phrases)) => {
+    punch(if is_in_figures { "[" } else { "]" }) + passage_of(phrases)
+  })
+
+  literal = plain.row_texts(rows, ita2)
+  for proposal in proposals_for(rows) {
+    Span { start, end } = proposal.passage
+    var spliced = plain.row_texts(with_shift(rows, proposal.row), ita2)
+    spliced.remove(proposal.row)
+    expect spliced[..proposal.row] == literal[..proposal.row] and spliced[end..] == literal[end..]
+    expect spliced[proposal.row] != literal[proposal.row]
+
+    expect plain_score.passage(rows[start..end], proposal.row - start, word_list)
+      > plain_score.in_figures(rows[start..end])
+  }
+}
+
+test "a table of numbers never gets a proposal" (numbers: List<(u8, u16)>) {
+  text = numbers.map(((small, large)) => "{small} £{large}.{small}, (59)\r\n").join("")
+  expect proposals_for(punch(text)) == []
+}
+
+fn misread_rows(rows: [u8]) -> List<Size?> {
+  tape = Tape(rows, ita2)
+  proposals_for(rows).map(proposal => proposal.misread_row(tape, tape.whole(), ita2))
+}
+
+test "a shift with one wrong hole is pointed out" {
+  var rows = punch(each("120 ]COACH", "1200] COACH"))
+  rows[5] = each(0b11110, 0b11101, 0b11011, 0b10111, 0b01111, 200)
+  expect misread_rows(rows) == [5]
+}
+
+expect misread_rows(punch("100 ^COACH")) == [none]
