@@ -1,4 +1,4 @@
-// papertape --code TABLE TAPE...
+// papertape --code TABLE [--words LIST] [--leader ROWS] TAPE...
 //
 // Reads the files, and prints a report on each tape. Only this module uses ports.
 import cli
@@ -8,11 +8,13 @@ import system
 import ./code { CodeTable }
 import ./messages { LeaderSize }
 import ./report { Reporter }
+import ./score { Scorer }
 import ./tape { Tape }
 
-// Transcribes five-hole paper tapes.
+// Transcribes five-hole paper tapes, and proposes where a letters shift was lost.
 data Options {
   code: cli.File,           // the code table
+  words: cli.File?,         // the word list. Without one, nothing is proposed
   leader: LeaderSize = 10,  // the fewest blank rows that separate two messages
   tapes: Tapes,             // captures, with one byte for each row of holes
 }
@@ -20,7 +22,7 @@ data Options {
 type Tapes = List<cli.File> where it.size > 0
 
 Options is cli.Cli {
-  code as "-c --code TABLE", leader as "--leader ROWS", tapes as "TAPE"
+  code as "-c --code TABLE", words as "-w --words LIST", leader as "--leader ROWS", tapes as "TAPE"
 }
 
 const exit_damaged: u8 = 1
@@ -29,10 +31,15 @@ const exit_bad_input: u8 = 2
 fn main() -> u8 {
   options = cli.read<Options>("papertape") catch e { return cli.report(e) }
   table = read_table(options.code) catch e { return complain(exit_bad_input, e.message) }
-  reporter = Reporter(table, options.leader)
 
-  // One bad tape doesn't hold back the rest of the box.
+  // A bad word list doesn't hold back the transcripts, and a bad tape doesn't hold back the others.
   var exit_code: u8 = 0
+  scorer = read_scorer(options.words, table) catch e {
+    exit_code = complain(exit_bad_input, "{e.message}, so nothing is proposed")
+    none
+  }
+
+  reporter = Reporter(table, scorer, options.leader)
   for file in options.tapes {
     exit_code = max(exit_code, print_tape(file, table, reporter))
   }
@@ -42,9 +49,23 @@ fn main() -> u8 {
 
 type BadInput { message: Text }
 
+fn read_text(file: cli.File) -> Text fails BadInput {
+  io.read_text(file.path()) catch e { fail BadInput { message: e.unquoted() } }
+}
+
 fn read_table(file: cli.File) -> CodeTable fails BadInput {
-  text = io.read_text(file.path()) catch e { fail BadInput { message: e.unquoted() } }
+  text = read_text(file)
   code.parse(text) catch e { fail BadInput { message: "{file.text()}: {e}" } }
+}
+
+fn read_scorer(word_list: cli.File?, table: CodeTable) -> Scorer? fails BadInput {
+  file = try word_list
+  scorer = Scorer(read_text(file), table)
+  if scorer.words.is_empty() {
+    fail BadInput { message: "{file.text()}: no word in it can be spelled with the code table" }
+  }
+
+  scorer
 }
 
 // Returns the exit code that this tape calls for.

@@ -1,13 +1,22 @@
 // These tests run the real main on a simulated machine.
 import server/scenarios { CommandResult, run_command, start_command, write_file }
-import ./fixtures { ita2_text, punch, table_text }
+import ./fixtures {
+  Phrase, Piece, ita2_text, passage_of, punch, rows_of, table_of, table_text, word_list,
+}
+import ./plain
 
-// Runs a test's commands on a machine that has the table, and this tape in the file `a`.
+// Runs a test's commands on a machine that has the table, the word list and this tape in the file
+// `a`.
 fn with_tape(rows: [u8], scene: fn()) {
-  scenarios.run(main, autostart: false, files: [("ita2", ita2_text())], () => {
-    write_file("a", rows)
-    scene()
-  })
+  scenarios.run(
+    main,
+    autostart: false,
+    files: [("ita2", ita2_text()), ("words", word_list)],
+    () => {
+      write_file("a", rows)
+      scene()
+    },
+  )
 }
 
 test "a tape is transcribed" with scenarios {
@@ -35,6 +44,77 @@ test "punched-out rows are left out, and counted" with scenarios {
   with_tape([20, 31, 31, 6], () => {
     write_file("table", table_text(:with_erase))
     expect run_command("-c table a").stdout == "== a, message 1, rows 1-4, 2 punched out\nHI\n\n"
+  })
+}
+
+test "a proposal follows the literal transcript, and counts rows from 1" with scenarios {
+  with_tape(punch("__AT 1200 ^THE\r\nCOACH\r\n"), () => {
+    expect run_command("-c ita2 -w words a") == CommandResult {
+      stdout: """
+        == a, message 1, rows 3-23
+        AT 1200 5£3
+        :9-:£
+
+        -- Proposal: insert LTRS before row 12
+           Rows 7-23 score -4 as they are, and 8 with the shift.
+           literal:  1200 5£3
+                     :9-:£
+           proposed: 1200 THE
+                     COACH
+
+
+        """,
+    }
+  })
+}
+
+test "a misread shift is named" with scenarios {
+  with_tape(punch("1200= ^COACH"), () => {
+    expect run_command("-c ita2 -w words a").stdout
+      .contains("\n   Row 6 (11110) may be that shift, misread.\n")
+  })
+}
+
+test "a bad word list doesn't hold back the transcript" with scenarios {
+  with_tape(punch("1 ^THE"), () => {
+    write_file("empty", "")
+    stdout = "== a, message 1, rows 1-6\n1 5£3\n\n"
+    expect run_command("-c ita2 -w x a") == CommandResult {
+      exit_code: 2,
+      stdout,
+      stderr: "papertape: x: no such file or folder, so nothing is proposed\n",
+    }
+
+    expect run_command("-c ita2 -w empty a") == CommandResult {
+      exit_code: 2,
+      stdout,
+      stderr: "papertape: empty: no word in it can be spelled with the code table, "
+        + "so nothing is proposed\n",
+    }
+  })
+}
+
+// The sample table has no lower case, so a tape can't print a line that starts like these.
+fn is_annotation(line: Str) -> Bool {
+  line.starts_with("== a, ") or line.starts_with("-- Proposal")
+}
+
+test "whatever is proposed, the report has all of the plain decoder's text, in order" (
+  parts: List<(List<Piece>, List<Phrase>)>,
+) with scenarios {
+  ita2 = table_of(:ita2)
+  rows = parts.flat_map(((pieces, phrases)) => rows_of(pieces, ita2) + passage_of(phrases))
+  with_tape(rows, () => {
+    var text = "", is_in_proposal = false
+    for line in run_command("-c ita2 -w words a").stdout.lines() {
+      if is_annotation(line) {
+        is_in_proposal = line.starts_with("--")
+      } else if not is_in_proposal {
+        text.add(line)
+      }
+    }
+
+    expect text == plain.decode(rows, ita2).replace("\n", "")
   })
 }
 

@@ -4,7 +4,7 @@ import ./code { CodeTable, Shift }
 import ./tape { Span, Tape, block_size }
 
 // The code table in a form that vector shuffles can read, with one byte for each row.
-pub type Printer { table: CodeTable, in_letters: [u8; 32], in_figures: [u8; 32] }
+pub type Printer { pub readonly table: CodeTable, in_letters: [u8; 32], in_figures: [u8; 32] }
 
 // These stand for a glyph that isn't exactly one byte. No glyph of one byte has either value.
 const no_text: u8 = 0
