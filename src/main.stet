@@ -27,6 +27,7 @@ Options is cli.Cli {
 
 const exit_damaged: u8 = 1
 const exit_bad_input: u8 = 2
+const exit_output_lost: u8 = 3
 
 fn main() -> u8 {
   options = cli.read<Options>("papertape") catch e { return cli.report(e) }
@@ -41,7 +42,11 @@ fn main() -> u8 {
 
   reporter = Reporter(table, scorer, options.leader)
   for file in options.tapes {
-    exit_code = max(exit_code, print_tape(file, table, reporter))
+    tape_code = print_tape(file, table, reporter) catch e {
+      return complain(exit_output_lost, "the output is incomplete: {e.unquoted()}")
+    }
+
+    exit_code = max(exit_code, tape_code)
   }
 
   exit_code
@@ -68,7 +73,7 @@ fn read_scorer(word_list: cli.File?, table: CodeTable) -> Scorer? fails BadInput
   scorer
 }
 
-// Returns the exit code that this tape calls for.
+// Returns the exit code that this tape calls for. It fails only if output is lost.
 fn print_tape(file: cli.File, table: CodeTable, reporter: Reporter) -> u8 {
   rows = io.read(file.path()) catch e { return complain(exit_bad_input, e.unquoted()) }
   tape = Tape(rows, table)

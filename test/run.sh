@@ -32,5 +32,10 @@ expect_text err 'starting at row 2'
 expect_exit 2 "$PROGRAM" --code "$samples/ita2.txt" missing
 expect_text err 'no such file or folder'
 
+if [ -w /dev/full ]; then
+  expect_exit 3 sh -c '"$0" --code "$1" good.tape > /dev/full' "$PROGRAM" "$samples/ita2.txt"
+  expect_text err 'the output is incomplete'
+fi
+
 expect_exit 0 "$PROGRAM" --help
 expect_text out usage
