@@ -1,0 +1,71 @@
+#!/usr/bin/env python3
+"""Runs the built program, $PROGRAM, on large tapes. The other tests run its vector code a lane at
+a time, so this is where the real instructions are compared with a plain decoder."""
+import os
+import random
+import re
+import subprocess
+from pathlib import Path
+
+SAMPLES = Path(__file__).resolve().parent.parent / "samples"
+FIGS, LTRS = 27, 31
+
+# ITA2 is written out again here, so that this decoder shares nothing with the program.
+LETTERS = "|E|\n|A| |S|I|U||D|R|J|N|F|C|K|T|Z|L|W|H|Y|P|Q|O|B|G||M|X|V|".split("|")
+FIGURES = "|3|\n|-| |'|8|7||<WRU>|4|<BELL>|,|%|:|(|5|+|)|2|£|6|0|1|9|?|@||.|/|=|".split("|")
+
+
+def plain_decode(rows):
+    column, text = LETTERS, []
+    for row in rows:
+        column = {LTRS: LETTERS, FIGS: FIGURES}.get(row, column)
+        text.append(column[row] if row < 32 else "\ufffd")
+    return "".join(text)
+
+
+def punch(word):
+    return bytes(LETTERS.index(letter) for letter in word)
+
+
+def report(rows, *options, exit_code=0):
+    Path("t").write_bytes(rows)
+    command = [os.environ["PROGRAM"], "--code", SAMPLES / "ita2.txt", *options, "t"]
+    run = subprocess.run(command, capture_output=True, timeout=50)
+    assert run.returncode == exit_code, (run.returncode, run.stderr)
+    return run.stdout.decode()
+
+
+def proposed_rows(rows):
+    text = report(rows, "--words", SAMPLES / "words.txt")
+    return [int(row) for row in re.findall(r"-- Proposal: insert LTRS before row (\d+)", text)]
+
+
+def test_random_rows_match_the_plain_decoder():
+    generator = random.Random(1)
+    for shift_weight in [0.01, 1, 20]:
+        weights = [shift_weight if byte in (FIGS, LTRS) else 1 for byte in range(32)] + [0.001] * 224
+        rows = punch("E") + bytes(generator.choices(range(256), weights, k=1_000_000)) + punch("E")
+        expected = f"== t, message 1, rows 1-{len(rows)}\n{plain_decode(rows)}\n\n"
+        assert report(rows, exit_code=1) == expected
+
+
+def test_every_row_is_exact_in_a_box_of_reels():
+    # This is about a hundred reels of 1,000 feet, and two messages in three have lost a shift.
+    demo = (SAMPLES / "demo.tape").read_bytes()
+    copies = 12_000_000 // len(demo)
+    expected = [copy * len(demo) + row for copy in range(copies) for row in (100, 178)]
+    assert proposed_rows(demo * copies) == expected
+
+
+def test_one_enormous_passage_is_searched_in_time():
+    # A search that scored the passage again for each row would take days over these.
+    size = 4_000_000
+    for filler in [punch("Q"), punch("QQ "), bytes([0] * 9) + punch("Q")]:
+        figures = bytes([FIGS]) + filler * (size // len(filler))
+        assert proposed_rows(figures + punch("STATION")) == [len(figures) + 1]
+    assert proposed_rows(bytes([FIGS]) + punch("THE ") * size) == [2]
+
+
+test_random_rows_match_the_plain_decoder()
+test_every_row_is_exact_in_a_box_of_reels()
+test_one_enormous_passage_is_searched_in_time()
