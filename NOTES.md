@@ -12,3 +12,13 @@
 4. A shift is proposed only if it improves the passage's score against our word list.
 5. A proposal names the exact row: if I splice the shift in there, the tape reads as proposed.
 6. Figures that all read as ordinary numbers are left alone.
+
+## Other rules
+- A message runs from its first punched row to its last, so one that has only shifts or punched-out rows still gets a heading. A stray hole in a leader is a message too.
+- A tape with no punched rows is reported as having no messages.
+- A transcript that doesn't end its last line has a line end added.
+- A passage gets at most one proposal, and is scored by itself, without the text on either side of it.
+- A proposal names the first row that would read differently, so a shift that was lost before a space is proposed after it.
+- A proposal points out a possible misread row if the row just before it, spaces apart, is unreadable or one hole away from LTRS.
+- A bad code table stops the run. A word list that can't be read, or has no word that the table can spell, is reported, and the transcripts are still printed. So are the other tapes, if one can't be read.
+- If a run has several problems, the highest exit code wins.

@@ -1,5 +1,5 @@
-// Tells figures that someone meant, such as £12.50 or (3/4), from words that were read in the wrong
-// shift, such as 5#3. A *group* is a run of figures between spaces.
+// Tells figures that someone meant, such as £12.50 or (3/4), from words that were read in the
+// wrong shift, such as 5£3. A *group* is a run of figures between spaces.
 import ./code { CodeTable, Glyph }
 
 pub type Class = digit | opener | joiner | dash | mark | silent | space

@@ -43,7 +43,8 @@ def proposed_rows(rows):
 def test_random_rows_match_the_plain_decoder():
     generator = random.Random(1)
     for shift_weight in [0.01, 1, 20]:
-        weights = [shift_weight if byte in (FIGS, LTRS) else 1 for byte in range(32)] + [0.001] * 224
+        weights = [shift_weight if byte in (FIGS, LTRS) else 1 for byte in range(32)]
+        weights += [0.001] * 224  # A few bytes have more than five holes.
         rows = punch("E") + bytes(generator.choices(range(256), weights, k=1_000_000)) + punch("E")
         expected = f"== t, message 1, rows 1-{len(rows)}\n{plain_decode(rows)}\n\n"
         assert report(rows, exit_code=1) == expected
