@@ -1,4 +1,5 @@
 // Code tables and tapes that the tests share.
+import sim
 import ./code { CodeTable, Shift }
 
 const ita2_file: [u8] = embed "../samples/ita2.txt"
@@ -127,4 +128,41 @@ pub fn passage_of(phrases: [Phrase]) -> List<u8> {
   }
 
   rows.filter(row => row != shift_row(:letters) and row != shift_row(:figures))
+}
+
+// Messages of up to `size` words and numbers in all, with many lost shifts and some damaged rows.
+pub fn any_prose(size: Int, table: CodeTable) -> List<u8> {
+  var rows = List<u8>()
+  for _ in 0..size {
+    word = sim.one_of(Word.all).name.upper_ascii()
+    match Sim.below(40) {
+      0 => rows.grow_by(sim.one_of([1, 9, 10, 64, 70]), 0)
+      1 => rows.push(u8(sim.one_of([Sim.below(32), Sim.below(256)])))
+      2..=5 => rows.push(table.figures_shift)
+      6 | 7 => rows.push(table.letters_shift)
+      8..=12 => {
+        rows.push(table.figures_shift)
+        rows.extend(punch(sim.one_of(["£12.50", "1943", "(3/4),", "1+2=3", "."]))[1..])
+      }
+      13..=15 => rows.append(punch("{word}\r\n"))
+      16 => rows.append(punch(word.repeat(Sim.below(20))))
+      17..=19 => rows.append(punch(" "))
+      else => rows.append(punch("{word} "))
+    }
+  }
+
+  rows
+}
+
+// One of the dialects, with other meanings for some of the rows that print.
+pub fn any_table() -> CodeTable {
+  meanings = [
+    "E", "t", "Ж", "7", ".", "-", "(", "£", "SPACE", "LF", "CR", "<A_VERY_LONG_NAME_INDEED>",
+  ]
+  lines = table_text(sim.one_of(Dialect.all)).lines().map(line => {
+    if line.words().count() != 3 or Sim.below(5) > 0 { return "{line}" }
+    "{line.first_bytes(5)} {sim.one_of(meanings)} {sim.one_of(meanings)}"
+  })
+
+  code.parse(lines.join("\n")) catch e { panic("{e}") }
 }

@@ -1,4 +1,5 @@
 import ./fixtures { Dialect, Piece, punch, rows_of, table_of }
+import ./plain
 
 fn spans(text: Str, leader_size: LeaderSize) -> List<(Int, Int)> {
   split(Tape(punch(text), table_of(:ita2)), leader_size).map(span => (span.start, span.end))
@@ -15,25 +16,8 @@ test "a tape needs no leader, and may have nothing else" {
   expect spans("", 3) == [] and spans("_", 3) == [] and spans("_".repeat(128), 3) == []
 }
 
-// Each punched row joins the message before it, unless a leader lies between them.
-fn plain_split(rows: [u8], leader_size: Int) -> List<Span> {
-  var messages = List<Span>()
-  for at, row in rows {
-    if row == 0 { continue }
-    var start = at
-    if messages.last() is some(last) and at - last.end < leader_size {
-      start = last.start
-      messages.pop()
-    }
-
-    messages.push(Span { start, end: at + 1 })
-  }
-
-  messages
-}
-
 test "matches a plain version" (dialect: Dialect, pieces: List<Piece>, shorter_gap: u8) {
   rows = rows_of(pieces, table_of(dialect))
   leader_size = Int(shorter_gap) + 1
-  expect split(Tape(rows, table_of(dialect)), leader_size) == plain_split(rows, leader_size)
+  expect split(Tape(rows, table_of(dialect)), leader_size) == plain.split(rows, leader_size)
 }

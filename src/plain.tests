@@ -1,5 +1,6 @@
 // The plain decoder that the tests compare with. It reads one row at a time, and uses no masks.
 import ./code { CodeTable, Shift }
+import ./tape { Span }
 
 // The shift that the machine is in after each row.
 pub fn shifts(rows: [u8], table: CodeTable) -> List<Shift> {
@@ -20,3 +21,20 @@ pub fn row_texts(rows: [u8], table: CodeTable) -> List<Text> {
 }
 
 pub fn decode(rows: [u8], table: CodeTable) -> Text { row_texts(rows, table).join("") }
+
+// Each punched row joins the message before it, unless a leader lies between them.
+pub fn split(rows: [u8], leader_size: Int) -> List<Span> {
+  var messages = List<Span>()
+  for at, row in rows {
+    if row == 0 { continue }
+    var start = at
+    if messages.last() is some(last) and at - last.end < leader_size {
+      start = last.start
+      messages.pop()
+    }
+
+    messages.push(Span { start, end: at + 1 })
+  }
+
+  messages
+}

@@ -1,0 +1,71 @@
+// The whole report, made a row at a time. It searches every passage, and uses no masks.
+import ./code { CodeTable }
+import ./plain
+import ./score { Scorer }
+import ./search
+import ./tape { Span }
+
+pub fn report(rows: [u8], table: CodeTable, scorer: Scorer, leader_size: Int) -> Text {
+  messages = plain.split(rows, leader_size)
+  if messages.is_empty() { return "== a, no messages\n\n" }
+
+  texts = plain.row_texts(rows, table)
+  all_shifts = plain.shifts(rows, table)
+  var out = ""
+  for index, message in messages {
+    erased = rows[message.start..message.end].count(row => table.erase == row)
+    out.add("== a, message {index + 1}, rows {message.start + 1}-{message.end}")
+    out.add(if erased > 0 { ", {erased} punched out\n" } else { "\n" })
+    out.add(texts[message.start..message.end].join(""))
+    out.add(if out.ends_with("\n") { "\n" } else { "\n\n" })
+
+    var start = message.start
+    for end in message.start..=message.end {
+      if end < message.end and not is_shift(rows[end], table) { continue }
+      if start < end and all_shifts[start] is :figures {
+        out.add(proposal(rows, Span { start, end }, message, table, scorer) else "")
+      }
+
+      start = end + 1
+    }
+  }
+
+  out
+}
+
+fn is_shift(row: u8, table: CodeTable) -> Bool {
+  row == table.letters_shift or row == table.figures_shift
+}
+
+fn proposal(rows: [u8], passage: Span, message: Span, table: CodeTable, scorer: Scorer) -> Text? {
+  Span { start, end } = passage
+  shift_at = start + try search.best_shift(rows[start..end], scorer)
+  literal_score = scorer.in_figures(rows[start..end])
+  proposed_score = scorer.passage(rows[start..end], shift_at - start)
+  if proposed_score <= literal_score { return none }
+
+  var out = "-- Proposal: insert LTRS before row {shift_at + 1}\n"
+  out.add("   Rows {start + 1}-{end} score {literal_score} as they are, ")
+  out.add("and {proposed_score} with the shift.\n")
+  for at in reverse max(start - 1, message.start)..shift_at {
+    if rows[at] > 31 or (rows[at] ^ table.letters_shift).count_ones() == 1 {
+      out.add("   Row {at + 1} ({code.holes(rows[at])}) may be that shift, misread.\n")
+      break
+    }
+
+    if table.glyph(rows[at], :figures).kind is not :space | :silent { break }
+  }
+
+  out.add("   literal:  {reading(rows[start..end], end - start, table)}\n")
+  out.add("   proposed: {reading(rows[start..end], shift_at - start, table)}\n\n")
+  out
+}
+
+fn reading(rows: [u8], shift_at: Size, table: CodeTable) -> Text {
+  var text = ""
+  for at, row in rows {
+    text.add(table.glyph(row, if at < shift_at { :figures } else { :letters }).text)
+  }
+
+  text.trim().replace("\n", "\n             ")
+}

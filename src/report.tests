@@ -1,0 +1,34 @@
+import sim
+import ./fixtures { Dialect, Piece, any_prose, any_table, punch, rows_of, table_of, word_list }
+import ./plain_report
+
+const demo: [u8] = embed "../samples/demo.tape"
+const demo_words: [u8] = embed "../samples/words.txt"
+
+fn expect_plain_report(rows: [u8], table: CodeTable, words: Str, leader_size: LeaderSize = 10) {
+  scorer = Scorer(words, table)
+  var out = List<u8>()
+  Reporter(table, scorer, leader_size).write("a", Tape(rows, table), piece => out.extend(piece))
+  expect out.utf8() == plain_report.report(rows, table, scorer, leader_size)
+}
+
+test "the demo's report is the plain one, wherever the blocks fall" {
+  for padding in 0..70 by 3 {
+    expect_plain_report(punch("E".repeat(padding)) + demo, table_of(:ita2), demo_words.utf8_lossy())
+  }
+}
+
+test "so is that of damaged prose" (dialect: Dialect, size: u8) {
+  table = table_of(dialect)
+  expect_plain_report(any_prose(size, table), table, word_list, sim.one_of([1, 2, 10]))
+}
+
+test "so is that of any rows" (dialect: Dialect, pieces: List<Piece>, shorter_gap: u8) {
+  table = table_of(dialect)
+  expect_plain_report(rows_of(pieces, table), table, word_list, Int(shorter_gap) + 1)
+}
+
+test "so is that of prose in an odd code" (size: u8) {
+  table = any_table()
+  expect_plain_report(any_prose(size, table), table, word_list)
+}
