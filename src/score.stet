@@ -10,7 +10,7 @@ pub const garbled_group_score = -2
 
 pub type Scorer { pub readonly words: WordList, pub readonly figures: Figures }
 
-pub fn Scorer.new(word_list: Str, table: CodeTable) -> Scorer {
+pub fn Scorer.new(take word_list: Text, table: CodeTable) -> Scorer {
   Scorer { words: WordList(word_list, table), figures: Figures(table) }
 }
 

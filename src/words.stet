@@ -1,22 +1,50 @@
-// The volunteers' word list, kept as a trie that is walked by a tape's rows.
+// The volunteers' word list, kept as a set of numbers that are made from a tape's rows.
+//
+// A word's *key* has five bits for each letter, with the first letter lowest. A long word is cut
+// into pieces, and each later piece's key also has the slot of the piece before it. Only the last
+// piece has room to spare, even if that leaves it empty, so the start of a word is never a word.
+import masks
 import unicode
 import ./code { CodeTable, blank_row, max_row }
+import ./key_set { KeySet }
 
 pub type WordList {
   roles: [Role; 256],  // What each byte is, when it's read in letters.
-  nodes: List<Node>,   // The first is the root.
+  keys: KeySet,
+  has_words: Bool,
 }
 
-// A letter has the number of the first row that prints it, in either case.
+// A letter has the number of the first row that prints it, in either case. That's never blank.
 type Letter = u8 where it <= max_row
 type Role = letter(Letter) | silent | separator
 
-// No node has the root as a child, so 0 means that there's none.
-type Node { children: [u32; 32] = [0; 32], ends_word: Bool = false }
+const letter_bits = 5
+const first_piece_size = 12
+const later_piece_size = 5
+
+// The key of a later piece, before its letters are put in. No first piece has the top bit.
+fn key_after(slot: Size) -> u64 {
+  (u64(1) << 63) + (u64(slot) << (later_piece_size * letter_bits))
+}
+
+// Returns the key of the first `count` letters. It packs all twelve at once, and drops the extra.
+inline fn key_of(letters: [u8], count: Size) -> u64 {
+  require letters.size == first_piece_size, count <= first_piece_size
+
+  key = packed(letters.load_le64(0)) | (packed(u64(letters.load_le32(8))) <<% 40)
+  key & ((u64(1) << (count * letter_bits)) - 1)
+}
+
+// Packs the low five bits of each byte together.
+inline fn packed(bytes: u64) -> u64 {
+  pairs = (bytes & 0x001f_001f_001f_001f) | ((bytes >> 3) & 0x03e0_03e0_03e0_03e0)
+  fours = (pairs & 0x0000_03ff_0000_03ff) | ((pairs >> 6) & 0x000f_fc00_000f_fc00)
+  (fours & 0xf_ffff) | ((fours >> 32) <<% 20)
+}
 
 // Each run of letters in the text is a word, so "don't" lists DON and T, as a tape would spell it.
 // A word with a letter that the table lacks can't be on a tape, and is left out.
-pub fn WordList.new(text: Str, table: CodeTable) -> WordList {
+pub fn WordList.new(take text: Text, table: CodeTable) -> WordList {
   var roles = [Role.separator; 256], letters = Map<Text, Letter>()
   for row in blank_row..=max_row {
     glyph = table.glyph(row, :letters)
@@ -27,38 +55,96 @@ pub fn WordList.new(text: Str, table: CodeTable) -> WordList {
     }
   }
 
-  var list = WordList { roles, nodes: [Node {}] }
-  var word = List<Letter>(), can_be_punched = true
-  for char in "{text}\n".chars {
-    if not unicode.is_letter(char) {
-      if can_be_punched and not word.is_empty() { list.add(word) }
-      word.clear()
-      can_be_punched = true
-    } else if letters.get(unicode.upper("{char}")) is some(letter) {
-      word.push(letter)
+  (keys, has_words) = keys_of(spell(text, letters))
+  WordList { roles, keys, has_words }
+}
+
+// A spelling has a byte for each character, which is a Letter or one of these.
+const not_a_letter: u8 = 0
+const foreign_letter: u8 = 255
+
+// Spells the text in its own memory, and pads it so that 64 bytes can be read from any letter.
+fn spell(take text: Text, letters: Map<Text, Letter>) -> List<u8> {
+  ascii = List.filled_by(128, byte => spell_char(Char(u8(byte)), letters))
+  var others = Map<Char, u8>(), bytes = text.into_bytes(), at: Size = 0, size: Size = 0
+  while at < bytes.size {
+    if bytes[at] < 128 {
+      bytes[size] = ascii[bytes[at]]
+      at += 1
     } else {
-      can_be_punched = false
-    }
-  }
-
-  list
-}
-
-fn WordList.add(edit self, word: [Letter]) {
-  var node: Size = 0
-  for letter in word {
-    if @nodes[node].children[letter] == 0 {
-      @nodes[node].children[letter] = u32(@nodes.size)
-      @nodes.push(Node {})
+      (char, char_size) = bytes.decode_char(at) else panic("the rest of the text is still UTF-8")
+      bytes[size] = others.get_or_insert_by(char, () => spell_char(char, letters))
+      at += char_size
     }
 
-    node = @nodes[node].children[letter]
+    size += 1
   }
 
-  @nodes[node].ends_word = true
+  bytes.truncate(size)
+  bytes.reserve_exact(64)
+  bytes.grow_by(64, not_a_letter)
+  bytes
 }
 
-pub fn WordList.is_empty(self) -> Bool { @nodes.size == 1 }
+fn spell_char(char: Char, letters: Map<Text, Letter>) -> u8 {
+  if not unicode.is_letter(char) { return not_a_letter }
+  letters.get(unicode.upper("{char}")) else foreign_letter
+}
+
+// Returns the keys of the spelling's words, and whether there are any.
+simd fn keys_of(spelling: [u8]) -> (KeySet, Bool) {
+  var key_count: Size = 0
+  each_batch(
+    spelling,
+    words => for (_, size) in words {
+      key_count += 1 + max(size - first_piece_size + later_piece_size, 0) / later_piece_size
+    },
+  )
+
+  var keys = KeySet(key_count)
+  each_batch(spelling, words => {
+    for (start, size) in words {
+      keys.prefetch(key_of(spelling[start..start + first_piece_size], min(size, first_piece_size)))
+    }
+
+    for (start, size) in words {
+      var at = start, room: Size = first_piece_size, key: u64 = 0
+      loop {
+        count = min(start + size - at, room)
+        slot = keys.add(key | key_of(spelling[at..at + first_piece_size], count))
+        if count < room { break }
+        (at, room, key) = (at + count, later_piece_size, key_after(slot))
+      }
+    }
+  })
+
+  (keys, key_count > 0)
+}
+
+// Visits the start and size of each word that has no foreign letter, a few dozen words at a time.
+inline fn each_batch(spelling: [u8], visit: fn([(Size, Size)])) {
+  has_foreign = spelling.has(foreign_letter)
+  var batch = List<(Size, Size)>(), start: Size = 0
+  for at in 0..spelling.size - 63 by 64 {
+    var ends = masks.bitmask_x64(k => spelling[at + k] == not_a_letter)
+    while ends != 0 {
+      end = at + masks.first_set_bit(ends)
+      ends = masks.clear_first_set_bit(ends)
+      if end > start and not (has_foreign and spelling[start..end].has(foreign_letter)) {
+        batch.push((start, end - start))
+      }
+
+      start = end + 1
+    }
+
+    if batch.size >= 32 or at + 128 > spelling.size {
+      visit(batch)
+      batch.clear()
+    }
+  }
+}
+
+pub fn WordList.is_empty(self) -> Bool { not @has_words }
 
 // Returns the first row from `start` on that can't be part of a word, or else the number of rows.
 pub fn WordList.word_end(self, rows: [u8], start: Size) -> Size {
@@ -74,21 +160,26 @@ pub fn WordList.word_end(self, rows: [u8], start: Size) -> Size {
 
 pub type Lookup = listed(letter_count: Size) | unlisted | no_letters
 
-// Reads the rows in letters, as one word. Silent rows are passed over.
+// Reads the rows in letters, as one word. Silent rows are passed over. It stops at the first piece
+// that no word has, since the search asks about every ending of a long run of figures.
 pub fn WordList.look_up(self, rows: [u8]) -> Lookup {
-  var node: Size = 0, letter_count: Size = 0
+  var key: u64 = 0, count: Size = 0, room: Size = first_piece_size, letter_count: Size = 0
   for row in rows {
     match @roles[row] {
       :silent => {}
       :separator => return :unlisted
       :letter(letter) => {
-        node = @nodes[node].children[letter]
-        if node == 0 { return :unlisted }
+        key |= u64(letter) << (count * letter_bits)
+        count += 1
         letter_count += 1
+        if count == room {
+          slot = @keys.find(key) else return :unlisted
+          (key, count, room) = (key_after(slot), 0, later_piece_size)
+        }
       }
     }
   }
 
   if letter_count == 0 { return :no_letters }
-  if @nodes[node].ends_word { :listed(letter_count) } else { :unlisted }
+  if @keys.has(key) { :listed(letter_count) } else { :unlisted }
 }

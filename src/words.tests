@@ -42,3 +42,18 @@ test "agrees with a plain list" (words: List<List<Initial>>, word: List<Initial>
     expect look_up(spelled(wanted), list) == expected
   }
 }
+
+test "a long word is listed only if it's whole, wherever its pieces end" {
+  alphabet = "QWERTYUIOPASDFGHJKLZXCVBNM"
+  size = each(1..26)
+  words = WordList("{alphabet[..size]} é {alphabet[1..]}", table_of(:ita2))
+  for end in 1..=26 {
+    expect (words.look_up(punch(alphabet[..end])) == :listed(end)) == (end == size)
+  }
+}
+
+test "the start of one long word and the end of another aren't a word" {
+  list = "ABCDEFGHIJKLMN BBCDEFGHIJKLOP"
+  expect look_up(each("ABCDEFGHIJKLMN", "BBCDEFGHIJKLOP"), list) == :listed(14)
+  expect look_up(each("ABCDEFGHIJKLOP", "BBCDEFGHIJKLMN", "MN"), list) == :unlisted
+}
