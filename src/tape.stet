@@ -21,13 +21,13 @@ pub data Span { start: Size, end: Size } where start <= end
 
 pub type Tape {
   pub readonly size: Size,
-  pub readonly rows: List<u8>,  // Padded with blank rows to a whole number of blocks.
+  pub readonly rows: List<u8>,  // Padded with blank rows to a whole number of blocks, and one more.
   pub readonly blocks: List<Block>,
 } where size <= rows.size and rows.size == blocks.size * block_size
 
 pub fn Tape.new(take rows: List<u8>, table: CodeTable) -> Tape {
   size = rows.size
-  rows.grow_to(size.round_up(block_size), blank_row)
+  rows.grow_to(size.round_up(block_size) + block_size, blank_row)
   blocks = classify(rows, table)
   Tape { size, rows, blocks }
 }
@@ -55,7 +55,7 @@ simd fn classify(rows: [u8], table: CodeTable) -> List<Block> {
   blocks
 }
 
-inline fn rows_equal_to(block: [u8], row: u8) -> u64 {
+pub inline fn rows_equal_to(block: [u8], row: u8) -> u64 {
   require block.size == block_size
 
   masks.bitmask_x64(k => block[k] == row)
@@ -64,7 +64,7 @@ inline fn rows_equal_to(block: [u8], row: u8) -> u64 {
 // Returns the rows after which the machine is in figures. A shift state travels like the carry of a
 // sum: a figures shift starts one, a letters shift stops it, and any other row passes it on. So one
 // addition spreads the state over the whole block.
-inline fn spread_shifts(to_letters: u64, to_figures: u64, starts_in_figures: Bool) -> u64 {
+pub inline fn spread_shifts(to_letters: u64, to_figures: u64, starts_in_figures: Bool) -> u64 {
   claim if (to_letters & to_figures) == 0 {
     every k in 0..64 {
       has_bit(result, k)
@@ -125,6 +125,6 @@ pub inline fn Span.mask_in(self, block_index: Size) -> u64 {
   first_bits(@end - first_row) & ~first_bits(@start - first_row)
 }
 
-inline fn first_bits(count: Int) -> u64 {
+pub inline fn first_bits(count: Int) -> u64 {
   if count <= 0 { 0 } else if count >= 64 { u64.max_value() } else { (u64(1) << count) - 1 }
 }

@@ -1,69 +1,141 @@
 // The literal transcript: what a teleprinter would print for the rows, with nothing mended.
 import masks
-import ./code { CodeTable, Shift }
-import ./tape { Span, Tape, block_size }
+import ./code { CodeTable, Shift, max_row }
+import ./packing { Line }
+import ./page { Page }
+import ./tape { Span, Tape, block_size, first_bits, rows_equal_to, spread_shifts }
 
-// The code table in a form that vector shuffles can read, with one byte for each row.
-pub type Printer { pub readonly table: CodeTable, in_letters: [u8; 32], in_figures: [u8; 32] }
+// The code table in a form that vectors can use. A *slot* is a row in letters, 32 more than a row
+// in figures, or `unreadable_slot`.
+pub type Printer {
+  pub readonly table: CodeTable,
+  bytes: Line,                             // Each readable slot's text, if it's one byte.
+  texts: List<Text>,                       // Each slot's text.
+  starts: [[u8; start_size]; slot_count],  // The same, cut or padded to one size.
+  sizes: [u8; slot_count],                 // How much of each start is text.
+  has_huge_text: Bool,                     // Some text is longer than its start.
+}
+
+const unreadable_slot = 64
+const slot_count = 65
+const start_size = 16
 
 // These stand for a glyph that isn't exactly one byte. No glyph of one byte has either value.
 const no_text: u8 = 0
 const long_text: u8 = 255
 
 pub fn Printer.new(table: CodeTable) -> Printer {
-  Printer { table, in_letters: column(table, :letters), in_figures: column(table, :figures) }
-}
+  texts = List.filled_by(slot_count, slot => {
+    row = if slot == unreadable_slot { max_row + 1 } else { u8(slot % 32) }
+    copy table.glyph(row, if slot < 32 { :letters } else { :figures }).text
+  })
 
-fn column(table: CodeTable, shift: Shift) -> [u8; 32] {
-  var bytes = [no_text; 32]
-  for row in 0..32 {
-    bytes[row] = match table.glyph(u8(row), shift).text.bytes {
+  var bytes: Line = [no_text; 64]
+  for slot in 0..64 {
+    bytes[slot] = match texts[slot].bytes {
       [] => no_text
       [byte] => byte
       else => long_text
     }
   }
 
-  bytes
+  var starts = [[u8(0); start_size]; slot_count], sizes = [u8(0); slot_count]
+  for slot, text in texts {
+    start = text.bytes.first_items(start_size)
+    starts[slot][..start.size].copy_from(start)
+    sizes[slot] = u8(start.size)
+  }
+
+  has_huge_text = texts.any(text => text.size > start_size)
+  Printer { table, bytes, texts, starts, sizes, has_huge_text }
 }
 
-// Adds the text of the span's rows to `out`.
-pub simd fn Printer.transcribe(self, tape: Tape, span: Span, edit out: List<u8>) {
+// Adds the text of the span's rows to `out`, for a machine that's in `shift` before the first.
+pub simd fn Printer.transcribe(self, tape: Tape, span: Span, shift: Shift, edit out: Page) {
   require span.end <= tape.size
 
-  for index in span.block_start()..span.block_end() {
-    rows = tape.rows[index * block_size..(index + 1) * block_size]
-    block = tape.blocks[index]
-    line = @look_up(rows, block.figures)
-
-    // Runs of one-byte glyphs are copied whole, and rows that print nothing are never visited.
-    wanted = span.mask_in(index)
-    long = wanted & (block.unreadable | masks.bitmask_x64(k => line[k] == long_text))
-    short = wanted & ~long & masks.bitmask_x64(k => line[k] != no_text)
-    var starts = long | (short & ~(short <<% 1))
-    while starts != 0 {
-      first = masks.first_set_bit(starts)
-      starts = masks.clear_first_set_bit(starts)
-      run_size = masks.first_set_bit(~(short >> first))
-      if run_size > 0 {
-        out.extend(line[first..first + run_size])
-      } else {
-        out.extend(@table.glyph(rows[first], tape.shift_at(index * block_size + first)).text)
-      }
-    }
+  var in_figures = shift is :figures
+  for at in span.start..span.end by block_size {
+    rows = tape.rows[at..at + block_size]
+    to_letters = rows_equal_to(rows, @table.letters_shift)
+    to_figures = rows_equal_to(rows, @table.figures_shift)
+    figures = spread_shifts(to_letters, to_figures, in_figures)
+    in_figures = (figures >> 63) == 1
+    @print_block(rows, figures, first_bits(span.end - at), edit out)
   }
 }
 
-// Returns each row's byte from the column of its shift. An unreadable row's byte means nothing.
-inline fn Printer.look_up(self, rows: [u8], figures: u64) -> [u8; block_size] {
+// Every glyph is first packed as one byte. Each long one is then written over its byte, and
+// followed by the rest of the block again.
+inline fn Printer.print_block(self, rows: [u8], figures: u64, wanted: u64, edit out: Page) {
   require rows.size == block_size
 
-  in_letters = @in_letters
-  in_figures = @in_figures
-  var line = [no_text; block_size]
-  for k in 0..block_size {
-    row = Int(rows[k] & 31)
-    line[k] = if ((figures >> k) & 1) == 1 { in_figures[row] } else { in_letters[row] }
+  line = @look_up(rows, figures)
+  prints = wanted & masks.bitmask_x64(k => line[k] != no_text)
+  var long = wanted & masks.bitmask_x64(k => line[k] == long_text)
+  packed = packing.pack(line, wanted)
+
+  // Prose often has one long glyph in a block, such as £, so that case takes no branch. If there's
+  // none, the last row's glyph is written past the end.
+  if masks.clear_first_set_bit(long) == 0 and not @has_huge_text {
+    lane = masks.first_set_bit(long | (u64(1) << 63))
+    slot = slot_of(rows, figures, lane)
+    before = (prints & ~long & (long -% 1)).count_ones()
+    rest = after(packed, before + 1)
+    out.write(2 * block_size + start_size, (edit room) => {
+      room[..block_size].copy_from(packed)
+      room[before..before + start_size].copy_from(@starts[slot])
+      resume = before + Int(min(@sizes[slot], start_size))
+      room[resume..resume + block_size].copy_from(rest)
+      prints.count_ones() + Int(long != 0) * (resume - before - 1)
+    })
+
+    return
+  }
+
+  var done: Size = 0
+  loop {
+    before = (prints & ~long & (long -% 1)).count_ones()
+    rest = after(packed, done)
+    out.write(block_size, (edit room) => {
+      room.copy_from(rest)
+      before - done
+    })
+
+    if long == 0 { return }
+    out.add(@texts[slot_of(rows, figures, masks.first_set_bit(long))])
+    long = masks.clear_first_set_bit(long)
+    done = before + 1
+  }
+}
+
+inline fn after(line: Line, count: Size) -> Line {
+  var rest: Line = [0; 64]
+  for k in 0..64 { rest[k] = line[Int((u8(k) +% u8.wrap(count)) & 63)] }
+  rest
+}
+
+inline fn slot_of(rows: [u8], figures: u64, lane: Size) -> Size {
+  require lane < block_size, rows.size == block_size
+
+  readable = Int(rows[lane]) + 32 * Int((figures >> lane) & 1)
+  if rows[lane] > max_row { unreadable_slot } else { readable }
+}
+
+// Returns each row's byte from the column of its shift.
+inline fn Printer.look_up(self, rows: [u8], figures: u64) -> Line {
+  require rows.size == block_size
+
+  bytes = @bytes
+  var slots: Line = [0; 64], line: Line = [0; 64]
+  for k in 0..64 {
+    // Testing the mask by its bytes makes this one instruction.
+    is_in_figures = (figures.le_bytes()[k / 8] & (u8(1) << (k % 8))) != 0
+    slots[k] = if is_in_figures { rows[k] | 32 } else { rows[k] }
+  }
+
+  for k in 0..64 {
+    line[k] = if rows[k] > max_row { long_text } else { bytes[Int(slots[k] & 63)] }
   }
 
   line

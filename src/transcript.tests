@@ -1,10 +1,12 @@
+import ./code
 import ./fixtures { Dialect, Piece, punch, rows_of, table_of }
 import ./plain
 
 fn transcript_of(rows: [u8], table: CodeTable, span: Span) -> Text {
-  var out = List<u8>()
-  Printer(table).transcribe(Tape(rows, table), span, edit out)
-  out.into_text() else panic("a transcript is UTF-8")
+  var out = Page()
+  shift = plain.shifts(rows[..span.start], table).last() else :letters
+  Printer(table).transcribe(Tape(rows, table), span, shift, edit out)
+  out.text().utf8() else panic("a transcript is UTF-8")
 }
 
 fn transcript(rows: [u8], dialect: Dialect = :ita2) -> Text {
@@ -46,4 +48,11 @@ test "every byte, in each shift, at the edges of a block" {
     for at in [1, 31, 32, 63, 64, 129] { rows[at] = u8(byte) }
     expect transcript(rows, dialect) == plain.decode(rows, table)
   }
+}
+
+test "a glyph can be of any length" {
+  name = "<{"X".repeat(each(1, 13, 14, 15, 30, 200))}>"
+  table = code.parse(fixtures.ita2_text().replace("<BELL>", name))
+  rows = punch(each("[J", "A [J 1", "[JJ1J", "[" + "J".repeat(130)).replace("J", "^J"))
+  expect transcript_of(rows, table, Span { start: 0, end: rows.size }) == plain.decode(rows, table)
 }
