@@ -1,6 +1,8 @@
 // Tells figures that someone meant, such as £12.50 or (3/4), from words that were read in the
 // wrong shift, such as 5£3. A *group* is a run of figures between spaces.
-import ./code { CodeTable, Glyph }
+import masks
+import ./code { CodeTable, Glyph, blank_row, max_row }
+import ./tape { Tape, block_size }
 
 pub type Class = digit | opener | joiner | dash | mark | silent | space
 
@@ -60,4 +62,45 @@ pub fn Figures.group_from(self, rows: [u8], start: Size) -> Group {
   }
 
   Group { end, is_garbled: shape is :garbled }
+}
+
+// Finds garbled groups with vectors. Unless a group has a silent row, it's garbled just if some
+// three rows that end in it match one of these patterns. A shift counts as a space.
+const patterns: List<[List<Class>; 3]> = [
+  [marks, marks, marks + [:digit]],
+  [[:space], [:joiner, :mark], [:digit]],
+  [[:digit], [:opener, :mark], [:digit]],
+  [[:silent], Class.all, Class.all],  // This one isn't garbled, but the others can't see past it.
+]
+
+const marks: List<Class> = [:opener, :joiner, :dash, :mark]
+
+// For each of the three places, each row has a bit for each pattern that allows it there.
+pub type Sieve { places: [[u8; 32]; 3] }
+
+pub fn Sieve.new(table: CodeTable) -> Sieve {
+  var places = [[u8(0); 32]; 3]
+  for row in blank_row..=max_row {
+    is_shift = row == table.letters_shift or row == table.figures_shift
+    class: Class = if is_shift { :space } else { class_of(table.glyph(row, :figures)) }
+    for bit, pattern in patterns {
+      for place in 0..3 {
+        if pattern[place].has(class) { places[place][row] |= u8(1) << bit }
+      }
+    }
+  }
+
+  Sieve { places }
+}
+
+// Returns the rows of the block at `start` where a pattern begins, if they're read in figures. The
+// answer means nothing for a pattern that has an unreadable row.
+pub inline fn Sieve.suspects(self, tape: Tape, start: Size) -> u64 {
+  require start <= tape.size
+
+  rows = tape.rows[start..start + block_size + 2]
+  (first, second, third) = (@places[0], @places[1], @places[2])
+  masks.bitmask_x64(k => {
+    (first[rows[k] & 31] & second[rows[k + 1] & 31] & third[rows[k + 2] & 31]) != 0
+  })
 }

@@ -27,3 +27,13 @@ test "every short group agrees with the plain rule" {
     expect is_garbled(group) == not plain_score.is_plausible(plain_score.text_in(group, :figures))
   }
 }
+
+test "the sieve finds just the short groups that are garbled or have a silent row" {
+  sieve = Sieve(table_of(:ita2))
+  rows: [u8; 7] = [1, 15, 28, 3, 25, 0, 4]  // The same, and a space.
+  for number in 0..7.pow(5) {
+    passage = List.filled_by(5, place => rows[number / 7.pow(place) % 7])
+    is_suspect = (sieve.suspects(Tape(concat([[27], passage, [31]])), 0) & 0b11_1111) != 0
+    expect is_suspect == (passage.has(0) or passage.split(4).any(group => is_garbled(group)))
+  }
+}

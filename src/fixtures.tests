@@ -1,6 +1,8 @@
 // Code tables and tapes that the tests share.
 import sim
 import ./code { CodeTable, Shift }
+import ./messages { LeaderSize, Message, Splitter }
+import ./tape { Tape }
 
 const ita2_file: [u8] = embed "../samples/ita2.txt"
 
@@ -165,4 +167,17 @@ pub fn any_table() -> CodeTable {
   })
 
   code.parse(lines.join("\n")) catch e { panic("{e}") }
+}
+
+// Without a leader's size, all of the punched rows make one message.
+pub fn messages_of(
+  rows: [u8],
+  table: CodeTable,
+  leader_size: LeaderSize = 1 << 40,
+) -> List<Message> {
+  tape = Tape(rows)
+  splitter = Splitter(table, leader_size)
+  var position = splitter.start(tape), found = List<Message>()
+  while splitter.advance(tape, edit position) { found.push(position.message) }
+  found
 }

@@ -9,7 +9,7 @@ import ./code { CodeTable }
 import ./messages { LeaderSize }
 import ./report { Reporter }
 import ./score { Scorer }
-import ./tape { Tape }
+import ./tape { Tape, unreadable_rows }
 
 // Transcribes five-hole paper tapes, and proposes where a letters shift was lost.
 data Options {
@@ -42,7 +42,7 @@ fn main() -> u8 {
 
   reporter = Reporter(table, scorer, options.leader)
   for file in options.tapes {
-    tape_code = print_tape(file, table, reporter) catch e {
+    tape_code = print_tape(file, reporter) catch e {
       return complain(exit_output_lost, "the output is incomplete: {e.unquoted()}")
     }
 
@@ -74,14 +74,17 @@ fn read_scorer(word_list: cli.File?, table: CodeTable) -> Scorer? fails BadInput
 }
 
 // Returns the exit code that this tape calls for. It fails only if output is lost.
-fn print_tape(file: cli.File, table: CodeTable, reporter: Reporter) -> u8 {
+fn print_tape(file: cli.File, reporter: Reporter) -> u8 {
   rows = io.read(file.path()) catch e { return complain(exit_bad_input, e.unquoted()) }
-  tape = Tape(rows, table)
-  io.with_stdout(add => reporter.write(printf.replace_control_chars(file.text()), tape, add))
+  tape = Tape(rows)
+  var is_damaged = false
+  io.with_stdout(add => {
+    is_damaged = reporter.write(printf.replace_control_chars(file.text()), tape, add)
+  })
 
-  first = tape.find(0, tape.size, block => block.unreadable)
-  if first == tape.size { return 0 }
-  count = tape.count(tape.whole(), block => block.unreadable).with_noun("row has", "rows have")
+  if not is_damaged { return 0 }
+  first = tape.find(0, unreadable_rows)
+  count = tape.count(tape.whole(), unreadable_rows).with_noun("row has", "rows have")
   complain(exit_damaged, "{file.text()}: {count} more than five holes, starting at row {first + 1}")
 }
 

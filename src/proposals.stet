@@ -1,5 +1,6 @@
 // Proposes the letters shifts that a message seems to have lost.
 import ./code { CodeTable, max_row }
+import ./messages { Message }
 import ./score { Scorer }
 import ./search
 import ./tape { Span, Tape }
@@ -16,19 +17,21 @@ pub type Proposal {
   claim @proposed_score > @literal_score
 
 // Returns the proposals in order. There's at most one for each passage.
-pub fn in_message(tape: Tape, message: Span, scorer: Scorer) -> List<Proposal> {
-  require message.end <= tape.size
+pub fn in_message(tape: Tape, message: Message, scorer: Scorer) -> List<Proposal> {
+  require message.span.end <= tape.size
   claim every proposal in result {
-    message.start <= proposal.passage.start
-      and proposal.passage.end <= message.end
+    message.span.start <= proposal.passage.start
+      and proposal.passage.end <= message.span.end
       and has_true_scores(proposal, tape.rows, scorer)
   }
 
-  var proposals = List<Proposal>(), at = message.start
+  var proposals = List<Proposal>(), at = message.span.start
   loop {
-    start = tape.find(at, message.end, block => block.figures & ~block.shifts)
-    if start == message.end { return proposals }
-    at = tape.find(start + 1, message.end, block => block.shifts)
+    // A shift has to turn some garbled figures into letters, so most passages are never visited.
+    suspect = message.find(at, block => block.suspects)
+    if suspect == message.span.end { return proposals }
+    start = message.after_last_shift(suspect + 1)
+    at = message.find(suspect + 1, block => block.shifts)
     if for_passage(tape.rows, Span { start, end: at }, scorer) is some(proposal) {
       proposals.push(proposal)
     }

@@ -1,4 +1,4 @@
-import ./fixtures { Phrase, passage_of, punch, table_of, word_list }
+import ./fixtures { Phrase, messages_of, passage_of, punch, table_of, word_list }
 import ./plain
 import ./plain_score
 
@@ -6,8 +6,7 @@ const ita2 = table_of(:ita2)
 const scorer = Scorer(word_list, ita2)
 
 fn proposals_for(rows: [u8]) -> List<Proposal> {
-  tape = Tape(rows, ita2)
-  in_message(tape, tape.whole(), scorer)
+  messages_of(rows, ita2).flat_map(message => in_message(Tape(rows), message, scorer))
 }
 
 fn with_shift(rows: [u8], before: Size) -> List<u8> {
@@ -39,10 +38,12 @@ test "each passage gets its own proposal" {
 }
 
 test "a passage stays inside its message" {
-  tape = Tape(punch("1 ^THE___COACH"), ita2)
-  expect in_message(tape, Span { start: 0, end: 6 }, scorer).map(proposal => proposal.passage)
+  rows = punch("1 ^THE___COACH")
+  tape = Tape(rows)
+  found = messages_of(rows, ita2, 3)
+  expect in_message(tape, found[0], scorer).map(proposal => proposal.passage)
     == [Span { start: 1, end: 6 }]
-  expect in_message(tape, Span { start: 9, end: 14 }, scorer).map(proposal => proposal.row) == [9]
+  expect in_message(tape, found[1], scorer).map(proposal => proposal.row) == [9]
 }
 
 test "splicing in a proposed shift changes that row first, and improves the score" (
@@ -71,7 +72,7 @@ test "a table of numbers never gets a proposal" (numbers: List<(u8, u16)>) {
 }
 
 fn misread_rows(rows: [u8]) -> List<Size?> {
-  tape = Tape(rows, ita2)
+  tape = Tape(rows)
   proposals_for(rows).map(proposal => proposal.misread_row(tape, tape.whole(), ita2))
 }
 

@@ -1,44 +1,51 @@
 // The report on a tape. Each message has a heading, its literal transcript and then its proposals.
 import ./code { CodeTable }
-import ./messages { LeaderSize }
+import ./messages { LeaderSize, Splitter }
 import ./page { Page }
 import ./proposals { Proposal }
 import ./score { Scorer }
-import ./tape { Span, Tape }
+import ./tape { Span, Tape, rows_equal_to }
 import ./transcript { Printer }
 
 // With no scorer, nothing is proposed.
-pub type Reporter { printer: Printer, scorer: Scorer?, leader_size: LeaderSize }
+pub type Reporter { printer: Printer, scorer: Scorer?, splitter: Splitter }
 
 pub fn Reporter.new(table: CodeTable, take scorer: Scorer?, leader_size: LeaderSize) -> Reporter {
-  Reporter { printer: Printer(table), scorer, leader_size }
+  Reporter { printer: Printer(table), scorer, splitter: Splitter(table, leader_size) }
 }
 
-// Passes the report to `add`, a message at a time.
-pub fn Reporter.write<E>(self, name: Str, tape: Tape, add: fn([u8]) fails E) {
-  found = messages.split(tape, @leader_size)
-  if found.is_empty() { add("== {name}, no messages\n\n") }
-
-  var out = Page()
-  for index, message in found {
+// Passes the report to `add`, a message at a time. Returns whether any row is unreadable.
+pub fn Reporter.write<E>(self, name: Str, tape: Tape, add: fn([u8]) fails E) -> Bool {
+  var out = Page(), position = @splitter.start(tape), count = 0
+  while @splitter.advance(tape, edit position) {
+    message = position.message
+    count += 1
     out.clear()
-    out.add("== {name}, message {index + 1}, rows {message.start + 1}-{message.end}")
-    erased = tape.count(message, block => block.erased)
+    out.add("== {name}, message {count}, rows {message.span.start + 1}-{message.span.end}")
+    erased = @count_erased(tape, message.span)
     if erased > 0 { out.add(", {erased} punched out") }
     out.add("\n")
 
-    @printer.transcribe(tape, message, tape.shift_at(message.start), edit out)
+    @printer.transcribe(tape, message, edit out)
     if not out.text().ends_with("\n") { out.add("\n") }
     out.add("\n")
 
     if @scorer is some(scorer) {
       for proposal in proposals.in_message(tape, message, scorer) {
-        @add_proposal(proposal, tape, message, edit out)
+        @add_proposal(proposal, tape, message.span, edit out)
       }
     }
 
     add(out.text())
   }
+
+  if count == 0 { add("== {name}, no messages\n\n") }
+  position.has_unreadable
+}
+
+simd fn Reporter.count_erased(self, tape: Tape, message: Span) -> Int {
+  erase = @printer.table.erase else return 0
+  tape.count(message, block => rows_equal_to(block, erase))
 }
 
 fn Reporter.add_proposal(self, proposal: Proposal, tape: Tape, message: Span, edit out: Page) {
@@ -51,9 +58,8 @@ fn Reporter.add_proposal(self, proposal: Proposal, tape: Tape, message: Span, ed
   }
 
   var literal = Page(), proposed = Page()
-  @printer.transcribe(tape, proposal.passage, :figures, edit literal)
-  @printer.transcribe(tape, Span { start, end: proposal.row }, :figures, edit proposed)
-  @printer.transcribe(tape, Span { start: proposal.row, end }, :letters, edit proposed)
+  @printer.read_passage(tape, proposal.passage, end, edit literal)
+  @printer.read_passage(tape, proposal.passage, proposal.row, edit proposed)
 
   add_reading("   literal:  ", literal.text(), edit out)
   add_reading("   proposed: ", proposed.text(), edit out)

@@ -8,7 +8,9 @@ const demo_words: [u8] = embed "../samples/words.txt"
 fn expect_plain_report(rows: [u8], table: CodeTable, words: Str, leader_size: LeaderSize = 10) {
   scorer = Scorer(words, table)
   var out = List<u8>()
-  Reporter(table, scorer, leader_size).write("a", Tape(rows, table), piece => out.extend(piece))
+  reporter = Reporter(table, scorer, leader_size)
+  is_damaged = reporter.write("a", Tape(rows), piece => out.extend(piece))
+  expect is_damaged == rows.any(row => row > 31)
   expect out.utf8() == plain_report.report(rows, table, scorer, leader_size)
 }
 

@@ -1,9 +1,10 @@
 // The literal transcript: what a teleprinter would print for the rows, with nothing mended.
 import masks
-import ./code { CodeTable, Shift, max_row }
+import ./code { CodeTable, max_row }
+import ./messages { Message }
 import ./packing { Line }
 import ./page { Page }
-import ./tape { Span, Tape, block_size, first_bits, rows_equal_to, spread_shifts }
+import ./tape { Span, Tape, block_size, first_bits }
 
 // The code table in a form that vectors can use. A *slot* is a row in letters, 32 more than a row
 // in figures, or `unreadable_slot`.
@@ -50,18 +51,26 @@ pub fn Printer.new(table: CodeTable) -> Printer {
   Printer { table, bytes, texts, starts, sizes, has_huge_text }
 }
 
-// Adds the text of the span's rows to `out`, for a machine that's in `shift` before the first.
-pub simd fn Printer.transcribe(self, tape: Tape, span: Span, shift: Shift, edit out: Page) {
+// Adds the message's text to `out`.
+pub simd fn Printer.transcribe(self, tape: Tape, message: Message, edit out: Page) {
+  @print(tape, message.span, edit out, index => message.blocks[index].figures)
+}
+
+// Adds a passage's text to `out`, in figures before the row `shift_at` and in letters from there
+// on.
+pub simd fn Printer.read_passage(self, tape: Tape, passage: Span, shift_at: Size, edit out: Page) {
+  @print(tape, passage, edit out, index => {
+    first_bits(max(shift_at - passage.start - index * block_size, 0))
+  })
+}
+
+// `figures` gives the rows that are in figures, for each of the span's blocks.
+inline fn Printer.print(self, tape: Tape, span: Span, edit out: Page, figures: fn(Size) -> u64) {
   require span.end <= tape.size
 
-  var in_figures = shift is :figures
-  for at in span.start..span.end by block_size {
-    rows = tape.rows[at..at + block_size]
-    to_letters = rows_equal_to(rows, @table.letters_shift)
-    to_figures = rows_equal_to(rows, @table.figures_shift)
-    figures = spread_shifts(to_letters, to_figures, in_figures)
-    in_figures = (figures >> 63) == 1
-    @print_block(rows, figures, first_bits(span.end - at), edit out)
+  for index in 0..(span.end - span.start).ceil_div(block_size) {
+    at = span.start + index * block_size
+    @print_block(tape.block(at), figures(index), first_bits(span.end - at), edit out)
   }
 }
 

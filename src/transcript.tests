@@ -1,16 +1,18 @@
 import ./code
-import ./fixtures { Dialect, Piece, punch, rows_of, table_of }
+import ./fixtures { Dialect, Piece, messages_of, punch, rows_of, table_of }
 import ./plain
 
-fn transcript_of(rows: [u8], table: CodeTable, span: Span) -> Text {
+fn transcript_of(rows: [u8], table: CodeTable) -> Text {
   var out = Page()
-  shift = plain.shifts(rows[..span.start], table).last() else :letters
-  Printer(table).transcribe(Tape(rows, table), span, shift, edit out)
+  for message in messages_of(rows, table) {
+    Printer(table).transcribe(Tape(rows), message, edit out)
+  }
+
   out.text().utf8() else panic("a transcript is UTF-8")
 }
 
 fn transcript(rows: [u8], dialect: Dialect = :ita2) -> Text {
-  transcript_of(rows, table_of(dialect), Span { start: 0, end: rows.size })
+  transcript_of(rows, table_of(dialect))
 }
 
 test "tapes that were decoded by hand" {
@@ -30,13 +32,25 @@ test "the transcript is the plain decoder's" (dialect: Dialect, pieces: List<Pie
   expect transcript(rows, dialect) == plain.decode(rows, table_of(dialect))
 }
 
-test "so is that of any span" (dialect: Dialect, pieces: List<Piece>, a: u16, b: u16) {
+test "any span can be read with a shift at any row" (
+  dialect: Dialect,
+  pieces: List<Piece>,
+  a: u16,
+  b: u16,
+  c: u16,
+) {
   table = table_of(dialect)
   rows = rows_of(pieces, table)
   start = Int(a) % (rows.size + 1)
   end = start + Int(b) % (rows.size - start + 1)
-  expect transcript_of(rows, table, Span { start, end })
-    == plain.row_texts(rows, table)[start..end].join("")
+  shift_at = start + Int(c) % (end - start + 1)
+  var out = Page(), expected = ""
+  Printer(table).read_passage(Tape(rows), Span { start, end }, shift_at, edit out)
+  for at in start..end {
+    expected.add(table.glyph(rows[at], if at < shift_at { :figures } else { :letters }).text)
+  }
+
+  expect out.text().utf8() == expected
 }
 
 test "every byte, in each shift, at the edges of a block" {
@@ -54,5 +68,5 @@ test "a glyph can be of any length" {
   name = "<{"X".repeat(each(1, 13, 14, 15, 30, 200))}>"
   table = code.parse(fixtures.ita2_text().replace("<BELL>", name))
   rows = punch(each("[J", "A [J 1", "[JJ1J", "[" + "J".repeat(130)).replace("J", "^J"))
-  expect transcript_of(rows, table, Span { start: 0, end: rows.size }) == plain.decode(rows, table)
+  expect transcript_of(rows, table) == plain.decode(rows, table)
 }
