@@ -1,6 +1,7 @@
 // Proposes the letters shifts that a message seems to have lost.
 import ./code { CodeTable, max_row }
 import ./messages { Message }
+import ./quick_search { Finding, QuickSearch }
 import ./score { Scorer }
 import ./search
 import ./tape { Span, Tape }
@@ -16,14 +17,21 @@ pub type Proposal {
   claim @passage.start <= @row < @passage.end
   claim @proposed_score > @literal_score
 
+pub type Proposer { pub readonly scorer: Scorer, quick: QuickSearch }
+
+pub fn Proposer.new(take scorer: Scorer, table: CodeTable) -> Proposer {
+  quick = QuickSearch(table, scorer)
+  Proposer { scorer, quick }
+}
+
 // Returns the proposals in order. There's at most one for each passage.
-pub fn in_message(tape: Tape, message: Message, scorer: Scorer) -> List<Proposal> {
+pub fn Proposer.in_message(self, tape: Tape, message: Message) -> List<Proposal> {
   require message.span.end <= tape.size
   claim every proposal in result {
-    message.span.start <= proposal.passage.start
-      and proposal.passage.end <= message.span.end
-      and has_true_scores(proposal, tape.rows, scorer)
+    message.span.start <= proposal.passage.start and proposal.passage.end <= message.span.end
   }
+
+  tested claim every proposal in result { has_true_scores(proposal, tape.rows, @scorer) }
 
   var proposals = List<Proposal>(), at = message.span.start
   loop {
@@ -32,9 +40,7 @@ pub fn in_message(tape: Tape, message: Message, scorer: Scorer) -> List<Proposal
     if suspect == message.span.end { return proposals }
     start = message.after_last_shift(suspect + 1)
     at = message.find(suspect + 1, block => block.shifts)
-    if for_passage(tape.rows, Span { start, end: at }, scorer) is some(proposal) {
-      proposals.push(proposal)
-    }
+    if @for_passage(tape, Span { start, end: at }) is some(proposal) { proposals.push(proposal) }
   }
 }
 
@@ -46,19 +52,32 @@ spec fn has_true_scores(proposal: Proposal, tape_rows: [u8], scorer: Scorer) -> 
     and proposal.proposed_score == scorer.passage(tape_rows[start..end], proposal.row - start)
 }
 
-// The search only suggests a row. The passage is scored afresh here, with the shift and without.
-fn for_passage(tape_rows: [u8], passage: Span, scorer: Scorer) -> Proposal? {
-  require passage.end <= tape_rows.size
-  claim if result is some(proposal) {
-    proposal.passage == passage and has_true_scores(proposal, tape_rows, scorer)
+fn Proposer.for_passage(self, tape: Tape, passage: Span) -> Proposal? {
+  require passage.end <= tape.size
+  claim if result is some(proposal) { proposal.passage == passage }
+  tested claim if result is some(proposal) { has_true_scores(proposal, tape.rows, @scorer) }
+
+  Finding { row, literal_score, proposed_score } = match @quick.best_shift(tape, passage, @scorer) {
+    :found(finding) => finding
+    :nothing => return none
+    :not_ordinary => try search_by_rows(tape, passage, @scorer)
   }
 
-  rows = tape_rows[passage.start..passage.end]
-  shift_at = try search.best_shift(rows, scorer)
-  literal_score = scorer.passage(rows, rows.size)
-  proposed_score = scorer.passage(rows, shift_at)
   if proposed_score <= literal_score { return none }
-  Proposal { passage, row: passage.start + shift_at, literal_score, proposed_score }
+  Proposal { passage, row, literal_score, proposed_score }
+}
+
+// This search only suggests a row, so the passage is scored afresh, with the shift and without.
+fn search_by_rows(tape: Tape, passage: Span, scorer: Scorer) -> Finding? {
+  require passage.end <= tape.size
+
+  rows = tape.rows[passage.start..passage.end]
+  shift_at = try search.best_shift(rows, scorer)
+  Finding {
+    row: passage.start + shift_at,
+    literal_score: scorer.passage(rows, rows.size),
+    proposed_score: scorer.passage(rows, shift_at),
+  }
 }
 
 // The lost shift may still be on the tape, misread. Returns a row that comes just before the

@@ -2,16 +2,21 @@
 import ./code { CodeTable }
 import ./messages { LeaderSize, Splitter }
 import ./page { Page }
-import ./proposals { Proposal }
+import ./proposals { Proposal, Proposer }
 import ./score { Scorer }
 import ./tape { Span, Tape, rows_equal_to }
 import ./transcript { Printer }
 
-// With no scorer, nothing is proposed.
-pub type Reporter { printer: Printer, scorer: Scorer?, splitter: Splitter }
+pub type Reporter { printer: Printer, proposer: Proposer?, splitter: Splitter }
 
+// With no scorer, nothing is proposed.
 pub fn Reporter.new(table: CodeTable, take scorer: Scorer?, leader_size: LeaderSize) -> Reporter {
-  Reporter { printer: Printer(table), scorer, splitter: Splitter(table, leader_size) }
+  proposer: Proposer? = match take scorer {
+    some(given) => Proposer(given, table)
+    none => none
+  }
+
+  Reporter { printer: Printer(table), proposer, splitter: Splitter(table, leader_size) }
 }
 
 // Passes the report to `add`, a message at a time. Returns whether any row is unreadable.
@@ -30,8 +35,8 @@ pub fn Reporter.write<E>(self, name: Str, tape: Tape, add: fn([u8]) fails E) -> 
     if not out.text().ends_with("\n") { out.add("\n") }
     out.add("\n")
 
-    if @scorer is some(scorer) {
-      for proposal in proposals.in_message(tape, message, scorer) {
+    if @proposer is some(proposer) {
+      for proposal in proposer.in_message(tape, message) {
         @add_proposal(proposal, tape, message.span, edit out)
       }
     }

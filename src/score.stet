@@ -5,7 +5,7 @@ import ./words { WordList }
 
 // A listed word scores a point for each letter, and a plausible group of figures scores nothing.
 // The two penalties are equal, so a name that isn't listed is no reason for a shift, or against it.
-const unlisted_word_score = -2
+pub const unlisted_word_score = -2
 pub const garbled_group_score = -2
 
 pub type Scorer { pub readonly words: WordList, pub readonly figures: Figures }

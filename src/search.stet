@@ -5,7 +5,7 @@ import ./figures { Shape }
 import ./score { Scorer, garbled_group_score }
 
 // The letters after a shift have to score this much, so that a stray A or I isn't enough.
-const min_letters_score = 2
+pub const min_letters_score = 2
 
 data Candidate { at: Size, score: Int, letters_score: Int }
 

@@ -21,6 +21,7 @@ type Role = letter(Letter) | silent | separator
 const letter_bits = 5
 const first_piece_size = 12
 const later_piece_size = 5
+pub const max_short_word = first_piece_size - 1
 
 // The key of a later piece, before its letters are put in. No first piece has the top bit.
 fn key_after(slot: Size) -> u64 {
@@ -156,6 +157,20 @@ pub fn WordList.word_end(self, rows: [u8], start: Size) -> Size {
   }
 
   rows.size
+}
+
+// The row's number as a letter, if it is one.
+pub fn WordList.letter(self, row: u8) -> u8? {
+  if @roles[row] is :letter(letter) { letter } else { none }
+}
+
+// Is the word listed? All of its rows are letters. `spelling` has a byte for each of its first
+// letters, whose low five bits are that letter's number, and then anything.
+pub inline fn WordList.has(self, spelling: [u8], rows: [u8]) -> Bool {
+  require spelling.size == first_piece_size, rows.size > 0
+
+  if rows.size > max_short_word { return @look_up(rows) is :listed(_) }
+  @keys.has(key_of(spelling, rows.size))
 }
 
 pub type Lookup = listed(letter_count: Size) | unlisted | no_letters

@@ -1,0 +1,62 @@
+import sim
+import ./fixtures { Phrase, passage_of, punch, table_of, word_list }
+
+const long_words = "INTERNATIONAL UNDERSTANDING STANDING TELEGRAPHIST"
+const scorer = Scorer("{word_list} {long_words} M", table_of(:ita2))
+const quick = QuickSearch(table_of(:ita2), scorer)
+
+fn quick_outcome(rows: [u8]) -> Outcome {
+  quick.best_shift(Tape(concat([[27], rows])), Span { start: 1, end: 1 + rows.size }, scorer)
+}
+
+fn plain_outcome(rows: [u8]) -> Outcome {
+  at = search.best_shift(rows, scorer) else return :nothing
+  literal_score = scorer.in_figures(rows)
+  :found(Finding { row: 1 + at, literal_score, proposed_score: scorer.passage(rows, at) })
+}
+
+fn passage(typed: Str) -> List<u8> { punch(typed).filter(row => row != 27 and row != 31) }
+
+test "ordinary passages get the plain search's answer, wherever the blocks fall" {
+  typed = each(
+    "1200 THE COACH",
+    "1200COACH",
+    "1943 THE COACH",
+    ". THE COACH",
+    "1200= THE COACH",
+    "12 SMITH",
+    "59 59",
+    "12UNDERSTANDING",
+    "1 INTERNATIONAL TELEGRAPHIST 59 59",
+    "THE SMITH SMITH",
+    "",
+  )
+  for padding in 0..70 {
+    rows = passage("{" ".repeat(padding)}{typed}")
+    expect quick_outcome(rows) == plain_outcome(rows)
+  }
+}
+
+test "so does any run of words and figures" (size: u8) {
+  pieces = "{word_list} {long_words} SMITH 12 £3.50 . ) -".words().list()
+  rows = List
+    .filled_by(Int(size) % 40, _ => {
+      passage(sim.one_of(pieces))
+        + passage(sim.one_of(["", "", "1", "THE"]))
+        + passage(sim.one_of([" ", "\r\n"]))
+    })
+    .flatten()
+  expect quick_outcome(rows) == plain_outcome(rows)
+}
+
+test "any other passage gets that answer or none" (phrases: List<Phrase>) {
+  rows = passage_of(phrases)
+  outcome = quick_outcome(rows)
+  expect outcome is :not_ordinary or outcome == plain_outcome(rows)
+}
+
+test "a silent row, an unreadable one or a group that fills a block isn't ordinary" {
+  expect quick_outcome(each(passage("1 T_HE"), passage("1 THE") + [36], passage("Q".repeat(63))))
+    is :not_ordinary
+  expect quick_outcome(passage("Q".repeat(62))) is :nothing
+}
