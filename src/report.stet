@@ -1,13 +1,23 @@
 // The report on a tape. Each message has a heading, its literal transcript and then its proposals.
 import ./code { CodeTable }
-import ./messages { LeaderSize, Splitter }
+import ./messages { LeaderSize, Message, Splitter }
 import ./page { Page }
 import ./proposals { Proposal, Proposer }
 import ./score { Scorer }
 import ./tape { Span, Tape, rows_equal_to }
 import ./transcript { Printer }
 
-pub type Reporter { printer: Printer, proposer: Proposer?, splitter: Splitter }
+pub type Reporter {
+  table: CodeTable,
+  splitter: Splitter,
+  printer: Printer,
+  proposer: Proposer?,
+  passage_printer: Printer,  // It indents a passage's later lines to match its label.
+  holes: List<Text>,         // Each byte as the table would write it.
+}
+
+const literal_label = "   literal:  "
+const proposed_label = "   proposed: "
 
 // With no scorer, nothing is proposed.
 pub fn Reporter.new(table: CodeTable, take scorer: Scorer?, leader_size: LeaderSize) -> Reporter {
@@ -16,31 +26,26 @@ pub fn Reporter.new(table: CodeTable, take scorer: Scorer?, leader_size: LeaderS
     none => none
   }
 
-  Reporter { printer: Printer(table), proposer, splitter: Splitter(table, leader_size) }
+  Reporter {
+    table,
+    splitter: Splitter(table, leader_size),
+    printer: Printer(table),
+    proposer,
+    passage_printer: Printer(table, indent: literal_label.size),
+    holes: List.filled_by(256, byte => code.holes(u8(byte))),
+  }
 }
 
 // Passes the report to `add`, a message at a time. Returns whether any row is unreadable.
 pub fn Reporter.write<E>(self, name: Str, tape: Tape, add: fn([u8]) fails E) -> Bool {
+  heading_start = "== {name}, message "
   var out = Page(), position = @splitter.start(tape), count = 0
   while @splitter.advance(tape, edit position) {
-    message = position.message
     count += 1
     out.clear()
-    out.add("== {name}, message {count}, rows {message.span.start + 1}-{message.span.end}")
-    erased = @count_erased(tape, message.span)
-    if erased > 0 { out.add(", {erased} punched out") }
-    out.add("\n")
-
-    @printer.transcribe(tape, message, edit out)
-    if not out.text().ends_with("\n") { out.add("\n") }
-    out.add("\n")
-
-    if @proposer is some(proposer) {
-      for proposal in proposer.in_message(tape, message) {
-        @add_proposal(proposal, tape, message.span, edit out)
-      }
-    }
-
+    out.add(heading_start)
+    out.add_number(count)
+    @add_message(position.message, tape, edit out)
     add(out.text())
   }
 
@@ -48,32 +53,65 @@ pub fn Reporter.write<E>(self, name: Str, tape: Tape, add: fn([u8]) fails E) -> 
   position.has_unreadable
 }
 
-simd fn Reporter.count_erased(self, tape: Tape, message: Span) -> Int {
-  erase = @printer.table.erase else return 0
-  tape.count(message, block => rows_equal_to(block, erase))
+// Adds all that comes after the message's number.
+fn Reporter.add_message(self, message: Message, tape: Tape, edit out: Page) {
+  out.add(", rows ")
+  add_span(message.span, edit out)
+  if @table.erase is some(erase) {
+    erased = count_rows(tape, message.span, erase)
+    if erased > 0 { out.add(", {erased} punched out") }
+  }
+
+  out.add("\n")
+  @printer.transcribe(tape, message, edit out)
+  if not out.text().ends_with("\n") { out.add("\n") }
+  out.add("\n")
+
+  if @proposer is some(proposer) {
+    for proposal in proposer.in_message(tape, message) {
+      @add_proposal(proposal, tape, message.span, edit out)
+    }
+  }
+}
+
+simd fn count_rows(tape: Tape, span: Span, row: u8) -> Int {
+  tape.count(span, block => rows_equal_to(block, row))
+}
+
+inline fn add_span(span: Span, edit out: Page) {
+  out.add_number(span.start + 1)
+  out.add("-")
+  out.add_number(span.end)
 }
 
 fn Reporter.add_proposal(self, proposal: Proposal, tape: Tape, message: Span, edit out: Page) {
-  Span { start, end } = proposal.passage
-  out.add("-- Proposal: insert LTRS before row {proposal.row + 1}\n")
-  out.add("   Rows {start + 1}-{end} score {proposal.literal_score} as they are, ")
-  out.add("and {proposal.proposed_score} with the shift.\n")
-  if proposal.misread_row(tape, message, @printer.table) is some(row) {
-    out.add("   Row {row + 1} ({code.holes(tape.rows[row])}) may be that shift, misread.\n")
+  out.add("-- Proposal: insert LTRS before row ")
+  out.add_number(proposal.row + 1)
+  out.add("\n   Rows ")
+  add_span(proposal.passage, edit out)
+  out.add(" score ")
+  out.add_number(proposal.literal_score)
+  out.add(" as they are, and ")
+  out.add_number(proposal.proposed_score)
+  out.add(" with the shift.\n")
+  if proposal.misread_row(tape, message, @table) is some(row) {
+    out.add("   Row ")
+    out.add_number(row + 1)
+    out.add(" (")
+    out.add(@holes[tape.rows[row]])
+    out.add(") may be that shift, misread.\n")
   }
 
-  var literal = Page(), proposed = Page()
-  @printer.read_passage(tape, proposal.passage, end, edit literal)
-  @printer.read_passage(tape, proposal.passage, proposal.row, edit proposed)
-
-  add_reading("   literal:  ", literal.text(), edit out)
-  add_reading("   proposed: ", proposed.text(), edit out)
+  out.add(literal_label)
+  @add_reading(tape, proposal.passage, proposal.passage.end, edit out)
+  out.add(proposed_label)
+  @add_reading(tape, proposal.passage, proposal.row, edit out)
   out.add("\n")
 }
 
-// Adds the text after its label, with any later lines indented to match.
-fn add_reading(label: Str, text: [u8], edit out: Page) {
-  out.add(label)
-  out.add(text.trim().replace("\n", "\n" + " ".repeat(label.size)))
+inline fn Reporter.add_reading(self, tape: Tape, passage: Span, shift_at: Size, edit out: Page) {
+  start = out.size
+  @passage_printer.read_passage(tape, passage, shift_at, edit out)
+  out.trim_from(start)
   out.add("\n")
 }

@@ -9,7 +9,6 @@ import ./tape { Span, Tape, block_size, first_bits }
 // The code table in a form that vectors can use. A *slot* is a row in letters, 32 more than a row
 // in figures, or `unreadable_slot`.
 pub type Printer {
-  pub readonly table: CodeTable,
   bytes: Line,                             // Each readable slot's text, if it's one byte.
   texts: List<Text>,                       // Each slot's text.
   starts: [[u8; start_size]; slot_count],  // The same, cut or padded to one size.
@@ -25,10 +24,12 @@ const start_size = 16
 const no_text: u8 = 0
 const long_text: u8 = 255
 
-pub fn Printer.new(table: CodeTable) -> Printer {
+// Each line after the first begins with `indent` spaces.
+pub fn Printer.new(table: CodeTable, indent: Size = 0) -> Printer {
   texts = List.filled_by(slot_count, slot => {
     row = if slot == unreadable_slot { max_row + 1 } else { u8(slot % 32) }
-    copy table.glyph(row, if slot < 32 { :letters } else { :figures }).text
+    text = table.glyph(row, if slot < 32 { :letters } else { :figures }).text
+    text.replace("\n", "\n" + " ".repeat(indent))
   })
 
   var bytes: Line = [no_text; 64]
@@ -48,7 +49,7 @@ pub fn Printer.new(table: CodeTable) -> Printer {
   }
 
   has_huge_text = texts.any(text => text.size > start_size)
-  Printer { table, bytes, texts, starts, sizes, has_huge_text }
+  Printer { bytes, texts, starts, sizes, has_huge_text }
 }
 
 // Adds the message's text to `out`.
