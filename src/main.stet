@@ -2,11 +2,13 @@
 //
 // Reads the files, and prints a report on each tape. Only this module uses ports.
 import cli
+import cores
 import io
 import printf
 import system
 import ./code { CodeTable }
 import ./messages { LeaderSize }
+import ./page { Page }
 import ./report { Reporter }
 import ./score { Scorer }
 import ./tape { Tape, unreadable_rows }
@@ -41,15 +43,11 @@ fn main() -> u8 {
   }
 
   reporter = Reporter(table, scorer, options.leader)
-  for file in options.tapes {
-    tape_code = print_tape(file, reporter) catch e {
-      return complain(exit_output_lost, "the output is incomplete: {e.unquoted()}")
-    }
-
-    exit_code = max(exit_code, tape_code)
+  tapes_code = print_tapes(options.tapes, reporter) catch e {
+    complain(exit_output_lost, "the output is incomplete: {e.unquoted()}")
   }
 
-  exit_code
+  max(exit_code, tapes_code)
 }
 
 type BadInput { message: Text }
@@ -73,19 +71,79 @@ fn read_scorer(word_list: cli.File?, table: CodeTable) -> Scorer? fails BadInput
   scorer
 }
 
-// Returns the exit code that this tape calls for. It fails only if output is lost.
-fn print_tape(file: cli.File, reporter: Reporter) -> u8 {
-  rows = io.read(file.path()) catch e { return complain(exit_bad_input, e.unquoted()) }
-  tape = Tape(rows)
-  var is_damaged = false
+// Several reports wait in memory for their turn, so only tapes of up to about eight reels are read
+// ahead. A longer one has the memory to itself.
+const max_rows_ahead = 1 << 20
+
+// A report that's made in its turn is printed in parts of about this size.
+const part_size = 1 << 16
+
+type Prepared = ready(Page, damage: Text?) | waiting(cli.File)
+
+// Makes the reports on all cores, and prints them in order. Returns the highest exit code that a
+// tape calls for. It fails only if output is lost.
+fn print_tapes(files: [cli.File], reporter: Reporter) -> u8 {
+  cores.fold(
+    files,
+    :in_order,
+    u8(0),
+    file => prepare(file, reporter),
+    (edit exit_code, take prepared) => {
+      tape_code = match prepared {
+        :ready(page, damage) => {
+          io.with_stdout(add => add(page.text()))
+          complain_of(damage)
+        }
+        :waiting(file) => print_in_turn(file, reporter)
+      }
+
+      exit_code = max(exit_code, tape_code)
+    },
+  )
+}
+
+fn prepare(file: cli.File, reporter: Reporter) -> Prepared {
+  tape = Tape(read_ahead(file.path()) else return :waiting(file))
+  var page = Page(tape.size + tape.size / 16 + 4096)
+  is_damaged = reporter.write(shown_name(file), tape, edit page, (edit _) => {})
+  :ready(page, if is_damaged { damage_to(file, tape) } else { none })
+}
+
+// Reads an ordinary, short file. A pipe isn't even opened, since it may be named again for its next
+// tape. If anything goes wrong, the file is read again in its turn, and that reports the problem.
+fn read_ahead(path: Path) -> List<u8>? {
+  stat = try (io.stat(path) catch _ { none })
+  if stat.kind is not :file { return none }
+  io.read(path, max_bytes: max_rows_ahead) catch _ { none }
+}
+
+fn print_in_turn(file: cli.File, reporter: Reporter) -> u8 {
+  tape = Tape(io.read(file.path()) catch e { return complain(exit_bad_input, e.unquoted()) })
+  var page = Page(), is_damaged = false
   io.with_stdout(add => {
-    is_damaged = reporter.write(printf.replace_control_chars(file.text()), tape, add)
+    is_damaged = reporter.write(shown_name(file), tape, edit page, (edit part) => {
+      if part.size >= part_size {
+        add(part.text())
+        part.clear()
+      }
+    })
+
+    add(page.text())
   })
 
-  if not is_damaged { return 0 }
+  complain_of(if is_damaged { damage_to(file, tape) } else { none })
+}
+
+fn shown_name(file: cli.File) -> Text { printf.replace_control_chars(file.text()) }
+
+fn damage_to(file: cli.File, tape: Tape) -> Text {
   first = tape.find(0, unreadable_rows)
   count = tape.count(tape.whole(), unreadable_rows).with_noun("row has", "rows have")
-  complain(exit_damaged, "{file.text()}: {count} more than five holes, starting at row {first + 1}")
+  "{file.text()}: {count} more than five holes, starting at row {first + 1}"
+}
+
+fn complain_of(damage: Text?) -> u8 {
+  if damage is some(message) { complain(exit_damaged, message) } else { 0 }
 }
 
 // Prints the message on standard error, with any control characters escaped, and returns the code.

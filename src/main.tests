@@ -162,3 +162,17 @@ test "a reader that goes away ends the tool with 141" with scenarios {
     expect process.wait_for_exit(1m) == 141
   })
 }
+
+test "reports and complaints come in the order that the tapes are named" with scenarios {
+  with_tape(punch("1 ^THE"), () => {
+    write_file("b", [1, 200])
+    write_file("c", punch("__A".repeat(40)))
+    names = ["c", "a", "x", "b", "a"].repeat(5)
+    alone = names.map(name => run_command("-c ita2 -w words --leader 2 {name}"))
+    expect run_command("-c ita2 -w words --leader 2 {names.join(" ")}") == CommandResult {
+      exit_code: 2,
+      stdout: alone.map(run => copy run.stdout).join(""),
+      stderr: alone.map(run => copy run.stderr).join(""),
+    }
+  })
+}

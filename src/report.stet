@@ -36,20 +36,26 @@ pub fn Reporter.new(table: CodeTable, take scorer: Scorer?, leader_size: LeaderS
   }
 }
 
-// Passes the report to `add`, a message at a time. Returns whether any row is unreadable.
-pub fn Reporter.write<E>(self, name: Str, tape: Tape, add: fn([u8]) fails E) -> Bool {
+// Adds the report to `out`, and calls `after_message` as it goes, so that a long one can be printed
+// a part at a time. Returns whether any row is unreadable.
+pub fn Reporter.write<E>(
+  self,
+  name: Str,
+  tape: Tape,
+  edit out: Page,
+  after_message: fn(edit Page) fails E,
+) -> Bool {
   heading_start = "== {name}, message "
-  var out = Page(), position = @splitter.start(tape), count = 0
+  var position = @splitter.start(tape), count = 0
   while @splitter.advance(tape, edit position) {
     count += 1
-    out.clear()
     out.add(heading_start)
     out.add_number(count)
     @add_message(position.message, tape, edit out)
-    add(out.text())
+    after_message(edit out)
   }
 
-  if count == 0 { add("== {name}, no messages\n\n") }
+  if count == 0 { out.add("== {name}, no messages\n\n") }
   position.has_unreadable
 }
 

@@ -7,11 +7,11 @@ const demo_words: [u8] = embed "../samples/words.txt"
 
 fn expect_plain_report(rows: [u8], table: CodeTable, words: Str, leader_size: LeaderSize = 10) {
   scorer = Scorer(words, table)
-  var out = List<u8>()
+  var out = Page()
   reporter = Reporter(table, scorer, leader_size)
-  is_damaged = reporter.write("a", Tape(rows), piece => out.extend(piece))
+  is_damaged = reporter.write("a", Tape(rows), edit out, (edit _) => {})
   expect is_damaged == rows.any(row => row > 31)
-  expect out.utf8() == plain_report.report(rows, table, scorer, leader_size)
+  expect out.text().utf8() == plain_report.report(rows, table, scorer, leader_size)
 }
 
 test "the demo's report is the plain one, wherever the blocks fall" {

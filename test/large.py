@@ -67,6 +67,26 @@ def test_one_enormous_passage_is_searched_in_time():
     assert proposed_rows(bytes([FIGS]) + punch("THE ") * size) == [2]
 
 
+def test_tapes_that_are_read_on_several_cores_are_reported_in_order():
+    demo = (SAMPLES / "demo.tape").read_bytes()
+    for size in [0, 1, 600, 7000]:  # The last is too long to be read ahead.
+        Path(f"good{size}").write_bytes(demo * size)
+        Path(f"damaged{size}").write_bytes(demo * size + bytes([200]))
+    names = [path.name for path in Path().glob("[gd]*")] + ["missing"]
+    command = [os.environ["PROGRAM"], "-c", SAMPLES / "ita2.txt", "-w", SAMPLES / "words.txt"]
+
+    def run(tapes):
+        both = {"stdout": subprocess.PIPE, "stderr": subprocess.STDOUT}
+        return subprocess.run(command + tapes, timeout=50, **both)
+
+    alone = {name: run([name]).stdout for name in names}
+    tapes = random.Random(1).choices(sorted(names), k=100)
+    together = run(tapes)
+    assert together.returncode == 2
+    assert together.stdout == b"".join(alone[name] for name in tapes)
+
+
 test_random_rows_match_the_plain_decoder()
 test_every_row_is_exact_in_a_box_of_reels()
 test_one_enormous_passage_is_searched_in_time()
+test_tapes_that_are_read_on_several_cores_are_reported_in_order()

@@ -32,9 +32,20 @@ expect_text err 'starting at row 2'
 expect_exit 2 "$PROGRAM" --code "$samples/ita2.txt" missing
 expect_text err 'no such file or folder'
 
+# A pipe is read in its turn, so all of it goes to the first name.
+expect_exit 0 sh -c 'cat good.tape | "$0" --code "$1" /dev/stdin good.tape /dev/stdin' \
+  "$PROGRAM" "$samples/ita2.txt"
+[ "$(grep '^==' out)" = '== /dev/stdin, message 1, rows 2-7
+== good.tape, message 1, rows 2-7
+== /dev/stdin, no messages' ] || { echo "the pipe was misread: $(cat out)"; exit 1; }
+
 if [ -w /dev/full ]; then
   expect_exit 3 sh -c '"$0" --code "$1" good.tape > /dev/full' "$PROGRAM" "$samples/ita2.txt"
   expect_text err 'the output is incomplete'
+
+  expect_exit 3 sh -c '"$0" --code "$1" good.tape damaged.tape missing > /dev/full' \
+    "$PROGRAM" "$samples/ita2.txt"
+  [ "$(wc -l < err)" = 1 ] || { echo "expected one complaint, but got: $(cat err)"; exit 1; }
 fi
 
 expect_exit 0 "$PROGRAM" --help
