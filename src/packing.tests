@@ -5,8 +5,7 @@ fn expect_packed(gaps: u64, size: Int) {
   }
 
   expected = line[..size].filter(byte => byte != 0)
-  wanted = if size == 0 { 0 } else { u64.max_value() >> (64 - size) }
-  expect pack(line, wanted)[..expected.size] == expected
+  expect pack(line, gaps_up_to(line, gaps), expected.size)[..expected.size] == expected
 }
 
 test "any gaps are closed" (a: u64, b: u64, size: u8) {

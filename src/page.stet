@@ -14,6 +14,13 @@ pub inline fn Page.write(edit self, room: Size, fill: fn(edit [u8]) -> Size) {
   @size += kept
 }
 
+// Gives `fill` all of the spare bytes, which are at least `room`, and keeps as many as it returns.
+pub inline fn Page.write_some(edit self, room: Size, fill: fn(edit [u8]) -> Size) {
+  if @size + room > @bytes.size { @grow(room) }
+  kept = fill(edit @bytes[@size..])
+  @size += kept
+}
+
 // The list doubles its own memory, so this only has to be enough to make growing rare.
 fn Page.grow(edit self, room: Size) { @bytes.grow_to(@size + room + 4096, 0) }
 

@@ -5,7 +5,7 @@ import ./page { Page }
 import ./proposals { Proposal, Proposer }
 import ./score { Scorer }
 import ./tape { Span, Tape, rows_equal_to }
-import ./transcript { Printer }
+import ./transcript { Batch, Printer }
 
 pub type Reporter {
   table: CodeTable,
@@ -46,12 +46,12 @@ pub fn Reporter.write<E>(
   after_message: fn(edit Page) fails E,
 ) -> Bool {
   heading_start = "== {name}, message "
-  var position = @splitter.start(tape), count = 0
+  var position = @splitter.start(tape), batch = Batch(), count = 0
   while @splitter.advance(tape, edit position) {
     count += 1
     out.add(heading_start)
     out.add_number(count)
-    @add_message(position.message, tape, edit out)
+    @add_message(position.message, tape, edit batch, edit out)
     after_message(edit out)
   }
 
@@ -60,7 +60,7 @@ pub fn Reporter.write<E>(
 }
 
 // Adds all that comes after the message's number.
-fn Reporter.add_message(self, message: Message, tape: Tape, edit out: Page) {
+fn Reporter.add_message(self, message: Message, tape: Tape, edit batch: Batch, edit out: Page) {
   out.add(", rows ")
   add_span(message.span, edit out)
   if @table.erase is some(erase) {
@@ -69,7 +69,7 @@ fn Reporter.add_message(self, message: Message, tape: Tape, edit out: Page) {
   }
 
   out.add("\n")
-  @printer.transcribe(tape, message, edit out)
+  @printer.transcribe(tape, message, edit batch, edit out)
   if not out.text().ends_with("\n") { out.add("\n") }
   out.add("\n")
 

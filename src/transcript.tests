@@ -3,9 +3,9 @@ import ./fixtures { Dialect, Piece, messages_of, punch, rows_of, table_of }
 import ./plain
 
 fn transcript_of(rows: [u8], table: CodeTable) -> Text {
-  var out = Page()
+  var out = Page(), batch = Batch()
   for message in messages_of(rows, table) {
-    Printer(table).transcribe(Tape(rows), message, edit out)
+    Printer(table).transcribe(Tape(rows), message, edit batch, edit out)
   }
 
   out.text().utf8() else panic("a transcript is UTF-8")
@@ -69,4 +69,9 @@ test "a glyph can be of any length" {
   table = code.parse(fixtures.ita2_text().replace("<BELL>", name))
   rows = punch(each("[J", "A [J 1", "[JJ1J", "[" + "J".repeat(130)).replace("J", "^J"))
   expect transcript_of(rows, table) == plain.decode(rows, table)
+}
+
+test "a glyph of two bytes can follow anything, wherever its block or batch ends" {
+  rows = punch("E".repeat(each(0, 2048 - 64) + each(58..66)) + each("£", "££", "1\r£ £", "[_£A£1"))
+  expect transcript(rows) == plain.decode(rows, table_of(:ita2))
 }
