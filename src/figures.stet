@@ -75,11 +75,12 @@ const patterns: List<[List<Class>; 3]> = [
 
 const marks: List<Class> = [:opener, :joiner, :dash, :mark]
 
-// For each of the three places, each row has a bit for each pattern that allows it there.
-pub type Sieve { places: [[u8; 32]; 3] }
+// For each of the three places, each row has a bit for each pattern that allows it there. The
+// tables fill a vector, so that a shuffle can read them as they are.
+pub type Sieve { places: [[u8; 64]; 3] }
 
 pub fn Sieve.new(table: CodeTable) -> Sieve {
-  var places = [[u8(0); 32]; 3]
+  var places = [[u8(0); 64]; 3]
   for row in blank_row..=max_row {
     is_shift = row == table.letters_shift or row == table.figures_shift
     class: Class = if is_shift { :space } else { class_of(table.glyph(row, :figures)) }
@@ -101,6 +102,6 @@ pub inline fn Sieve.suspects(self, tape: Tape, start: Size) -> u64 {
   rows = tape.rows[start..start + block_size + 2]
   (first, second, third) = (@places[0], @places[1], @places[2])
   masks.bitmask_x64(k => {
-    (first[rows[k] & 31] & second[rows[k + 1] & 31] & third[rows[k + 2] & 31]) != 0
+    (first[rows[k] & 63] & second[rows[k + 1] & 63] & third[rows[k + 2] & 63]) != 0
   })
 }

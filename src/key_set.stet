@@ -22,11 +22,12 @@ pub inline fn KeySet.add(edit self, key: u64) -> Size {
 }
 
 // Returns the key's slot, if it has been added.
-pub fn KeySet.find(self, key: u64) -> Size? {
+pub inline fn KeySet.find(self, key: u64) -> Size? {
   require key != 0
 
   index = @bucket_for(key)
-  index * bucket_size + try @buckets[index].find(key)
+  slots = slots_with(@buckets[index], key)
+  if slots == 0 { none } else { index * bucket_size + slots.trailing_zeros() }
 }
 
 pub inline fn KeySet.has(self, key: u64) -> Bool {

@@ -24,23 +24,23 @@ pub fn Proposer.new(take scorer: Scorer, table: CodeTable) -> Proposer {
   Proposer { scorer, quick }
 }
 
-// Returns the proposals in order. There's at most one for each passage.
-pub fn Proposer.in_message(self, tape: Tape, message: Message) -> List<Proposal> {
+// Fills `passages` with those of the message's that may get a proposal, in order. A shift has to
+// turn some garbled figures into letters, so most passages are never visited.
+pub simd fn Proposer.find_passages(self, tape: Tape, message: Message, edit passages: List<Span>) {
   require message.span.end <= tape.size
-  claim every proposal in result {
-    message.span.start <= proposal.passage.start and proposal.passage.end <= message.span.end
+  claim every passage in passages {
+    message.span.start <= passage.start and passage.end <= message.span.end
   }
 
-  tested claim every proposal in result { has_true_scores(proposal, tape.rows, @scorer) }
-
-  var proposals = List<Proposal>(), at = message.span.start
+  passages.clear()
+  var at = message.span.start
   loop {
-    // A shift has to turn some garbled figures into letters, so most passages are never visited.
     suspect = message.find(at, block => block.suspects)
-    if suspect == message.span.end { return proposals }
-    start = message.after_last_shift(suspect + 1)
+    if suspect == message.span.end { return }
     at = message.find(suspect + 1, block => block.shifts)
-    if @for_passage(tape, Span { start, end: at }) is some(proposal) { proposals.push(proposal) }
+    passage = Span { start: message.after_last_shift(suspect + 1), end: at }
+    @quick.prefetch(tape, passage, @scorer)
+    passages.push(passage)
   }
 }
 
@@ -52,7 +52,7 @@ spec fn has_true_scores(proposal: Proposal, tape_rows: [u8], scorer: Scorer) -> 
     and proposal.proposed_score == scorer.passage(tape_rows[start..end], proposal.row - start)
 }
 
-fn Proposer.for_passage(self, tape: Tape, passage: Span) -> Proposal? {
+pub fn Proposer.for_passage(self, tape: Tape, passage: Span) -> Proposal? {
   require passage.end <= tape.size
   claim if result is some(proposal) { proposal.passage == passage }
   tested claim if result is some(proposal) { has_true_scores(proposal, tape.rows, @scorer) }

@@ -5,8 +5,14 @@ import ./plain_score
 const ita2 = table_of(:ita2)
 const proposer = Proposer(Scorer(word_list, ita2), ita2)
 
+fn in_message(tape: Tape, message: Message) -> List<Proposal> {
+  var passages = List<Span>()
+  proposer.find_passages(tape, message, edit passages)
+  passages.filter_map(passage => proposer.for_passage(tape, passage))
+}
+
 fn proposals_for(rows: [u8]) -> List<Proposal> {
-  messages_of(rows, ita2).flat_map(message => proposer.in_message(Tape(rows), message))
+  messages_of(rows, ita2).flat_map(message => in_message(Tape(rows), message))
 }
 
 fn with_shift(rows: [u8], before: Size) -> List<u8> {
@@ -41,9 +47,8 @@ test "a passage stays inside its message" {
   rows = punch("1 ^THE___COACH")
   tape = Tape(rows)
   found = messages_of(rows, ita2, 3)
-  expect proposer.in_message(tape, found[0]).map(proposal => proposal.passage)
-    == [Span { start: 1, end: 6 }]
-  expect proposer.in_message(tape, found[1]).map(proposal => proposal.row) == [9]
+  expect in_message(tape, found[0]).map(proposal => proposal.passage) == [Span { start: 1, end: 6 }]
+  expect in_message(tape, found[1]).map(proposal => proposal.row) == [9]
 }
 
 test "splicing in a proposed shift changes that row first, and improves the score" (

@@ -36,6 +36,9 @@ pub fn Reporter.new(table: CodeTable, take scorer: Scorer?, leader_size: LeaderS
   }
 }
 
+// Memory that's used again for each message.
+type Scratch { batch: Batch = Batch(), passages: List<Span> = [] }
+
 // Adds the report to `out`, and calls `after_message` as it goes, so that a long one can be printed
 // a part at a time. Returns whether any row is unreadable.
 pub fn Reporter.write<E>(
@@ -46,12 +49,12 @@ pub fn Reporter.write<E>(
   after_message: fn(edit Page) fails E,
 ) -> Bool {
   heading_start = "== {name}, message "
-  var position = @splitter.start(tape), batch = Batch(), count = 0
+  var position = @splitter.start(tape), scratch = Scratch {}, count = 0
   while @splitter.advance(tape, edit position) {
     count += 1
     out.add(heading_start)
     out.add_number(count)
-    @add_message(position.message, tape, edit batch, edit out)
+    @add_message(position.message, tape, edit scratch, edit out)
     after_message(edit out)
   }
 
@@ -60,7 +63,13 @@ pub fn Reporter.write<E>(
 }
 
 // Adds all that comes after the message's number.
-fn Reporter.add_message(self, message: Message, tape: Tape, edit batch: Batch, edit out: Page) {
+simd fn Reporter.add_message(
+  self,
+  message: Message,
+  tape: Tape,
+  edit scratch: Scratch,
+  edit out: Page,
+) {
   out.add(", rows ")
   add_span(message.span, edit out)
   if @table.erase is some(erase) {
@@ -69,18 +78,21 @@ fn Reporter.add_message(self, message: Message, tape: Tape, edit batch: Batch, e
   }
 
   out.add("\n")
-  @printer.transcribe(tape, message, edit batch, edit out)
+
+  // The passages are found first, so that their words are fetched while the transcript is made.
+  if @proposer is some(proposer) { proposer.find_passages(tape, message, edit scratch.passages) }
+  @printer.transcribe(tape, message, edit scratch.batch, edit out)
   if not out.text().ends_with("\n") { out.add("\n") }
   out.add("\n")
 
-  if @proposer is some(proposer) {
-    for proposal in proposer.in_message(tape, message) {
+  for passage in scratch.passages {
+    if @proposer?.for_passage(tape, passage) is some(proposal) {
       @add_proposal(proposal, tape, message.span, edit out)
     }
   }
 }
 
-simd fn count_rows(tape: Tape, span: Span, row: u8) -> Int {
+inline fn count_rows(tape: Tape, span: Span, row: u8) -> Int {
   tape.count(span, block => rows_equal_to(block, row))
 }
 
@@ -90,7 +102,13 @@ inline fn add_span(span: Span, edit out: Page) {
   out.add_number(span.end)
 }
 
-fn Reporter.add_proposal(self, proposal: Proposal, tape: Tape, message: Span, edit out: Page) {
+inline fn Reporter.add_proposal(
+  self,
+  proposal: Proposal,
+  tape: Tape,
+  message: Span,
+  edit out: Page,
+) {
   out.add("-- Proposal: insert LTRS before row ")
   out.add_number(proposal.row + 1)
   out.add("\n   Rows ")

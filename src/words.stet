@@ -21,7 +21,7 @@ type Role = letter(Letter) | silent | separator
 const letter_bits = 5
 const first_piece_size = 12
 const later_piece_size = 5
-pub const max_short_word = first_piece_size - 1
+pub const spelling_padding = first_piece_size
 
 // The key of a later piece, before its letters are put in. No first piece has the top bit.
 fn key_after(slot: Size) -> u64 {
@@ -34,6 +34,10 @@ inline fn key_of(letters: [u8], count: Size) -> u64 {
 
   key = packed(letters.load_le64(0)) | (packed(u64(letters.load_le32(8))) <<% 40)
   key & ((u64(1) << (count * letter_bits)) - 1)
+}
+
+inline fn first_key(spelling: [u8], size: Size) -> u64 {
+  key_of(spelling[..first_piece_size], min(size, first_piece_size))
 }
 
 // Packs the low five bits of each byte together.
@@ -104,9 +108,7 @@ simd fn keys_of(spelling: [u8]) -> (KeySet, Bool) {
 
   var keys = KeySet(key_count)
   each_batch(spelling, words => {
-    for (start, size) in words {
-      keys.prefetch(key_of(spelling[start..start + first_piece_size], min(size, first_piece_size)))
-    }
+    for (start, size) in words { keys.prefetch(first_key(spelling[start..], size)) }
 
     for (start, size) in words {
       var at = start, room: Size = first_piece_size, key: u64 = 0
@@ -164,13 +166,25 @@ pub fn WordList.letter(self, row: u8) -> u8? {
   if @roles[row] is :letter(letter) { letter } else { none }
 }
 
-// Is the word listed? All of its rows are letters. `spelling` has a byte for each of its first
-// letters, whose low five bits are that letter's number, and then anything.
-pub inline fn WordList.has(self, spelling: [u8], rows: [u8]) -> Bool {
-  require spelling.size == first_piece_size, rows.size > 0
+// Is the word of `size` letters listed? `spelling` has a byte for each, whose low five bits are
+// that letter's number, and then `spelling_padding` more.
+pub inline fn WordList.has(self, spelling: [u8], size: Size) -> Bool {
+  require size > 0, size + spelling_padding <= spelling.size
 
-  if rows.size > max_short_word { return @look_up(rows) is :listed(_) }
-  @keys.has(key_of(spelling, rows.size))
+  var key = first_key(spelling, size), end = first_piece_size
+  while end <= size {
+    slot = @keys.find(key) else return false
+    key = key_after(slot)
+      | key_of(spelling[end..end + first_piece_size], min(size - end, later_piece_size))
+    end += later_piece_size
+  }
+
+  @keys.has(key)
+}
+
+// Starts to fetch what `has` will need. A large list is seldom in the processor's cache.
+pub inline fn WordList.prefetch(self, spelling: [u8], size: Size) {
+  @keys.prefetch(first_key(spelling, size))
 }
 
 pub type Lookup = listed(letter_count: Size) | unlisted | no_letters

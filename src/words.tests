@@ -48,6 +48,7 @@ test "a long word is listed only if it's whole, wherever its pieces end" {
   size = each(1..26)
   words = WordList("{alphabet[..size]} é {alphabet[1..]}", table_of(:ita2))
   for end in 1..=26 {
+    expect words.has(punch(alphabet) + List.filled(spelling_padding, u8(255)), end) == (end == size)
     expect (words.look_up(punch(alphabet[..end])) == :listed(end)) == (end == size)
   }
 }
