@@ -80,33 +80,48 @@ const part_size = 1 << 16
 
 type Prepared = ready(Page, damage: Text?) | waiting(cli.File)
 
+// Pages that have been printed, and can be used again without being cleared or allocated.
+type PageStack { pages: List<Page> = [] }
+
+fn PageStack.push(edit self, take page: Page) { @pages.push(page) }
+fn PageStack.pop(edit self) -> Page? { @pages.pop() }
+
+locked port SparePages = PageStack { push, pop }
+
 // Makes the reports on all cores, and prints them in order. Returns the highest exit code that a
 // tape calls for. It fails only if output is lost.
 fn print_tapes(files: [cli.File], reporter: Reporter) -> u8 {
-  cores.fold(
-    files,
-    :in_order,
-    u8(0),
-    file => prepare(file, reporter),
-    (edit exit_code, take prepared) => {
-      tape_code = match prepared {
-        :ready(page, damage) => {
-          io.with_stdout(add => add(page.text()))
-          complain_of(damage)
-        }
-        :waiting(file) => print_in_turn(file, reporter)
-      }
-
-      exit_code = max(exit_code, tape_code)
-    },
-  )
+  with SparePages = PageStack {} {
+    cores.fold(
+      files,
+      :in_order,
+      u8(0),
+      file => prepare(file, reporter),
+      (edit exit_code, take prepared) => { exit_code = max(exit_code, print(prepared, reporter)) },
+    )
+  }
 }
 
 fn prepare(file: cli.File, reporter: Reporter) -> Prepared {
   tape = Tape(read_ahead(file.path()) else return :waiting(file))
-  var page = Page(tape.size + tape.size / 16 + 4096)
+
+  // A report is usually a little longer than its tape.
+  var page = SparePages.pop() else Page(tape.size + tape.size / 8)
+  page.clear()
   is_damaged = reporter.write(shown_name(file), tape, edit page, (edit _) => {})
   :ready(page, if is_damaged { damage_to(file, tape) } else { none })
+}
+
+// Returns the exit code that this tape calls for.
+fn print(take prepared: Prepared, reporter: Reporter) -> u8 {
+  match take prepared {
+    :ready(page, damage) => {
+      io.with_stdout(add => add(page.text()))
+      SparePages.push(page)
+      complain_of(damage)
+    }
+    :waiting(file) => print_in_turn(file, reporter)
+  }
 }
 
 // Reads an ordinary, short file. A pipe isn't even opened, since it may be named again for its next
