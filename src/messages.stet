@@ -25,17 +25,15 @@ pub inline fn Message.find(self, start: Size, mask: fn(Block) -> u64) -> Size {
   require @span.start <= start <= @span.end
   claim start <= result <= @span.end
 
-  var at = start - @span.start
-  while @span.start + at < @span.end {
-    ahead = mask(@blocks[at / block_size]) >> (at % block_size)
-    if ahead != 0 {
-      return min(@span.start + at + masks.first_set_bit(ahead), @span.end)
-    }
-
-    at += block_size - at % block_size
+  var index = (start - @span.start) / block_size
+  var ahead = mask(@blocks[index]) & ~first_bits((start - @span.start) % block_size)
+  while ahead == 0 {
+    index += 1
+    if index >= @blocks.size { return @span.end }
+    ahead = mask(@blocks[index])
   }
 
-  @span.end
+  min(@span.start + index * block_size + masks.first_set_bit(ahead), @span.end)
 }
 
 // Returns the row after the last shift that's before `end`, or else the message's start.
