@@ -6,6 +6,7 @@ import cores
 import io
 import printf
 import system
+import tasks
 import ./code { CodeTable }
 import ./messages { LeaderSize }
 import ./page { Page }
@@ -78,13 +79,17 @@ const max_rows_ahead = 1 << 20
 // A report that's made in its turn is printed in parts of about this size.
 const part_size = 1 << 16
 
-type Prepared = ready(Page, damage: Text?) | waiting(cli.File)
+type Prepared = ready(Page, core: tasks.UnitId, damage: Text?) | waiting(cli.File)
 
-// Pages that have been printed, and can be used again without being cleared or allocated.
-type PageStack { pages: List<Page> = [] }
+// Pages that have been printed, and can be used again without being cleared or allocated. Each goes
+// back to the core that wrote it, whose cache still has it.
+type PageStack { by_core: Map<tasks.UnitId, List<Page>> = Map() }
 
-fn PageStack.push(edit self, take page: Page) { @pages.push(page) }
-fn PageStack.pop(edit self) -> Page? { @pages.pop() }
+fn PageStack.push(edit self, core: tasks.UnitId, take page: Page) {
+  @by_core.get_or_insert(core, []).push(page)
+}
+
+fn PageStack.pop(edit self, core: tasks.UnitId) -> Page? { @by_core.get_or_insert(core, []).pop() }
 
 locked port SparePages = PageStack { push, pop }
 
@@ -106,18 +111,19 @@ fn prepare(file: cli.File, reporter: Reporter) -> Prepared {
   tape = Tape(read_ahead(file.path()) else return :waiting(file))
 
   // A report is usually a little longer than its tape.
-  var page = SparePages.pop() else Page(tape.size + tape.size / 8)
+  core = tasks.current_unit()  // In a fold, each core has its own.
+  var page = SparePages.pop(core) else Page(tape.size + tape.size / 8)
   page.clear()
   is_damaged = reporter.write(shown_name(file), tape, edit page, (edit _) => {})
-  :ready(page, if is_damaged { damage_to(file, tape) } else { none })
+  :ready(page, core, if is_damaged { damage_to(file, tape) } else { none })
 }
 
 // Returns the exit code that this tape calls for.
 fn print(take prepared: Prepared, reporter: Reporter) -> u8 {
   match take prepared {
-    :ready(page, damage) => {
+    :ready(page, core, damage) => {
       io.with_stdout(add => add(page.text()))
-      SparePages.push(page)
+      SparePages.push(core, page)
       complain_of(damage)
     }
     :waiting(file) => print_in_turn(file, reporter)
