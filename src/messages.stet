@@ -25,15 +25,17 @@ pub inline fn Message.find(self, start: Size, mask: fn(Block) -> u64) -> Size {
   require @span.start <= start <= @span.end
   claim start <= result <= @span.end
 
-  var index = (start - @span.start) / block_size
-  var ahead = mask(@blocks[index]) & ~first_bits((start - @span.start) % block_size)
+  var index = (start - @span.start) / block_size, first_row = start
+  var ahead = mask(@blocks[index]) >> ((start - @span.start) % block_size)
   while ahead == 0 {
+    invariant first_row >= start, start - @span.start < (index + 1) * block_size
+
     index += 1
     if index >= @blocks.size { return @span.end }
-    ahead = mask(@blocks[index])
+    (ahead, first_row) = (mask(@blocks[index]), @span.start + index * block_size)
   }
 
-  min(@span.start + index * block_size + masks.first_set_bit(ahead), @span.end)
+  min(first_row + masks.first_set_bit(ahead), @span.end)
 }
 
 // Returns the row after the last shift that's before `end`, or else the message's start.

@@ -64,6 +64,7 @@ pub fn Proposer.for_passage(self, tape: Tape, passage: Span) -> Proposal? {
   }
 
   if proposed_score <= literal_score { return none }
+  if not (passage.start <= row < passage.end) { panic("a shift is found inside its passage") }
   Proposal { passage, row, literal_score, proposed_score }
 }
 
