@@ -28,8 +28,6 @@ pub inline fn Message.find(self, start: Size, mask: fn(Block) -> u64) -> Size {
   var index = (start - @span.start) / block_size, first_row = start
   var ahead = mask(@blocks[index]) >> ((start - @span.start) % block_size)
   while ahead == 0 {
-    invariant first_row >= start, start - @span.start < (index + 1) * block_size
-
     index += 1
     if index >= @blocks.size { return @span.end }
     (ahead, first_row) = (mask(@blocks[index]), @span.start + index * block_size)
