@@ -21,4 +21,5 @@
 - A proposal names the first row that would read differently, so a shift that was lost before a space is proposed after it.
 - A proposal points out a possible misread row if the row just before it, spaces apart, is unreadable or one hole away from LTRS.
 - A bad code table stops the run. A word list that can't be read, or has no word that the table can spell, is reported, and the transcripts are still printed. So are the other tapes, if one can't be read.
+- Reports and complaints come in the order that the tapes are named. A file may be read before the earlier reports are printed, but a pipe isn't opened until its turn.
 - If a run has several problems, the highest exit code wins.

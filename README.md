@@ -45,16 +45,23 @@ A proposal is a suggestion. Some words look like numbers in figures, as TO does 
 ## What's proved and what's tested
 **Proved**
 - The addition that spreads the shift state across a block of 64 rows gives the same state as going a row at a time.
-- A proposal's row is inside its passage, and the passage is inside its message.
+- A passage that's searched is inside its message, and its proposal is for that passage.
 
-**Checked for every proposal as the program runs,** with a proof that none escapes the check: the passage is scored afresh, as it stands and with a shift at the row that's named, and the second score is higher.
+**Checked for every proposal as the program runs,** with a proof that none escapes the check: its row is inside its passage, and the score that it reports with the shift is higher than the one without. That those are the passage's true scores is only tested.
 
 **Only tested,** on examples and against plain versions on generated tapes:
 - The transcript matches a row-by-row decoder. That includes building the masks, and carrying the shift from block to block. test/large.py also compares the built program's vector code with a separate decoder.
 - The report has the whole transcript, whatever is proposed, and messages divide only at leaders.
-- The score follows the rules above, and the search finds the row that trying every row would.
+- The score follows the rules above, and the search by rows finds the row that trying every row would.
+- The quick search, which takes most passages, finds the same row and the same scores. The sieve that picks the passages misses none with garbled figures.
+- The whole report matches one that's made a row at a time, also in generated codes. Tapes are reported in the order that they're named, though several cores read them.
 - A shift that's spliced in at a proposed row changes that row first, and a table of numbers gets no proposal.
 - Reading the table and the word list, and the report's wording and row numbers.
 
 ## Speed
-On one core of a Xeon with AVX-512, 200 million rows of prose take about 0.4 s with a word list, and as many random rows take 4 s. A reel of 1,000 feet has 120,000. Tapes are read whole, one at a time, and an ordinary one takes about 1.6 bytes of memory for each row.
+A museum's collection of 2,000 reels, each named ten times, has 2.4 billion rows. With a list of 100,000 words, on four cores of an EPYC with AVX-512, it takes about 0.3 s and 14 MB if the output is thrown away. That's 0.9 s on one core, or 0.6 s with only AVX2. Printing the 2.4 GB takes longer than making it: about 0.9 s in all to a pipe, and 1.7 s to a file.
+
+    python3 bench/make_load.py tmp/load
+    sh bench/time.sh tmp/papertape tmp/load > /dev/null
+
+Tapes are read whole. Those of up to about a million rows are read ahead on all cores, and `STET_CORES=1` keeps to one. A longer tape, or a pipe, is read in its turn on one core, and an ordinary one takes a byte of memory for each row. 200 million rows of prose take 0.1 s that way, and as many random rows take 2 s.
