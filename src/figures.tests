@@ -24,7 +24,8 @@ test "every short group agrees with the plain rule" {
   rows: [u8; 6] = [1, 15, 28, 3, 25, 0]  // One of each class: 3 ( . - ? and a blank.
   for number in 0..6.pow(5) {
     group = List.filled_by(5, place => rows[number / 6.pow(place) % 6])
-    expect is_garbled(group) == not plain_score.is_plausible(plain_score.text_in(group, :figures))
+    expect is_garbled(group)
+      == not plain_score.is_plausible(plain_score.text_in(group, :figures, table_of(:ita2)))
   }
 }
 

@@ -159,7 +159,7 @@ pub fn any_prose(size: Int, table: CodeTable) -> List<u8> {
 // One of the dialects, with other meanings for some of the rows that print.
 pub fn any_table() -> CodeTable {
   meanings = [
-    "E", "t", "Ж", "7", ".", "-", "(", "£", "SPACE", "LF", "CR", "<A_VERY_LONG_NAME_INDEED>",
+    "E", "t", "Ж", "ß", "7", ".", "-", "(", "£", "SPACE", "LF", "CR", "<A_VERY_LONG_NAME_INDEED>",
   ]
   lines = table_text(sim.one_of(Dialect.all)).lines().map(line => {
     if line.words().count() != 3 or Sim.below(5) > 0 { return "{line}" }
@@ -167,6 +167,11 @@ pub fn any_table() -> CodeTable {
   })
 
   code.parse(lines.join("\n")) catch e { panic("{e}") }
+}
+
+// The usual list, and what its words' rows spell in this table, so that an odd code gets proposals.
+pub fn word_list_for(table: CodeTable) -> Text {
+  word_list + " " + punch(word_list).map(row => copy table.glyph(row, :letters).text).join("")
 }
 
 // Without a leader's size, all of the punched rows make one message.

@@ -1,11 +1,11 @@
 // The whole report, made a row at a time. It searches every passage, and uses no masks.
+// Its scores and its search are the plain ones.
 import ./code { CodeTable }
 import ./plain
-import ./score { Scorer }
-import ./search
+import ./plain_score { PlainScorer }
 import ./tape { Span }
 
-pub fn report(rows: [u8], table: CodeTable, scorer: Scorer, leader_size: Int) -> Text {
+pub fn report(rows: [u8], table: CodeTable, scorer: PlainScorer, leader_size: Int) -> Text {
   messages = plain.split(rows, leader_size)
   if messages.is_empty() { return "== a, no messages\n\n" }
 
@@ -37,9 +37,15 @@ fn is_shift(row: u8, table: CodeTable) -> Bool {
   row == table.letters_shift or row == table.figures_shift
 }
 
-fn proposal(rows: [u8], passage: Span, message: Span, table: CodeTable, scorer: Scorer) -> Text? {
+fn proposal(
+  rows: [u8],
+  passage: Span,
+  message: Span,
+  table: CodeTable,
+  scorer: PlainScorer,
+) -> Text? {
   Span { start, end } = passage
-  shift_at = start + try search.best_shift(rows[start..end], scorer)
+  shift_at = start + try scorer.best_shift(rows[start..end])
   literal_score = scorer.in_figures(rows[start..end])
   proposed_score = scorer.passage(rows[start..end], shift_at - start)
   if proposed_score <= literal_score { return none }

@@ -1,13 +1,13 @@
-// The score as README.md words it, worked out on text and sharing nothing with the scorer. It's for
-// the sample ITA2 table, whose letters column has only letters and spaces.
-import ./fixtures { table_of }
-import ./code { Shift }
+// The score and the search as README.md words them, in any code. They work on what the rows print,
+// and share nothing with the program but the table's glyphs.
+import unicode
+import ./code { CodeTable, Shift }
 
 // The rows' text in one shift, with a space for each kind of space and `*` for a named glyph.
-pub fn text_in(rows: [u8], shift: Shift) -> Text {
+pub fn text_in(rows: [u8], shift: Shift, table: CodeTable) -> Text {
   rows
     .map(row => {
-      glyph = table_of(:ita2).glyph(row, shift)
+      glyph = table.glyph(row, shift)
       if glyph.kind is :space {
         " "
       } else if glyph.text.starts_with("<") {
@@ -36,18 +36,53 @@ pub fn is_plausible(group: Str) -> Bool {
   body == "" or is_number(body)
 }
 
-pub fn in_figures(rows: [u8]) -> Int {
-  -2 * text_in(rows, :figures).words().list().count(group => not is_plausible(group))
+// Each word is a list of capitals, since one letter's capital may be two, as SS is of ß.
+fn words_in(text: Str) -> List<List<Text>> {
+  text.char_list()
+    .split_where(char => not unicode.is_letter(char))
+    .map(word => word.map(char => unicode.upper("{char}")))
+    .filter(word => not word.is_empty())
 }
 
-pub fn in_letters(rows: [u8], list: Str) -> Int {
-  text_in(rows, :letters)
-    .replace("�", " ")
-    .words()
-    .list()
-    .sum(word => if list.words().has(word) { word.size } else { -2 })
+pub type PlainScorer { table: CodeTable, words: List<List<Text>> }
+
+pub fn PlainScorer.new(word_list: Str, table: CodeTable) -> PlainScorer {
+  PlainScorer { table, words: words_in(word_list) }
 }
 
-pub fn passage(rows: [u8], shift_at: Size, list: Str) -> Int {
-  in_figures(rows[..shift_at]) + in_letters(rows[shift_at..], list)
+pub fn PlainScorer.in_figures(self, rows: [u8]) -> Int {
+  -2 * text_in(rows, :figures, @table).words().list().count(group => not is_plausible(group))
+}
+
+pub fn PlainScorer.in_letters(self, rows: [u8]) -> Int {
+  words_in(text_in(rows, :letters, @table))
+    .sum(word => if @words.has(word) { word.size } else { -2 })
+}
+
+pub fn PlainScorer.passage(self, rows: [u8], shift_at: Size) -> Int {
+  @in_figures(rows[..shift_at]) + @in_letters(rows[shift_at..])
+}
+
+// Tries every row, and scores the whole passage for each.
+pub fn PlainScorer.best_shift(self, rows: [u8]) -> Size? {
+  texts = rows.map(row => text_in([row], :figures, @table))
+  allowed =
+    List.filled_by(rows.size, at => at).filter(at => rows[at] <= 31 and is_allowed(texts, at))
+  best = try allowed.min_by(at => (-@passage(rows, at), at))
+  if @in_letters(rows[best..]) >= 2 { Size(best) } else { none }
+}
+
+// `texts` has what each row prints in figures.
+fn is_allowed(texts: [Text], at: Int) -> Bool {
+  if texts[at].is_blank() { return false }
+
+  (before, after) = (texts[..at].join(""), texts[at..].join(""))
+  kept = before.split(' ').last() else panic("a split has a part")
+  group = "{kept}{after.cut(' ').0}"
+  is_opening_punctuation =
+    before.is_blank() and is_plausible(group) and not group.chars.any(char => char.is_digit())
+
+  (kept == "" or (is_plausible(kept) and not is_plausible(group)))
+    and "{kept}{after}".words().any(later => not is_plausible(later))
+    and not is_opening_punctuation
 }

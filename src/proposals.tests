@@ -1,6 +1,6 @@
 import ./fixtures { Phrase, messages_of, passage_of, punch, table_of, word_list }
 import ./plain
-import ./plain_score
+import ./plain_score { PlainScorer }
 
 const ita2 = table_of(:ita2)
 const proposer = Proposer(Scorer(word_list, ita2), ita2)
@@ -58,6 +58,7 @@ test "splicing in a proposed shift changes that row first, and improves the scor
     punch(if is_in_figures { "[" } else { "]" }) + passage_of(phrases)
   })
 
+  plain_scorer = PlainScorer(word_list, ita2)
   literal = plain.row_texts(rows, ita2)
   for proposal in proposals_for(rows) {
     Span { start, end } = proposal.passage
@@ -66,8 +67,8 @@ test "splicing in a proposed shift changes that row first, and improves the scor
     expect spliced[..proposal.row] == literal[..proposal.row] and spliced[end..] == literal[end..]
     expect spliced[proposal.row] != literal[proposal.row]
 
-    expect plain_score.passage(rows[start..end], proposal.row - start, word_list)
-      > plain_score.in_figures(rows[start..end])
+    expect plain_scorer.passage(rows[start..end], proposal.row - start)
+      > plain_scorer.in_figures(rows[start..end])
   }
 }
 

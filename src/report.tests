@@ -1,17 +1,20 @@
 import sim
-import ./fixtures { Dialect, Piece, any_prose, any_table, punch, rows_of, table_of, word_list }
+import ./fixtures {
+  Dialect, Piece, any_prose, any_table, word_list_for, punch, rows_of, table_of, word_list,
+}
 import ./plain_report
+import ./plain_score { PlainScorer }
 
 const demo: [u8] = embed "../samples/demo.tape"
 const demo_words: [u8] = embed "../samples/words.txt"
 
 fn expect_plain_report(rows: [u8], table: CodeTable, words: Str, leader_size: LeaderSize = 10) {
-  scorer = Scorer(words, table)
   var out = Page()
-  reporter = Reporter(table, scorer, leader_size)
+  reporter = Reporter(table, Scorer(words, table), leader_size)
   is_damaged = reporter.write("a", Tape(rows), edit out, (edit _) => {})
   expect is_damaged == rows.any(row => row > 31)
-  expect out.text().utf8() == plain_report.report(rows, table, scorer, leader_size)
+  expect out.text().utf8()
+    == plain_report.report(rows, table, PlainScorer(words, table), leader_size)
 }
 
 test "the demo's report is the plain one, wherever the blocks fall" {
@@ -32,5 +35,5 @@ test "so is that of any rows" (dialect: Dialect, pieces: List<Piece>, shorter_ga
 
 test "so is that of prose in an odd code" (size: u8) {
   table = any_table()
-  expect_plain_report(any_prose(size, table), table, word_list)
+  expect_plain_report(any_prose(size, table), table, word_list_for(table))
 }

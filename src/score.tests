@@ -1,5 +1,5 @@
-import ./fixtures { Phrase, passage_of, punch, table_of, word_list }
-import ./plain_score
+import ./fixtures { Phrase, any_table, word_list_for, passage_of, punch, table_of, word_list }
+import ./plain_score { PlainScorer }
 
 const scorer = Scorer(word_list, table_of(:ita2))
 
@@ -15,5 +15,14 @@ test "scores that were worked out by hand" {
 test "agrees with the plain score" (phrases: List<Phrase>, position: u16) {
   rows = passage_of(phrases)
   shift_at = Int(position) % (rows.size + 1)
-  expect scorer.passage(rows, shift_at) == plain_score.passage(rows, shift_at, word_list)
+  expect scorer.passage(rows, shift_at)
+    == PlainScorer(word_list, table_of(:ita2)).passage(rows, shift_at)
+}
+
+test "so it does in an odd code" (phrases: List<Phrase>, position: u16) {
+  (table, rows) = (any_table(), passage_of(phrases))
+  words = word_list_for(table)
+  shift_at = Int(position) % (rows.size + 1)
+  expect Scorer(words, table).passage(rows, shift_at)
+    == PlainScorer(words, table).passage(rows, shift_at)
 }

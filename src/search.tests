@@ -1,13 +1,14 @@
-import ./fixtures { Phrase, passage_of, punch, table_of, word_list }
-import ./plain_score { is_plausible, text_in }
+import ./fixtures { Phrase, any_table, word_list_for, passage_of, punch, table_of, word_list }
+import ./plain_score { PlainScorer, text_in }
 
-const scorer = Scorer(word_list + " M", table_of(:ita2))
+const ita2 = table_of(:ita2)
+const scorer = Scorer(word_list + " M", ita2)
 
 // Returns the passage as the best shift would leave it, with `^` at the shift.
 fn mended(typed: Str) -> Text? {
   rows = punch(typed).filter(row => row != 27)
   at = try best_shift(rows, scorer)
-  "{text_in(rows[..at], :figures)}^{text_in(rows[at..], :letters)}"
+  "{text_in(rows[..at], :figures, ita2)}^{text_in(rows[at..], :letters, ita2)}"
 }
 
 test "the shift goes back where it was lost" {
@@ -36,29 +37,13 @@ test "garbled figures are left alone if they spell too little" {
   expect mended(each("1+2=3", "12 ^SMITH", "1==-", "^THE SMITH SMITH")) is none
 }
 
-// Tries every row, and scores the whole passage for each.
-fn plain_best_shift(rows: [u8], list: Str) -> Size? {
-  allowed = List.filled_by(rows.size, at => at).filter(at => is_allowed(rows, at))
-  best = try allowed.min_by(at => (-plain_score.passage(rows, at, list), at))
-  if plain_score.in_letters(rows[best..], list) >= 2 { Size(best) } else { none }
-}
-
-fn is_allowed(rows: [u8], at: Int) -> Bool {
-  before = text_in(rows[..at], :figures)
-  after = text_in(rows[at..], :figures)
-  kept = before.split(' ').last() else panic("a split has a part")
-  group = "{kept}{after.cut(' ').0}"
-  is_opening_punctuation =
-    before.is_blank() and is_plausible(group) and not group.chars.any(char => char.is_digit())
-
-  rows[at] <= 31
-    and not text_in(rows[at..at + 1], :figures).is_blank()
-    and "{kept}{after}".words().any(later => not is_plausible(later))
-    and (kept == "" or (is_plausible(kept) and not is_plausible(group)))
-    and not is_opening_punctuation
-}
-
 test "agrees with trying every row" (phrases: List<Phrase>) {
   rows = passage_of(phrases)
-  expect best_shift(rows, scorer) == plain_best_shift(rows, word_list + " M")
+  expect best_shift(rows, scorer) == PlainScorer(word_list + " M", ita2).best_shift(rows)
+}
+
+test "so it does in an odd code" (phrases: List<Phrase>) {
+  (table, rows) = (any_table(), passage_of(phrases))
+  words = word_list_for(table)
+  expect best_shift(rows, Scorer(words, table)) == PlainScorer(words, table).best_shift(rows)
 }
