@@ -1,0 +1,92 @@
+#!/usr/bin/env python3
+"""Compares the whole report of the built program, $PROGRAM, with reference.py's, in generated codes
+and on generated tapes. To try more than the gate does, give the first seed and the last."""
+import os
+import random
+import subprocess
+import sys
+from pathlib import Path
+
+sys.dont_write_bytecode = True
+from reference import Reference
+
+ITA2 = (Path(__file__).resolve().parent.parent / "samples" / "ita2.txt").read_text()
+ODD_MEANINGS = [*"EtЖßø07.,-($£€<", "SPACE", "LF", "CR", "<BELL>", "<A_VERY_LONG_NAME_INDEED>"]
+
+
+def any_table(generator):
+    """ITA2, with its meanings moved to other rows, and some of them changed."""
+    meanings = [line[6:] for line in ITA2.splitlines() if line[0] != "#"]
+    oddness = generator.choice([0, 0, 0.1, 0.4])
+    for row, meaning in enumerate(meanings):
+        if " " in meaning and generator.random() < oddness:
+            meanings[row] = " ".join(generator.choices(ODD_MEANINGS, k=generator.choice([1, 2, 2])))
+    if generator.random() < 0.3:
+        meanings[17] = "ERASE"
+    if generator.random() < 0.3:
+        shift = generator.choice([27, 31])
+        meanings[0], meanings[shift] = meanings[shift], "Ø SPACE"
+    punched = generator.sample(meanings[1:], 31)
+    return "".join(f"{row:05b} {meaning}\n" for row, meaning in enumerate(meanings[:1] + punched))
+
+
+def any_words(generator, code):
+    """Words as rows. Some end in others, and some are as long as a block."""
+    letters = [row for row in range(32) if code.letters[row].isalpha()]
+    sizes = [*range(1, 8)] * 6 + [*range(8, 24), 61, 62, 63, 64]
+    words = [bytes(generator.choices(letters, k=size)) for size in sizes]
+    return words + [word[generator.randrange(len(word)):] for word in generator.sample(words, 20)]
+
+
+def any_tape(generator, code, words):
+    """Words and numbers, with many lost shifts and some damaged rows."""
+    def rows_for(chars):
+        return [row for row in range(32) if code.figures[row] in chars] or [0]
+
+    digits, marks, spaces = rows_for([*"0123456789"]), rows_for([*".,:/-(£+?"]), rows_for([*" \n\r"])
+    to_letters, to_figures = code.controls["LTRS"], code.controls["FIGS"]
+    pieces = [
+        (50, lambda: generator.choice(words)),
+        (15, lambda: generator.choices(digits * 3 + marks, k=generator.randint(1, 6))),
+        (4, lambda: generator.choices(marks, k=generator.randint(1, 3))),
+        (5, lambda: [to_figures]),
+        (generator.choice([1, 5]), lambda: [to_letters]),
+        (1, lambda: [to_letters ^ 1 << generator.randrange(5)]),
+        (generator.choice([0, 2]), lambda: [generator.randrange(generator.choice([32, 256]))]),
+        (generator.choice([0, 2]), lambda: bytes(generator.choice([1, 2, 9, 10, 63, 64, 130]))),
+    ]
+    weights, makers = zip(*pieces)
+    tape = bytearray(generator.choice([0, 1, 70]))
+    for make in generator.choices(makers, weights, k=generator.choice([1, 10, 100, 600])):
+        tape += bytes(make()) + bytes(generator.choices(spaces, k=generator.choice([0, 1, 1, 1, 2])))
+    return bytes(tape)
+
+
+def compare(seed):
+    """Returns the number of proposals."""
+    generator = random.Random(seed)
+    table, leader_size = any_table(generator), generator.choice([1, 2, 10, 10, 64])
+    code = Reference(table, "", leader_size)
+    words = any_words(generator, code)
+    listed = [word for word in words if generator.random() < 0.8]
+    word_list = "\n".join("".join(code.letters[row] for row in word).lower() for word in listed)
+    tapes = {f"t{number}": any_tape(generator, code, words) for number in range(4)}
+    for name, contents in {"table": table.encode(), "words": word_list.encode(), **tapes}.items():
+        Path(name).write_bytes(contents)
+
+    options = ["--code", "table", "--words", "words", "--leader", str(leader_size)]
+    run = subprocess.run([os.environ["PROGRAM"], *options, *tapes], capture_output=True, timeout=50)
+    reference = Reference(table, word_list, leader_size)
+    expected = "".join(reference.report(name, tape) for name, tape in tapes.items())
+    is_damaged = any(row > 31 for tape in tapes.values() for row in tape)
+    assert run.returncode == int(is_damaged), (seed, run.returncode, run.stderr)
+    for line, expected_line in zip(run.stdout.decode().split("\n"), expected.split("\n")):
+        assert line == expected_line, (seed, line, expected_line)
+    assert run.stdout.decode() == expected, seed
+    return expected.count("-- Proposal")
+
+
+first, last = map(int, sys.argv[1:] or [1, 200])
+proposals = sum(compare(seed) for seed in range(first, last + 1))
+print(f"{proposals} proposals matched")
+assert proposals >= 10 * (last - first), "the tapes no longer try the search"
