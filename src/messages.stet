@@ -1,6 +1,7 @@
 // Separates a tape's messages at its leaders, and classifies each one's rows on the way.
 import masks
 import ./code { CodeTable, blank_row }
+import ./decoder { is_blank, is_in_figures, is_shift }
 import ./figures { Sieve }
 import ./tape { Span, Tape, block_size, first_bits, rows_equal_to, spread_shifts, unreadable_rows }
 
@@ -18,6 +19,38 @@ pub data Block {
 pub type Message {
   pub readonly span: Span = Span { start: 0, end: 0 },
   pub readonly blocks: List<Block> = [],
+}
+
+// The block has the shifts of the 64 rows from `at` on, and the plain decoder's state after each.
+pub spec fn Block.describes(self, table: CodeTable, rows: [u8], at: Int) -> Bool {
+  0 <= at <= rows.size - block_size
+    and (every k in 0..64 { has_bit(@shifts, k) == is_shift(table, rows[at + k]) })
+    and (every k in 0..64 {
+      has_bit(@figures, k) == is_in_figures(table, rows, at + k + 1)
+    })
+    and (every k in 0..64 { not has_bit(@suspects, k) or has_bit(@figures, k) })
+}
+
+// The message's blocks cover it and describe the tape, and a blank row follows it.
+pub spec fn Message.is_on(self, tape: Tape, table: CodeTable) -> Bool {
+  @span.start < @span.end <= tape.size
+    and tape.rows[@span.end] == blank_row
+    and @blocks.size == (@span.end - @span.start) / block_size + 1
+    and every index in 0..@blocks.size {
+      @blocks[index].describes(table, tape.rows, @span.start + index * block_size)
+    }
+}
+
+// The span begins and ends with a punched row, and has no leader inside it.
+pub spec fn is_undivided(rows: [u8], span: Span, leader_size: Int) -> Bool {
+  span.start < span.end <= rows.size
+    and rows[span.start] != blank_row
+    and rows[span.end - 1] != blank_row
+    and has_no_leader(rows, span.start, span.end, leader_size)
+}
+
+pub spec fn has_no_leader(rows: [u8], start: Int, end: Int, leader_size: Int) -> Bool {
+  every at in start..end { not is_blank(rows, at, at + leader_size) }
 }
 
 // Returns the first row from `start` on whose bit is set in `mask`, or else the message's end.
@@ -55,10 +88,20 @@ pub inline fn Message.after_last_shift(self, end: Size) -> Size {
   @span.start
 }
 
-pub type Splitter { letters_shift: u8, figures_shift: u8, leader_size: LeaderSize, sieve: Sieve }
+pub type Splitter {
+  pub readonly table: ProofOnly<CodeTable>,
+  pub readonly leader_size: LeaderSize,
+  letters_shift: u8,
+  figures_shift: u8,
+  sieve: Sieve,
+}
+  claim @letters_shift == @table.letters_shift and @figures_shift == @table.figures_shift
 
 pub fn Splitter.new(table: CodeTable, leader_size: LeaderSize) -> Splitter {
+  claim result.table == table and result.leader_size == leader_size
+
   Splitter {
+    table: proof_only(table),
     letters_shift: table.letters_shift,
     figures_shift: table.figures_shift,
     leader_size,
@@ -70,17 +113,46 @@ pub fn Splitter.new(table: CodeTable, leader_size: LeaderSize) -> Splitter {
 pub type Position {
   pub readonly message: Message = Message {},
   pub readonly has_unreadable: Bool = false,  // Some byte so far has more than five holes.
-  next_start: Size,
+  pub readonly next_start: Size,
   in_figures: Bool,
 }
 
+// The position is at a punched row or the tape's end, and has the plain decoder's shift there.
+pub spec fn Position.is_on(self, tape: Tape, table: CodeTable) -> Bool {
+  @next_start <= tape.size
+    and (@next_start == tape.size
+      or (tape.rows[@next_start] != blank_row
+        and @in_figures == is_in_figures(table, tape.rows, @next_start)))
+}
+
 pub fn Splitter.start(self, tape: Tape) -> Position {
+  claim result.is_on(tape, @table) and is_blank(tape.rows, 0, result.next_start)
+
   next_start = next_punched(tape, 0)
+  proof if next_start > 0 {
+    decoder.blanks_keep_the_shift(@table, tape.rows, 0, next_start)
+  }
+
   Position { next_start, in_figures: next_start > 0 and @figures_shift == blank_row }
 }
 
 // Reads the next message, or returns false if there are no more.
 pub simd fn Splitter.advance(self, tape: Tape, edit position: Position) -> Bool {
+  proved require position.is_on(tape, @table)
+  claim position.is_on(tape, @table)
+  claim result == (old position.next_start < tape.size)
+  claim if not result { position.next_start == tape.size }
+  claim if result { position.message.is_on(tape, @table) }
+
+  // The message starts at the position, and only a leader or the tape's end comes after it.
+  claim if result {
+    span = position.message.span
+    span.start == old position.next_start
+      and is_undivided(tape.rows, span, @leader_size)
+      and is_blank(tape.rows, span.end, position.next_start)
+      and (position.next_start == tape.size or position.next_start - span.end >= @leader_size)
+  }
+
   start = position.next_start
   if start == tape.size { return false }
 
@@ -88,32 +160,56 @@ pub simd fn Splitter.advance(self, tape: Tape, edit position: Position) -> Bool 
   blocks.clear()
   var at = start, in_figures = position.in_figures, all_unreadable: u64 = 0, gap_end = start
   loop {
+    invariant at == start + blocks.size * block_size and at <= tape.size
+    invariant in_figures == is_in_figures(@table, tape.rows, at)
+    invariant every index in 0..blocks.size {
+      blocks[index].describes(@table, tape.rows, start + index * block_size)
+    }
+
+    invariant is_one_message(tape, start, at, gap_end, @leader_size)
+
     rows = tape.block(at)
-    to_letters = rows_equal_to(rows, @letters_shift)
-    to_figures = rows_equal_to(rows, @figures_shift)
-    figures = spread_shifts(to_letters, to_figures, in_figures)
-    in_figures = (figures >> 63) == 1
     unreadable = unreadable_rows(rows)
     all_unreadable |= unreadable
-    suspects = figures & (@sieve.suspects(tape, at) | unreadable)
-    blocks.push(Block { shifts: to_letters | to_figures, figures, suspects })
+    block = @classify(tape, at, in_figures, unreadable)
+    in_figures = (block.figures >> 63) == 1
+    prove in_figures == has_bit(block.figures, 63)
+    blocks.push(block)
 
     // The padding is blank, so every message comes to a gap that ends it.
     var blank = rows_equal_to(rows, blank_row)
+    spec var seen = 0
     while blank != 0 {
+      invariant 0 <= seen <= 64
+      invariant every k in 0..64 {
+        has_bit(blank, k) == (k >= seen and tape.rows[at + k] == blank_row)
+      }
+
+      invariant is_one_message(tape, start, at + seen, gap_end, @leader_size)
+
       lane = masks.first_set_bit(blank)
       blank = masks.clear_first_set_bit(blank)
       gap = at + lane
+      prove every row in at + seen..gap { tape.rows[row] != blank_row } by {
+        prove not has_bit(blank, row - at)
+      }
+
+      prove is_one_message(tape, start, gap, gap_end, @leader_size)
+      spec seen = lane + 1
       if gap < gap_end { continue }
       gap_end = next_punched(tape, gap)
       if gap_end < tape.size and gap_end - gap < @leader_size { continue }
 
       // The sieve only knows where a group starts if a shift or a space comes before it.
+      proof if gap_end > gap {
+        decoder.blanks_keep_the_shift(@table, tape.rows, gap, gap_end)
+      }
+
       blocks[0].suspects |= blocks[0].figures & ~blocks[0].shifts & 1
       position.message.span = Span { start, end: gap }
       position.has_unreadable = position.has_unreadable or all_unreadable != 0
       position.next_start = gap_end
-      position.in_figures = ((figures >> lane) & 1) == 1  // Blank tape may be a shift.
+      position.in_figures = ((block.figures >> lane) & 1) == 1  // Blank tape may be a shift.
       return true
     }
 
@@ -121,8 +217,45 @@ pub simd fn Splitter.advance(self, tape: Tape, edit position: Position) -> Bool 
   }
 }
 
+// No gap that starts before `end` ends the message, and the last one that was measured ends at
+// `gap_end`.
+spec fn is_one_message(tape: Tape, start: Int, end: Int, gap_end: Int, leader_size: Int) -> Bool {
+  0 <= start <= gap_end < tape.size
+    and start <= end <= tape.size
+    and tape.rows[gap_end] != blank_row
+    and has_no_leader(tape.rows, start, max(end, gap_end), leader_size)
+    and every at in gap_end..end { tape.rows[at] != blank_row }
+}
+
+inline fn Splitter.classify(
+  self,
+  tape: Tape,
+  at: Size,
+  in_figures: Bool,
+  unreadable: u64,
+) -> Block {
+  require at <= tape.size
+  proved require in_figures == is_in_figures(@table, tape.rows, at)
+  claim result.describes(@table, tape.rows, at)
+
+  rows = tape.block(at)
+  to_letters = rows_equal_to(rows, @letters_shift)
+  to_figures = rows_equal_to(rows, @figures_shift)
+  prove every k in 0..64 { not (has_bit(to_letters, k) and has_bit(to_figures, k)) }
+  prove (to_letters & to_figures) == 0
+  figures = spread_shifts(to_letters, to_figures, in_figures)
+  prove every k in 0..64 {
+    has_bit(figures, k) == is_in_figures(@table, tape.rows, at + k + 1)
+  }
+
+  suspects = figures & (@sieve.suspects(tape, at) | unreadable)
+  Block { shifts: to_letters | to_figures, figures, suspects }
+}
+
 inline fn next_punched(tape: Tape, from: Size) -> Size {
   require from <= tape.size
+  claim result <= tape.size and is_blank(tape.rows, from, result)
+  claim result == tape.size or tape.rows[result] != blank_row
 
   tape.find(from, block => ~rows_equal_to(block, blank_row))
 }

@@ -17,8 +17,11 @@ pub type Tape {
   pub readonly size: Size,
   pub readonly rows: List<u8>,  // Padded with blank rows.
 } where rows.size == size + padding
+  claim every at in @size..@rows.size { @rows[at] == blank_row }
 
 pub fn Tape.new(take rows: List<u8>) -> Tape {
+  claim result.rows[..result.size] == old rows
+
   size = rows.size
   rows.reserve_exact(padding)
   rows.grow_by(padding, blank_row)
@@ -60,6 +63,7 @@ pub inline fn Tape.count(self, span: Span, mask: fn([u8]) -> u64) -> Int {
 
 pub inline fn rows_equal_to(block: [u8], row: u8) -> u64 {
   require block.size == block_size
+  claim every k in 0..64 { has_bit(result, k) == (block[k] == row) }
 
   masks.bitmask_x64(k => block[k] == row)
 }
@@ -67,6 +71,7 @@ pub inline fn rows_equal_to(block: [u8], row: u8) -> u64 {
 // The bytes that have more than five holes.
 pub inline fn unreadable_rows(block: [u8]) -> u64 {
   require block.size == block_size
+  claim every k in 0..64 { has_bit(result, k) == (block[k] > max_row) }
 
   masks.bitmask_x64(k => block[k] > max_row)
 }
@@ -90,5 +95,7 @@ pub inline fn spread_shifts(to_letters: u64, to_figures: u64, starts_in_figures:
 
 // The mask of a block's first `count` rows, or of all of them if it has fewer.
 pub inline fn first_bits(count: Size) -> u64 {
+  claim every k in 0..64 { has_bit(result, k) == (k < count) }
+
   if count >= 64 { u64.max_value() } else { (u64(1) << count) - 1 }
 }

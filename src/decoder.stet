@@ -1,0 +1,27 @@
+// The plain decoder that the claims compare with. It reads a row at a time, and is never run.
+import ./code { CodeTable, Shift, blank_row }
+
+pub spec fn is_shift(table: CodeTable, row: u8) -> Bool {
+  row == table.letters_shift or row == table.figures_shift
+}
+
+// Is the machine in figures once it has read the first `count` rows? It starts in letters.
+pub spec fn is_in_figures(table: CodeTable, rows: [u8], count: Int) -> Bool {
+  if count <= 0 or count > rows.size { return false }
+  row = rows[count - 1]
+  if is_shift(table, row) {
+    row == table.figures_shift
+  } else {
+    is_in_figures(table, rows, count - 1)
+  }
+}
+
+pub spec fn is_blank(rows: [u8], start: Int, end: Int) -> Bool {
+  0 <= start <= end <= rows.size and every at in start..end { rows[at] == blank_row }
+}
+
+// Only the first row of a run of blank ones can change the shift.
+pub proof fn blanks_keep_the_shift(table: CodeTable, rows: [u8], start: Int, end: Int) {
+  require start < end, is_blank(rows, start, end)
+  claim is_in_figures(table, rows, end) == is_in_figures(table, rows, start + 1)
+}
