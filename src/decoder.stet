@@ -25,3 +25,12 @@ pub proof fn blanks_keep_the_shift(table: CodeTable, rows: [u8], start: Int, end
   require start < end, is_blank(rows, start, end)
   claim is_in_figures(table, rows, end) == is_in_figures(table, rows, start + 1)
 }
+
+pub spec fn has_no_shift(table: CodeTable, rows: [u8], start: Int, end: Int) -> Bool {
+  0 <= start <= end <= rows.size and every at in start..end { not is_shift(table, rows[at]) }
+}
+
+pub proof fn only_shifts_change_the_shift(table: CodeTable, rows: [u8], start: Int, end: Int) {
+  require has_no_shift(table, rows, start, end)
+  claim is_in_figures(table, rows, end) == is_in_figures(table, rows, start)
+}

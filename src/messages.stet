@@ -53,17 +53,50 @@ pub spec fn has_no_leader(rows: [u8], start: Int, end: Int, leader_size: Int) ->
   every at in start..end { not is_blank(rows, at, at + leader_size) }
 }
 
+// The row's bit in its block's `mask`.
+pub spec fn Message.has(self, row: Int, mask: fn(Block) -> u64) -> Bool {
+  offset = row - @span.start
+  0 <= offset < @blocks.size * block_size
+    and has_bit(mask(@blocks[offset / block_size]), offset % block_size)
+}
+
+pub proof fn masks_describe_rows(message: Message, tape: Tape, table: CodeTable) {
+  require message.is_on(tape, table)
+  claim every row in message.span.start..message.span.end {
+    message.has(row, block => block.shifts) == is_shift(table, tape.rows[row])
+      and (not message.has(row, block => block.suspects)
+        or is_in_figures(table, tape.rows, row + 1))
+  } by {
+    offset = row - message.span.start
+    prove message.blocks[offset / 64].describes(table, tape.rows, row - offset % 64)
+  }
+}
+
 // Returns the first row from `start` on whose bit is set in `mask`, or else the message's end.
 pub inline fn Message.find(self, start: Size, mask: fn(Block) -> u64) -> Size {
   require @span.start <= start <= @span.end
   claim start <= result <= @span.end
+  claim every row in start..result { not @has(row, mask) }
+  claim result == @span.end or @has(result, mask)
 
   var index = (start - @span.start) / block_size, first_row = start
   var ahead = mask(@blocks[index]) >> ((start - @span.start) % block_size)
   while ahead == 0 {
+    spec skipped = first_row - @span.start - index * block_size
+
+    invariant 0 <= index < @blocks.size and 0 <= skipped < 64 and first_row >= start
+    invariant ahead == mask(@blocks[index]) >> skipped
+    invariant every row in start..first_row { not @has(row, mask) }
+
+    prove every k in skipped..64 { not has_bit(mask(@blocks[index]), k) }
     index += 1
     if index >= @blocks.size { return @span.end }
     (ahead, first_row) = (mask(@blocks[index]), @span.start + index * block_size)
+  }
+
+  spec skipped = first_row - @span.start - index * block_size
+  prove every k in skipped..64 {
+    has_bit(mask(@blocks[index]), k) == has_bit(ahead, k - skipped)
   }
 
   min(first_row + masks.first_set_bit(ahead), @span.end)
@@ -73,12 +106,22 @@ pub inline fn Message.find(self, start: Size, mask: fn(Block) -> u64) -> Size {
 pub inline fn Message.after_last_shift(self, end: Size) -> Size {
   require @span.start <= end <= @span.end
   claim @span.start <= result <= end
+  claim every row in result..end { not @has(row, block => block.shifts) }
+  claim result == @span.start or @has(result - 1, block => block.shifts)
 
   var at = end - @span.start
   while at > 0 {
+    invariant every row in @span.start + at..end { not @has(row, block => block.shifts) }
+
     index = (at - 1) / block_size
     behind = @blocks[index].shifts & first_bits(at - index * block_size)
+    prove every k in 0..64 {
+      has_bit(behind, k) == (has_bit(@blocks[index].shifts, k) and k < at - index * block_size)
+    }
+
+    prove every k in behind.bit_width()..64 { not has_bit(behind, k) }
     if behind != 0 {
+      prove has_bit(behind, behind.bit_width() - 1)
       return @span.start + min(index * block_size + behind.bit_width(), at)
     }
 

@@ -1,5 +1,6 @@
 // Proposes the letters shifts that a message seems to have lost.
 import ./code { CodeTable, max_row }
+import ./decoder { has_no_shift, is_in_figures, is_shift }
 import ./messages { Message }
 import ./quick_search { Finding, QuickSearch }
 import ./score { Scorer }
@@ -17,28 +18,49 @@ pub type Proposal {
   claim @passage.start <= @row < @passage.end
   claim @proposed_score > @literal_score
 
-pub type Proposer { pub readonly scorer: Scorer, quick: QuickSearch }
+// The span is in figures, and runs from a shift or the message's start to a shift or its end.
+pub spec fn is_passage(span: Span, message: Span, rows: [u8], table: CodeTable) -> Bool {
+  message.start <= span.start
+    and span.end <= message.end <= rows.size
+    and is_in_figures(table, rows, span.start)
+    and has_no_shift(table, rows, span.start, span.end)
+    and (span.start == message.start or is_shift(table, rows[span.start - 1]))
+    and (span.end == message.end or is_shift(table, rows[span.end]))
+}
+
+pub type Proposer {
+  pub readonly table: ProofOnly<CodeTable>,
+  pub readonly scorer: Scorer,
+  quick: QuickSearch,
+}
 
 pub fn Proposer.new(take scorer: Scorer, table: CodeTable) -> Proposer {
+  claim result.table == table
+
   quick = QuickSearch(table, scorer)
-  Proposer { scorer, quick }
+  Proposer { table: proof_only(table), scorer, quick }
 }
 
 // Fills `passages` with those of the message's that may get a proposal, in order. A shift has to
 // turn some garbled figures into letters, so most passages are never visited.
 pub simd fn Proposer.find_passages(self, tape: Tape, message: Message, edit passages: List<Span>) {
   require message.span.end <= tape.size
-  claim every passage in passages {
-    message.span.start <= passage.start and passage.end <= message.span.end
-  }
+  proved require message.is_on(tape, @table)
+  claim every passage in passages { is_passage(passage, message.span, tape.rows, @table) }
 
   passages.clear()
   var at = message.span.start
+  proof messages.masks_describe_rows(message, tape, @table)
   loop {
+    invariant message.span.start <= at <= message.span.end
+    invariant every passage in passages { is_passage(passage, message.span, tape.rows, @table) }
+
     suspect = message.find(at, block => block.suspects)
     if suspect == message.span.end { return }
     at = message.find(suspect + 1, block => block.shifts)
     passage = Span { start: message.after_last_shift(suspect + 1), end: at }
+    prove has_no_shift(@table, tape.rows, passage.start, passage.end)
+    proof decoder.only_shifts_change_the_shift(@table, tape.rows, passage.start, suspect + 1)
     @quick.prefetch(tape, passage, @scorer)
     passages.push(passage)
   }

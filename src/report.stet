@@ -15,6 +15,8 @@ pub type Reporter {
   passage_printer: Printer,  // It indents a passage's later lines to match its label.
   holes: List<Text>,         // Each byte as the table would write it.
 }
+  claim @splitter.table == @table
+  claim if @proposer is some(proposer) { proposer.table == @table }
 
 const literal_label = "   literal:  "
 const proposed_label = "   proposed: "
@@ -70,6 +72,8 @@ simd fn Reporter.add_message(
   edit scratch: Scratch,
   edit out: Page,
 ) {
+  proved require message.is_on(tape, @table)
+
   out.add(", rows ")
   add_span(message.span, edit out)
   if @table.erase is some(erase) {
