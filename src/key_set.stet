@@ -24,6 +24,8 @@ pub inline fn KeySet.add(edit self, key: u64) -> Size {
 // Returns the key's slot, if it has been added.
 pub inline fn KeySet.find(self, key: u64) -> Size? {
   require key != 0
+  claim never panics
+  claim terminates
 
   index = @bucket_for(key)
   slots = slots_with(@buckets[index], key)
@@ -32,6 +34,7 @@ pub inline fn KeySet.find(self, key: u64) -> Size? {
 
 pub inline fn KeySet.has(self, key: u64) -> Bool {
   require key != 0
+  claim result == (@find(key) is not none)
 
   slots_with(@buckets[@bucket_for(key)], key) != 0
 }
@@ -39,13 +42,21 @@ pub inline fn KeySet.has(self, key: u64) -> Bool {
 pub inline fn KeySet.prefetch(self, key: u64) { @buckets.prefetch(@first_bucket(key)) }
 
 inline fn KeySet.first_bucket(self, key: u64) -> Size {
+  claim result < @buckets.size
+
   Int((key *% 0x9e37_79b9_7f4a_7c15).mul_high(u64(@buckets.size)))
 }
 
-// Returns the bucket that has the key, or else the one that it would go in.
+// Returns the bucket that has the key, or else the one that it would go in. It tries each bucket at
+// most once, so that a search is proved to end.
 inline fn KeySet.bucket_for(self, key: u64) -> Size {
+  claim result < @buckets.size
+
   var index = @first_bucket(key)
-  while (slots_with(@buckets[index], key) | slots_with(@buckets[index], 0)) == 0 {
+  for _ in 0..@buckets.size {
+    invariant index < @buckets.size
+
+    if (slots_with(@buckets[index], key) | slots_with(@buckets[index], 0)) != 0 { break }
     index = if index + 1 < @buckets.size { index + 1 } else { 0 }
   }
 

@@ -3,6 +3,8 @@
 // A word's *key* has five bits for each letter, with the first letter lowest. A long word is cut
 // into pieces, and each later piece's key also has the slot of the piece before it. Only the last
 // piece has room to spare, even if that leaves it empty, so the start of a word is never a word.
+part proofs/words
+
 import masks
 import unicode
 import ./code { CodeTable, blank_row, max_row }
@@ -15,7 +17,7 @@ pub type WordList {
 }
 
 // A letter has the number of the first row that prints it, in either case. That's never blank.
-type Letter = u8 where it <= max_row
+type Letter = u8 where blank_row < it <= max_row
 type Role = letter(Letter) | silent | separator
 
 const letter_bits = 5
@@ -23,14 +25,23 @@ const first_piece_size = 12
 const later_piece_size = 5
 pub const spelling_padding = first_piece_size
 
-// The key of a later piece, before its letters are put in. No first piece has the top bit.
+// The key of a later piece, before its letters are put in. No first piece has the top bit. The slot
+// has 38 bits, which is enough for a set of two terabytes.
 fn key_after(slot: Size) -> u64 {
-  (u64(1) << 63) + (u64(slot) << (later_piece_size * letter_bits))
+  claim result != 0
+
+  (u64(1) << 63) | (u64(slot) <<% (later_piece_size * letter_bits))
 }
 
 // Returns the key of the first `count` letters. It packs all twelve at once, and drops the extra.
 inline fn key_of(letters: [u8], count: Size) -> u64 {
   require letters.size == first_piece_size, count <= first_piece_size
+  claim result == key_by_letters(letters, 0, count) by {
+    cases count
+    unfold key_by_letters(letters, 0, count) 13
+  }
+
+  claim if count > 0 and (letters[0] & 31) != 0 { result != 0 }
 
   key = packed(letters.load_le64(0)) | (packed(u64(letters.load_le32(8))) <<% 40)
   key & ((u64(1) << (count * letter_bits)) - 1)
@@ -153,12 +164,30 @@ pub fn WordList.is_empty(self) -> Bool { not @has_words }
 pub fn WordList.word_end(self, rows: [u8], start: Size) -> Size {
   require start <= rows.size
   claim start <= result <= rows.size
+  claim every at in start..result { not @is_separator(rows[at]) }
+  claim result == rows.size or @is_separator(rows[result])
 
   for at in start..rows.size {
     if @roles[rows[at]] is :separator { return at }
   }
 
   rows.size
+}
+
+pub fn WordList.is_separator(self, row: u8) -> Bool { @roles[row] is :separator }
+
+// The rows' letters. Silent rows have none.
+pub spec fn WordList.letters_in(self, rows: [u8]) -> [u8] {
+  claim result.size <= rows.size
+
+  last = rows.last() else return []
+  earlier = @letters_in(rows[..rows.size - 1])
+  if @letter(last) is some(letter) { earlier + [letter] } else { earlier }
+}
+
+// Does the set have every piece of this word?
+pub spec fn WordList.lists(self, letters: [u8]) -> Bool {
+  @last_piece(letters) is some(piece) and @slot_of(piece.key) is not none
 }
 
 // The row's number as a letter, if it is one.
@@ -170,15 +199,35 @@ pub fn WordList.letter(self, row: u8) -> u8? {
 // that letter's number, and then `spelling_padding` more.
 pub inline fn WordList.has(self, spelling: [u8], size: Size) -> Bool {
   require size > 0, size + spelling_padding <= spelling.size
+  spec letters = spelling[..size].map(byte => byte & 31)
+  claim result == @lists(letters)
 
   var key = first_key(spelling, size), end = first_piece_size
+  spec var start = 0, base: u64 = 0
+  proof same_key(spelling[..first_piece_size], 0, letters, 0, min(size, first_piece_size))
   while end <= size {
+    invariant 0 <= start <= size and start < end
+    invariant @last_piece(letters[..start]) == Piece { key: base, count: 0, room: end - start }
+    invariant key == (base | key_by_letters(letters, start, min(size, end) - start))
+
+    proof whole_piece(self, letters, start, end - start, base, end - start)
+    proof if @slot_of(key) is none { dead_end(self, letters, end) }
     slot = @keys.find(key) else return false
+    spec start = end
+    spec base = key_after(slot)
+    proof same_key(
+      spelling[end..end + first_piece_size],
+      0,
+      letters,
+      end,
+      min(size - end, later_piece_size),
+    )
     key = key_after(slot)
       | key_of(spelling[end..end + first_piece_size], min(size - end, later_piece_size))
     end += later_piece_size
   }
 
+  proof whole_piece(self, letters, start, size - start, base, end - start)
   @keys.has(key)
 }
 
@@ -192,8 +241,23 @@ pub type Lookup = listed(letter_count: Size) | unlisted | no_letters
 // Reads the rows in letters, as one word. Silent rows are passed over. It stops at the first piece
 // that no word has, since the search asks about every ending of a long run of figures.
 pub fn WordList.look_up(self, rows: [u8]) -> Lookup {
+  spec letters = @letters_in(rows)
+  claim never panics
+  claim if every row in rows { not @is_separator(row) } {
+    match result {
+      :no_letters => letters.size == 0
+      :listed(letter_count) => letter_count == letters.size > 0 and @lists(letters)
+      :unlisted => letters.size > 0 and not @lists(letters)
+    }
+  }
+
   var key: u64 = 0, count: Size = 0, room: Size = first_piece_size, letter_count: Size = 0
-  for row in rows {
+  for at, row in rows {
+    invariant letter_count == @letters_in(rows[..at]).size
+    invariant @last_piece(@letters_in(rows[..at])) == Piece { key, count, room }
+    invariant count < room <= first_piece_size and letter_count <= at
+    invariant letter_count == 0 or key != 0
+
     match @roles[row] {
       :silent => {}
       :separator => return :unlisted
@@ -201,7 +265,9 @@ pub fn WordList.look_up(self, rows: [u8]) -> Lookup {
         key |= u64(letter) << (count * letter_bits)
         count += 1
         letter_count += 1
+        prove @letters_in(rows[..at + 1]) == @letters_in(rows[..at]) + [letter]
         if count == room {
+          proof if @slot_of(key) is none { dead_end_in_rows(self, rows, at + 1) }
           slot = @keys.find(key) else return :unlisted
           (key, count, room) = (key_after(slot), 0, later_piece_size)
         }
