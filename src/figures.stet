@@ -48,15 +48,27 @@ fn class_of(glyph: Glyph) -> Class {
 
 pub fn Figures.class(self, row: u8) -> Class { @classes[row] }
 
+// The shape of the last group in the rows from `start` up to `end`.
+pub spec fn Figures.shape(self, rows: [u8], start: Int, end: Int) -> Shape {
+  if not (0 <= start < end <= rows.size) { return :empty }
+  class = @class(rows[end - 1])
+  if class is :space { :empty } else { @shape(rows, start, end - 1).after(class) }
+}
+
 // A group's rows end at a space or with the passage. There may be none.
 pub data Group { end: Size, is_garbled: Bool }
 
 pub fn Figures.group_from(self, rows: [u8], start: Size) -> Group {
   require start <= rows.size
   claim start <= result.end <= rows.size
+  claim every at in start..result.end { @class(rows[at]) is not :space }
+  claim result.end == rows.size or @class(rows[result.end]) is :space
+  claim result.is_garbled == (@shape(rows, start, result.end) is :garbled)
 
   var shape = Shape.empty, end = start
   while end < rows.size and @class(rows[end]) is not :space {
+    invariant shape == @shape(rows, start, end)
+
     shape = shape.after(@class(rows[end]))
     end += 1
   }
