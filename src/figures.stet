@@ -1,7 +1,10 @@
 // Tells figures that someone meant, such as £12.50 or (3/4), from words that were read in the
 // wrong shift, such as 5£3. A *group* is a run of figures between spaces.
+part proofs/figures
+
 import masks
 import ./code { CodeTable, Glyph, blank_row, max_row }
+import ./decoder { is_shift }
 import ./tape { Tape, block_size }
 
 pub type Class = digit | opener | joiner | dash | mark | silent | space
@@ -87,29 +90,79 @@ const patterns: List<[List<Class>; 3]> = [
 
 const marks: List<Class> = [:opener, :joiner, :dash, :mark]
 
-// For each of the three places, each row has a bit for each pattern that allows it there. The
-// tables fill a vector, so that a shuffle can read them as they are.
-pub type Sieve { places: [[u8; 64]; 3] }
+// For each of the three places, each class has a bit for each pattern that allows it there.
+const pattern_bits: [[u8; Class.all.size]; 3] = bits_of_patterns()
 
-pub fn Sieve.new(table: CodeTable) -> Sieve {
-  var places = [[u8(0); 64]; 3]
-  for row in blank_row..=max_row {
-    is_shift = row == table.letters_shift or row == table.figures_shift
-    class: Class = if is_shift { :space } else { class_of(table.glyph(row, :figures)) }
-    for bit, pattern in patterns {
-      for place in 0..3 {
-        if pattern[place].has(class) { places[place][row] |= u8(1) << bit }
-      }
+fn bits_of_patterns() -> [[u8; Class.all.size]; 3] {
+  var bits = [[u8(0); Class.all.size]; 3]
+  for bit, pattern in patterns {
+    for place in 0..3 {
+      for class in pattern[place] { bits[place][Int(class)] |= u8(1) << bit }
     }
   }
 
-  Sieve { places }
+  bits
+}
+
+pub spec fn Figures.sieve_class(self, table: CodeTable, row: u8) -> Class {
+  if is_shift(table, row) { :space } else { @class(row) }
+}
+
+// A pattern begins at this row.
+pub spec fn Figures.has_pattern(self, table: CodeTable, rows: [u8], at: Int) -> Bool {
+  0 <= at < rows.size - 2
+    and patterns_match(
+      @sieve_class(table, rows[at]),
+      @sieve_class(table, rows[at + 1]),
+      @sieve_class(table, rows[at + 2]),
+    )
+}
+
+// The same bits for each row. The tables fill a vector, so that a shuffle can read them as they
+// are.
+pub type Sieve {
+  pub readonly figures: ProofOnly<Figures>,
+  pub readonly table: ProofOnly<CodeTable>,
+  places: [[u8; 64]; 3],
+}
+  claim every row in 0..32 {
+    has_bits_of(@places, row, @figures.sieve_class(@table, u8(row)))
+  }
+
+spec fn has_bits_of(places: [[u8; 64]; 3], row: Int, class: Class) -> Bool {
+  0 <= row < 64 and every place in 0..3 { places[place][row] == pattern_bits[place][Int(class)] }
+}
+
+pub fn Sieve.new(figures: Figures, table: CodeTable) -> Sieve {
+  claim result.figures == figures and result.table == table
+
+  var places = [[u8(0); 64]; 3]
+  for row in blank_row..max_row + 1 {
+    invariant every done in 0..Int(row) {
+      has_bits_of(places, done, figures.sieve_class(table, u8(done)))
+    }
+
+    class: Class = if row == table.letters_shift or row == table.figures_shift {
+      :space
+    } else {
+      figures.class(row)
+    }
+
+    for place in 0..3 { places[place][row] = pattern_bits[place][Int(class)] }
+  }
+
+  Sieve { figures: proof_only(figures), table: proof_only(table), places }
 }
 
 // Returns the rows of the block at `start` where a pattern begins, if they're read in figures. The
 // answer means nothing for a pattern that has an unreadable row.
 pub inline fn Sieve.suspects(self, tape: Tape, start: Size) -> u64 {
   require start <= tape.size
+  claim every k in 0..64 {
+    if every at in start + k..start + k + 3 { tape.rows[at] <= max_row } {
+      has_bit(result, k) == @figures.has_pattern(@table, tape.rows, start + k)
+    }
+  }
 
   rows = tape.rows[start..start + block_size + 2]
   (first, second, third) = (@places[0], @places[1], @places[2])

@@ -30,7 +30,7 @@ test "every short group agrees with the plain rule" {
 }
 
 test "the sieve finds just the short groups that are garbled or have a silent row" {
-  sieve = Sieve(table_of(:ita2))
+  sieve = Sieve(ita2, table_of(:ita2))
   rows: [u8; 7] = [1, 15, 28, 3, 25, 0, 4]  // The same, and a space.
   for number in 0..7.pow(5) {
     passage = List.filled_by(5, place => rows[number / 7.pow(place) % 7])

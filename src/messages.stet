@@ -2,7 +2,7 @@
 import masks
 import ./code { CodeTable, blank_row }
 import ./decoder { is_blank, is_in_figures, is_shift }
-import ./figures { Sieve }
+import ./figures { Figures, Sieve }
 import ./tape { Span, Tape, block_size, first_bits, rows_equal_to, spread_shifts, unreadable_rows }
 
 // The fewest blank rows that make a leader. A shorter gap is part of its message.
@@ -148,7 +148,7 @@ pub fn Splitter.new(table: CodeTable, leader_size: LeaderSize) -> Splitter {
     letters_shift: table.letters_shift,
     figures_shift: table.figures_shift,
     leader_size,
-    sieve: Sieve(table),
+    sieve: Sieve(Figures(table), table),
   }
 }
 

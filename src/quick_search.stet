@@ -35,7 +35,7 @@ pub fn QuickSearch.new(table: CodeTable, scorer: Scorer) -> QuickSearch {
     }
   }
 
-  QuickSearch { traits, sieve: Sieve(table) }
+  QuickSearch { traits, sieve: Sieve(scorer.figures, table) }
 }
 
 // An unreadable row's byte means nothing.

@@ -1,0 +1,54 @@
+// The sieve's patterns of three rows agree with the table of shapes.
+part of figures
+
+// Until a group is garbled, its shape depends only on its last two rows.
+table shape_by_last(second_last: Class, last: Class) -> Shape {
+  _                | :space           => :empty
+  _                | :digit           => :number
+  :space           | :opener or :dash => :opened
+  :digit           | :joiner or :dash => :joined
+  :space or :digit | _                => :one_mark
+  _                | _                => :two_marks
+}
+
+spec fn patterns_match(a: Class, b: Class, c: Class) -> Bool {
+  (pattern_bits[0][Int(a)] & pattern_bits[1][Int(b)] & pattern_bits[2][Int(c)]) != 0
+}
+
+proof fn patterns_are_right(a: Class, b: Class, c: Class) {
+  require a is not :silent, b is not :silent, c is not :silent | :space
+  claim patterns_match(a, b, c) == (shape_by_last(a, b).after(c) is :garbled) by { cases a, b, c }
+  claim shape_by_last(a, b).after(c) is :garbled
+    or shape_by_last(a, b).after(c) == shape_by_last(b, c)
+}
+
+// In a group that follows a space or a shift, the first pattern ends at the row that garbles it.
+pub proof fn sieve_finds_garbling(
+  figures: Figures,
+  table: CodeTable,
+  rows: [u8],
+  start: Int,
+  at: Int,
+) {
+  require 1 <= start <= at < rows.size
+  require figures.sieve_class(table, rows[start - 1]) is :space
+  require every row in start..=at {
+    not is_shift(table, rows[row]) and figures.class(rows[row]) is not :silent | :space
+  }
+
+  require figures.shape(rows, start, at) is not :garbled
+
+  spec b = figures.sieve_class(table, rows[at - 1])
+  spec c = figures.class(rows[at])
+  spec shape = figures.shape(rows, start, at + 1)
+  claim shape is :garbled or shape == shape_by_last(b, c)
+  claim if at == start { shape is not :garbled }
+  claim if at >= 2 and figures.sieve_class(table, rows[at - 2]) is not :silent {
+    figures.has_pattern(table, rows, at - 2) == (shape is :garbled)
+  }
+
+  if at > start { sieve_finds_garbling(figures, table, rows, start, at - 1) }
+  if at >= 2 and figures.sieve_class(table, rows[at - 2]) is not :silent {
+    patterns_are_right(figures.sieve_class(table, rows[at - 2]), b, c)
+  }
+}
