@@ -3,7 +3,9 @@ import masks
 import ./code { CodeTable, blank_row }
 import ./decoder { is_blank, is_in_figures, is_shift }
 import ./figures { Figures, Sieve }
-import ./tape { Span, Tape, block_size, first_bits, rows_equal_to, spread_shifts, unreadable_rows }
+import ./tape {
+  Span, Tape, block_size, first_bits, last_set_bit, rows_equal_to, spread_shifts, unreadable_rows,
+}
 
 // The fewest blank rows that make a leader. A shorter gap is part of its message.
 pub type LeaderSize = Int where it >= 1
@@ -119,10 +121,8 @@ pub inline fn Message.after_last_shift(self, end: Size) -> Size {
       has_bit(behind, k) == (has_bit(@blocks[index].shifts, k) and k < at - index * block_size)
     }
 
-    prove every k in behind.bit_width()..64 { not has_bit(behind, k) }
     if behind != 0 {
-      prove has_bit(behind, behind.bit_width() - 1)
-      return @span.start + min(index * block_size + behind.bit_width(), at)
+      return @span.start + min(index * block_size + last_set_bit(behind) + 1, at)
     }
 
     at = index * block_size

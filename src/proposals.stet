@@ -33,6 +33,7 @@ pub type Proposer {
   pub readonly scorer: Scorer,
   quick: QuickSearch,
 }
+  claim @quick.table == @table and @quick.scorer == @scorer
 
 pub fn Proposer.new(take scorer: Scorer, table: CodeTable) -> Proposer {
   claim result.table == table
@@ -76,8 +77,9 @@ spec fn has_true_scores(proposal: Proposal, tape_rows: [u8], scorer: Scorer) -> 
 
 pub fn Proposer.for_passage(self, tape: Tape, passage: Span) -> Proposal? {
   require passage.end <= tape.size
+  proved require has_no_shift(@table, tape.rows, passage.start, passage.end)
   claim if result is some(proposal) { proposal.passage == passage }
-  tested claim if result is some(proposal) { has_true_scores(proposal, tape.rows, @scorer) }
+  claim if result is some(proposal) { has_true_scores(proposal, tape.rows, @scorer) }
 
   Finding { row, literal_score, proposed_score } = match @quick.best_shift(tape, passage, @scorer) {
     :found(finding) => finding
@@ -86,16 +88,26 @@ pub fn Proposer.for_passage(self, tape: Tape, passage: Span) -> Proposal? {
   }
 
   if proposed_score <= literal_score { return none }
-  if not (passage.start <= row < passage.end) { panic("a shift is found inside its passage") }
+  proof score.passage_cut_out(@scorer, tape.rows, passage.start, row, passage.end)
+  proof score.passage_cut_out(@scorer, tape.rows, passage.start, passage.end, passage.end)
   Proposal { passage, row, literal_score, proposed_score }
 }
 
 // This search only suggests a row, so the passage is scored afresh, with the shift and without.
 fn search_by_rows(tape: Tape, passage: Span, scorer: Scorer) -> Finding? {
   require passage.end <= tape.size
+  claim if result is some(finding) { finding.is_true(scorer, tape.rows, passage) }
 
   rows = tape.rows[passage.start..passage.end]
   shift_at = try search.best_shift(rows, scorer)
+  proof score.passage_cut_out(
+    scorer,
+    tape.rows,
+    passage.start,
+    passage.start + shift_at,
+    passage.end,
+  )
+  proof score.passage_cut_out(scorer, tape.rows, passage.start, passage.end, passage.end)
   Finding {
     row: passage.start + shift_at,
     literal_score: scorer.passage(rows, rows.size),

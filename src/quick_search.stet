@@ -4,43 +4,72 @@
 //
 // It makes one pass, and looks each word up once. A shift's score is the score of the whole passage
 // in letters, plus a *gain* for leaving what comes before the shift in figures.
+part proofs/quick_search
+
 import masks
 import ./code { CodeTable, blank_row, max_row }
+import ./decoder { has_no_shift, is_shift }
 import ./figures { Sieve }
+import ./runs { Runs }
 import ./score { Scorer, garbled_group_score, unlisted_word_score }
 import ./search { min_letters_score }
-import ./tape { Span, Tape, block_size, first_bits, unreadable_rows }
+import ./tape { Span, Tape, block_size, first_bits, last_set_bit, unreadable_rows }
 import ./words { spelling_padding }
 
 // The scores are the passage's as it stands, and with a shift before `row`.
 pub data Finding { row: Size, literal_score: Int, proposed_score: Int }
+
+// The row is inside the passage, and both scores are the scorer's.
+pub spec fn Finding.is_true(self, scorer: Scorer, rows: [u8], passage: Span) -> Bool {
+  passage.start <= @row < passage.end
+    and @literal_score == scorer.score(rows, passage.start, passage.end, passage.end)
+    and @proposed_score == scorer.score(rows, passage.start, @row, passage.end)
+}
+
 pub type Outcome = found(Finding) | nothing | not_ordinary
 
 // Each row has a byte. Its low five bits are the row's letter, and the others are these.
-pub type QuickSearch { traits: [u8; 32], sieve: Sieve }
+pub type QuickSearch {
+  pub readonly table: ProofOnly<CodeTable>,
+  pub readonly scorer: ProofOnly<Scorer>,
+  traits: [u8; 32],
+  sieve: Sieve,
+}
+  claim @sieve.table == @table and @sieve.figures == @scorer.figures
+  claim every row in 0..32 { has_traits(@scorer, @table, u8(row), @traits[row]) }
 
 const is_digit: u8 = 32
 const is_boundary: u8 = 64  // A space or a shift.
 const is_odd: u8 = 128      // No ordinary passage has this row.
 
 pub fn QuickSearch.new(table: CodeTable, scorer: Scorer) -> QuickSearch {
+  claim result.table == table and result.scorer == scorer
+
   var traits = [is_odd; 32]
   for row in blank_row..=max_row {
+    invariant every other in 0..32 { has_traits(scorer, table, u8(other), traits[other]) }
+
     traits[row] = match (scorer.figures.class(row), scorer.words.letter(row)) {
       _ if row == table.letters_shift or row == table.figures_shift => is_boundary
-      (:space, none) => is_boundary
-      (:space, some(_)) | (_, none) => is_odd
+      (:space, _) if scorer.words.is_separator(row) => is_boundary
+      (:space | :silent, _) | (_, none) => is_odd
       (:digit, some(letter)) => letter | is_digit
       (_, some(letter)) => letter
     }
   }
 
-  QuickSearch { traits, sieve: Sieve(scorer.figures, table) }
+  QuickSearch {
+    table: proof_only(table),
+    scorer: proof_only(scorer),
+    traits,
+    sieve: Sieve(scorer.figures, table),
+  }
 }
 
 // An unreadable row's byte means nothing.
 inline fn QuickSearch.traits_of(self, rows: [u8]) -> [u8; block_size] {
   require rows.size == block_size
+  claim every k in 0..64 { result[k] == @traits[rows[k] & 31] }
 
   traits = @traits
   var line = [u8(0); block_size]
@@ -58,9 +87,10 @@ pub inline fn QuickSearch.prefetch(self, tape: Tape, passage: Span, scorer: Scor
     line = @traits_of(tape.block(at))
     spelling[..block_size].copy_from(line)
     in_groups = masks.bitmask_x64(k => (line[k] & is_boundary) == 0)
-    each_run(in_groups & first_bits(min(passage.end - at, block_size - 1)), (start, end) => {
+    var groups = Runs(in_groups & first_bits(min(passage.end - at, block_size - 1)))
+    while groups.next() is some((start, end)) {
       scorer.words.prefetch(spelling[start..], end - start)
-    })
+    }
   }
 }
 
@@ -68,75 +98,176 @@ data Candidate { row: Size, gain: Int, figures_score: Int }
 
 const no_candidate = Candidate { row: 0, gain: Int.min_value(), figures_score: 0 }
 
+// What the search has found so far. A shift has to come before the end of a garbled group, so
+// `best` wins only once one follows.
+data Tally {
+  best: Candidate = no_candidate,
+  winner: Candidate = no_candidate,
+  is_opening: Bool = true,
+  figures_score: Int = 0,
+  letters_score: Int = 0,
+}
+
+// A block starts at a boundary, and is used as far as its last one.
+data Lanes {
+  at: Size,
+  size: Size,
+  line: [u8; block_size],  // Each row's traits.
+  in_groups: u64,
+  digits: u64,
+  garbling: u64,  // A pattern of the sieve ends at the row.
+}
+
 // Only a figures shift can open a passage, so it never starts at the tape's first row.
 pub simd fn QuickSearch.best_shift(self, tape: Tape, passage: Span, scorer: Scorer) -> Outcome {
   require 0 < passage.start, passage.end <= tape.size
+  proved require @scorer == scorer, has_no_shift(@table, tape.rows, passage.start, passage.end)
+  claim if result is :found(finding) { finding.is_true(scorer, tape.rows, passage) }
 
-  // A shift has to come before the end of a garbled group, so `best` wins only once one follows.
-  var best = no_candidate, winner = no_candidate, is_opening = true
-  var figures_score = 0, letters_score = 0
-  var spelling = [u8(0); block_size + spelling_padding]
-
-  // Each block starts at a boundary, and is used as far as its last one.
-  var at = passage.start - 1
+  var tally = Tally {}, spelling = [u8(0); block_size + spelling_padding], at = passage.start - 1
   while at + 1 < passage.end {
-    rows = tape.block(at)
-    line = @traits_of(rows)
-    spelling[..block_size].copy_from(line)
-    boundaries = masks.bitmask_x64(k => (line[k] & is_boundary) != 0)
-    digits = masks.bitmask_x64(k => (line[k] & is_digit) != 0)
-    odd = masks.bitmask_x64(k => line[k] >= is_odd) | unreadable_rows(rows)
-    remaining = passage.end - at
-    size = if remaining < block_size { remaining } else { (boundaries | 1).bit_width() - 1 }
-    if size == 0 or (boundaries & 1) == 0 or (odd & first_bits(remaining)) != 0 {
-      return :not_ordinary
+    invariant passage.start <= at + 1
+      and tally.is_true(scorer, tape.rows, passage, max(at, passage.start))
+    invariant at < passage.start or at == passage.end or is_divider(scorer, tape.rows[at])
+
+    lanes = @lanes_at(tape, passage, at) else return :not_ordinary
+    spelling[..block_size].copy_from(lanes.line)
+    var groups = Runs(lanes.in_groups)
+    loop {
+      invariant groups.mask == lanes.in_groups and groups.done <= lanes.size
+      invariant tally.is_true(scorer, tape.rows, passage, max(at + groups.done, passage.start))
+
+      spec done = max(at + groups.done, passage.start)
+      (start, end) = groups.next() else {
+        proof skip_lanes(tally, lanes, scorer, @table, tape.rows, passage, done, lanes.size)
+        break
+      }
+
+      proof skip_lanes(tally, lanes, scorer, @table, tape.rows, passage, done, start)
+      tally.add_group(
+        lanes,
+        spelling,
+        start,
+        end,
+        scorer,
+        proof_only(Context { table: @table, rows: tape.rows, passage }),
+      )
     }
 
-    garbling = @sieve.suspects(tape, at) <<% 2
-    in_groups = ~boundaries & first_bits(size)
-    each_run(in_groups, (start, end) => {
-      group = (u64(1) <<% end) -% (u64(1) <<% start)
-      is_garbled = (garbling & group) != 0
-      is_listed = scorer.words.has(spelling[start..], end - start)
-      word_score = if is_listed { end - start } else { unlisted_word_score }
-      gain = figures_score - letters_score
-      is_opening_punctuation = is_opening & ((group & (garbling | digits)) == 0)
-      if (gain > best.gain) & (not is_opening_punctuation) {
-        best = Candidate { row: at + start, gain, figures_score }
-      }
-
-      // A split can only gain more if it trades an unlisted word for a listed ending.
-      if is_garbled & (not is_listed) {
-        for split in start + 1..=masks.first_set_bit(garbling & group) {
-          split_gain = gain - unlisted_word_score + end - split
-          if split_gain <= best.gain { break }
-          if scorer.words.has(spelling[split..], end - split) {
-            best = Candidate { row: at + split, gain: split_gain, figures_score }
-          }
-        }
-      }
-
-      if is_garbled { winner = best }
-      figures_score += Int(is_garbled) * garbled_group_score
-      letters_score += word_score
-      is_opening = false
-    })
-
-    at += size
+    at += lanes.size
   }
 
+  Tally { winner, figures_score, letters_score, .. } = tally
   if figures_score == 0 { return :nothing }
+  proof skip_dividers(tally, scorer, tape.rows, passage, max(at, passage.start), passage.end)
   proposed_score = letters_score + winner.gain
   if proposed_score - winner.figures_score < min_letters_score { return :nothing }
   :found(Finding { row: winner.row, literal_score: figures_score, proposed_score })
 }
 
-// Visits the start and end of each run of set bits. The last bit has to be clear.
-inline fn each_run(mask: u64, visit: fn(Size, Size)) {
-  var starts = mask & ~(mask <<% 1), ends = ~mask & (mask <<% 1)
-  while starts != 0 {
-    visit(masks.first_set_bit(starts), masks.first_set_bit(ends))
-    starts = masks.clear_first_set_bit(starts)
-    ends = masks.clear_first_set_bit(ends)
+// Returns none if the passage isn't ordinary here.
+inline fn QuickSearch.lanes_at(self, tape: Tape, passage: Span, at: Size) -> Lanes? {
+  require at + 1 < passage.end <= tape.size
+  proved require 0 < passage.start <= at + 1,
+    has_no_shift(@table, tape.rows, passage.start, passage.end)
+  claim if result is some(lanes) {
+    lanes.at == at and lanes.describe(@scorer, @table, tape.rows, passage)
   }
+
+  rows = tape.block(at)
+  line = @traits_of(rows)
+  boundaries = masks.bitmask_x64(k => (line[k] & is_boundary) != 0)
+  digits = masks.bitmask_x64(k => (line[k] & is_digit) != 0)
+  odd = masks.bitmask_x64(k => line[k] >= is_odd) | unreadable_rows(rows)
+  remaining = passage.end - at
+  size = if remaining < block_size { remaining } else { last_set_bit(boundaries | 1) }
+  if size == 0 or (boundaries & 1) == 0 or (odd & first_bits(remaining)) != 0 { return none }
+
+  prove every k in 0..min(remaining, 64) { not has_bit(odd, k) }
+  prove every k in 0..min(remaining, 64) {
+    tape.rows[at + k] <= max_row
+      and line[k] < is_odd
+      and has_traits(@scorer, @table, tape.rows[at + k], line[k])
+  }
+
+  prove has_bit(boundaries, 0) and (size == remaining or has_bit(boundaries, size))
+  suspects = @sieve.suspects(tape, at)
+  prove every k in 0..64 { has_bit(suspects <<% 2, k) == has_bit(suspects, k - 2) }
+  lanes = Lanes {
+    at,
+    size,
+    line,
+    in_groups: ~boundaries & first_bits(size),
+    digits,
+    garbling: suspects <<% 2,
+  }
+
+  prove every k in 0..64 {
+    has_bit(lanes.in_groups, k) == (k < size and not has_bit(boundaries, k))
+  }
+
+  prove every k in 0..size { lanes.describe_lane(@scorer, @table, tape.rows, k) }
+  lanes
+}
+
+// `spelling` is the block's line, with padding.
+inline fn Tally.add_group(
+  edit self,
+  lanes: Lanes,
+  spelling: [u8],
+  start: Size,
+  end: Size,
+  scorer: Scorer,
+  context: ProofOnly<Context>,
+) {
+  spec table = context.table
+  spec rows = context.rows
+  spec passage = context.passage
+  proved require lanes.describe(scorer, table, rows, passage),
+    has_no_shift(table, rows, passage.start, passage.end)
+  proved require spelling.size == block_size + spelling_padding,
+    every k in 0..64 { spelling[k] == lanes.line[k] }
+  proved require lanes.has_group(start, end), @is_true(scorer, rows, passage, lanes.at + start)
+  proved require passage.end <= 1 << 48
+  claim @is_true(scorer, rows, passage, lanes.at + end)
+
+  group = (u64(1) <<% end) -% (u64(1) <<% start)
+  is_garbled = (lanes.garbling & group) != 0
+  is_listed = scorer.words.has(spelling[start..], end - start)
+  word_score = if is_listed { end - start } else { unlisted_word_score }
+  gain = @figures_score - @letters_score
+  is_opening_punctuation = @is_opening & ((group & (lanes.garbling | lanes.digits)) == 0)
+  prove every k in 0..64 {
+    has_bit(lanes.garbling & group, k) == (start <= k < end and has_bit(lanes.garbling, k))
+  }
+
+  prove not (is_garbled and is_opening_punctuation)
+  spec first = min(masks.first_set_bit(lanes.garbling & group), end)
+  prove start <= first and is_garbled == (first < end)
+  proof group_in_figures(lanes, scorer, table, rows, passage, start, end, first)
+  proof ending_in_letters(lanes, scorer, table, rows, passage, spelling, start, end)
+  var best = @best
+  if (gain > best.gain) & (not is_opening_punctuation) {
+    best = Candidate { row: lanes.at + start, gain, figures_score: @figures_score }
+  }
+
+  // A split can only gain more if it trades an unlisted word for a listed ending.
+  if is_garbled & (not is_listed) {
+    for split in start + 1..=masks.first_set_bit(lanes.garbling & group) {
+      invariant best.is_true(scorer, rows, passage)
+
+      split_gain = gain - unlisted_word_score + end - split
+      if split_gain <= best.gain { break }
+      proof ending_in_letters(lanes, scorer, table, rows, passage, spelling, split, end)
+      if scorer.words.has(spelling[split..], end - split) {
+        best = Candidate { row: lanes.at + split, gain: split_gain, figures_score: @figures_score }
+      }
+    }
+  }
+
+  @best = best
+  if is_garbled { @winner = best }
+  @figures_score += Int(is_garbled) * garbled_group_score
+  @letters_score += word_score
+  @is_opening = false
 }

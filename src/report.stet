@@ -89,8 +89,9 @@ simd fn Reporter.add_message(
   if not out.text().ends_with("\n") { out.add("\n") }
   out.add("\n")
 
+  proposer = @proposer else return
   for passage in scratch.passages {
-    if @proposer?.for_passage(tape, passage) is some(proposal) {
+    if proposer.for_passage(tape, passage) is some(proposal) {
       @add_proposal(proposal, tape, message.span, edit out)
     }
   }

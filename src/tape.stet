@@ -99,3 +99,10 @@ pub inline fn first_bits(count: Size) -> u64 {
 
   if count >= 64 { u64.max_value() } else { (u64(1) << count) - 1 }
 }
+
+pub inline fn last_set_bit(mask: u64) -> Size {
+  require mask != 0
+  claim has_bit(mask, result) and every k in result + 1..64 { not has_bit(mask, k) }
+
+  mask.bit_width() - 1
+}
