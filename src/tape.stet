@@ -106,3 +106,22 @@ pub inline fn last_set_bit(mask: u64) -> Size {
 
   mask.bit_width() - 1
 }
+
+// A mask of the first `end` items that pass a test has as many bits as there are such items.
+pub proof fn bits_are_counted(mask: u64, items: [u8], end: Int, passes: fn(u8) -> Bool) {
+  require 0 <= end <= min(items.size, 64)
+  require every k in 0..64 { has_bit(mask, k) == (k < end and passes(items[k])) }
+  claim mask.count_ones() == items[..end].count(passes)
+
+  if end == 0 {
+    prove mask == 0
+  } else {
+    one_bit_less(mask, end - 1)
+    bits_are_counted(mask & ~(u64(1) <<% (end - 1)), items, end - 1, passes)
+  }
+}
+
+proof fn one_bit_less(mask: u64, bit: Int) {
+  require 0 <= bit < 64
+  claim mask.count_ones() == (mask & ~(u64(1) <<% bit)).count_ones() + Int(has_bit(mask, bit))
+}

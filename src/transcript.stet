@@ -2,7 +2,7 @@
 import masks
 import ./code { CodeTable, max_row }
 import ./messages { Message }
-import ./packing { Line }
+import ./packing { Line, bytes_before }
 import ./page { Page }
 import ./tape { Span, Tape, block_size, first_bits }
 
@@ -54,12 +54,15 @@ pub fn Printer.new(table: CodeTable, indent: Size = 0) -> Printer {
 }
 
 // A block whose glyphs have been looked up. The masks have only the rows that are to be printed.
-data Glyphs {
-  line: Line = [0; 64],    // A byte for each row, as in Printer.bytes.
-  counts: Line = [0; 64],  // How many rows print nothing, up to each one.
-  prints: u64 = 0,
-  long: u64 = 0,
+type Glyphs {
+  line: Line,    // A byte for each row, as in Printer.bytes.
+  counts: Line,  // How many rows print nothing, up to each one.
+  prints: u64,
+  long: u64,
+  size: ProofOnly<Int>,  // How many rows are to be printed.
 }
+  claim packing.counts_gaps(@line, @counts) and 0 <= @size <= block_size
+  claim every k in 0..64 { has_bit(@prints, k) == (k < @size and @line[k] != no_text) }
 
 // Looking a block up and printing it make one long chain of steps, which the processor can't
 // overlap with the next block's. So a batch of blocks is looked up first, and then printed.
@@ -68,7 +71,9 @@ const batch_size = 32
 // Room for a batch, which can be used again for each message.
 pub type Batch { blocks: [Glyphs; batch_size] }
 
-pub fn Batch.new() -> Batch { Batch { blocks: [Glyphs {}; batch_size] } }
+const no_glyphs = Glyphs([no_text; 64], 0)
+
+pub fn Batch.new() -> Batch { Batch { blocks: [no_glyphs; batch_size] } }
 
 // Adds the message's text to `out`.
 pub simd fn Printer.transcribe(
@@ -91,7 +96,7 @@ pub simd fn Printer.transcribe(
       batch.blocks[index] = with_leads(line, look_up(leads, block, blocks[index].figures, no_text))
     }
 
-    batch.blocks[count - 1].keep(first_bits(remaining - (count - 1) * block_size))
+    batch.blocks[count - 1].keep(remaining - (count - 1) * block_size)
     var index: Size = 0
     while index < count {
       out.write_some(@block_room, (edit room) => {
@@ -120,14 +125,20 @@ pub simd fn Printer.read_passage(self, tape: Tape, passage: Span, shift_at: Size
     figures = first_bits(max(shift_at - at, 0))
     line = look_up(@bytes, tape.block(at), figures, longer_text)
     var glyphs = Glyphs(line, long_in(line))
-    glyphs.keep(first_bits(passage.end - at))
+    glyphs.keep(passage.end - at)
     out.write(@block_room, (edit room) => @print(glyphs, tape.block(at), figures, edit room, 0))
   }
 }
 
 inline fn Glyphs.new(line: Line, long: u64) -> Glyphs {
   gaps = gaps_in(line)
-  Glyphs { line, counts: packing.gaps_up_to(line, gaps), prints: ~gaps, long }
+  Glyphs {
+    line,
+    counts: packing.gaps_up_to(line, gaps),
+    prints: ~gaps,
+    long,
+    size: proof_only(block_size),
+  }
 }
 
 // A glyph of two bytes, such as £, tends to follow a shift. Wherever one follows a row that prints
@@ -144,9 +155,10 @@ inline fn with_leads(line: Line, leads: Line) -> Glyphs {
 inline fn gaps_in(line: Line) -> u64 { masks.bitmask_x64(k => line[k] == no_text) }
 inline fn long_in(line: Line) -> u64 { masks.bitmask_x64(k => line[k] > max_ascii) }
 
-inline fn Glyphs.keep(edit self, wanted: u64) {
-  @prints &= wanted
-  @long &= wanted
+inline fn Glyphs.keep(edit self, count: Size) {
+  @prints &= first_bits(count)
+  @long &= first_bits(count)
+  @size = proof_only(min(@size, count))
 }
 
 // Writes the text at `start`, and returns its end. Every glyph is first packed as one byte. Each
@@ -161,6 +173,8 @@ inline fn Printer.print(
 ) -> Size {
   require rows.size == block_size
 
+  proof packing.mask_counts_lanes(glyphs.line, glyphs.prints, glyphs.size, false)
+  proof packing.more_lanes(glyphs.line, glyphs.size, 64)
   count = glyphs.prints.count_ones()
   packed = packing.pack(glyphs.line, glyphs.counts, count)
   out[start..start + block_size].copy_from(packed)
