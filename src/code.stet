@@ -18,12 +18,20 @@ pub type CodeTable {
   pub readonly erase: u8?,
   glyphs: List<Glyph>,  // The 32 rows in letters, then in figures, and then `unreadable`.
 } where glyphs.size == 65 and letters_shift != figures_shift
+  // Leaving out a leader loses no text, and splicing in a letters shift adds none.
+  claim @glyphs[0] == silent and @glyphs[32] == silent
+  claim @letters_shift <= max_row and @glyphs[@letters_shift] == silent
 
 const silent = Glyph { text: "", kind: :silent }
 const unreadable = Glyph { text: "�", kind: :mark }
 
 pub fn CodeTable.glyph(self, row: u8, shift: Shift) -> read Glyph {
   @glyphs[if row > max_row { 64 } else if shift is :figures { 32 + Int(row) } else { Int(row) }]
+}
+
+pub proof fn blanks_and_shifts_are_silent(table: CodeTable) {
+  claim every shift: Shift { table.glyph(blank_row, shift).text == "" }
+  claim table.glyph(table.letters_shift, :letters).text == ""
 }
 
 pub table Mistake  | message: Str {
@@ -56,6 +64,12 @@ type Meaning = blank | control(Control) | prints(Glyph, Glyph)
 pub fn parse(text: Str) -> CodeTable fails BadTable {
   var glyphs = List.filled(64, silent), listed = Set<u8>(), controls = Map<Control, u8>()
   for index, line in text.trim_prefix("\u{feff}").lines() {
+    invariant glyphs.size == 64 and glyphs[0] == silent and glyphs[32] == silent
+    invariant every row in 0..32 { listed.has(u8(row)) or glyphs[row] == silent }
+    invariant if controls.get(:letters_shift) is some(row) {
+      row <= max_row and listed.has(row) and glyphs[row] == silent
+    }
+
     if line.is_blank() or line.trim_start().starts_with("#") { continue }
     (row, meaning) = parse_line(line) catch mistake { fail BadTable.line(index + 1, mistake) }
     if listed.has(row) { fail BadTable.line(index + 1, :repeated_row) }
@@ -85,6 +99,9 @@ pub fn parse(text: Str) -> CodeTable fails BadTable {
 }
 
 fn parse_line(line: Str) -> (u8, Meaning) fails Mistake {
+  claim if succeeds { result.0 <= max_row }
+  claim if succeeds { result.0 != blank_row or result.1 is not :prints(_, _) }
+
   fields = line.words().list()
   [pattern, ..] = fields else fail :holes
   number = pattern.parse_digits(2) else fail :holes

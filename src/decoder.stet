@@ -34,3 +34,34 @@ pub proof fn only_shifts_change_the_shift(table: CodeTable, rows: [u8], start: I
   require has_no_shift(table, rows, start, end)
   claim is_in_figures(table, rows, end) == is_in_figures(table, rows, start)
 }
+
+// What a row prints in a shift. A line's end is printed as `line_end`.
+pub spec fn glyph_text(table: CodeTable, row: u8, in_figures: Bool, line_end: [u8]) -> [u8] {
+  text = table.glyph(row, if in_figures { :figures } else { :letters }).text.bytes
+  if text == "\n" { line_end } else { text }
+}
+
+// What the rows from `start` up to `end` print, as the machine reads the tape from its first row.
+pub spec fn decoded(table: CodeTable, rows: [u8], start: Int, end: Int, line_end: [u8]) -> [u8] {
+  decreases max(end, 0)
+
+  if not (0 <= start < end <= rows.size) { return [] }
+  decoded(table, rows, start, end - 1, line_end)
+    + glyph_text(table, rows[end - 1], is_in_figures(table, rows, end), line_end)
+}
+
+// What they'd print in figures before `shift_at`, and in letters from there on.
+pub spec fn read_as(
+  table: CodeTable,
+  rows: [u8],
+  start: Int,
+  shift_at: Int,
+  end: Int,
+  line_end: [u8],
+) -> [u8] {
+  decreases max(end, 0)
+
+  if not (0 <= start < end <= rows.size) { return [] }
+  read_as(table, rows, start, shift_at, end - 1, line_end)
+    + glyph_text(table, rows[end - 1], end <= shift_at, line_end)
+}

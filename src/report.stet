@@ -16,10 +16,13 @@ pub type Reporter {
   holes: List<Text>,         // Each byte as the table would write it.
 }
   claim @splitter.table == @table
+  claim @printer.table == @table and @printer.line_end == "\n"
+  claim @passage_printer.table == @table and @passage_printer.line_end == next_line
   claim if @proposer is some(proposer) { proposer.table == @table }
 
 const literal_label = "   literal:  "
 const proposed_label = "   proposed: "
+const next_line = "\n             "
 
 // With no scorer, nothing is proposed.
 pub fn Reporter.new(table: CodeTable, take scorer: Scorer?, leader_size: LeaderSize) -> Reporter {
@@ -33,7 +36,7 @@ pub fn Reporter.new(table: CodeTable, take scorer: Scorer?, leader_size: LeaderS
     splitter: Splitter(table, leader_size),
     printer: Printer(table),
     proposer,
-    passage_printer: Printer(table, indent: literal_label.size),
+    passage_printer: Printer(table, next_line),
     holes: List.filled_by(256, byte => code.holes(u8(byte))),
   }
 }
