@@ -65,3 +65,74 @@ pub spec fn read_as(
   read_as(table, rows, start, shift_at, end - 1, line_end)
     + glyph_text(table, rows[end - 1], end <= shift_at, line_end)
 }
+
+// The tape with a letters shift put in before `row`.
+pub spec fn spliced(table: CodeTable, rows: [u8], row: Int) -> [u8] {
+  if 0 <= row <= rows.size { rows[..row] + [table.letters_shift] + rows[row..] } else { rows }
+}
+
+// Before the shift, a run of figures reads as it stands.
+pub proof fn reads_as_it_stands(
+  table: CodeTable,
+  rows: [u8],
+  start: Int,
+  shift_at: Int,
+  end: Int,
+  line_end: [u8],
+) {
+  require is_in_figures(table, rows, start), has_no_shift(table, rows, start, end), end <= shift_at
+  claim read_as(table, rows, start, shift_at, end, line_end)
+    == decoded(table, rows, start, end, line_end)
+
+  only_shifts_change_the_shift(table, rows, start, end)
+  if start < end {
+    reads_as_it_stands(table, rows, start, shift_at, end - 1, line_end)
+  }
+}
+
+// Splicing in a shift changes nothing before it.
+pub proof fn earlier_rows_are_kept(
+  table: CodeTable,
+  rows: [u8],
+  start: Int,
+  row: Int,
+  end: Int,
+  line_end: [u8],
+) {
+  require 0 <= end <= row <= rows.size
+
+  spec mended = spliced(table, rows, row)
+  claim is_in_figures(table, mended, end) == is_in_figures(table, rows, end)
+  claim decoded(table, mended, start, end, line_end) == decoded(table, rows, start, end, line_end)
+
+  if end > 0 {
+    earlier_rows_are_kept(table, rows, start, row, end - 1, line_end)
+  }
+}
+
+// If a shift is spliced into a run of figures, the rest of the run reads in letters.
+pub proof fn reads_as_spliced(
+  table: CodeTable,
+  rows: [u8],
+  start: Int,
+  row: Int,
+  end: Int,
+  line_end: [u8],
+) {
+  require is_in_figures(table, rows, start),
+    has_no_shift(table, rows, start, end),
+    start <= row <= end
+
+  spec mended = spliced(table, rows, row)
+  claim not is_in_figures(table, mended, end + 1)
+  claim read_as(table, rows, start, row, end, line_end)
+    == decoded(table, mended, start, end + 1, line_end)
+
+  if row < end {
+    reads_as_spliced(table, rows, start, row, end - 1, line_end)
+  } else {
+    code.blanks_and_shifts_are_silent(table)
+    reads_as_it_stands(table, rows, start, row, row, line_end)
+    earlier_rows_are_kept(table, rows, start, row, row, line_end)
+  }
+}

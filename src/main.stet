@@ -7,7 +7,7 @@ import io
 import printf
 import system
 import tasks
-import ./code { CodeTable }
+import ./code { CodeTable, max_row }
 import ./messages { LeaderSize }
 import ./page { Page }
 import ./report { Reporter }
@@ -159,7 +159,7 @@ fn shown_name(file: cli.File) -> Text { printf.replace_control_chars(file.text()
 
 fn damage_to(file: cli.File, tape: Tape) -> Text {
   first = tape.find(0, unreadable_rows)
-  count = tape.count(tape.whole(), unreadable_rows).with_noun("row has", "rows have")
+  count = tape.count(tape.whole(), row => row > max_row).with_noun("row has", "rows have")
   "{file.text()}: {count} more than five holes, starting at row {first + 1}"
 }
 

@@ -36,7 +36,7 @@ pub type Proposer {
   claim @quick.table == @table and @quick.scorer == @scorer
 
 pub fn Proposer.new(take scorer: Scorer, table: CodeTable) -> Proposer {
-  claim result.table == table
+  claim result.table == table and result.scorer == old scorer
 
   quick = QuickSearch(table, scorer)
   Proposer { table: proof_only(table), scorer, quick }
@@ -68,7 +68,7 @@ pub simd fn Proposer.find_passages(self, tape: Tape, message: Message, edit pass
 }
 
 // The scores are those of the passage as it stands, and with a shift at the very row that's named.
-spec fn has_true_scores(proposal: Proposal, tape_rows: [u8], scorer: Scorer) -> Bool {
+pub spec fn has_true_scores(proposal: Proposal, tape_rows: [u8], scorer: Scorer) -> Bool {
   Span { start, end } = proposal.passage
   end <= tape_rows.size
     and proposal.literal_score == scorer.passage(tape_rows[start..end], end - start)
@@ -118,6 +118,9 @@ fn search_by_rows(tape: Tape, passage: Span, scorer: Scorer) -> Finding? {
 // The lost shift may still be on the tape, misread. Returns a row that comes just before the
 // proposed one, spaces apart, and is unreadable or only one hole away from the letters shift.
 pub fn Proposal.misread_row(self, tape: Tape, message: Span, table: CodeTable) -> Size? {
+  require @passage.end <= tape.size
+  claim if result is some(row) { message.start <= row < @row }
+
   // The shift that opened the passage is a suspect too.
   for at in reverse max(@passage.start - 1, message.start)..@row {
     row = tape.rows[at]

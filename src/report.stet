@@ -1,11 +1,13 @@
 // The report on a tape. Each message has a heading, its literal transcript and then its proposals.
 import ./code { CodeTable }
+import ./decoder { decoded, read_as }
 import ./messages { LeaderSize, Message, Splitter }
 import ./page { Page }
-import ./proposals { Proposal, Proposer }
+import ./proposals { Proposal, Proposer, has_true_scores, is_passage }
 import ./score { Scorer }
-import ./tape { Span, Tape, rows_equal_to }
+import ./tape { Span, Tape }
 import ./transcript { Batch, Printer }
+import ./wording { Section }
 
 pub type Reporter {
   table: CodeTable,
@@ -19,6 +21,7 @@ pub type Reporter {
   claim @printer.table == @table and @printer.line_end == "\n"
   claim @passage_printer.table == @table and @passage_printer.line_end == next_line
   claim if @proposer is some(proposer) { proposer.table == @table }
+  claim @holes.size == 256 and every byte in 0..256 { @holes[byte] == code.holes(u8(byte)) }
 
 const literal_label = "   literal:  "
 const proposed_label = "   proposed: "
@@ -59,12 +62,22 @@ pub fn Reporter.write<E>(
     count += 1
     out.add(heading_start)
     out.add_number(count)
-    @add_message(position.message, tape, edit scratch, edit out)
+    _ = @add_message(position.message, tape, edit scratch, edit out)
     after_message(edit out)
   }
 
   if count == 0 { out.add("== {name}, no messages\n\n") }
   position.has_unreadable
+}
+
+// Each proposal is for a whole passage of the message, and has that passage's true scores. Its type
+// says that the shift raises the score, and that its row is inside the passage.
+pub spec fn Reporter.is_sound(self, section: Section, tape: Tape) -> Bool {
+  every proposal in section.proposals {
+    @proposer is some(proposer)
+      and is_passage(proposal.passage, section.span, tape.rows, @table)
+      and has_true_scores(proposal, tape.rows, proposer.scorer)
+  }
 }
 
 // Adds all that comes after the message's number.
@@ -74,37 +87,66 @@ simd fn Reporter.add_message(
   tape: Tape,
   edit scratch: Scratch,
   edit out: Page,
-) {
+) -> ProofOnly<Section> {
   proved require message.is_on(tape, @table)
+  claim result.span == message.span and @is_sound(result, tape)
+  claim out.text() == (old out).text() + wording.section_text(@table, tape, result)
+
+  @add_heading_end(message.span, tape, edit out)
+
+  // The passages are found first, so that their words are fetched while the transcript is made.
+  if @proposer is some(proposer) { proposer.find_passages(tape, message, edit scratch.passages) }
+  @add_transcript(message, tape, edit scratch.batch, edit out)
+  spec literal = out.text()
+  spec var section = Section { span: message.span, proposals: [] }
+  proposer = @proposer else return proof_only(section)
+  for passage in scratch.passages {
+    invariant section.span == message.span and @is_sound(section, tape)
+    invariant out.text()
+      == literal + wording.proposals_text(@table, tape, message.span, section.proposals)
+
+    if proposer.for_passage(tape, passage) is some(proposal) {
+      @add_proposal(proposal, tape, message.span, edit out)
+      spec section = Section { ..section, proposals: section.proposals + [proposal] }
+    }
+  }
+
+  proof_only(section)
+}
+
+inline fn Reporter.add_heading_end(self, message: Span, tape: Tape, edit out: Page) {
+  require message.end <= tape.size
+  claim out.text() == (old out).text() + wording.heading_end(@table, tape, message)
 
   out.add(", rows ")
-  add_span(message.span, edit out)
+  add_span(message, edit out)
   if @table.erase is some(erase) {
-    erased = count_rows(tape, message.span, erase)
+    erased = tape.count(message, row => row == erase)
     if erased > 0 { out.add(", {erased} punched out") }
   }
 
   out.add("\n")
-
-  // The passages are found first, so that their words are fetched while the transcript is made.
-  if @proposer is some(proposer) { proposer.find_passages(tape, message, edit scratch.passages) }
-  @printer.transcribe(tape, message, edit scratch.batch, edit out)
-  if not out.text().ends_with("\n") { out.add("\n") }
-  out.add("\n")
-
-  proposer = @proposer else return
-  for passage in scratch.passages {
-    if proposer.for_passage(tape, passage) is some(proposal) {
-      @add_proposal(proposal, tape, message.span, edit out)
-    }
-  }
 }
 
-inline fn count_rows(tape: Tape, span: Span, row: u8) -> Int {
-  tape.count(span, block => rows_equal_to(block, row))
+inline fn Reporter.add_transcript(
+  self,
+  message: Message,
+  tape: Tape,
+  edit batch: Batch,
+  edit out: Page,
+) {
+  spec text = decoded(@table, tape.rows, message.span.start, message.span.end, "\n")
+  proved require message.is_on(tape, @table), out.text().ends_with("\n")
+  claim out.text() == (old out).text() + wording.with_line_end(text) + "\n"
+
+  @printer.transcribe(tape, message, edit batch, edit out)
+  if not out.text().ends_with("\n") { out.add("\n") }
+  out.add("\n")
 }
 
 inline fn add_span(span: Span, edit out: Page) {
+  claim out.text() == (old out).text() + "{span.start + 1}-{span.end}"
+
   out.add_number(span.start + 1)
   out.add("-")
   out.add_number(span.end)
@@ -117,6 +159,25 @@ inline fn Reporter.add_proposal(
   message: Span,
   edit out: Page,
 ) {
+  require proposal.passage.end <= tape.size
+  proved require is_passage(proposal.passage, message, tape.rows, @table)
+  claim out.text() == (old out).text() + wording.proposal_text(@table, tape, message, proposal)
+
+  add_scores(proposal, edit out)
+  @add_misread_row(proposal, tape, message, edit out)
+  Span { start, end } = proposal.passage
+  out.add(literal_label)
+  @add_reading(tape, proposal.passage, end, edit out)
+  proof decoder.reads_as_it_stands(@table, tape.rows, start, end, end, next_line)
+  out.add(proposed_label)
+  @add_reading(tape, proposal.passage, proposal.row, edit out)
+  proof decoder.reads_as_spliced(@table, tape.rows, start, proposal.row, end, next_line)
+  out.add("\n")
+}
+
+inline fn add_scores(proposal: Proposal, edit out: Page) {
+  claim out.text() == (old out).text() + wording.scores_text(proposal)
+
   out.add("-- Proposal: insert LTRS before row ")
   out.add_number(proposal.row + 1)
   out.add("\n   Rows ")
@@ -126,24 +187,34 @@ inline fn Reporter.add_proposal(
   out.add(" as they are, and ")
   out.add_number(proposal.proposed_score)
   out.add(" with the shift.\n")
-  if proposal.misread_row(tape, message, @table) is some(row) {
-    out.add("   Row ")
-    out.add_number(row + 1)
-    out.add(" (")
-    out.add(@holes[tape.rows[row]])
-    out.add(") may be that shift, misread.\n")
-  }
+}
 
-  out.add(literal_label)
-  @add_reading(tape, proposal.passage, proposal.passage.end, edit out)
-  out.add(proposed_label)
-  @add_reading(tape, proposal.passage, proposal.row, edit out)
-  out.add("\n")
+inline fn Reporter.add_misread_row(
+  self,
+  proposal: Proposal,
+  tape: Tape,
+  message: Span,
+  edit out: Page,
+) {
+  require proposal.passage.end <= tape.size
+  claim out.text() == (old out).text() + wording.misread_text(@table, tape, message, proposal)
+
+  row = proposal.misread_row(tape, message, @table) else return
+  out.add("   Row ")
+  out.add_number(row + 1)
+  out.add(" (")
+  out.add(@holes[tape.rows[row]])
+  out.add(") may be that shift, misread.\n")
 }
 
 inline fn Reporter.add_reading(self, tape: Tape, passage: Span, shift_at: Size, edit out: Page) {
+  require passage.end <= tape.size
+  spec text = read_as(@table, tape.rows, passage.start, shift_at, passage.end, next_line)
+  claim out.text() == (old out).text() + text.trim() + "\n"
+
   start = out.size
   @passage_printer.read_passage(tape, passage, shift_at, edit out)
+  prove out.text()[start..] == text
   out.trim_from(start)
   out.add("\n")
 }

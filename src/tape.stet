@@ -49,13 +49,21 @@ pub inline fn Tape.find(self, start: Size, mask: fn([u8]) -> u64) -> Size {
   @size
 }
 
-// Counts the rows of the span whose bits are set in their block's `mask`.
-pub inline fn Tape.count(self, span: Span, mask: fn([u8]) -> u64) -> Int {
+// Counts the rows of the span that pass a test, which is tried on a whole block at once.
+pub inline fn Tape.count(self, span: Span, passes: fn(u8) -> Bool) -> Int {
   require span.end <= @size
+  claim result == @rows[span.start..span.end].count(passes)
 
   var total = 0
   for at in span.start..span.end by block_size {
-    total += (mask(@block(at)) & first_bits(span.end - at)).count_ones()
+    invariant total == @rows[span.start..min(at, span.end)].count(passes)
+
+    block = @block(at)
+    found = masks.bitmask_x64(k => passes(block[k])) & first_bits(span.end - at)
+    spec size = min(block_size, span.end - at)
+    proof bits_are_counted(found, block, size, passes)
+    prove @rows[span.start..at + size] == @rows[span.start..at] + block[..size]
+    total += found.count_ones()
   }
 
   total

@@ -14,7 +14,6 @@ test "finding starts at its row, and counting stays inside its span" (
   start = Int(a) % (rows.size + 1)
   end = start + Int(b) % (rows.size - start + 1)
   expect tape.find(start, block => rows_equal_to(block, 0)) == start + rows[start..].find_or_end(0)
-  expect tape.count(Span { start, end }, block => rows_equal_to(block, 0))
-    == rows[start..end].count(row => row == 0)
-  expect tape.count(Span { start, end }, unreadable_rows) == rows[start..end].count(row => row > 31)
+  expect tape.count(Span { start, end }, row => row == 0) == rows[start..end].count(row => row == 0)
+  expect tape.count(Span { start, end }, row => row > 31) == rows[start..end].count(row => row > 31)
 }
