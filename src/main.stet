@@ -114,7 +114,7 @@ fn prepare(file: cli.File, reporter: Reporter) -> Prepared {
   core = tasks.current_unit()  // In a fold, each core has its own.
   var page = SparePages.pop(core) else Page(tape.size + tape.size / 8)
   page.clear()
-  is_damaged = reporter.write(shown_name(file), tape, edit page, (edit _) => {})
+  is_damaged = reporter.write(shown_name(file), tape, edit page, _ => false).has_unreadable
   :ready(page, core, if is_damaged { damage_to(file, tape) } else { none })
 }
 
@@ -142,13 +142,13 @@ fn print_in_turn(file: cli.File, reporter: Reporter) -> u8 {
   tape = Tape(io.read(file.path()) catch e { return complain(exit_bad_input, e.unquoted()) })
   var page = Page(), is_damaged = false
   io.with_stdout(add => {
-    is_damaged = reporter.write(shown_name(file), tape, edit page, (edit part) => {
-      if part.size >= part_size {
-        add(part.text())
-        part.clear()
-      }
+    summary = reporter.write(shown_name(file), tape, edit page, part => {
+      if part.size < part_size { return false }
+      add(part)
+      true
     })
 
+    is_damaged = summary.has_unreadable
     add(page.text())
   })
 

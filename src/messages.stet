@@ -2,6 +2,7 @@
 import masks
 import ./code { CodeTable, blank_row }
 import ./decoder { is_blank, is_in_figures, is_shift }
+import ./division { has_no_leader, is_undivided }
 import ./figures { Figures, Sieve }
 import ./tape {
   Span, Tape, block_size, first_bits, last_set_bit, rows_equal_to, spread_shifts, unreadable_rows,
@@ -41,18 +42,6 @@ pub spec fn Message.is_on(self, tape: Tape, table: CodeTable) -> Bool {
     and every index in 0..@blocks.size {
       @blocks[index].describes(table, tape.rows, @span.start + index * block_size)
     }
-}
-
-// The span begins and ends with a punched row, and has no leader inside it.
-pub spec fn is_undivided(rows: [u8], span: Span, leader_size: Int) -> Bool {
-  span.start < span.end <= rows.size
-    and rows[span.start] != blank_row
-    and rows[span.end - 1] != blank_row
-    and has_no_leader(rows, span.start, span.end, leader_size)
-}
-
-pub spec fn has_no_leader(rows: [u8], start: Int, end: Int, leader_size: Int) -> Bool {
-  every at in start..end { not is_blank(rows, at, at + leader_size) }
 }
 
 // The row's bit in its block's `mask`.

@@ -2,12 +2,29 @@ part proofs/page
 
 // Text that's being put together. A writer may fill a whole vector past the end, and then keep only
 // the bytes that it meant, which is quicker than copying an exact number.
-pub type Page { bytes: List<u8>, pub readonly size: Size } where size <= bytes.size
+pub type Page {
+  bytes: List<u8>,
+  pub readonly size: Size,
+  printed: ProofOnly<List<u8>> = proof_only([]),  // What `offer` has handed over.
+} where size <= bytes.size
 
 // The page grows if it has to.
 pub fn Page.new(capacity: Size = 0) -> Page { Page { bytes: List.filled(capacity, 0), size: 0 } }
 
 pub fn Page.text(self) -> [u8] { @bytes[..@size] }
+
+// All that has been added since the page was made or cleared.
+pub spec fn Page.whole_text(self) -> [u8] { @printed + @text() }
+
+// Lets `print` have the text so far. If it returns true, it has printed that, and the page drops
+// it.
+pub inline fn Page.offer<E>(edit self, print: fn([u8]) -> Bool fails E) {
+  claim @whole_text() == (old self).whole_text()
+
+  if not print(@text()) { return }
+  @printed = proof_only(@whole_text())
+  @size = 0
+}
 
 // Gives `fill` the next `room` bytes, and keeps as many as it returns.
 pub inline fn Page.write(edit self, room: Size, fill: fn(edit [u8]) -> Size) {
@@ -122,4 +139,4 @@ pub inline fn Page.trim_from(edit self, start: Size) {
   }
 }
 
-pub fn Page.clear(edit self) { @size = 0 }
+pub fn Page.clear(edit self) { (@size, @printed) = (0, proof_only([])) }

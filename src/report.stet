@@ -1,6 +1,7 @@
 // The report on a tape. Each message has a heading, its literal transcript and then its proposals.
 import ./code { CodeTable }
 import ./decoder { decoded, read_as }
+import ./division { divides, has_leader_before }
 import ./messages { LeaderSize, Message, Splitter }
 import ./page { Page }
 import ./proposals { Proposal, Proposer, has_true_scores, is_passage }
@@ -29,6 +30,9 @@ const next_line = "\n             "
 
 // With no scorer, nothing is proposed.
 pub fn Reporter.new(table: CodeTable, take scorer: Scorer?, leader_size: LeaderSize) -> Reporter {
+  claim result.table == table and result.splitter.leader_size == leader_size
+  claim result.proposer?.scorer == old scorer
+
   proposer: Proposer? = match take scorer {
     some(given) => Proposer(given, table)
     none => none
@@ -47,27 +51,61 @@ pub fn Reporter.new(table: CodeTable, take scorer: Scorer?, leader_size: LeaderS
 // Memory that's used again for each message.
 type Scratch { batch: Batch = Batch(), passages: List<Span> = [] }
 
-// Adds the report to `out`, and calls `after_message` as it goes, so that a long one can be printed
-// a part at a time. Returns whether any row is unreadable.
+pub data Summary { has_unreadable: Bool, sections: ProofOnly<List<Section>> }
+
+// Adds the report to `out`, and offers that to `print` after each message, so that a long one can
+// be printed a part at a time.
 pub fn Reporter.write<E>(
   self,
   name: Str,
   tape: Tape,
   edit out: Page,
-  after_message: fn(edit Page) fails E,
-) -> Bool {
+  print: fn([u8]) -> Bool fails E,
+) -> Summary {
+  // The report has a section for each of the tape's messages, and nothing else.
+  claim if succeeds {
+    out.whole_text()
+      == (old out).whole_text() + wording.report_text(name, @table, tape, result.sections)
+  }
+
+  claim if succeeds {
+    divides(
+      tape.rows,
+      tape.size,
+      result.sections.map(section => section.span),
+      @splitter.leader_size,
+    )
+  }
+
+  claim if succeeds {
+    every section in result.sections { @is_sound(section, tape) }
+  }
+
   heading_start = "== {name}, message "
   var position = @splitter.start(tape), scratch = Scratch {}, count = 0
-  while @splitter.advance(tape, edit position) {
+  spec before = out.whole_text()
+  spec var sections: List<Section> = []
+  loop {
+    spec spans = sections.map(section => section.span)
+
+    invariant position.is_on(tape, @table) and count == sections.size
+    invariant divides(tape.rows, position.next_start, spans, @splitter.leader_size)
+    invariant position.next_start == tape.size
+      or has_leader_before(position.next_start, spans, @splitter.leader_size)
+    invariant every section in sections { @is_sound(section, tape) }
+    invariant out.whole_text() == before + wording.sections_text(name, @table, tape, sections)
+
+    if not @splitter.advance(tape, edit position) { break }
     count += 1
     out.add(heading_start)
     out.add_number(count)
-    _ = @add_message(position.message, tape, edit scratch, edit out)
-    after_message(edit out)
+    section = @add_message(position.message, tape, edit scratch, edit out)
+    spec sections = sections + [section]
+    out.offer(print)
   }
 
   if count == 0 { out.add("== {name}, no messages\n\n") }
-  position.has_unreadable
+  Summary { has_unreadable: position.has_unreadable, sections: proof_only(sections) }
 }
 
 // Each proposal is for a whole passage of the message, and has that passage's true scores. Its type

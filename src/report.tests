@@ -11,7 +11,7 @@ const demo_words: [u8] = embed "../samples/words.txt"
 fn expect_plain_report(rows: [u8], table: CodeTable, words: Str, leader_size: LeaderSize = 10) {
   var out = Page()
   reporter = Reporter(table, Scorer(words, table), leader_size)
-  is_damaged = reporter.write("a", Tape(rows), edit out, (edit _) => {})
+  is_damaged = reporter.write("a", Tape(rows), edit out, _ => false).has_unreadable
   expect is_damaged == rows.any(row => row > 31)
   expect out.text().utf8()
     == plain_report.report(rows, table, PlainScorer(words, table), leader_size)
@@ -36,4 +36,17 @@ test "so is that of any rows" (dialect: Dialect, pieces: List<Piece>, shorter_ga
 test "so is that of prose in an odd code" (size: u8) {
   table = any_table()
   expect_plain_report(any_prose(size, table), table, word_list_for(table))
+}
+
+test "a report that's printed in parts is the same report" (size: u8, part_size: u8) {
+  table = table_of(:ita2)
+  rows = any_prose(size, table)
+  var page = Page(), printed = List<u8>()
+  _ = Reporter(table, Scorer(word_list, table), 1).write("a", Tape(rows), edit page, part => {
+    if part.size >= part_size { printed.extend(part) }
+    part.size >= part_size
+  })
+
+  printed.extend(page.text())
+  expect printed.utf8() == plain_report.report(rows, table, PlainScorer(word_list, table), 1)
 }

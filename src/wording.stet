@@ -7,6 +7,21 @@ import ./tape { Span, Tape }
 // A message, and the proposals that are printed after it.
 pub spec data Section { span: Span, proposals: List<Proposal> }
 
+pub spec fn report_text(name: Str, table: CodeTable, tape: Tape, sections: [Section]) -> [u8] {
+  if sections.size == 0 {
+    "== {name}, no messages\n\n"
+  } else {
+    sections_text(name, table, tape, sections)
+  }
+}
+
+pub spec fn sections_text(name: Str, table: CodeTable, tape: Tape, sections: [Section]) -> [u8] {
+  last = sections.last() else return []
+  sections_text(name, table, tape, sections[..sections.size - 1])
+    + "== {name}, message {sections.size}"
+    + section_text(table, tape, last)
+}
+
 // All that comes after the message's number. The transcript doesn't depend on the proposals.
 pub spec fn section_text(table: CodeTable, tape: Tape, section: Section) -> [u8] {
   heading_end(table, tape, section.span)
