@@ -171,6 +171,8 @@ pub fn Splitter.start(self, tape: Tape) -> Position {
 // Reads the next message, or returns false if there are no more.
 pub simd fn Splitter.advance(self, tape: Tape, edit position: Position) -> Bool {
   proved require position.is_on(tape, @table)
+  claim never panics
+  claim terminates
   claim position.is_on(tape, @table)
   claim result == (old position.next_start < tape.size)
   claim if not result { position.next_start == tape.size }

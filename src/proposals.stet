@@ -47,6 +47,8 @@ pub fn Proposer.new(take scorer: Scorer, table: CodeTable) -> Proposer {
 pub simd fn Proposer.find_passages(self, tape: Tape, message: Message, edit passages: List<Span>) {
   require message.span.end <= tape.size
   proved require message.is_on(tape, @table)
+  claim never panics
+  claim terminates
   claim every passage in passages { is_passage(passage, message.span, tape.rows, @table) }
 
   passages.clear()
@@ -77,7 +79,9 @@ pub spec fn has_true_scores(proposal: Proposal, tape_rows: [u8], scorer: Scorer)
 
 pub fn Proposer.for_passage(self, tape: Tape, passage: Span) -> Proposal? {
   require passage.end <= tape.size
-  proved require has_no_shift(@table, tape.rows, passage.start, passage.end)
+  proved require 0 < passage.start, has_no_shift(@table, tape.rows, passage.start, passage.end)
+  claim never panics
+  claim terminates
   claim if result is some(proposal) { proposal.passage == passage }
   claim if result is some(proposal) { has_true_scores(proposal, tape.rows, @scorer) }
 

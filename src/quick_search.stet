@@ -122,6 +122,8 @@ data Lanes {
 pub simd fn QuickSearch.best_shift(self, tape: Tape, passage: Span, scorer: Scorer) -> Outcome {
   require 0 < passage.start, passage.end <= tape.size
   proved require @scorer == scorer, has_no_shift(@table, tape.rows, passage.start, passage.end)
+  claim never panics
+  claim terminates
   claim if result is :found(finding) { finding.is_true(scorer, tape.rows, passage) }
 
   var tally = Tally {}, spelling = [u8(0); block_size + spelling_padding], at = passage.start - 1
@@ -233,6 +235,7 @@ inline fn Tally.add_group(
 
   group = (u64(1) <<% end) -% (u64(1) <<% start)
   is_garbled = (lanes.garbling & group) != 0
+  proof ending_in_letters(lanes, scorer, table, rows, passage, spelling, start, end)
   is_listed = scorer.words.has(spelling[start..], end - start)
   word_score = if is_listed { end - start } else { unlisted_word_score }
   gain = @figures_score - @letters_score
@@ -245,7 +248,6 @@ inline fn Tally.add_group(
   spec first = min(masks.first_set_bit(lanes.garbling & group), end)
   prove start <= first and is_garbled == (first < end)
   proof group_in_figures(lanes, scorer, table, rows, passage, start, end, first)
-  proof ending_in_letters(lanes, scorer, table, rows, passage, spelling, start, end)
   var best = @best
   if (gain > best.gain) & (not is_opening_punctuation) {
     best = Candidate { row: lanes.at + start, gain, figures_score: @figures_score }

@@ -127,6 +127,7 @@ simd fn Reporter.add_message(
   edit out: Page,
 ) -> ProofOnly<Section> {
   proved require message.is_on(tape, @table)
+  claim never panics except [page.Page.grow]
   claim result.span == message.span and @is_sound(result, tape)
   claim out.text() == (old out).text() + wording.section_text(@table, tape, result)
 

@@ -105,6 +105,7 @@ pub fn Scorer.in_letters(self, rows: [u8]) -> Int {
 }
 
 pub fn Scorer.word(self, rows: [u8]) -> Int {
+  claim unlisted_word_score <= result <= rows.size
   claim if every row in rows { not @words.is_separator(row) } { result == @word_score(rows) }
 
   match @words.look_up(rows) {

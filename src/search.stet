@@ -12,6 +12,8 @@ data Candidate { at: Size, score: Int, letters_score: Int }
 // Returns the row that the best shift would go before, or none if there's no case for one. A tie
 // goes to the earliest row, so that a name which isn't listed is recovered with the words after it.
 pub fn best_shift(rows: [u8], scorer: Scorer) -> Size? {
+  claim never panics
+  claim terminates
   claim if result is some(at) { at < rows.size }
 
   // A shift has to turn some garbled figures into letters, so most passages stop here.
@@ -21,9 +23,13 @@ pub fn best_shift(rows: [u8], scorer: Scorer) -> Size? {
   var best: Candidate? = none, ahead = WordsAhead.new(rows, scorer)
   var figures_score = 0, start = opening_punctuation_end(rows, scorer)
   while start < search_end {
+    invariant ahead.is_in_range(rows) and garbled_group_score * start <= figures_score <= 0
+
     group = scorer.figures.group_from(rows, start)
     var shape = Shape.empty
     for at in start..group.end {
+      invariant ahead.is_in_range(rows)
+
       class = scorer.figures.class(rows[at])
       if class is :silent { continue }
 
@@ -76,13 +82,25 @@ type WordsAhead {
   later_score: Int,  // The score of the words after that one.
 }
 
+// This much is enough to rule out an overflow, or a word that's past the passage's end.
+spec fn WordsAhead.is_in_range(self, rows: [u8]) -> Bool {
+  @word_end <= rows.size and @later_score.abs() <= 2 * (rows.size + @word_end)
+}
+
 fn WordsAhead.new(rows: [u8], scorer: Scorer) -> WordsAhead {
+  claim result.is_in_range(rows)
+
   word_end = scorer.words.word_end(rows, 0)
   WordsAhead { word_end, later_score: scorer.in_letters(rows[word_end..]) }
 }
 
 fn WordsAhead.score_from(edit self, at: Size, rows: [u8], scorer: Scorer) -> Int {
+  proved require at < rows.size, @is_in_range(rows)
+  claim @is_in_range(rows) and result.abs() <= 6 * rows.size
+
   while @word_end < at {
+    invariant @is_in_range(rows)
+
     start = @word_end + 1
     @word_end = scorer.words.word_end(rows, start)
     @later_score -= scorer.word(rows[start..@word_end])

@@ -19,7 +19,10 @@ pub type Printer {
   texts: List<Text>,
   starts: [[u8; start_size]; slot_count],  // Each text, cut or padded to one size.
   block_room: Size,                        // The most that printing a block can write.
+  longest: ProofOnly<Int>,
 } where texts.size == slot_count
+  claim @block_room == block_size * @longest + block_size and @longest >= start_size
+  claim every text in @texts { text.size <= @longest }
   claim every slot in 0..slot_count { @texts[slot] == slot_text(@table, slot, @line_end) }
   claim every slot in 0..64 { stands_for(@leads[slot], @bytes[slot], @texts[slot].bytes) }
   claim every slot in 0..slot_count { is_start_of(@starts[slot], @texts[slot].bytes) }
@@ -60,6 +63,7 @@ pub fn Printer.new(table: CodeTable, line_end: Str = "\n") -> Printer {
   var starts = [[u8(0); start_size]; slot_count], longest: Size = start_size
   for slot, text in texts {
     invariant every done in 0..slot { is_start_of(starts[done], texts[done].bytes) }
+    invariant longest >= start_size and every done in 0..slot { texts[done].size <= longest }
 
     start = text.bytes.first_items(start_size)
     starts[slot][..start.size].copy_from(start)
@@ -74,6 +78,7 @@ pub fn Printer.new(table: CodeTable, line_end: Str = "\n") -> Printer {
     texts,
     starts,
     block_room: block_size * longest + block_size,
+    longest: proof_only(longest),
   }
 }
 
@@ -269,7 +274,8 @@ inline fn Printer.print(
   start: Size,
 ) -> Size {
   require rows.size == block_size
-  proved require glyphs.spells(self, rows, figures)
+  proved require glyphs.spells(self, rows, figures), start + @block_room <= out.size
+  claim never panics
   claim result <= out.size
     and out[..result] == (old out)[..start] + @block_text(rows, figures, glyphs.size)
 
@@ -280,7 +286,7 @@ inline fn Printer.print(
   out[start..start + block_size].copy_from(packed)
   spec earlier = (old out)[..start]
 
-  var long = glyphs.long, origin = start
+  var long = glyphs.long, origin = Int(start)
   spec var done = 0
   while long != 0 {
     invariant 0 <= done <= glyphs.size
@@ -295,6 +301,7 @@ inline fn Printer.print(
     )
 
     lane = masks.first_set_bit(long)
+    proof text_fits(self, glyphs, rows, figures, lane)
     proof packing.mask_counts_lanes(
       glyphs.line,
       glyphs.prints & before_first_bit(long),
@@ -322,6 +329,7 @@ inline fn Printer.print(
 // Writes the slot's text at `at`, and returns its end.
 inline fn Printer.write_text(self, slot: Size, edit out: [u8], at: Size) -> Size {
   require slot < slot_count
+  proved require at + @longest <= out.size
   claim result <= out.size and out[..result] == (old out)[..at] + @texts[slot].bytes
 
   text = @texts[slot].bytes

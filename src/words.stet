@@ -199,14 +199,16 @@ pub fn WordList.letter(self, row: u8) -> u8? {
 // that letter's number, and then `spelling_padding` more.
 pub inline fn WordList.has(self, spelling: [u8], size: Size) -> Bool {
   require size > 0, size + spelling_padding <= spelling.size
+  proved require (spelling[0] & 31) != 0
   spec letters = spelling[..size].map(byte => byte & 31)
   claim result == @lists(letters)
+  claim never panics
 
   var key = first_key(spelling, size), end = first_piece_size
   spec var start = 0, base: u64 = 0
   proof same_key(spelling[..first_piece_size], 0, letters, 0, min(size, first_piece_size))
   while end <= size {
-    invariant 0 <= start <= size and start < end
+    invariant 0 <= start <= size and start < end and key != 0
     invariant @last_piece(letters[..start]) == Piece { key: base, count: 0, room: end - start }
     invariant key == (base | key_by_letters(letters, start, min(size, end) - start))
 
@@ -243,6 +245,7 @@ pub type Lookup = listed(letter_count: Size) | unlisted | no_letters
 pub fn WordList.look_up(self, rows: [u8]) -> Lookup {
   spec letters = @letters_in(rows)
   claim never panics
+  claim if result is :listed(letter_count) { letter_count <= rows.size }
   claim if every row in rows { not @is_separator(row) } {
     match result {
       :no_letters => letters.size == 0

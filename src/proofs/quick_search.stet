@@ -22,6 +22,7 @@ spec fn is_plain_letter(scorer: Scorer, row: u8, traits: u8) -> Bool {
 // letters.
 spec fn Candidate.is_true(self, scorer: Scorer, rows: [u8], passage: Span) -> Bool {
   passage.start <= @row < passage.end
+    and @figures_score == scorer.figures_score(rows, passage.start, @row)
     and @gain + scorer.letters_score(rows, passage.start, passage.end)
       == scorer.score(rows, passage.start, @row, passage.end)
 }
@@ -156,6 +157,7 @@ proof fn ending_in_letters(
   require spelling.size >= 64, every k in 0..64 { spelling[k] == lanes.line[k] }
 
   spec letters = spelling[split..][..end - split].map(byte => byte & 31)
+  claim (spelling[split] & 31) != 0
   claim scorer.letters_score(rows, lanes.at + split, passage.end)
     == scorer.letters_score(rows, lanes.at + end, passage.end)
       + if scorer.words.lists(letters) { end - split } else { unlisted_word_score }

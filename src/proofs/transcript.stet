@@ -268,3 +268,11 @@ proof fn short_run(
     packing.more_lanes(glyphs.line, end, glyphs.size)
   }
 }
+
+proof fn text_fits(printer: Printer, glyphs: Glyphs, rows: [u8], figures: u64, end: Int) {
+  require 0 <= end < block_size
+  claim glyphs.text(printer, rows, figures, end).size <= end * printer.longest
+  claim end * printer.longest <= (block_size - 1) * printer.longest
+
+  if end > 0 { text_fits(printer, glyphs, rows, figures, end - 1) }
+}
