@@ -4,6 +4,7 @@
 - **The volunteers' code table and word list weren't supplied.** Both are read from files, in formats that were chosen here. The samples use ITA2.
 - **Does a leader reset the shift?** Here it doesn't, since a teleprinter stays in its shift over blank tape. Only the start of a tape is taken to be in letters.
 - **Should a lost figures shift be proposed too?** Here only letters shifts are. The spec speaks of words that turned into figures, and a word list can't tell a number that turned into letters from a name or a call sign.
+- **Should a shift go before or after a mark that both shifts print?** ITA2 has none. In a code that prints `(` in both, a shift that was lost in `(COACH` is proposed before the bracket, though C is the first row to change. The tape reads the same either way.
 
 ## Rules that must always hold
 1. The transcript is exactly what a plain decoder gives, reading my tape a row at a time.
@@ -18,7 +19,7 @@
 - A tape with no punched rows is reported as having no messages.
 - A transcript that doesn't end its last line has a line end added.
 - A passage gets at most one proposal, and is scored by itself, without the text on either side of it.
-- A proposal names the first row that would read differently, so a shift that was lost before a space is proposed after it.
+- A proposal never names a space, a silent row or an unreadable one, so a shift that was lost before a space is proposed after it. In ITA2 it names the first row that would read differently.
 - A proposal points out a possible misread row if the row just before it, spaces apart, is unreadable or one hole away from LTRS.
 - A bad code table stops the run. A word list that can't be read, or has no word that the table can spell, is reported, and the transcripts are still printed. So are the other tapes, if one can't be read.
 - Reports and complaints come in the order that the tapes are named. A file may be read before the earlier reports are printed, but a pipe isn't opened until its turn.

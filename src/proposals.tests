@@ -1,3 +1,4 @@
+import ./code
 import ./fixtures { Phrase, messages_of, passage_of, punch, table_of, word_list }
 import ./plain
 import ./plain_score { PlainScorer }
@@ -89,3 +90,11 @@ test "a shift with one wrong hole is pointed out" {
 }
 
 expect misread_rows(punch("100 ^COACH")) == [none]
+
+test "a mark that both shifts print goes with the word after it" {
+  table = code.parse(fixtures.ita2_text().replace("K (", "("))
+  rows = punch("1200 (^COACH")
+  passage = Span { start: 1, end: rows.size }
+  expect Proposer(Scorer(word_list, table), table).for_passage(Tape(rows), passage)?.row == 6
+  expect table.glyph(rows[6], :letters) == table.glyph(rows[6], :figures)
+}

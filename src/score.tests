@@ -26,3 +26,14 @@ test "so it does in an odd code" (phrases: List<Phrase>, position: u16) {
   expect Scorer(words, table).passage(rows, shift_at)
     == PlainScorer(words, table).passage(rows, shift_at)
 }
+
+test "any text can be a word list, and lists just its words" (
+  parts: List<Text>,
+  phrases: List<Phrase>,
+) {
+  table = any_table()
+  rows = passage_of(phrases)
+  spelled = rows.map(row => table.glyph(row, :letters).text.lower_ascii()).join("")
+  words = parts.join(spelled)
+  expect Scorer(words, table).in_letters(rows) == PlainScorer(words, table).in_letters(rows)
+}

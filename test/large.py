@@ -5,7 +5,11 @@ import os
 import random
 import re
 import subprocess
+import sys
 from pathlib import Path
+
+sys.dont_write_bytecode = True
+from reference import Reference
 
 SAMPLES = Path(__file__).resolve().parent.parent / "samples"
 FIGS, LTRS = 27, 31
@@ -58,6 +62,14 @@ def test_every_row_is_exact_in_a_box_of_reels():
     assert proposed_rows(demo * copies) == expected
 
 
+def test_a_report_that_is_printed_in_parts_is_whole():
+    # This is too long to be read ahead, and its row numbers reach seven digits.
+    rows = (SAMPLES / "demo.tape").read_bytes() * 5500
+    table, words = ((SAMPLES / name).read_text() for name in ["ita2.txt", "words.txt"])
+    expected = Reference(table, words, 10).report("t", rows)
+    assert report(rows, "--words", SAMPLES / "words.txt") == expected
+
+
 def test_one_enormous_passage_is_searched_in_time():
     # A search that scored the passage again for each row would take days over these.
     size = 4_000_000
@@ -88,5 +100,6 @@ def test_tapes_that_are_read_on_several_cores_are_reported_in_order():
 
 test_random_rows_match_the_plain_decoder()
 test_every_row_is_exact_in_a_box_of_reels()
+test_a_report_that_is_printed_in_parts_is_whole()
 test_one_enormous_passage_is_searched_in_time()
 test_tapes_that_are_read_on_several_cores_are_reported_in_order()
