@@ -29,6 +29,7 @@ pub fn CodeTable.glyph(self, row: u8, shift: Shift) -> read Glyph {
   @glyphs[if row > max_row { 64 } else if shift is :figures { 32 + Int(row) } else { Int(row) }]
 }
 
+// The claims on the table, in terms of what its rows print.
 pub proof fn blanks_and_shifts_are_silent(table: CodeTable) {
   claim every shift: Shift { table.glyph(blank_row, shift).text == "" }
   claim table.glyph(table.letters_shift, :letters).text == ""

@@ -84,7 +84,6 @@ pub proof fn reads_as_it_stands(
   claim read_as(table, rows, start, shift_at, end, line_end)
     == decoded(table, rows, start, end, line_end)
 
-  only_shifts_change_the_shift(table, rows, start, end)
   if start < end {
     reads_as_it_stands(table, rows, start, shift_at, end - 1, line_end)
   }
@@ -131,8 +130,6 @@ pub proof fn reads_as_spliced(
   if row < end {
     reads_as_spliced(table, rows, start, row, end - 1, line_end)
   } else {
-    code.blanks_and_shifts_are_silent(table)
     reads_as_it_stands(table, rows, start, row, row, line_end)
-    earlier_rows_are_kept(table, rows, start, row, row, line_end)
   }
 }

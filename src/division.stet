@@ -70,8 +70,6 @@ pub proof fn no_text_is_lost(
     no_text_is_lost(table, rows, last.start, messages[..messages.size - 1], leader_size)
     texts_join(table, rows, last.start, last.end)
     blanks_print_nothing(table, rows, last.end, end)
-  } else {
-    blanks_print_nothing(table, rows, 0, end)
   }
 }
 
@@ -87,6 +85,5 @@ proof fn blanks_print_nothing(table: CodeTable, rows: [u8], start: Int, end: Int
   require is_blank(rows, start, end)
   claim decoded(table, rows, 0, end, "\n") == decoded(table, rows, 0, start, "\n")
 
-  code.blanks_and_shifts_are_silent(table)
   if start < end { blanks_print_nothing(table, rows, start, end - 1) }
 }

@@ -138,10 +138,6 @@ pub fn Sieve.new(figures: Figures, table: CodeTable) -> Sieve {
 
   var places = [[u8(0); 64]; 3]
   for row in blank_row..max_row + 1 {
-    invariant every done in 0..Int(row) {
-      has_bits_of(places, done, figures.sieve_class(table, u8(done)))
-    }
-
     class: Class = if row == table.letters_shift or row == table.figures_shift {
       :space
     } else {

@@ -57,9 +57,6 @@ pub proof fn masks_describe_rows(message: Message, tape: Tape, table: CodeTable)
     message.has(row, block => block.shifts) == is_shift(table, tape.rows[row])
       and (not message.has(row, block => block.suspects)
         or is_in_figures(table, tape.rows, row + 1))
-  } by {
-    offset = row - message.span.start
-    prove message.blocks[offset / 64].describes(table, tape.rows, row - offset % 64)
   }
 }
 
@@ -161,10 +158,6 @@ pub fn Splitter.start(self, tape: Tape) -> Position {
   claim result.is_on(tape, @table) and is_blank(tape.rows, 0, result.next_start)
 
   next_start = next_punched(tape, 0)
-  proof if next_start > 0 {
-    decoder.blanks_keep_the_shift(@table, tape.rows, 0, next_start)
-  }
-
   Position { next_start, in_figures: next_start > 0 and @figures_shift == blank_row }
 }
 
@@ -195,6 +188,8 @@ pub simd fn Splitter.advance(self, tape: Tape, edit position: Position) -> Bool 
   var at = start, in_figures = position.in_figures, all_unreadable: u64 = 0, gap_end = start
   loop {
     invariant at == start + blocks.size * block_size and at <= tape.size
+
+    // The carry from block to block is the plain decoder's shift.
     invariant in_figures == is_in_figures(@table, tape.rows, at)
     invariant every index in 0..blocks.size {
       blocks[index].describes(@table, tape.rows, start + index * block_size)
@@ -207,7 +202,6 @@ pub simd fn Splitter.advance(self, tape: Tape, edit position: Position) -> Bool 
     all_unreadable |= unreadable
     block = @classify(tape, at, in_figures, unreadable)
     in_figures = (block.figures >> 63) == 1
-    prove in_figures == has_bit(block.figures, 63)
     blocks.push(block)
 
     // The padding is blank, so every message comes to a gap that ends it.
@@ -224,10 +218,7 @@ pub simd fn Splitter.advance(self, tape: Tape, edit position: Position) -> Bool 
       lane = masks.first_set_bit(blank)
       blank = masks.clear_first_set_bit(blank)
       gap = at + lane
-      prove every row in at + seen..gap { tape.rows[row] != blank_row } by {
-        prove not has_bit(blank, row - at)
-      }
-
+      prove every row in at + seen..gap { tape.rows[row] != blank_row }
       prove is_one_message(tape, start, gap, gap_end, @leader_size)
       spec seen = lane + 1
       if gap < gap_end { continue }
@@ -275,13 +266,7 @@ inline fn Splitter.classify(
   rows = tape.block(at)
   to_letters = rows_equal_to(rows, @letters_shift)
   to_figures = rows_equal_to(rows, @figures_shift)
-  prove every k in 0..64 { not (has_bit(to_letters, k) and has_bit(to_figures, k)) }
-  prove (to_letters & to_figures) == 0
   figures = spread_shifts(to_letters, to_figures, in_figures)
-  prove every k in 0..64 {
-    has_bit(figures, k) == is_in_figures(@table, tape.rows, at + k + 1)
-  }
-
   suspects = figures & (@sieve.suspects(tape, at) | unreadable)
   Block { shifts: to_letters | to_figures, figures, suspects }
 }

@@ -81,9 +81,7 @@ inline fn eight_digits(number: u64) -> u64 {
   claim every k in 0..8 { byte_of(result, k) < 10 }
   claim value_of(result, 8) == number
 
-  digits = two_fours(number / 10_000, number % 10_000)
-  proof unfold value_of(digits, 8) 9
-  digits
+  two_fours(number / 10_000, number % 10_000)
 }
 
 // Each product divides all of the parts at once, by 100 and then by 10.
@@ -105,8 +103,6 @@ inline fn as_characters(digits: u64, zeros: Size) -> u64 {
   proved require every k in 0..8 { byte_of(digits, k) < 10 }
   claim every k in 0..8 {
     k >= 8 - zeros or byte_of(result, k) == '0' + byte_of(digits, zeros + k)
-  } by {
-    cases zeros
   }
 
   (digits | 0x3030_3030_3030_3030) >> (8 * zeros)
@@ -119,20 +115,14 @@ pub inline fn Page.trim_from(edit self, start: Size) {
 
   spec untrimmed = @text()[start..]
   while @size > start and @bytes[@size - 1].is_space() {
-    invariant start <= @size <= start + untrimmed.size
     invariant every at in @size - start..untrimmed.size { untrimmed[at].is_space() }
 
     @size -= 1
   }
 
   var first = start
-  while first < @size and @bytes[first].is_space() {
-    invariant every at in 0..first - start { untrimmed[at].is_space() }
+  while first < @size and @bytes[first].is_space() { first += 1 }
 
-    first += 1
-  }
-
-  prove untrimmed.trim() == @bytes[first..@size]
   if first > start {
     @bytes.copy_items(first, start, @size - first)
     @size -= first - start

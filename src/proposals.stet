@@ -111,7 +111,6 @@ fn search_by_rows(tape: Tape, passage: Span, scorer: Scorer) -> Finding? {
     passage.start + shift_at,
     passage.end,
   )
-  proof score.passage_cut_out(scorer, tape.rows, passage.start, passage.end, passage.end)
   Finding {
     row: passage.start + shift_at,
     literal_score: scorer.passage(rows, rows.size),

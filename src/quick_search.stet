@@ -47,8 +47,6 @@ pub fn QuickSearch.new(table: CodeTable, scorer: Scorer) -> QuickSearch {
 
   var traits = [is_odd; 32]
   for row in blank_row..=max_row {
-    invariant every other in 0..32 { has_traits(scorer, table, u8(other), traits[other]) }
-
     traits[row] = match (scorer.figures.class(row), scorer.words.letter(row)) {
       _ if row == table.letters_shift or row == table.figures_shift => is_boundary
       (:space, _) if scorer.words.is_separator(row) => is_boundary
@@ -137,6 +135,8 @@ pub simd fn QuickSearch.best_shift(self, tape: Tape, passage: Span, scorer: Scor
     var groups = Runs(lanes.in_groups)
     loop {
       invariant groups.mask == lanes.in_groups and groups.done <= lanes.size
+
+      // The totals are the scorer's, as far as the end of the last group.
       invariant tally.is_true(scorer, tape.rows, passage, max(at + groups.done, passage.start))
 
       spec done = max(at + groups.done, passage.start)
@@ -161,7 +161,6 @@ pub simd fn QuickSearch.best_shift(self, tape: Tape, passage: Span, scorer: Scor
 
   Tally { winner, figures_score, letters_score, .. } = tally
   if figures_score == 0 { return :nothing }
-  proof skip_dividers(tally, scorer, tape.rows, passage, max(at, passage.start), passage.end)
   proposed_score = letters_score + winner.gain
   if proposed_score - winner.figures_score < min_letters_score { return :nothing }
   :found(Finding { row: winner.row, literal_score: figures_score, proposed_score })
@@ -185,17 +184,8 @@ inline fn QuickSearch.lanes_at(self, tape: Tape, passage: Span, at: Size) -> Lan
   size = if remaining < block_size { remaining } else { last_set_bit(boundaries | 1) }
   if size == 0 or (boundaries & 1) == 0 or (odd & first_bits(remaining)) != 0 { return none }
 
-  prove every k in 0..min(remaining, 64) { not has_bit(odd, k) }
-  prove every k in 0..min(remaining, 64) {
-    tape.rows[at + k] <= max_row
-      and line[k] < is_odd
-      and has_traits(@scorer, @table, tape.rows[at + k], line[k])
-  }
-
-  prove has_bit(boundaries, 0) and (size == remaining or has_bit(boundaries, size))
   suspects = @sieve.suspects(tape, at)
-  prove every k in 0..64 { has_bit(suspects <<% 2, k) == has_bit(suspects, k - 2) }
-  lanes = Lanes {
+  Lanes {
     at,
     size,
     line,
@@ -203,13 +193,6 @@ inline fn QuickSearch.lanes_at(self, tape: Tape, passage: Span, at: Size) -> Lan
     digits,
     garbling: suspects <<% 2,
   }
-
-  prove every k in 0..64 {
-    has_bit(lanes.in_groups, k) == (k < size and not has_bit(boundaries, k))
-  }
-
-  prove every k in 0..size { lanes.describe_lane(@scorer, @table, tape.rows, k) }
-  lanes
 }
 
 // `spelling` is the block's line, with padding.
@@ -246,7 +229,6 @@ inline fn Tally.add_group(
 
   prove not (is_garbled and is_opening_punctuation)
   spec first = min(masks.first_set_bit(lanes.garbling & group), end)
-  prove start <= first and is_garbled == (first < end)
   proof group_in_figures(lanes, scorer, table, rows, passage, start, end, first)
   var best = @best
   if (gain > best.gain) & (not is_opening_punctuation) {

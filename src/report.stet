@@ -140,7 +140,6 @@ simd fn Reporter.add_message(
   spec var section = Section { span: message.span, proposals: [] }
   proposer = @proposer else return proof_only(section)
   for passage in scratch.passages {
-    invariant section.span == message.span and @is_sound(section, tape)
     invariant out.text()
       == literal + wording.proposals_text(@table, tape, message.span, section.proposals)
 
@@ -253,7 +252,6 @@ inline fn Reporter.add_reading(self, tape: Tape, passage: Span, shift_at: Size, 
 
   start = out.size
   @passage_printer.read_passage(tape, passage, shift_at, edit out)
-  prove out.text()[start..] == text
   out.trim_from(start)
   out.add("\n")
 }

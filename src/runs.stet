@@ -44,7 +44,6 @@ pub inline fn Runs.next(edit self) -> (Size, Size)? {
   prove every k in @done..start { not has_bit(@mask, k) } by { prove not has_bit(@starts, k) }
   if @starts == 0 { return none }
 
-  prove start < end
   prove every k in start..end { has_bit(@mask, k) } by { prove not has_bit(@ends, k) }
   @starts = masks.clear_first_set_bit(@starts)
   @ends = masks.clear_first_set_bit(@ends)

@@ -66,7 +66,6 @@ pub fn Scorer.passage(self, rows: [u8], shift_at: Size) -> Int {
   claim never panics
   claim terminates
 
-  proof figures_cut_out(self, rows, 0, shift_at, shift_at)
   proof letters_cut_out(self, rows, shift_at, rows.size, shift_at)
   @in_figures(rows[..shift_at]) + @in_letters(rows[shift_at..])
 }
@@ -77,7 +76,6 @@ pub fn Scorer.in_figures(self, rows: [u8]) -> Int {
   var score = 0, start: Size = 0
   while start < rows.size {
     invariant score == @figures_score(rows, 0, min(start, rows.size))
-    invariant start > rows.size or @figures.shape(rows, 0, start) is :empty
 
     group = @figures.group_from(rows, start)
     proof one_group(self, rows, 0, start, group.end)
@@ -96,7 +94,6 @@ pub fn Scorer.in_letters(self, rows: [u8]) -> Int {
     invariant score + @letters_score(rows, start, rows.size) == @letters_score(rows, 0, rows.size)
 
     end = @words.word_end(rows, start)
-    proof one_word(self, rows, start, end, rows.size)
     score += @word(rows[start..end])
     start = end + 1
   }

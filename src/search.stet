@@ -28,8 +28,6 @@ pub fn best_shift(rows: [u8], scorer: Scorer) -> Size? {
     group = scorer.figures.group_from(rows, start)
     var shape = Shape.empty
     for at in start..group.end {
-      invariant ahead.is_in_range(rows)
-
       class = scorer.figures.class(rows[at])
       if class is :silent { continue }
 

@@ -56,8 +56,6 @@ pub inline fn Tape.count(self, span: Span, passes: fn(u8) -> Bool) -> Int {
 
   var total = 0
   for at in span.start..span.end by block_size {
-    invariant total == @rows[span.start..min(at, span.end)].count(passes)
-
     block = @block(at)
     found = masks.bitmask_x64(k => passes(block[k])) & first_bits(span.end - at)
     spec size = min(block_size, span.end - at)
@@ -121,9 +119,7 @@ pub proof fn bits_are_counted(mask: u64, items: [u8], end: Int, passes: fn(u8) -
   require every k in 0..64 { has_bit(mask, k) == (k < end and passes(items[k])) }
   claim mask.count_ones() == items[..end].count(passes)
 
-  if end == 0 {
-    prove mask == 0
-  } else {
+  if end > 0 {
     one_bit_less(mask, end - 1)
     bits_are_counted(mask & ~(u64(1) <<% (end - 1)), items, end - 1, passes)
   }

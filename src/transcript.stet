@@ -46,12 +46,8 @@ pub fn Printer.new(table: CodeTable, line_end: Str = "\n") -> Printer {
     Text(if text == "\n" { line_end } else { text })
   })
 
-  prove every slot in 0..slot_count { texts[slot] == slot_text(table, slot, line_end.bytes) }
-
   var bytes: Line = [no_text; 64], leads: Line = [no_text; 64]
   for slot in 0..64 {
-    invariant every done in 0..slot { stands_for(leads[done], bytes[done], texts[done].bytes) }
-
     (leads[slot], bytes[slot]) = match texts[slot].bytes {
       [] => (no_text, no_text)
       [byte] if no_text < byte <= max_ascii => (no_text, byte)
@@ -62,9 +58,6 @@ pub fn Printer.new(table: CodeTable, line_end: Str = "\n") -> Printer {
 
   var starts = [[u8(0); start_size]; slot_count], longest: Size = start_size
   for slot, text in texts {
-    invariant every done in 0..slot { is_start_of(starts[done], texts[done].bytes) }
-    invariant longest >= start_size and every done in 0..slot { texts[done].size <= longest }
-
     start = text.bytes.first_items(start_size)
     starts[slot][..start.size].copy_from(start)
     longest = max(longest, text.size)
@@ -139,7 +132,6 @@ pub simd fn Printer.transcribe(
       }
 
       block = rows.chunk(index, block_size)
-      prove block == block_at(tape.rows, at + index * 64)
       line = look_up(bytes, block, blocks[index].figures, longer_text)
       lead_line = look_up(leads, block, blocks[index].figures, no_text)
       batch.blocks[index] = with_leads(line, lead_line)
@@ -156,10 +148,8 @@ pub simd fn Printer.transcribe(
     spec whole = batch.blocks[count - 1]
     batch.blocks[count - 1].keep(remaining - (count - 1) * block_size)
     proof cut_at_message_end(self, tape, message, first + count - 1, whole, batch.blocks[count - 1])
-    prove every index in 0..count { @is_ready(batch.blocks[index], tape, message, first + index) }
     var index: Size = 0
     while index < count {
-      invariant index <= count
       invariant out.text()
         == before + decoded(@table, tape.rows, start, min(at + index * 64, end), @line_end)
 
@@ -167,11 +157,9 @@ pub simd fn Printer.transcribe(
       out.write_some(@block_room, (edit room) => {
         var size: Size = 0
         while index < count and size <= room.size - @block_room {
-          invariant index <= count and size <= room.size
           invariant written + room[..size]
             == before + decoded(@table, tape.rows, start, min(at + index * 64, end), @line_end)
 
-          prove rows.chunk(index, block_size) == block_at(tape.rows, at + index * 64)
           proof block_is_decoded(self, tape, message, first + index, batch.blocks[index].size)
           size = @print(
             batch.blocks[index],
@@ -197,12 +185,7 @@ pub simd fn Printer.read_passage(self, tape: Tape, passage: Span, shift_at: Size
     == (old out).text()
       + read_as(@table, tape.rows, passage.start, shift_at, passage.end, @line_end)
 
-  spec before = out.text()
   for at in passage.start..passage.end by block_size {
-    invariant out.text()
-      == before
-        + read_as(@table, tape.rows, passage.start, shift_at, min(at, passage.end), @line_end)
-
     figures = first_bits(max(shift_at - at, 0))
     line = look_up(@bytes, tape.block(at), figures, longer_text)
     var glyphs = Glyphs(line, long_in(line))
@@ -334,14 +317,10 @@ inline fn Printer.write_text(self, slot: Size, edit out: [u8], at: Size) -> Size
 
   text = @texts[slot].bytes
   out[at..at + start_size].copy_from(@starts[slot])
-  spec earlier = (old out)[..at]
 
   // A call to copy the rest would cost the common case its registers.
   var k = start_size
   while k < text.size {
-    invariant at + k <= out.size and out[..at] == earlier
-    invariant every done in 0..min(k, text.size) { out[at + done] == text[done] }
-
     out[at + k] = text[k]
     k += 1
   }
@@ -380,10 +359,6 @@ inline fn look_up(by_slot: Line, rows: [u8], figures: u64, if_unreadable: u8) ->
 
   var slots: Line = [0; 64], line: Line = [0; 64]
   for k in 0..64 {
-    invariant every done in 0..k {
-      slots[done] == if has_bit(figures, done) { rows[done] | 32 } else { rows[done] }
-    }
-
     // Testing the mask by its bytes makes this one instruction.
     is_in_figures = (figures.le_bytes()[k / 8] & (u8(1) << (k % 8))) != 0
     prove is_in_figures == has_bit(figures, k)

@@ -208,8 +208,6 @@ pub inline fn WordList.has(self, spelling: [u8], size: Size) -> Bool {
   spec var start = 0, base: u64 = 0
   proof same_key(spelling[..first_piece_size], 0, letters, 0, min(size, first_piece_size))
   while end <= size {
-    invariant 0 <= start <= size and start < end and key != 0
-    invariant @last_piece(letters[..start]) == Piece { key: base, count: 0, room: end - start }
     invariant key == (base | key_by_letters(letters, start, min(size, end) - start))
 
     proof whole_piece(self, letters, start, end - start, base, end - start)

@@ -15,13 +15,6 @@ spec fn patterns_match(a: Class, b: Class, c: Class) -> Bool {
   (pattern_bits[0][Int(a)] & pattern_bits[1][Int(b)] & pattern_bits[2][Int(c)]) != 0
 }
 
-proof fn patterns_are_right(a: Class, b: Class, c: Class) {
-  require a is not :silent, b is not :silent, c is not :silent | :space
-  claim patterns_match(a, b, c) == (shape_by_last(a, b).after(c) is :garbled) by { cases a, b, c }
-  claim shape_by_last(a, b).after(c) is :garbled
-    or shape_by_last(a, b).after(c) == shape_by_last(b, c)
-}
-
 // In a group that follows a space or a shift, the first pattern ends at the row that garbles it.
 pub proof fn sieve_finds_garbling(
   figures: Figures,
@@ -48,7 +41,4 @@ pub proof fn sieve_finds_garbling(
   }
 
   if at > start { sieve_finds_garbling(figures, table, rows, start, at - 1) }
-  if at >= 2 and figures.sieve_class(table, rows[at - 2]) is not :silent {
-    patterns_are_right(figures.sieve_class(table, rows[at - 2]), b, c)
-  }
 }

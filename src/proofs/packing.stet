@@ -15,15 +15,6 @@ proof fn guess_stays_short(line: Line, counts: Line, k: Int, source: Int) {
   if next <= source { more_lanes(line, next, source) } else { more_lanes(line, source + 1, next) }
 }
 
-proof fn only_one_lane_fits(line: Line, lane: Int, source: Int) {
-  require 0 <= lane < 64, 0 <= source < 64, line[lane] != 0
-  require bytes_before(line, source) <= bytes_before(line, lane) < bytes_before(line, source + 1)
-  claim source == lane
-
-  if source < lane { more_lanes(line, source + 1, lane) }
-  if lane < source { more_lanes(line, lane + 1, source) }
-}
-
 pub proof fn more_lanes(line: Line, fewer: Int, more: Int) {
   require 0 <= fewer <= more <= 64
   claim 0 <= bytes_before(line, more) - bytes_before(line, fewer) <= more - fewer

@@ -73,10 +73,7 @@ proof fn skip_dividers(
   require every at in done..end { is_divider(scorer, rows[at]) }
   claim tally.is_true(scorer, rows, passage, end)
 
-  if done < end {
-    skip_dividers(tally, scorer, rows, passage, done, end - 1)
-    score.one_word(scorer, rows, end - 1, end - 1, passage.end)
-  }
+  if done < end { skip_dividers(tally, scorer, rows, passage, done, end - 1) }
 }
 
 // The lanes from `start` up to `end` are one run of `in_groups`.
@@ -110,23 +107,14 @@ proof fn group_in_figures(
   }
 
   group = lanes.at + start
-  prove lanes.describe_lane(scorer, table, rows, start - 1)
-  prove scorer.figures.shape(rows, passage.start, group) is :empty
   prove every at in group..lanes.at + end {
     not is_shift(table, rows[at]) and scorer.figures.class(rows[at]) is not :silent | :space
-  } by {
-    prove lanes.describe_lane(scorer, table, rows, at - lanes.at)
   }
 
   prove every at in group..=lanes.at + end {
     (scorer.figures.shape(rows, group, at) is :garbled) == (at > lanes.at + first)
   } by {
     if group < at <= lanes.at + first + 1 {
-      prove lanes.describe_lane(scorer, table, rows, at - 1 - lanes.at)
-      if at - 3 >= lanes.at {
-        prove lanes.describe_lane(scorer, table, rows, at - 3 - lanes.at)
-      }
-
       figures.sieve_finds_garbling(scorer.figures, table, rows, group, at - 1)
     }
   }
@@ -162,13 +150,6 @@ proof fn ending_in_letters(
     == scorer.letters_score(rows, lanes.at + end, passage.end)
       + if scorer.words.lists(letters) { end - split } else { unlisted_word_score }
 
-  prove every at in lanes.at + split..lanes.at + end {
-    scorer.words.letter(rows[at]) == (spelling[at - lanes.at] & 31)
-  } by {
-    prove lanes.describe_lane(scorer, table, rows, at - lanes.at)
-  }
-
-  if end < lanes.size { prove lanes.describe_lane(scorer, table, rows, end) }
   score.one_word(scorer, rows, lanes.at + split, lanes.at + end, passage.end)
   all_letters(scorer, rows[lanes.at + split..lanes.at + end], letters)
 }
@@ -200,10 +181,6 @@ proof fn skip_lanes(
     end <= lanes.size
   require every k in done - lanes.at..end { not has_bit(lanes.in_groups, k) }
   claim tally.is_true(scorer, rows, passage, lanes.at + end)
-
-  prove every at in done..lanes.at + end { is_divider(scorer, rows[at]) } by {
-    prove lanes.describe_lane(scorer, table, rows, at - lanes.at)
-  }
 
   skip_dividers(tally, scorer, rows, passage, done, lanes.at + end)
 }

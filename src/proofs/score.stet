@@ -22,9 +22,6 @@ pub proof fn one_word(scorer: Scorer, rows: [u8], start: Int, word_end: Int, end
   claim scorer.letters_score(rows, start, end)
     == scorer.word_score(rows[start..word_end]) + scorer.letters_score(rows, word_end, end)
   claim scorer.letters_score(rows, word_end, end) == scorer.letters_score(rows, word_end + 1, end)
-
-  prove scorer.separator_from(rows, start, end) == word_end
-  prove scorer.separator_from(rows, word_end, end) == word_end
 }
 
 // A passage scores the same on its tape as it does when it's cut out.
@@ -46,8 +43,6 @@ proof fn letters_cut_out(scorer: Scorer, rows: [u8], start: Int, end: Int, at: I
 
   if at < end {
     word_end = scorer.separator_from(rows, at, end)
-    one_word(scorer, rows[start..end], at - start, word_end - start, end - start)
-    prove rows[start..end][at - start..word_end - start] == rows[at..word_end]
     letters_cut_out(scorer, rows, start, end, word_end + 1)
   }
 }

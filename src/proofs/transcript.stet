@@ -107,10 +107,6 @@ proof fn leads_change_nothing(
   require is_looked_up(leads, printer.leads, rows, figures, no_text), glyphs.has_leads(line, leads)
   claim glyphs.can_end_anywhere(printer, rows, figures)
 
-  prove every k in 0..64 {
-    stands_for(leads[k], line[k], printer.lane_text(rows, figures, k))
-  }
-
   prove every end in 0..=64 {
     glyphs.text(printer, rows, figures, end)
       == printer.block_text(rows, figures, end)
@@ -159,17 +155,10 @@ proof fn cut_at_message_end(
   claim printer.is_ready(cut, tape, message, index)
 
   (rows, figures) = (block_at(tape.rows, at), message.blocks[index].figures)
-  code.blanks_and_shifts_are_silent(printer.table)
   if cut.size < block_size { prove printer.lane_text(rows, figures, cut.size).size == 0 }
   prove every end in 0..=cut.size {
     cut.text(printer, rows, figures, end) == whole.text(printer, rows, figures, end)
   }
-}
-
-proof fn lane_is_its_glyph(printer: Printer, rows: [u8], figures: u64, lane: Int) {
-  require 0 <= lane < rows.size
-  claim printer.lane_text(rows, figures, lane)
-    == glyph_text(printer.table, rows[lane], has_bit(figures, lane), printer.line_end)
 }
 
 proof fn block_is_decoded(printer: Printer, tape: Tape, message: Message, index: Int, size: Int) {
@@ -184,11 +173,7 @@ proof fn block_is_decoded(printer: Printer, tape: Tape, message: Message, index:
     == decoded(printer.table, tape.rows, start, at, printer.line_end)
       + printer.block_text(block_at(tape.rows, at), message.blocks[index].figures, size)
 
-  if size > 0 {
-    block_is_decoded(printer, tape, message, index, size - 1)
-    lane_is_its_glyph(printer, block_at(tape.rows, at), message.blocks[index].figures, size - 1)
-    prove message.blocks[index].describes(printer.table, tape.rows, at)
-  }
+  if size > 0 { block_is_decoded(printer, tape, message, index, size - 1) }
 }
 
 proof fn block_is_read(
@@ -208,7 +193,6 @@ proof fn block_is_read(
 
   if size > 0 {
     block_is_read(printer, rows, start, shift_at, at, figures, size - 1)
-    lane_is_its_glyph(printer, block_at(rows, at), figures, size - 1)
   }
 }
 
@@ -265,7 +249,6 @@ proof fn short_run(
 
   if done < end {
     short_run(printer, glyphs, rows, figures, packed, out, earlier, origin, done, end - 1)
-    packing.more_lanes(glyphs.line, end, glyphs.size)
   }
 }
 

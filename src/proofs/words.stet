@@ -31,15 +31,11 @@ spec fn WordList.last_piece(self, letters: [u8]) -> Piece? {
 proof fn dead_end(words: WordList, letters: [u8], size: Int) {
   require 0 <= size <= letters.size, words.last_piece(letters[..size]) is none
   claim words.last_piece(letters) is none
-
-  prove every end in size..=letters.size { words.last_piece(letters[..end]) is none }
 }
 
 proof fn dead_end_in_rows(words: WordList, rows: [u8], size: Int) {
   require 0 <= size <= rows.size, words.last_piece(words.letters_in(rows[..size])) is none
   claim words.last_piece(words.letters_in(rows)) is none
-
-  prove every end in size..=rows.size { words.last_piece(words.letters_in(rows[..end])) is none }
 }
 
 // The key of `count` letters from `start` on, added one at a time.
