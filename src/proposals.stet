@@ -17,6 +17,8 @@ pub type Proposal {
 }
   claim @passage.start <= @row < @passage.end
   claim @proposed_score > @literal_score
+  // Only a garbled group costs anything in figures, so ordinary numbers are left alone.
+  claim @literal_score < 0
 
 // The span is in figures, and runs from a shift or the message's start to a shift or its end.
 pub spec fn is_passage(span: Span, message: Span, rows: [u8], table: CodeTable) -> Bool {

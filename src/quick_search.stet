@@ -19,10 +19,11 @@ import ./words { spelling_padding }
 // The scores are the passage's as it stands, and with a shift before `row`.
 pub data Finding { row: Size, literal_score: Int, proposed_score: Int }
 
-// The row is inside the passage, and both scores are the scorer's.
+// The row is inside the passage, both scores are the scorer's, and some group is garbled.
 pub spec fn Finding.is_true(self, scorer: Scorer, rows: [u8], passage: Span) -> Bool {
   passage.start <= @row < passage.end
     and @literal_score == scorer.score(rows, passage.start, passage.end, passage.end)
+    and @literal_score < 0
     and @proposed_score == scorer.score(rows, passage.start, @row, passage.end)
 }
 

@@ -14,7 +14,9 @@ data Candidate { at: Size, score: Int, letters_score: Int }
 pub fn best_shift(rows: [u8], scorer: Scorer) -> Size? {
   claim never panics
   claim terminates
-  claim if result is some(at) { at < rows.size }
+  claim if result is some(at) {
+    at < rows.size and scorer.figures_score(rows, 0, rows.size) < 0
+  }
 
   // A shift has to turn some garbled figures into letters, so most passages stop here.
   search_end = last_garbled_end(rows, scorer)
@@ -55,9 +57,14 @@ pub fn best_shift(rows: [u8], scorer: Scorer) -> Size? {
 
 // Returns where the last garbled group ends, or 0 if there's none.
 fn last_garbled_end(rows: [u8], scorer: Scorer) -> Size {
+  claim (result > 0) == (scorer.figures_score(rows, 0, rows.size) < 0)
+
   var found: Size = 0, start: Size = 0
   while start < rows.size {
+    invariant (found > 0) == (scorer.figures_score(rows, 0, min(start, rows.size)) < 0)
+
     group = scorer.figures.group_from(rows, start)
+    proof score.one_group(scorer, rows, 0, start, group.end)
     if group.is_garbled { found = group.end }
     start = group.end + 1
   }
