@@ -43,7 +43,7 @@ def any_tape(generator, code, words):
     def rows_for(chars):
         return [row for row in range(32) if code.figures[row] in chars] or [0]
 
-    digits, marks, spaces = rows_for([*"0123456789"]), rows_for([*".,:/-(£+?"]), rows_for([*" \n\r"])
+    digits, marks, spaces = (rows_for([*chars]) for chars in ["0123456789", ".,:/-(£+?", " \n\r"])
     to_letters, to_figures = code.controls["LTRS"], code.controls["FIGS"]
     pieces = [
         (50, lambda: generator.choice(words)),
@@ -58,7 +58,8 @@ def any_tape(generator, code, words):
     weights, makers = zip(*pieces)
     tape = bytearray(generator.choice([0, 1, 70]))
     for make in generator.choices(makers, weights, k=generator.choice([1, 10, 100, 600])):
-        tape += bytes(make()) + bytes(generator.choices(spaces, k=generator.choice([0, 1, 1, 1, 2])))
+        tape += bytes(make())
+        tape += bytes(generator.choices(spaces, k=generator.choice([0, 1, 1, 1, 2])))
     return bytes(tape)
 
 
