@@ -43,20 +43,26 @@ The shift goes where the passage scores best, or at the earliest such row. It's 
 A proposal is a suggestion. Some words look like numbers in figures, as TO does like 59, so a shift can be missed, or put a word early or late. In a trial on English prose with 540 shifts cut out, there were 491 proposals, and 470 named the very row. With 560 shifts misread by a hole, there were 507, and 405 named the row after the misread one. The undamaged tape got none.
 
 ## What's proved and what's tested
-**Proved**
-- The addition that spreads the shift state across a block of 64 rows gives the same state as going a row at a time.
-- A passage that's searched is inside its message, and its proposal is for that passage.
+**Proved,** for any tape, code table and word list, of the report that `Reporter.write` makes:
+- **The transcript** of each message is what a plain decoder prints, reading the tape a row at a time, whatever is proposed. That covers the masks, the shift's carry across blocks and leaders, and the packing. The decoder is in [src/decoder.stet](src/decoder.stet).
+- **The messages** lose nothing. Every punched row is in exactly one, there's a leader between each two and none inside one, and their transcripts add up to the whole tape's ([src/division.stet](src/division.stet)).
+- **A proposal improves the score.** It's for a whole passage of its message, and its row is inside that passage. Its two scores are the passage's true ones, as it stands and with a shift at that very row, and the second is higher. That holds for both the quick search and the search by rows. The score is defined in [src/score.stet](src/score.stet).
+- **A proposal names the exact row.** Its `proposed:` text is what the plain decoder prints for the passage once the shift is spliced in before the printed row, and its `literal:` text is what that prints now. Both are trimmed and indented.
+- **A passage with no garbled group** gets no proposal.
+- **The printed text** is, byte for byte, what [src/wording.stet](src/wording.stet) says: the headings, the row numbers, the count of punched-out rows and the scores.
+- **Nothing on a tape causes a panic** while a message is split off, transcribed or searched, or while its rows, text and proposals are written, short of running out of memory. Splitting off a message and searching it always end.
 
-**Checked for every proposal as the program runs,** with a proof that none escapes the check: its row is inside its passage, and the score that it reports with the shift is higher than the one without. That those are the passage's true scores is only tested.
+**Where the proofs stop.** These are only tested:
+- **That a lost shift is found, and at the best row.** A program that proposed nothing would meet the claims. So would one that repeated a proposal, or ignored the rules above on where a shift may go and how much its letters must score.
+- **Reading the table and the word list.** The proofs take each row's glyph, its class in figures and the set of words as they were loaded, and the table of what's plausible as it's written. That the set has just the volunteers' words isn't proved, and nor is it that loading can't panic.
+- **Which row is pointed out as misread,** and how its holes are written.
+- **The command around the report:** reading the files, printing the report whole or in parts, the order of the tapes, the complaints and the exit codes.
+- **That transcribing ends,** and that a huge passage is searched in good time.
+- **The machine code.** The proofs are of the source, and only the scripts in test/ run the real vector instructions, on whichever processor they find.
 
-**Only tested,** on examples and against plain versions on generated tapes:
-- The transcript matches a row-by-row decoder. That includes building the masks, and carrying the shift from block to block. test/large.py also compares the built program's vector code with a separate decoder.
-- The report has the whole transcript, whatever is proposed, and messages divide only at leaders.
-- The score follows the rules above, and the search by rows finds the row that trying every row would.
-- The quick search, which takes most passages, finds the same row and the same scores. The sieve that picks the passages misses none with garbled figures.
-- The whole report matches one that's made a row at a time, also in generated codes. Tapes are reported in the order that they're named, though several cores read them.
-- A shift that's spliced in at a proposed row changes that row first, and a table of numbers gets no proposal.
-- Reading the table and the word list, and the report's wording and row numbers.
+**Checked as the program runs:** the two true scores of each shift that a search finds are compared, and the shift is dropped unless it raises the score. No rule rests on a panic.
+
+**The tests** compare the whole report with two plain versions, on generated tapes in generated codes. Each has its own scorer, and tries a shift at every row. The one in src/ shares only the parsed table with the program. The other, [test/reference.py](test/reference.py), shares nothing, and test/generated.py compares the built program with it in 200 codes, with about 6,000 proposals.
 
 ## Speed
 A museum's collection of 2,000 reels, each named ten times, has 2.4 billion rows. With a list of 100,000 words, on four cores of an EPYC with AVX-512, it takes about 0.3 s and 14 MB if the output is thrown away. That's 0.9 s on one core, or 0.6 s with only AVX2. Printing the 2.4 GB takes longer than making it: about 0.9 s in all to a pipe, and 1.7 s to a file.
