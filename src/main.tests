@@ -94,6 +94,30 @@ test "a bad word list doesn't hold back the transcript" with scenarios {
   })
 }
 
+test "an accent that's saved apart from its letter doesn't divide a listed word" with scenarios {
+  with_tape(punch("4+43"), () => {
+    write_file("list", each("the résumé", "the re\u{301}sume\u{301}"))
+    expect run_command("-c ita2 -w list a")
+      == CommandResult { stdout: "== a, message 1, rows 1-5\n4+43\n\n" }
+  })
+}
+
+test "a word is found however the table and the list encode it" with scenarios {
+  (letter, list) = each(
+    ("Ö", "först"),
+    ("Ö", "fo\u{308}rst"),
+    ("O\u{308}", "först"),
+    ("Ö", "för\u{ad}st"),  // A soft hyphen.
+    ("ẞ", "fßrst"),
+  )
+  with_tape(punch("1200 ^FQRST"), () => {
+    write_file("table", ita2_text().replace("Q 1", "{letter} 1"))
+    write_file("list", list)
+    run = run_command("-c table -w list a")
+    expect run.stderr == "" and run.stdout.contains("proposed: 1200 F{letter}RST\n")
+  })
+}
+
 // The sample table has no lower case, so a tape can't print a line that starts like these.
 fn is_annotation(line: Str) -> Bool {
   line.starts_with("== a, ") or line.starts_with("-- Proposal")
