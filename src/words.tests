@@ -1,3 +1,4 @@
+import sim
 import ./code
 import ./fixtures { ita2_text, punch, table_of }
 
@@ -57,4 +58,58 @@ test "the start of one long word and the end of another aren't a word" {
   list = "ABCDEFGHIJKLMN BBCDEFGHIJKLOP"
   expect look_up(each("ABCDEFGHIJKLMN", "BBCDEFGHIJKLOP"), list) == :listed(14)
   expect look_up(each("ABCDEFGHIJKLOP", "BBCDEFGHIJKLMN", "MN"), list) == :unlisted
+}
+
+// Each line has one letter, in the ways that a file may encode it. They're written out by hand, so
+// that the test doesn't rest on the program's idea of which are the same. A table can have any
+// letter but the last, which has no form as one character.
+const encodings: List<List<Text>> = [
+  ["E", "e"],
+  ["É", "é", "E\u{301}", "e\u{301}"],
+  ["Ệ", "ệ", "e\u{323}\u{302}", "E\u{302}\u{323}", "ê\u{323}"],
+  ["Å", "å", "a\u{30a}", "\u{212b}"],
+  ["Й", "й", "и\u{306}"],
+  ["Σ", "σ", "ς"],
+  ["ẞ", "ß"],
+  ["Й\u{301}", "и\u{306}\u{301}"],
+]
+
+const invisibles = ["", "", "", "\u{ad}", "\u{200c}", "\u{200e}", "\u{2060}"]
+const dividers = [" ", "\n", "\r\n", "'", "’", "-", "\u{a0}", "\u{200b}", "\u{feff}"]
+
+type Encoded = Int where 0 <= it < 8
+type ShortWord = List<Encoded> where 1 <= it.size <= 6
+
+test "a list has just the words that a reader sees in it" (words: List<ShortWord>, lacks: Encoded) {
+  // The letter numbered n is on row n + 1, and no other row prints a letter.
+  var lines = "00000 BLANK\n11110 FIGS\n11111 LTRS\n", alphabet = List<Int>()
+  for letter in 0..29 {
+    is_in_table = letter < encodings.size - 1 and letter != lacks
+    meaning = if is_in_table { sim.one_of(encodings[letter]) } else { "?" }
+    lines.add("{code.holes(u8(letter + 1))} {meaning}\n")
+    if is_in_table { alphabet.push(letter) }
+  }
+
+  var text = ""
+  for word in words {
+    for letter in word {
+      text.add("{sim.one_of(encodings[letter])}{sim.one_of(invisibles)}")
+    }
+
+    text.add(sim.one_of(dividers))
+  }
+
+  list = WordList(text, code.parse(lines))
+  spellable = words.filter(word => word.all(letter => alphabet.has(letter)))
+  expect list.is_empty() == spellable.is_empty()
+
+  // Each part of a word is tried, and so is each letter by itself.
+  for word in words + [[0, 1, 2, 3], [4, 5, 6]] {
+    for start in 0..word.size {
+      for end in start + 1..=word.size {
+        found = list.look_up(word[start..end].map(letter => u8(letter + 1)))
+        expect (found is :listed(_)) == spellable.any(listed => listed == word[start..end])
+      }
+    }
+  }
 }
