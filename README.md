@@ -31,7 +31,7 @@ Both are UTF-8 text. The table has a line for each of the 32 rows, as in [sample
 | `BLANK` | is blank tape. 00000 has to be this or a shift |
 | `ERASE` | is a punched-out mistake, which prints nothing and is counted in the heading. ITA2 has none, since its five holes are `LTRS` |
 
-`CR` prints nothing, so write `<CR>` if you want to see it. In the word list, each run of letters is a word, in either case.
+`CR` prints nothing, so write `<CR>` if you want to see it. In the word list, each run of letters is a word, in either case. A word with a letter that the table lacks, such as the É of "café" in ITA2, is left out. In both files, an accent may be saved with its letter or after it.
 
 ## How a shift is proposed
 A *passage* is a run of rows in figures, up to the next shift or the end of the message. In its score:

@@ -134,7 +134,8 @@ fn parse_glyph(field: Str) -> Glyph fails Mistake {
     else => {}
   }
 
-  chars = field.char_list()
+  // A letter and an accent that's saved after it are one character.
+  chars = if field.char_count() == 1 { field.char_list() } else { unicode.nfc(field).char_list() }
   if chars.any(char => char.is_unsafe_to_print()) { fail :meaning }
   kind: Kind = match chars {
     [char] if unicode.is_letter(char) => :letter

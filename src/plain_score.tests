@@ -36,11 +36,15 @@ pub fn is_plausible(group: Str) -> Bool {
   body == "" or is_number(body)
 }
 
-// Each word is a list of capitals, since one letter's capital may be two, as SS is of ß.
+// Each word is a list of capitals, since one letter's capital may be two, as SS is of ß. An
+// accent that can't be joined to its letter stays in the word, so no tape spells that word.
 fn words_in(text: Str) -> List<List<Text>> {
-  text.char_list()
-    .split_where(char => not unicode.is_letter(char))
-    .map(word => word.map(char => unicode.upper("{char}")))
+  shown = text.char_list()
+    .filter(char => not unicode.is_default_ignorable(char) or char is '\u{200b}' | '\u{feff}')
+  unicode.nfc(shown.map(char => "{char}").join(""))
+    .char_list()
+    .split_where(char => unicode.category(char).label[0] is not 'L' | 'M')
+    .map(word => word.map(char => unicode.upper(unicode.lower("{char}"))))
     .filter(word => not word.is_empty())
 }
 

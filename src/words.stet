@@ -61,18 +61,38 @@ inline fn packed(bytes: u64) -> u64 {
 // Each run of letters in the text is a word, so "don't" lists DON and T, as a tape would spell it.
 // A word with a letter that the table lacks can't be on a tape, and is left out.
 pub fn WordList.new(take text: Text, table: CodeTable) -> WordList {
-  var roles = [Role.separator; 256], letters = Map<Text, Letter>()
+  var roles = [Role.separator; 256], alphabet = Alphabet {}
   for row in blank_row..=max_row {
     glyph = table.glyph(row, :letters)
+    if glyph.kind is :mark { alphabet.marks.add(glyph.text) }
     roles[row] = match glyph.kind {
-      :letter => :letter(letters.get_or_insert(unicode.upper(glyph.text), row))
+      :letter => :letter(alphabet.letters.get_or_insert(capital(glyph.text), row))
       :silent => :silent
       :digit | :mark | :space => :separator
     }
   }
 
-  (keys, has_words) = keys_of(spell(text, letters))
+  (keys, has_words) = keys_of(spell(as_seen(text), alphabet))
   WordList { roles, keys, has_words }
+}
+
+// What the table prints in letters. Each letter is found by its `capital`.
+type Alphabet { letters: Map<Text, Letter> = Map(), marks: Set<Text> = Set() }
+
+// This is the same for a letter in either case, however it's encoded. Folding pairs ẞ with ß.
+fn capital(letter: Str) -> Text { unicode.upper(unicode.fold_simple(unicode.nfc(letter))) }
+
+// Returns the text as a reader sees it, with each accent joined to its letter if Unicode has one
+// character for the two, and without soft hyphens and the like.
+fn as_seen(take text: Text) -> Text {
+  if text.is_ascii() { return text }
+  unicode.nfc(unicode.split_where(text, is_hidden_in_word).join(""))
+}
+
+// A zero-width space divides two words, and so does the byte-order mark where two files were
+// joined.
+fn is_hidden_in_word(char: Char) -> Bool {
+  unicode.is_default_ignorable(char) and char is not '\u{200b}' | '\u{feff}'
 }
 
 // A spelling has a byte for each character, which is a Letter or one of these.
@@ -80,8 +100,8 @@ const not_a_letter: u8 = 0
 const foreign_letter: u8 = 255
 
 // Spells the text in its own memory, and pads it so that 64 bytes can be read from any letter.
-fn spell(take text: Text, letters: Map<Text, Letter>) -> List<u8> {
-  ascii = List.filled_by(128, byte => spell_char(Char(u8(byte)), letters))
+fn spell(take text: Text, alphabet: Alphabet) -> List<u8> {
+  ascii = List.filled_by(128, byte => alphabet.spell(Char(u8(byte))))
   var others = Map<Char, u8>(), bytes = text.into_bytes(), at: Size = 0, size: Size = 0
   while at < bytes.size {
     if bytes[at] < 128 {
@@ -89,7 +109,7 @@ fn spell(take text: Text, letters: Map<Text, Letter>) -> List<u8> {
       at += 1
     } else {
       (char, char_size) = bytes.decode_char(at) else panic("the rest of the text is still UTF-8")
-      bytes[size] = others.get_or_insert_by(char, () => spell_char(char, letters))
+      bytes[size] = others.get_or_insert_by(char, () => alphabet.spell(char))
       at += char_size
     }
 
@@ -102,9 +122,13 @@ fn spell(take text: Text, letters: Map<Text, Letter>) -> List<u8> {
   bytes
 }
 
-fn spell_char(char: Char, letters: Map<Text, Letter>) -> u8 {
-  if not unicode.is_letter(char) { return not_a_letter }
-  letters.get(unicode.upper("{char}")) else foreign_letter
+fn Alphabet.spell(self, char: Char) -> u8 {
+  if unicode.is_letter(char) { return @letters.get(capital("{char}")) else foreign_letter }
+
+  // An accent that's still apart makes its letter a foreign one. But if it has a row of its own, it
+  // divides words on a tape, as any mark does.
+  is_accent = unicode.category(char) is :nonspacing_mark | :spacing_mark | :enclosing_mark
+  if is_accent and not @marks.has("{char}") { foreign_letter } else { not_a_letter }
 }
 
 // Returns the keys of the spelling's words, and whether there are any.

@@ -25,6 +25,11 @@ test "a table's letters needn't be English, or on one row only" {
   expect WordList("øl", table).look_up(punch(each("QL", "QX"))) == :listed(2)
 }
 
+test "an accent that has a row of its own divides the list's words, as it does a tape's" {
+  table = code.parse(ita2_text().replace("X /", "\u{301} /"))
+  expect WordList("aq\u{301}ua", table).look_up(punch(each("AQ", "UA"))) == :listed(2)
+}
+
 type Initial = a | b | c
 
 fn spelled(word: [Initial]) -> Text { word.map(letter => letter.name.upper_ascii()).join("") }
