@@ -18,7 +18,7 @@ The last of the demo's three messages comes out like this:
 
 Row 1 is the file's first byte. You can name any number of tapes. Ten or more blank rows separate two messages, and `--leader ROWS` changes that. Without `--words`, you get just the transcripts.
 
-The exit code is 0 whether or not anything is proposed. It's 1 if a byte has more than five holes, which is transcribed as `�`, 2 for a bad option or a file that can't be used, and 3 if output was lost.
+The exit code is 0 whether or not anything is proposed. It's 1 if a byte has more than five holes, which is transcribed as `�`, 2 for a bad option or a file that can't be used, and 3 if output was lost. A closed pipe ends the run with 141, and a file that's too large for memory with 102.
 
 ## The code table and the word list
 Both are UTF-8 text. The table has a line for each of the 32 rows, as in [samples/ita2.txt](samples/ita2.txt). A line has the row's byte as five binary digits, and then its meaning. A line that starts with `#` is a comment.
@@ -48,13 +48,13 @@ A proposal is a suggestion. Some words look like numbers in figures, as TO does 
 - **The messages** lose nothing. Every punched row is in exactly one, there's a leader between each two and none inside one, and their transcripts add up to the whole tape's ([src/division.stet](src/division.stet)).
 - **A proposal improves the score.** It's for a whole passage of its message, and its row is inside that passage. Its two scores are the passage's true ones, as it stands and with a shift at that very row, and the second is higher. That holds for both the quick search and the search by rows. The score is defined in [src/score.stet](src/score.stet).
 - **A proposal names the exact row.** Its `proposed:` text is what the plain decoder prints for the passage once the shift is spliced in before the printed row, and its `literal:` text is what that prints now. Both are trimmed and indented.
-- **A passage with no garbled group** gets no proposal.
+- **A passage with no garbled group** gets no proposal. By the rules above, a few real numbers are garbled, such as `.35` and `-£59`, and those can get one.
 - **The printed text** is, byte for byte, what [src/wording.stet](src/wording.stet) says: the headings, the row numbers, the count of punched-out rows and the scores.
 - **Nothing on a tape causes a panic** while a message is split off, transcribed or searched, or while its rows, text and proposals are written, short of running out of memory. Splitting off a message and searching it always end.
 
 **Where the proofs stop.** These are only tested:
 - **That a lost shift is found, and at the best row.** A program that proposed nothing would meet the claims. So would one that repeated a proposal, or ignored the rules above on where a shift may go and how much its letters must score.
-- **Reading the table and the word list.** The proofs take each row's glyph, its class in figures and the set of words as they were loaded, and the table of what's plausible as it's written. That the set has just the volunteers' words isn't proved, and nor is it that loading can't panic.
+- **Reading the table and the word list.** The proofs take each row's glyph, its class in figures, which rows are the shifts and the set of words as they were loaded, and the table of what's plausible as it's written. That the set has just the volunteers' words isn't proved, and nor is it that loading can't panic.
 - **Which row is pointed out as misread,** and how its holes are written.
 - **The command around the report:** reading the files, printing the report whole or in parts, the order of the tapes, the complaints and the exit codes.
 - **That transcribing ends,** and that a huge passage is searched in good time.
