@@ -68,6 +68,37 @@ test "a proposal follows the literal transcript, and counts rows from 1" with sc
   })
 }
 
+test "a sound number with two signs, or a point, before it gets no proposal" with scenarios {
+  text = "BALANCE -£59 COST (£599) GAUGE .35 INCH NO.59 AT £.59"
+  with_tape(punch(text), () => {
+    write_file("list", "to tool met\n")
+    expect run_command("-c ita2 -w list a")
+      == CommandResult { stdout: "== a, message 1, rows 1-62\n{text}\n\n" }
+  })
+}
+
+test "a word that reads as such a number is recovered only with the words after it" with scenarios {
+  with_tape(punch("PAID (£599) ^MORE COAL LEFT____________]SEND 12 ^MORE"), () => {
+    write_file("list", "to tool more coal left send paid\n")
+    expect run_command("-c ita2 -w list a") == CommandResult {
+      stdout: """
+        == a, message 1, rows 1-27
+        PAID (£599) .943 :9-) )3%5
+
+        -- Proposal: insert LTRS before row 14
+           Rows 7-27 score -4 as they are, and 12 with the shift.
+           literal:  (£599) .943 :9-) )3%5
+           proposed: (£599) MORE COAL LEFT
+
+        == a, message 2, rows 40-53
+        SEND 12 .943
+
+
+        """,
+    }
+  })
+}
+
 test "a misread shift is named" with scenarios {
   with_tape(punch("1200= ^COACH"), () => {
     expect run_command("-c ita2 -w words a").stdout
