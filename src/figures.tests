@@ -10,7 +10,12 @@ test "numbers and punctuation are plausible" {
   expect not is_garbled(punch(group))
 }
 
-test "most words aren't, when they're read in figures" {
+test "a number may have two signs before it, and the second may be a point" {
+  expect not is_garbled(punch(each("-£59", "(£599)", "(-5)", ".35", "£.35")))
+  expect is_garbled(punch(each("..35", ".-35", "/35", "(,35", "(-£35)", "-£.35", "£5-£9")))
+}
+
+test "most words aren't plausible, when they're read in figures" {
   expect is_garbled(punch(each("THE", "AND", "NOT", "STATION", "SMITH")))
   expect not is_garbled(punch(each("TO", "HER", "TRAIN")))  // These are 59, £34 and 54-8,
 }
@@ -21,9 +26,9 @@ test "a group ends at a space or a line's end" {
 }
 
 test "every short group agrees with the plain rule" {
-  rows: [u8; 6] = [1, 15, 28, 3, 25, 0]  // One of each class: 3 ( . - ? and a blank.
-  for number in 0..6.pow(5) {
-    group = List.filled_by(5, place => rows[number / 6.pow(place) % 6])
+  rows: [u8; 7] = [1, 15, 28, 12, 3, 25, 0]  // One of each kind: 3 ( . , - ? and a blank.
+  for number in 0..7.pow(5) {
+    group = List.filled_by(5, place => rows[number / 7.pow(place) % 7])
     expect is_garbled(group)
       == not plain_score.is_plausible(plain_score.text_in(group, :figures, table_of(:ita2)))
   }

@@ -20,11 +20,14 @@ pub fn text_in(rows: [u8], shift: Shift, table: CodeTable) -> Text {
 }
 
 fn is_number(text: Str) -> Bool {
-  ["", "(", "£", "$", "+", "-"].any(
-    opener => text.strip_prefix(opener) is some(rest)
-      and rest.split_in(ascii_set(".,:/-"))
-        .all(digits => digits.size > 0 and digits.chars.all(char => char.is_digit()))
-  )
+  signs: List<Text> = ["", "(", "£", "$", "+", "-"]
+  signs
+    .flat_map(first => (signs + ["."]).map(second => "{first}{second}"))
+    .any(
+      opening => text.strip_prefix(opening) is some(rest)
+        and rest.split_in(ascii_set(".,:/-"))
+          .all(digits => digits.size > 0 and digits.chars.all(char => char.is_digit()))
+    )
 }
 
 pub fn is_plausible(group: Str) -> Bool {

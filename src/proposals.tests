@@ -1,3 +1,4 @@
+import sim
 import ./code
 import ./fixtures { Phrase, messages_of, passage_of, punch, table_of, word_list }
 import ./plain
@@ -76,6 +77,31 @@ test "splicing in a proposed shift changes that row first, and improves the scor
 test "a table of numbers never gets a proposal" (numbers: List<(u8, u16)>) {
   text = numbers.map(((small, large)) => "{small} £{large}.{small}, (59)\r\n").join("")
   expect proposals_for(punch(text)) == []
+}
+
+// A number as someone might write it, with any of the signs, joiners and marks that it can have.
+fn any_number() -> Text {
+  signs = ["", "(", "£", "$", "+", "-"]
+  var number = "{sim.one_of(signs)}{sim.one_of([".", sim.one_of(signs)])}{Sim.below(1000)}"
+  for _ in 0..Sim.below(3) {
+    number.add("{sim.one_of([".", ",", ":", "/", "-"])}{Sim.below(100)}")
+  }
+
+  for _ in 0..Sim.below(3) { number.add(sim.one_of([")", ".", ",", "%", "-", "/", "?"])) }
+  number
+}
+
+test "no number gets a proposal, even if every ending of it spells a listed word" (size: u8) {
+  table = code.parse(fixtures.ita2_text().replace("G @", "G $"))
+  numbers = List.filled_by(Int(size) % 30, _ => punch(any_number().replace("$", "@"))[1..].list())
+  endings = numbers.flat_map(number => {
+    List.filled_by(number.size, at => plain.decode(number[at..], table))
+  })
+
+  // A blank row sends the passage to the search by rows.
+  rows = punch("[") + numbers.join(punch(each(" ", "\r\n", " _")))
+  passage = Span { start: 1, end: rows.size }
+  expect Proposer(Scorer(endings.join(" "), table), table).for_passage(Tape(rows), passage) is none
 }
 
 fn misread_rows(rows: [u8]) -> List<Size?> {

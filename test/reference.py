@@ -5,7 +5,7 @@ import re
 
 NAMED = {"SPACE": " ", "LF": "\n", "CR": "\r"}  # A CR divides words, and is dropped when printed.
 CONTROLS = ["BLANK", "LTRS", "FIGS", "ERASE"]
-PLAUSIBLE = re.compile(r"([(£$+-]?[0-9]+([.,:/-][0-9]+)*)?[^0-9]{0,2}")
+PLAUSIBLE = re.compile(r"([(£$+-]?[(£$+.-]?[0-9]+([.,:/-][0-9]+)*)?[^0-9]{0,2}")
 
 
 def words_in(text):
