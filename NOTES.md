@@ -2,7 +2,6 @@
 
 ## Open questions about the spec
 - **The volunteers' code table and word list weren't supplied.** Both are read from files, in formats that were chosen here. The samples use ITA2.
-- **Are `-£59`, `(£599)` and `.35` ordinary numbers, for rule 6?** Here they aren't: a number has at most one opening sign, and can't start with a point. So on a sound tape they can be proposed as `-£TO`, `(£TOOL` and `MET`. Allowing two signs would cost few words. Allowing the point would hide a shift that's lost before ME, MY or MORE alone.
 - **Should a listed word be respelled if the table lacks one of its letters?** Here it's left out, with no warning, so in ITA2 "été" and "Straße" don't list ETE and STRASSE. A letter that's only in figures counts as lacking. And i is paired with I, so a Turkish list needs capitals.
 - **Does a leader reset the shift?** Here it doesn't, since a teleprinter stays in its shift over blank tape. Only the start of a tape is taken to be in letters. But a passage ends with its message, so one lost shift can get a proposal in each message that it garbles, and splicing in the first changes the later ones too, which that proposal doesn't show.
 - **Should a shift take in punctuation that opens a message?** Here it never does, even if the figures were only carried over the leader. So a message that starts `A COACH` and has lost its shift is proposed as `- COACH`.
@@ -16,7 +15,7 @@
 3. Separating the messages loses nothing: every punched row is in exactly one message, and only a leader divides two.
 4. A shift is proposed only if it improves the passage's score against our word list.
 5. A proposal names the exact row: if I splice the shift in there, the tape reads as proposed.
-6. Figures that all read as ordinary numbers are left alone.
+6. Figures that all read as ordinary numbers are left alone, and that includes `-£59`, `(-5)`, `.35` and `£.35`.
 
 ## Other rules
 - A message runs from its first punched row to its last, so one that has only shifts or punched-out rows still gets a heading. A stray hole in a leader is a message too.

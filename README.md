@@ -36,11 +36,15 @@ Both are UTF-8 text. The table has a line for each of the 32 rows, as in [sample
 ## How a shift is proposed
 A *passage* is a run of rows in figures, up to the next shift or the end of the message. In its score:
 - A listed word gains a point for each letter, and any other word loses 2.
-- A group of figures between spaces loses 2 if it's garbled. It's plausible, and scores 0, if it's a number or nothing, and then at most two marks. A number may start with one of `( £ $ + -`, and have one of `. , : / -` between its digits.
+- A group of figures between spaces loses 2 if it's garbled. It's plausible, and scores 0, if it's a number or nothing, and then at most two marks. A number may have one of `. , : / -` between its digits, and up to two characters before the first. Each of those is one of `( £ $ + -`, but the one next to the digit may be a point, as in `-£59`, `(-5)`, `.35` and `£.35`.
 
 The shift goes where the passage scores best, or at the earliest such row. It's proposed only if it raises the score, it turns some garbled figures into letters, and the letters after it score at least 2. It never splits a plausible group, leaves a garbled part of one before it, or takes in punctuation that opens the passage.
 
-A proposal is a suggestion. Some words look like numbers in figures, as TO does like 59, so a shift can be missed, or put a word early or late. In a trial on English prose with 540 shifts cut out, there were 491 proposals, and 470 named the very row. With 560 shifts misread by a hole, there were 507, and 405 named the row after the misread one. The undamaged tape got none.
+A proposal is a suggestion. Some words look like numbers in figures, as TO does like 59, so a shift can be missed, or put a word early or late. The rule for numbers has a limit on each side:
+- **A shift that's lost before ME, MY or MORE alone is missed,** since they read as `.3`, `.6` and `.943`. So is one before any other word that reads as a number, such as MONEY (`.9,36`) or HAT (`£-5`). A garbled word later in the passage can still recover it.
+- **Some real numbers still count as garbled,** and can get a proposal on a sound tape. They have three characters before the first digit, as in `(-£35)` and `(£.35)`, or some other one there, as in `'45`. Or they have two characters between digits, as in `£5-£9`, or some other one there, as in `5'6` and `1+2=3`. Or they end in three marks, as in `(5%).` and `10/-,`.
+
+In a trial on English prose with 540 shifts cut out, there were 491 proposals, and 470 named the very row. With 560 shifts misread by a hole, there were 507, and 405 named the row after the misread one. The undamaged tape got none.
 
 ## What's proved and what's tested
 **Proved,** for any tape, code table and word list, of the report that `Reporter.write` makes:
@@ -48,7 +52,7 @@ A proposal is a suggestion. Some words look like numbers in figures, as TO does 
 - **The messages** lose nothing. Every punched row is in exactly one, there's a leader between each two and none inside one, and their transcripts add up to the whole tape's ([src/division.stet](src/division.stet)).
 - **A proposal improves the score.** It's for a whole passage of its message, and its row is inside that passage. Its two scores are the passage's true ones, as it stands and with a shift at that very row, and the second is higher. That holds for both the quick search and the search by rows. The score is defined in [src/score.stet](src/score.stet).
 - **A proposal names the exact row.** Its `proposed:` text is what the plain decoder prints for the passage once the shift is spliced in before the printed row, and its `literal:` text is what that prints now. Both are trimmed and indented.
-- **A passage with no garbled group** gets no proposal. By the rules above, a few real numbers are garbled, such as `.35` and `-£59`, and those can get one.
+- **A passage with no garbled group** gets no proposal. By the rules above, a few real numbers are garbled, such as `(-£35)` and `£5-£9`, and those can get one.
 - **The printed text** is, byte for byte, what [src/wording.stet](src/wording.stet) says: the headings, the row numbers, the count of punched-out rows and the scores.
 - **Nothing on a tape causes a panic** while a message is split off, transcribed or searched, or while its rows, text and proposals are written, short of running out of memory. Splitting off a message and searching it always end.
 

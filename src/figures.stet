@@ -7,20 +7,23 @@ import ./code { CodeTable, Glyph, blank_row, max_row }
 import ./decoder { is_shift }
 import ./tape { Tape, block_size }
 
-pub type Class = digit | opener | joiner | dash | mark | silent | space
+pub type Class = digit | opener | joiner | point | dash | mark | silent | space
 
 // What the start of a group looks like. A plausible group has a number, or none, and then at most
-// two marks. A number is digits, perhaps after an opener, with single joiners between them.
-pub type Shape = empty | opened | number | joined | one_mark | two_marks | garbled
+// two marks. A number is digits, with single joiners between them. Up to two *signs* may open it.
+// A sign is an opener or a dash, or a point if it's next to the digit.
+pub type Shape = empty | opened | two_signs | number | joined | one_mark | two_marks | garbled
 
 table next_shape(shape: Shape, class: Class) -> Shape {
-  :empty or :opened or :number or :joined | :digit           => :number
-  :empty                                  | :opener or :dash => :opened
-  :number                                 | :joiner or :dash => :joined
-  :empty or :number                       | _                => :one_mark
-  _                                       | :digit           => :garbled
-  :opened or :joined or :one_mark         | _                => :two_marks
-  _                                       | _                => :garbled
+  :one_mark or :two_marks or :garbled | :digit                     => :garbled
+  _                                   | :digit                     => :number
+  :empty                              | :opener or :dash           => :opened
+  :opened                             | :opener or :dash or :point => :two_signs
+  :empty or :number                   | :point                     => :joined
+  :number                             | :joiner or :dash           => :joined
+  :empty or :number                   | _                          => :one_mark
+  :opened or :joined or :one_mark     | _                          => :two_marks
+  _                                   | _                          => :garbled
 }
 
 pub fn Shape.after(self, class: Class) -> Shape {
@@ -42,8 +45,9 @@ fn class_of(glyph: Glyph) -> Class {
     :space => :space
     :letter | :mark => match glyph.text[..] {
       "(" | "£" | "$" | "+" => :opener
-      "." | "," | ":" | "/" => :joiner
-      "-" => :dash  // It can open a number or join two.
+      "," | ":" | "/" => :joiner
+      "." => :point  // Each of these two can open a number or join two.
+      "-" => :dash
       else => :mark
     }
   }
@@ -80,15 +84,21 @@ pub fn Figures.group_from(self, rows: [u8], start: Size) -> Group {
 }
 
 // Finds garbled groups with vectors. Unless a group has a silent row, it's garbled just if some
-// three rows that end in it match one of these patterns. A shift counts as a space.
+// three rows that end in it match one of these patterns, other than two signs and a digit at its
+// start. A shift counts as a space.
 const patterns: List<[List<Class>; 3]> = [
   [marks, marks, marks + [:digit]],
   [[:space], [:joiner, :mark], [:digit]],
   [[:digit], [:opener, :mark], [:digit]],
   [[:silent], Class.all, Class.all],  // This one isn't garbled, but the others can't see past it.
+  [[:opener, :dash], [:opener, :dash, :point], [:digit]],  // Two signs. These match the first too.
 ]
 
-const marks: List<Class> = [:opener, :joiner, :dash, :mark]
+// A set of patterns has a bit for each.
+const all_patterns = u8.max_value()
+const two_signs_pattern: u8 = 1 << (patterns.size - 1)
+
+const marks: List<Class> = [:opener, :joiner, :point, :dash, :mark]
 
 // For each of the three places, each class has a bit for each pattern that allows it there.
 const pattern_bits: [[u8; Class.all.size]; 3] = bits_of_patterns()
@@ -108,14 +118,23 @@ pub spec fn Figures.sieve_class(self, table: CodeTable, row: u8) -> Class {
   if is_shift(table, row) { :space } else { @class(row) }
 }
 
-// A pattern begins at this row.
-pub spec fn Figures.has_pattern(self, table: CodeTable, rows: [u8], at: Int) -> Bool {
+// One of the `wanted` patterns begins at this row.
+pub spec fn Figures.has_pattern(self, table: CodeTable, rows: [u8], at: Int, wanted: u8) -> Bool {
   0 <= at < rows.size - 2
     and patterns_match(
       @sieve_class(table, rows[at]),
       @sieve_class(table, rows[at + 1]),
       @sieve_class(table, rows[at + 2]),
+      wanted,
     )
+}
+
+// A pattern begins at this row, and it isn't the start of a number.
+pub spec fn Figures.has_garbling(self, table: CodeTable, rows: [u8], at: Int) -> Bool {
+  @has_pattern(table, rows, at, all_patterns)
+    and not (at > 0
+      and @sieve_class(table, rows[at - 1]) is :space
+      and @has_pattern(table, rows, at, two_signs_pattern))
 }
 
 // The same bits for each row. The tables fill a vector, so that a shuffle can read them as they
@@ -152,17 +171,26 @@ pub fn Sieve.new(figures: Figures, table: CodeTable) -> Sieve {
 
 // Returns the rows of the block at `start` where a pattern begins, if they're read in figures. The
 // answer means nothing for a pattern that has an unreadable row.
-pub inline fn Sieve.suspects(self, tape: Tape, start: Size) -> u64 {
+pub inline fn Sieve.suspects(self, tape: Tape, start: Size, wanted: u8 = all_patterns) -> u64 {
   require start <= tape.size
   claim every k in 0..64 {
     if every at in start + k..start + k + 3 { tape.rows[at] <= max_row } {
-      has_bit(result, k) == @figures.has_pattern(@table, tape.rows, start + k)
+      has_bit(result, k) == @figures.has_pattern(@table, tape.rows, start + k, wanted)
     }
   }
 
   rows = tape.rows[start..start + block_size + 2]
   (first, second, third) = (@places[0], @places[1], @places[2])
   masks.bitmask_x64(k => {
-    (first[rows[k] & 63] & second[rows[k + 1] & 63] & third[rows[k + 2] & 63]) != 0
+    (first[rows[k] & 63] & second[rows[k + 1] & 63] & third[rows[k + 2] & 63] & wanted) != 0
   })
+}
+
+// The same, without the numbers that open with two signs. `boundaries` has the block's spaces and
+// shifts.
+pub inline fn Sieve.garbling(self, tape: Tape, start: Size, boundaries: u64) -> u64 {
+  require start <= tape.size
+
+  signed_numbers = @suspects(tape, start, two_signs_pattern) & (boundaries <<% 1)
+  @suspects(tape, start) & ~signed_numbers
 }

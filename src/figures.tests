@@ -1,5 +1,6 @@
 import ./fixtures { punch, table_of }
 import ./plain_score
+import ./tape { rows_equal_to }
 
 const ita2 = Figures(table_of(:ita2))
 
@@ -36,10 +37,12 @@ test "every short group agrees with the plain rule" {
 
 test "the sieve finds just the short groups that are garbled or have a silent row" {
   sieve = Sieve(ita2, table_of(:ita2))
-  rows: [u8; 7] = [1, 15, 28, 3, 25, 0, 4]  // The same, and a space.
-  for number in 0..7.pow(5) {
-    passage = List.filled_by(5, place => rows[number / 7.pow(place) % 7])
-    is_suspect = (sieve.suspects(Tape(concat([[27], passage, [31]])), 0) & 0b11_1111) != 0
+  rows: [u8; 8] = [1, 15, 28, 12, 3, 25, 0, 4]  // The same, and a space.
+  for number in 0..8.pow(5) {
+    passage = List.filled_by(5, place => rows[number / 8.pow(place) % 8])
+    tape = Tape(concat([[27], passage, [31]]))
+    boundaries = rows_equal_to(tape.block(0), 4) | 1
+    is_suspect = (sieve.garbling(tape, 0, boundaries) & 0b11_1111) != 0
     expect is_suspect == (passage.has(0) or passage.split(4).any(group => is_garbled(group)))
   }
 }

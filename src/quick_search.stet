@@ -114,7 +114,7 @@ data Lanes {
   line: [u8; block_size],  // Each row's traits.
   in_groups: u64,
   digits: u64,
-  garbling: u64,  // A pattern of the sieve ends at the row.
+  garbling: u64,  // A pattern of the sieve ends at the row, and isn't the start of a number.
 }
 
 // Only a figures shift can open a passage, so it never starts at the tape's first row.
@@ -185,14 +185,14 @@ inline fn QuickSearch.lanes_at(self, tape: Tape, passage: Span, at: Size) -> Lan
   size = if remaining < block_size { remaining } else { last_set_bit(boundaries | 1) }
   if size == 0 or (boundaries & 1) == 0 or (odd & first_bits(remaining)) != 0 { return none }
 
-  suspects = @sieve.suspects(tape, at)
+  garbling = @sieve.garbling(tape, at, boundaries)
   Lanes {
     at,
     size,
     line,
     in_groups: ~boundaries & first_bits(size),
     digits,
-    garbling: suspects <<% 2,
+    garbling: garbling <<% 2,
   }
 }
 

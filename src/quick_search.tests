@@ -26,6 +26,9 @@ test "ordinary passages get the plain search's answer, wherever the blocks fall"
     "1200= THE COACH",
     "12 SMITH",
     "59 59",
+    "-£59 (£599) .35 THE COACH",
+    "5-£59",
+    "-£THE COACH",
     "12UNDERSTANDING",
     "1 INTERNATIONAL TELEGRAPHIST 59 59",
     "THE SMITH SMITH",
@@ -38,7 +41,7 @@ test "ordinary passages get the plain search's answer, wherever the blocks fall"
 }
 
 test "so does any run of words and figures" (size: u8) {
-  pieces = "{word_list} {long_words} SMITH 12 £3.50 . ) -".words().list()
+  pieces = "{word_list} {long_words} SMITH 12 £3.50 -£59 (.35 . ) -".words().list()
   rows = List
     .filled_by(Int(size) % 40, _ => {
       passage(sim.one_of(pieces))

@@ -57,7 +57,7 @@ spec fn Lanes.describe_lane(self, scorer: Scorer, table: CodeTable, rows: [u8], 
     not is_shift(table, row) and is_plain_letter(scorer, row, @line[k])
   } else {
     is_shift(table, row) or is_divider(scorer, row)
-  }) and has_bit(@garbling, k) == (k >= 2 and scorer.figures.has_pattern(table, rows, @at + k - 2))
+  }) and has_bit(@garbling, k) == (k >= 2 and scorer.figures.has_garbling(table, rows, @at + k - 2))
 }
 
 // Dividers change neither score.
