@@ -99,6 +99,58 @@ test "a word that reads as such a number is recovered only with the words after 
   })
 }
 
+test "a message's first word is recovered from figures that were carried over" with scenarios {
+  with_tape(punch("AT 0915____________^A COACH LEFT"), () => {
+    write_file("list", "a at coach left\n")
+    expect run_command("-c ita2 -w list a") == CommandResult {
+      stdout: """
+        == a, message 1, rows 1-8
+        AT 0915
+
+        == a, message 2, rows 21-32
+        - :9-:£ )3%5
+
+        -- Proposal: insert LTRS before row 21
+           Rows 21-32 score -4 as they are, and 10 with the shift.
+           literal:  - :9-:£ )3%5
+           proposed: A COACH LEFT
+
+
+        """,
+    }
+  })
+}
+
+test "opening punctuation stays if it was shifted for, or if it scores better" with scenarios {
+  with_tape(punch("AT 0915____________[- ^COACH LEFT____________^M COACH LEFT"), () => {
+    write_file("list", "a at coach left\n")
+    expect run_command("-c ita2 -w list a") == CommandResult {
+      stdout: """
+        == a, message 1, rows 1-8
+        AT 0915
+
+        == a, message 2, rows 21-33
+        - :9-:£ )3%5
+
+        -- Proposal: insert LTRS before row 24
+           Rows 22-33 score -4 as they are, and 9 with the shift.
+           literal:  - :9-:£ )3%5
+           proposed: - COACH LEFT
+
+        == a, message 3, rows 46-57
+        . :9-:£ )3%5
+
+        -- Proposal: insert LTRS before row 48
+           Rows 46-57 score -4 as they are, and 9 with the shift.
+           literal:  . :9-:£ )3%5
+           proposed: . COACH LEFT
+
+
+        """,
+    }
+  })
+}
+
 test "a misread shift is named" with scenarios {
   with_tape(punch("1200= ^COACH"), () => {
     expect run_command("-c ita2 -w words a").stdout
