@@ -45,7 +45,7 @@ fn proposal(
   scorer: PlainScorer,
 ) -> Text? {
   Span { start, end } = passage
-  shift_at = start + try scorer.best_shift(rows[start..end])
+  shift_at = start + try scorer.best_shift(rows[start..end], start == message.start)
   literal_score = scorer.in_figures(rows[start..end])
   proposed_score = scorer.passage(rows[start..end], shift_at - start)
   if proposed_score <= literal_score { return none }

@@ -71,16 +71,17 @@ pub fn PlainScorer.passage(self, rows: [u8], shift_at: Size) -> Int {
 }
 
 // Tries every row, and scores the whole passage for each.
-pub fn PlainScorer.best_shift(self, rows: [u8]) -> Size? {
+pub fn PlainScorer.best_shift(self, rows: [u8], opens_message: Bool = false) -> Size? {
   texts = rows.map(row => text_in([row], :figures, @table))
-  allowed =
-    List.filled_by(rows.size, at => at).filter(at => rows[at] <= 31 and is_allowed(texts, at))
+  allowed = List
+    .filled_by(rows.size, at => at)
+    .filter(at => rows[at] <= 31 and is_allowed(texts, at, opens_message))
   best = try allowed.min_by(at => (-@passage(rows, at), at))
   if @in_letters(rows[best..]) >= 2 { Size(best) } else { none }
 }
 
 // `texts` has what each row prints in figures.
-fn is_allowed(texts: [Text], at: Int) -> Bool {
+fn is_allowed(texts: [Text], at: Int, opens_message: Bool) -> Bool {
   if texts[at].is_blank() { return false }
 
   (before, after) = (texts[..at].join(""), texts[at..].join(""))
@@ -91,5 +92,5 @@ fn is_allowed(texts: [Text], at: Int) -> Bool {
 
   (kept == "" or (is_plausible(kept) and not is_plausible(group)))
     and "{kept}{after}".words().any(later => not is_plausible(later))
-    and not is_opening_punctuation
+    and (opens_message or not is_opening_punctuation)
 }

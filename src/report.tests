@@ -38,6 +38,25 @@ test "so is that of prose in an odd code" (size: u8) {
   expect_plain_report(any_prose(size, table), table, word_list_for(table))
 }
 
+test "a message of listed words that lost its opening shift is recovered whole" (
+  dialect: Dialect,
+  size: u8,
+) {
+  letters = "ABCDEFGHIJKLMNOPQRSTUVWXY".char_list()  // Two of the dialects have no Z.
+  words = List.filled_by(1 + Int(size) % 4, _ => {
+    List.filled_by(1 + Sim.below(3), _ => "{sim.one_of(letters)}").join("")
+  })
+
+  (table, text) = (table_of(dialect), "{words.join(" ")} COACH")
+  earlier = [table.figures_shift, 1] + List.filled(10 + Sim.below(64), u8(0))
+  before_word = punch(sim.one_of(["", "\r\n", " _"]))
+  var out = Page()
+  _ = Reporter(table, Scorer(text, table), 10)
+    .write("a", Tape(earlier + before_word + punch(text)), edit out, _ => false)
+  expect out.text().contains("before row {earlier.size + before_word.size + 1}\n")
+  expect out.text().contains("proposed: {text}\n")
+}
+
 test "a report that's printed in parts is the same report" (size: u8, part_size: u8) {
   table = table_of(:ita2)
   rows = any_prose(size, table)

@@ -49,20 +49,21 @@ class Reference:
         in_figures = -2 * garbled_count(self.to_score(rows[:shift_at], self.figures))
         return in_figures + self.letters_score(rows[shift_at:])
 
-    def is_allowed(self, rows, at):
+    def is_allowed(self, rows, at, opens_message):
         if rows[at] > 31 or not self.figures[rows[at]].strip():
             return False
         before, after = (self.to_score(part, self.figures) for part in (rows[:at], rows[at:]))
         kept = re.split(r"\s", before)[-1]
         group = kept + after.split()[0]
-        if not before.strip() and not garbled_count(group) and not re.search("[0-9]", group):
+        is_punctuation = not garbled_count(group) and not re.search("[0-9]", group)
+        if is_punctuation and not before.strip() and not opens_message:
             return False
         if kept and (garbled_count(kept) or not garbled_count(group)):
             return False
         return garbled_count(kept + after) > 0
 
-    def best_shift(self, rows):
-        allowed = [at for at in range(len(rows)) if self.is_allowed(rows, at)]
+    def best_shift(self, rows, opens_message):
+        allowed = [at for at in range(len(rows)) if self.is_allowed(rows, at, opens_message)]
         best = max(allowed, key=lambda at: self.score(rows, at), default=None)
         if best is None or self.letters_score(rows[best:]) < 2:
             return None
@@ -75,7 +76,7 @@ class Reference:
 
     def proposal(self, tape, message_start, start, end):
         rows = tape[start:end]
-        at = self.best_shift(rows)
+        at = self.best_shift(rows, start == message_start)
         if at is None:
             return ""
         text = f"-- Proposal: insert LTRS before row {start + at + 1}\n"
