@@ -4,7 +4,6 @@
 - **The volunteers' code table and word list weren't supplied.** Both are read from files, in formats that were chosen here. The samples use ITA2.
 - **Should a listed word be respelled if the table lacks one of its letters?** Here it's left out, with no warning, so in ITA2 "été" and "Straße" don't list ETE and STRASSE. A letter that's only in figures counts as lacking. And i is paired with I, so a Turkish list needs capitals.
 - **Does a leader reset the shift?** Here it doesn't, since a teleprinter stays in its shift over blank tape. Only the start of a tape is taken to be in letters. But a passage ends with its message, so one lost shift can get a proposal in each message that it garbles, and splicing in the first changes the later ones too, which that proposal doesn't show.
-- **Should a shift take in punctuation that opens a message?** Here it never does, even if the figures were only carried over the leader. So a message that starts `A COACH` and has lost its shift is proposed as `- COACH`.
 - **Should a file that's too large for memory be passed over?** Tapes are read whole, so here it ends the run with exit code 102, and the tapes after it aren't reported.
 - **Should a lost figures shift be proposed too?** Here only letters shifts are. The spec speaks of words that turned into figures, and a word list can't tell a number that turned into letters from a name or a call sign.
 - **Should a shift go before or after a mark that both shifts print?** ITA2 has none. In a code that prints `(` in both, a shift that was lost in `(COACH` is proposed before the bracket, though C is the first row to change. The tape reads the same either way.

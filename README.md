@@ -38,7 +38,7 @@ A *passage* is a run of rows in figures, up to the next shift or the end of the 
 - A listed word gains a point for each letter, and any other word loses 2.
 - A group of figures between spaces loses 2 if it's garbled. It's plausible, and scores 0, if it's a number or nothing, and then at most two marks. A number may have one of `. , : / -` between its digits, and up to two characters before the first. Each of those is one of `( £ $ + -`, but the one next to the digit may be a point, as in `-£59`, `(-5)`, `.35` and `£.35`.
 
-The shift goes where the passage scores best, or at the earliest such row. It's proposed only if it raises the score, it turns some garbled figures into letters, and the letters after it score at least 2. It never splits a plausible group, leaves a garbled part of one before it, or takes in punctuation that opens the passage.
+The shift goes where the passage scores best, or at the earliest such row. It's proposed only if it raises the score, it turns some garbled figures into letters, and the letters after it score at least 2. It never splits a plausible group, leaves a garbled part of one before it, or takes in punctuation that opens the passage after a figures shift. But if a passage starts at its message's first row, its figures were carried over the leader, so there the shift may take in the opening punctuation, and `- :9-:£` becomes `A COACH`.
 
 A proposal is a suggestion. Some words look like numbers in figures, as TO does like 59, so a shift can be missed, or put a word early or late. The rule for numbers has a limit on each side:
 - **A shift that's lost before ME, MY or MORE alone is missed,** since they read as `.3`, `.6` and `.943`. So is one before any other word that reads as a number, such as MONEY (`.9,36`) or HAT (`£-5`). A garbled word later in the passage can still recover it.

@@ -71,7 +71,7 @@ pub fn PlainScorer.passage(self, rows: [u8], shift_at: Size) -> Int {
 }
 
 // Tries every row, and scores the whole passage for each.
-pub fn PlainScorer.best_shift(self, rows: [u8], opens_message: Bool = false) -> Size? {
+pub fn PlainScorer.best_shift(self, rows: [u8], opens_message: Bool) -> Size? {
   texts = rows.map(row => text_in([row], :figures, @table))
   allowed = List
     .filled_by(rows.size, at => at)

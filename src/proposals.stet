@@ -79,7 +79,7 @@ pub spec fn has_true_scores(proposal: Proposal, tape_rows: [u8], scorer: Scorer)
     and proposal.proposed_score == scorer.passage(tape_rows[start..end], proposal.row - start)
 }
 
-pub fn Proposer.for_passage(self, tape: Tape, passage: Span) -> Proposal? {
+pub fn Proposer.for_passage(self, tape: Tape, message: Span, passage: Span) -> Proposal? {
   require passage.end <= tape.size
   proved require 0 < passage.start, has_no_shift(@table, tape.rows, passage.start, passage.end)
   claim never panics
@@ -87,10 +87,12 @@ pub fn Proposer.for_passage(self, tape: Tape, passage: Span) -> Proposal? {
   claim if result is some(proposal) { proposal.passage == passage }
   claim if result is some(proposal) { has_true_scores(proposal, tape.rows, @scorer) }
 
-  Finding { row, literal_score, proposed_score } = match @quick.best_shift(tape, passage, @scorer) {
+  opens_message = passage.start == message.start
+  outcome = @quick.best_shift(tape, passage, opens_message, @scorer)
+  Finding { row, literal_score, proposed_score } = match outcome {
     :found(finding) => finding
     :nothing => return none
-    :not_ordinary => try search_by_rows(tape, passage, @scorer)
+    :not_ordinary => try search_by_rows(tape, passage, opens_message, @scorer)
   }
 
   if proposed_score <= literal_score { return none }
@@ -100,12 +102,12 @@ pub fn Proposer.for_passage(self, tape: Tape, passage: Span) -> Proposal? {
 }
 
 // This search only suggests a row, so the passage is scored afresh, with the shift and without.
-fn search_by_rows(tape: Tape, passage: Span, scorer: Scorer) -> Finding? {
+fn search_by_rows(tape: Tape, passage: Span, opens_message: Bool, scorer: Scorer) -> Finding? {
   require passage.end <= tape.size
   claim if result is some(finding) { finding.is_true(scorer, tape.rows, passage) }
 
   rows = tape.rows[passage.start..passage.end]
-  shift_at = try search.best_shift(rows, scorer)
+  shift_at = try search.best_shift(rows, opens_message, scorer)
   proof score.passage_cut_out(
     scorer,
     tape.rows,

@@ -10,7 +10,7 @@ const proposer = Proposer(Scorer(word_list, ita2), ita2)
 fn in_message(tape: Tape, message: Message) -> List<Proposal> {
   var passages = List<Span>()
   proposer.find_passages(tape, message, edit passages)
-  passages.filter_map(passage => proposer.for_passage(tape, passage))
+  passages.filter_map(passage => proposer.for_passage(tape, message.span, passage))
 }
 
 fn proposals_for(rows: [u8]) -> List<Proposal> {
@@ -99,9 +99,10 @@ test "no number gets a proposal, even if every ending of it spells a listed word
   })
 
   // A blank row sends the passage to the search by rows.
-  rows = punch("[") + numbers.join(punch(each(" ", "\r\n", " _")))
-  passage = Span { start: 1, end: rows.size }
-  expect Proposer(Scorer(endings.join(" "), table), table).for_passage(Tape(rows), passage) is none
+  tape = Tape(punch("[") + numbers.join(punch(each(" ", "\r\n", " _"))))
+  passage = Span { start: 1, end: tape.size }
+  expect Proposer(Scorer(endings.join(" "), table), table).for_passage(tape, tape.whole(), passage)
+    is none
 }
 
 fn misread_rows(rows: [u8]) -> List<Size?> {
@@ -120,7 +121,8 @@ expect misread_rows(punch("100 ^COACH")) == [none]
 test "a mark that both shifts print goes with the word after it" {
   table = code.parse(fixtures.ita2_text().replace("K (", "("))
   rows = punch("1200 (^COACH")
-  passage = Span { start: 1, end: rows.size }
-  expect Proposer(Scorer(word_list, table), table).for_passage(Tape(rows), passage)?.row == 6
+  (tape, passage) = (Tape(rows), Span { start: 1, end: rows.size })
+  expect Proposer(Scorer(word_list, table), table).for_passage(tape, tape.whole(), passage)?.row
+    == 6
   expect table.glyph(rows[6], :letters) == table.glyph(rows[6], :figures)
 }

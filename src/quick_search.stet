@@ -102,7 +102,7 @@ const no_candidate = Candidate { row: 0, gain: Int.min_value(), figures_score: 0
 data Tally {
   best: Candidate = no_candidate,
   winner: Candidate = no_candidate,
-  is_opening: Bool = true,
+  follows_shift: Bool,  // The next group is the first after a figures shift in its message.
   figures_score: Int = 0,
   letters_score: Int = 0,
 }
@@ -118,14 +118,21 @@ data Lanes {
 }
 
 // Only a figures shift can open a passage, so it never starts at the tape's first row.
-pub simd fn QuickSearch.best_shift(self, tape: Tape, passage: Span, scorer: Scorer) -> Outcome {
+pub simd fn QuickSearch.best_shift(
+  self,
+  tape: Tape,
+  passage: Span,
+  opens_message: Bool,
+  scorer: Scorer,
+) -> Outcome {
   require 0 < passage.start, passage.end <= tape.size
   proved require @scorer == scorer, has_no_shift(@table, tape.rows, passage.start, passage.end)
   claim never panics
   claim terminates
   claim if result is :found(finding) { finding.is_true(scorer, tape.rows, passage) }
 
-  var tally = Tally {}, spelling = [u8(0); block_size + spelling_padding], at = passage.start - 1
+  var tally = Tally { follows_shift: not opens_message }
+  var spelling = [u8(0); block_size + spelling_padding], at = passage.start - 1
   while at + 1 < passage.end {
     invariant passage.start <= at + 1
       and tally.is_true(scorer, tape.rows, passage, max(at, passage.start))
@@ -223,7 +230,7 @@ inline fn Tally.add_group(
   is_listed = scorer.words.has(spelling[start..], end - start)
   word_score = if is_listed { end - start } else { unlisted_word_score }
   gain = @figures_score - @letters_score
-  is_opening_punctuation = @is_opening & ((group & (lanes.garbling | lanes.digits)) == 0)
+  is_opening_punctuation = @follows_shift & ((group & (lanes.garbling | lanes.digits)) == 0)
   prove every k in 0..64 {
     has_bit(lanes.garbling & group, k) == (start <= k < end and has_bit(lanes.garbling, k))
   }
@@ -254,5 +261,5 @@ inline fn Tally.add_group(
   if is_garbled { @winner = best }
   @figures_score += Int(is_garbled) * garbled_group_score
   @letters_score += word_score
-  @is_opening = false
+  @follows_shift = false
 }

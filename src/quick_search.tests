@@ -5,12 +5,13 @@ const long_words = "INTERNATIONAL UNDERSTANDING STANDING TELEGRAPHIST"
 const scorer = Scorer("{word_list} {long_words} M", table_of(:ita2))
 const quick = QuickSearch(table_of(:ita2), scorer)
 
-fn quick_outcome(rows: [u8]) -> Outcome {
-  quick.best_shift(Tape(concat([[27], rows])), Span { start: 1, end: 1 + rows.size }, scorer)
+fn quick_outcome(rows: [u8], opens_message: Bool = false) -> Outcome {
+  span = Span { start: 1, end: 1 + rows.size }
+  quick.best_shift(Tape(concat([[27], rows])), span, opens_message, scorer)
 }
 
-fn plain_outcome(rows: [u8]) -> Outcome {
-  at = search.best_shift(rows, scorer) else return :nothing
+fn plain_outcome(rows: [u8], opens_message: Bool) -> Outcome {
+  at = search.best_shift(rows, opens_message, scorer) else return :nothing
   literal_score = scorer.in_figures(rows)
   :found(Finding { row: 1 + at, literal_score, proposed_score: scorer.passage(rows, at) })
 }
@@ -34,13 +35,14 @@ test "ordinary passages get the plain search's answer, wherever the blocks fall"
     "THE SMITH SMITH",
     "",
   )
+  opens_message = each(false, true)
   for padding in 0..70 {
     rows = passage("{" ".repeat(padding)}{typed}")
-    expect quick_outcome(rows) == plain_outcome(rows)
+    expect quick_outcome(rows, opens_message) == plain_outcome(rows, opens_message)
   }
 }
 
-test "so does any run of words and figures" (size: u8) {
+test "so does any run of words and figures" (size: u8, opens_message: Bool) {
   pieces = "{word_list} {long_words} SMITH 12 £3.50 -£59 (.35 . ) -".words().list()
   rows = List
     .filled_by(Int(size) % 40, _ => {
@@ -49,13 +51,13 @@ test "so does any run of words and figures" (size: u8) {
         + passage(sim.one_of([" ", "\r\n"]))
     })
     .flatten()
-  expect quick_outcome(rows) == plain_outcome(rows)
+  expect quick_outcome(rows, opens_message) == plain_outcome(rows, opens_message)
 }
 
-test "any other passage gets that answer or none" (phrases: List<Phrase>) {
+test "any other passage gets that answer or none" (phrases: List<Phrase>, opens_message: Bool) {
   rows = passage_of(phrases)
-  outcome = quick_outcome(rows)
-  expect outcome is :not_ordinary or outcome == plain_outcome(rows)
+  outcome = quick_outcome(rows, opens_message)
+  expect outcome is :not_ordinary or outcome == plain_outcome(rows, opens_message)
 }
 
 test "a silent row, an unreadable one or a group that fills a block isn't ordinary" {

@@ -143,7 +143,7 @@ simd fn Reporter.add_message(
     invariant out.text()
       == literal + wording.proposals_text(@table, tape, message.span, section.proposals)
 
-    if proposer.for_passage(tape, passage) is some(proposal) {
+    if proposer.for_passage(tape, message.span, passage) is some(proposal) {
       @add_proposal(proposal, tape, message.span, edit out)
       spec section = Section { ..section, proposals: section.proposals + [proposal] }
     }

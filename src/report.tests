@@ -49,7 +49,8 @@ test "a message of listed words that lost its opening shift is recovered whole" 
 
   (table, text) = (table_of(dialect), "{words.join(" ")} COACH")
   earlier = [table.figures_shift, 1] + List.filled(10 + Sim.below(64), u8(0))
-  before_word = punch(sim.one_of(["", "\r\n", " _"]))
+  silent = table.erase else 0  // A blank row may be a shift.
+  before_word = sim.one_of([[], punch("\r\n"), punch(" ") + [silent]])
   var out = Page()
   _ = Reporter(table, Scorer(text, table), 10)
     .write("a", Tape(earlier + before_word + punch(text)), edit out, _ => false)

@@ -11,7 +11,10 @@ data Candidate { at: Size, score: Int, letters_score: Int }
 
 // Returns the row that the best shift would go before, or none if there's no case for one. A tie
 // goes to the earliest row, so that a name which isn't listed is recovered with the words after it.
-pub fn best_shift(rows: [u8], scorer: Scorer) -> Size? {
+//
+// A passage that opens its message had its figures carried over the leader, so nobody shifted for
+// its opening punctuation.
+pub fn best_shift(rows: [u8], opens_message: Bool, scorer: Scorer) -> Size? {
   claim never panics
   claim terminates
   claim if result is some(at) {
@@ -23,7 +26,8 @@ pub fn best_shift(rows: [u8], scorer: Scorer) -> Size? {
   if search_end == 0 { return none }
 
   var best: Candidate? = none, ahead = WordsAhead.new(rows, scorer)
-  var figures_score = 0, start = opening_punctuation_end(rows, scorer)
+  var figures_score = 0
+  var start = if opens_message { 0 } else { opening_punctuation_end(rows, scorer) }
   while start < search_end {
     invariant ahead.is_in_range(rows) and garbled_group_score * start <= figures_score <= 0
 
@@ -72,7 +76,7 @@ fn last_garbled_end(rows: [u8], scorer: Scorer) -> Size {
   found
 }
 
-// If a passage opens with a full stop or the like, that's what the operator shifted to figures for,
+// If a figures shift is followed by a full stop or the like, that's what the operator shifted for,
 // and it isn't the word M. Returns where that punctuation ends, or 0 if there's none.
 fn opening_punctuation_end(rows: [u8], scorer: Scorer) -> Size {
   start = rows.find_where(row => scorer.figures.class(row) is not :space | :silent) else return 0

@@ -5,9 +5,9 @@ const ita2 = table_of(:ita2)
 const scorer = Scorer(word_list + " M", ita2)
 
 // Returns the passage as the best shift would leave it, with `^` at the shift.
-fn mended(typed: Str) -> Text? {
+fn mended(typed: Str, opens_message: Bool = false) -> Text? {
   rows = punch(typed).filter(row => row != 27)
-  at = try best_shift(rows, scorer)
+  at = try best_shift(rows, opens_message, scorer)
   "{text_in(rows[..at], :figures, ita2)}^{text_in(rows[at..], :letters, ita2)}"
 }
 
@@ -29,6 +29,11 @@ test "the shift goes back where it was lost" {
   expect mended(typed) == typed
 }
 
+test "the shift may take in the punctuation that opens a message" {
+  typed = each("^A COACH", "^M THE COACH", ", ^THE COACH")
+  expect mended(typed, opens_message: true) == typed
+}
+
 test "plausible figures are left alone, even if they spell words" {
   expect mended(each("59", "59 59 59", "943.", "-", "£12/6 (59)", "")) is none
 }
@@ -37,13 +42,15 @@ test "garbled figures are left alone if they spell too little" {
   expect mended(each("1+2=3", "12 ^SMITH", "1==-", "^THE SMITH SMITH")) is none
 }
 
-test "agrees with trying every row" (phrases: List<Phrase>) {
+test "agrees with trying every row" (phrases: List<Phrase>, opens_message: Bool) {
   rows = passage_of(phrases)
-  expect best_shift(rows, scorer) == PlainScorer(word_list + " M", ita2).best_shift(rows)
+  expect best_shift(rows, opens_message, scorer)
+    == PlainScorer(word_list + " M", ita2).best_shift(rows, opens_message)
 }
 
-test "so it does in an odd code" (phrases: List<Phrase>) {
+test "so it does in an odd code" (phrases: List<Phrase>, opens_message: Bool) {
   (table, rows) = (any_table(), passage_of(phrases))
   words = word_list_for(table)
-  expect best_shift(rows, Scorer(words, table)) == PlainScorer(words, table).best_shift(rows)
+  expect best_shift(rows, opens_message, Scorer(words, table))
+    == PlainScorer(words, table).best_shift(rows, opens_message)
 }
