@@ -177,6 +177,43 @@ test "a bad word list doesn't hold back the transcript" with scenarios {
   })
 }
 
+const crewe_transcript = "== a, message 1, rows 1-25\nAT 0915 :4323 :9-:£ )3%5\n\n"
+
+test "a word is listed if it's in any of the lists" with scenarios {
+  with_tape(punch("AT 0915 ^CREWE COACH LEFT"), () => {
+    write_file("common", "at left coach")
+    write_file("places", "Crewe\n")
+    expect run_command("-c ita2 --words common --words places a") == CommandResult {
+      stdout: crewe_transcript + """
+        -- Proposal: insert LTRS before row 10
+           Rows 5-25 score -6 as they are, and 14 with the shift.
+           literal:  0915 :4323 :9-:£ )3%5
+           proposed: 0915 CREWE COACH LEFT
+
+
+        """,
+    }
+  })
+}
+
+test "a missing list is reported, though a later one is sound" with scenarios {
+  with_tape(punch("AT 0915 ^CREWE COACH LEFT"), () => {
+    write_file("common", "at left coach\n")
+    expect run_command("-c ita2 --words places --words common a") == CommandResult {
+      exit_code: 2,
+      stdout: crewe_transcript,
+      stderr: "papertape: places: no such file or folder, so nothing is proposed\n",
+    }
+  })
+}
+
+test "the last table and the last leader size are the ones that are used" with scenarios {
+  with_tape(punch("A__B"), () => {
+    expect run_command("-c x -c ita2 --leader 2 --leader 3 a")
+      == CommandResult { stdout: "== a, message 1, rows 1-4\nAB\n\n" }
+  })
+}
+
 test "an accent that's saved apart from its letter doesn't divide a listed word" with scenarios {
   with_tape(punch("4+43"), () => {
     write_file("list", each("the résumé", "the re\u{301}sume\u{301}"))
