@@ -1,9 +1,11 @@
 // These tests run the real main on a simulated machine.
 import server/scenarios { CommandResult, run_command, start_command, write_file }
 import ./fixtures {
-  Phrase, Piece, ita2_text, passage_of, punch, rows_of, table_of, table_text, word_list,
+  Phrase, Piece, Word, ita2_text, passage_of, punch, rows_of, table_of, table_text, word_list,
 }
 import ./plain
+import ./plain_report
+import ./plain_score { PlainScorer }
 
 // Runs a test's commands on a machine that has the table, the word list and this tape in the file
 // `a`.
@@ -203,6 +205,51 @@ test "a missing list is reported, though a later one is sound" with scenarios {
       exit_code: 2,
       stdout: crewe_transcript,
       stderr: "papertape: places: no such file or folder, so nothing is proposed\n",
+    }
+  })
+}
+
+type ListFile = words(Word, more: List<Word>, ends_its_line: Bool) | missing | foreign | latin_1
+type ListFiles = List<ListFile> where it.size <= 5
+
+test "several lists are as one with all their words, or each bad one is reported" (lists: ListFiles)
+    with scenarios {
+  // Each word has a passage whose score shows whether it's listed.
+  rows = Word.all.flat_map(word => punch("1 ^{"{word.name.upper_ascii()} ".repeat(3)}XX"))
+  with_tape(rows, () => {
+    var options = "", all_words = "", stderr = ""
+    for index, list in lists {
+      name = "list{index}"
+      options.add(" -w {name}")
+      problem: Str? = match list {
+        :words(first, more, ends_its_line) => {
+          text = ([first] + more).map(word => "{word.name}").join("\n")
+          write_file(name, if ends_its_line { "{text}\n" } else { text })
+          all_words.add("{text} ")
+          none
+        }
+        :missing => "no such file or folder"
+        :foreign => {
+          write_file(name, "été 12")
+          "no word in it can be spelled with the code table"
+        }
+        :latin_1 => {
+          write_file(name, concat(["the caf", [0xe9]]))
+          "it isn't UTF-8 text"
+        }
+      }
+
+      if problem is some(why) {
+        stderr.add("papertape: {name}: {why}, so nothing is proposed\n")
+      }
+    }
+
+    ita2 = table_of(:ita2)
+    scorer = PlainScorer(if stderr == "" { all_words } else { "" }, ita2)
+    expect run_command("-c ita2{options} a") == CommandResult {
+      exit_code: if stderr == "" { 0 } else { 2 },
+      stdout: plain_report.report(rows, ita2, scorer, 10),
+      stderr,
     }
   })
 }

@@ -70,12 +70,15 @@ def compare(seed):
     code = Reference(table, "", leader_size)
     words = any_words(generator, code)
     listed = [word for word in words if generator.random() < 0.8]
-    word_list = "\n".join("".join(code.letters[row] for row in word).lower() for word in listed)
+    spelled = ["".join(code.letters[row] for row in word).lower() for word in listed]
+    word_list, list_count = "\n".join(spelled), 1 + seed % 3
+    lists = {f"w{at}": "\n".join(spelled[at::list_count]).encode() for at in range(list_count)}
     tapes = {f"t{number}": any_tape(generator, code, words) for number in range(4)}
-    for name, contents in {"table": table.encode(), "words": word_list.encode(), **tapes}.items():
+    for name, contents in {"table": table.encode(), **lists, **tapes}.items():
         Path(name).write_bytes(contents)
 
-    options = ["--code", "table", "--words", "words", "--leader", str(leader_size)]
+    options = ["--code", "table", "--leader", str(leader_size)]
+    options += [part for name in lists for part in ("--words", name)]
     run = subprocess.run([os.environ["PROGRAM"], *options, *tapes], capture_output=True, timeout=50)
     reference = Reference(table, word_list, leader_size)
     expected = "".join(reference.report(name, tape) for name, tape in tapes.items())
