@@ -15,6 +15,7 @@
 4. A shift is proposed only if it improves the passage's score against our word list.
 5. A proposal names the exact row: if I splice the shift in there, the tape reads as proposed.
 6. Figures that all read as ordinary numbers are left alone, and that includes `-£59`, `(-5)`, `.35` and `£.35`.
+7. Naming several word lists, in any order, gives the same report as one list with all their words, so long as each can be used.
 
 ## Other rules
 - A message runs from its first punched row to its last, so one that has only shifts or punched-out rows still gets a heading. A stray hole in a leader is a message too.
@@ -23,8 +24,10 @@
 - A passage gets at most one proposal, and is scored by itself, without the text on either side of it.
 - A proposal never names a space, a silent row or an unreadable one, so a shift that was lost before a space is proposed after it. In ITA2 it names the first row that would read differently.
 - A proposal points out a possible misread row if the row just before it, spaces apart, is unreadable or one hole away from LTRS.
-- A bad code table stops the run. A word list that can't be read, or has no word that the table can spell, is reported, and the transcripts are still printed. So are the other tapes, if one can't be read.
+- A bad code table stops the run. A tape that can't be read is reported, and the other tapes are still printed.
+- Each word list is checked by itself, and can't be used if it can't be read, or has no word that the table can spell. Such lists are reported in the order that they're named, before any tape.
+- A word never runs from the end of one list into the next.
 - Reports and complaints come in the order that the tapes are named. A file may be read before the earlier reports are printed, but a pipe isn't opened until its turn.
-- If an option is given twice, the last one is used. So two word lists have to be joined into one file.
+- If `--code` or `--leader` is given twice, the last one is used.
 - Soft hyphens and other invisible characters in a listed word are ignored, but a zero-width space or a byte-order mark divides two words.
 - If a run has several problems, the highest exit code wins.

@@ -16,7 +16,7 @@ The last of the demo's three messages comes out like this:
        literal:  £12/6 =%94 )-.0 98)
        proposed: £12/6 =FOR LAMP OIL
 
-Row 1 is the file's first byte. You can name any number of tapes. Ten or more blank rows separate two messages, and `--leader ROWS` changes that. Without `--words`, you get just the transcripts.
+Row 1 is the file's first byte. You can name any number of tapes. Ten or more blank rows separate two messages, and `--leader ROWS` changes that. `--words` can be given any number of times, and a word is listed if it's in any of the lists. Without it, you get just the transcripts. If any list can't be used, each such list is reported, nothing is proposed, and the transcripts are still printed.
 
 The exit code is 0 whether or not anything is proposed. It's 1 if a byte has more than five holes, which is transcribed as `�`, 2 for a bad option or a file that can't be used, and 3 if output was lost. A closed pipe ends the run with 141, and a file that's too large for memory with 102.
 

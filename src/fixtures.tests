@@ -2,7 +2,9 @@
 import sim
 import ./code { CodeTable, Shift }
 import ./messages { LeaderSize, Message, Splitter }
+import ./score { Scorer }
 import ./tape { Tape }
+import ./words { Spelling }
 
 const ita2_file: [u8] = embed "../samples/ita2.txt"
 
@@ -174,6 +176,8 @@ pub fn any_table() -> CodeTable {
 pub fn word_list_for(table: CodeTable) -> Text {
   word_list + " " + punch(word_list).map(row => copy table.glyph(row, :letters).text).join("")
 }
+
+pub fn scorer_of(list: Str, table: CodeTable) -> Scorer { Scorer([Spelling(list, table)], table) }
 
 // Without a leader's size, all of the punched rows make one message.
 pub fn messages_of(

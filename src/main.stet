@@ -1,4 +1,4 @@
-// papertape --code TABLE [--words LIST] [--leader ROWS] TAPE...
+// papertape --code TABLE [--words LIST]... [--leader ROWS] TAPE...
 //
 // Reads the files, and prints a report on each tape. Only this module uses ports.
 import cli
@@ -13,11 +13,12 @@ import ./page { Page }
 import ./report { Reporter }
 import ./score { Scorer }
 import ./tape { Tape, unreadable_rows }
+import ./words { Spelling }
 
 // Transcribes five-hole paper tapes, and proposes where a letters shift was lost.
 data Options {
   code: cli.File,           // the code table
-  words: cli.File?,         // the word list. Without one, nothing is proposed
+  words: List<cli.File>,    // a word list. Without any, nothing is proposed
   leader: LeaderSize = 10,  // the fewest blank rows that separate two messages
   tapes: Tapes,             // captures, with one byte for each row of holes
 }
@@ -37,18 +38,13 @@ fn main() -> u8 {
   table = read_table(options.code) catch e { return complain(exit_bad_input, e.message) }
 
   // A bad word list doesn't hold back the transcripts, and a bad tape doesn't hold back the others.
-  var exit_code: u8 = 0
-  scorer = read_scorer(options.words, table) catch e {
-    exit_code = complain(exit_bad_input, "{e.message}, so nothing is proposed")
-    none
-  }
-
+  (scorer, lists_code) = read_scorer(options.words, table)
   reporter = Reporter(table, scorer, options.leader)
   tapes_code = print_tapes(options.tapes, reporter) catch e {
     complain(exit_output_lost, "the output is incomplete: {e.unquoted()}")
   }
 
-  max(exit_code, tapes_code)
+  max(lists_code, tapes_code)
 }
 
 type BadInput { message: Text }
@@ -62,14 +58,26 @@ fn read_table(file: cli.File) -> CodeTable fails BadInput {
   code.parse(text) catch e { fail BadInput { message: "{file.text()}: {e}" } }
 }
 
-fn read_scorer(word_list: cli.File?, table: CodeTable) -> Scorer? fails BadInput {
-  file = try word_list
-  scorer = Scorer(read_text(file), table)
-  if scorer.words.is_empty() {
+// Reports each list that can't be used, and returns the exit code that they call for. There's a
+// scorer only if some lists are named, and all of them can be used.
+fn read_scorer(files: [cli.File], table: CodeTable) -> (Scorer?, u8) {
+  var lists = List<Spelling>(), exit_code: u8 = 0
+  for file in files {
+    lists.push(read_list(file, table)) catch e {
+      exit_code = complain(exit_bad_input, "{e.message}, so nothing is proposed")
+    }
+  }
+
+  (if lists.is_empty() or exit_code != 0 { none } else { Scorer(lists, table) }, exit_code)
+}
+
+fn read_list(file: cli.File, table: CodeTable) -> Spelling fails BadInput {
+  list = Spelling(read_text(file), table)
+  if not list.has_words() {
     fail BadInput { message: "{file.text()}: no word in it can be spelled with the code table" }
   }
 
-  scorer
+  list
 }
 
 // Several reports wait in memory for their turn, so only tapes of up to about eight reels are read

@@ -1,11 +1,11 @@
 import sim
 import ./code
-import ./fixtures { Phrase, messages_of, passage_of, punch, table_of, word_list }
+import ./fixtures { Phrase, messages_of, passage_of, punch, scorer_of, table_of, word_list }
 import ./plain
 import ./plain_score { PlainScorer }
 
 const ita2 = table_of(:ita2)
-const proposer = Proposer(Scorer(word_list, ita2), ita2)
+const proposer = Proposer(scorer_of(word_list, ita2), ita2)
 
 fn in_message(tape: Tape, message: Message) -> List<Proposal> {
   var passages = List<Span>()
@@ -101,7 +101,8 @@ test "no number gets a proposal, even if every ending of it spells a listed word
   // A blank row sends the passage to the search by rows.
   tape = Tape(punch("[") + numbers.join(punch(each(" ", "\r\n", " _"))))
   passage = Span { start: 1, end: tape.size }
-  expect Proposer(Scorer(endings.join(" "), table), table).for_passage(tape, tape.whole(), passage)
+  expect Proposer(scorer_of(endings.join(" "), table), table)
+      .for_passage(tape, tape.whole(), passage)
     is none
 }
 
@@ -122,7 +123,7 @@ test "a mark that both shifts print goes with the word after it" {
   table = code.parse(fixtures.ita2_text().replace("K (", "("))
   rows = punch("1200 (^COACH")
   (tape, passage) = (Tape(rows), Span { start: 1, end: rows.size })
-  expect Proposer(Scorer(word_list, table), table).for_passage(tape, tape.whole(), passage)?.row
+  expect Proposer(scorer_of(word_list, table), table).for_passage(tape, tape.whole(), passage)?.row
     == 6
   expect table.glyph(rows[6], :letters) == table.glyph(rows[6], :figures)
 }

@@ -1,8 +1,8 @@
 import sim
-import ./fixtures { Phrase, passage_of, punch, table_of, word_list }
+import ./fixtures { Phrase, passage_of, punch, scorer_of, table_of, word_list }
 
 const long_words = "INTERNATIONAL UNDERSTANDING STANDING TELEGRAPHIST"
-const scorer = Scorer("{word_list} {long_words} M", table_of(:ita2))
+const scorer = scorer_of("{word_list} {long_words} M", table_of(:ita2))
 const quick = QuickSearch(table_of(:ita2), scorer)
 
 fn quick_outcome(rows: [u8], opens_message: Bool = false) -> Outcome {

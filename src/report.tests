@@ -1,6 +1,7 @@
 import sim
 import ./fixtures {
-  Dialect, Piece, any_prose, any_table, word_list_for, punch, rows_of, table_of, word_list,
+  Dialect, Piece, any_prose, any_table, word_list_for, punch, rows_of, scorer_of, table_of,
+  word_list,
 }
 import ./plain_report
 import ./plain_score { PlainScorer }
@@ -10,7 +11,7 @@ const demo_words: [u8] = embed "../samples/words.txt"
 
 fn expect_plain_report(rows: [u8], table: CodeTable, words: Str, leader_size: LeaderSize = 10) {
   var out = Page()
-  reporter = Reporter(table, Scorer(words, table), leader_size)
+  reporter = Reporter(table, scorer_of(words, table), leader_size)
   is_damaged = reporter.write("a", Tape(rows), edit out, _ => false).has_unreadable
   expect is_damaged == rows.any(row => row > 31)
   expect out.text().utf8()
@@ -52,7 +53,7 @@ test "a message of listed words that lost its opening shift is recovered whole" 
   silent = table.erase else 0  // A blank row may be a shift.
   before_word = sim.one_of([[], punch("\r\n"), punch(" ") + [silent]])
   var out = Page()
-  _ = Reporter(table, Scorer(text, table), 10)
+  _ = Reporter(table, scorer_of(text, table), 10)
     .write("a", Tape(earlier + before_word + punch(text)), edit out, _ => false)
   expect out.text().contains("before row {earlier.size + before_word.size + 1}\n")
   expect out.text().contains("proposed: {text}\n")
@@ -62,7 +63,7 @@ test "a report that's printed in parts is the same report" (size: u8, part_size:
   table = table_of(:ita2)
   rows = any_prose(size, table)
   var page = Page(), printed = List<u8>()
-  _ = Reporter(table, Scorer(word_list, table), 1).write("a", Tape(rows), edit page, part => {
+  _ = Reporter(table, scorer_of(word_list, table), 1).write("a", Tape(rows), edit page, part => {
     if part.size >= part_size { printed.extend(part) }
     part.size >= part_size
   })

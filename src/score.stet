@@ -3,7 +3,7 @@ part proofs/score
 
 import ./code { CodeTable }
 import ./figures { Figures }
-import ./words { WordList }
+import ./words { Spelling, WordList }
 
 // A listed word scores a point for each letter, and a plausible group of figures scores nothing.
 // The two penalties are equal, so a name that isn't listed is no reason for a shift, or against it.
@@ -12,8 +12,8 @@ pub const garbled_group_score = -2
 
 pub type Scorer { pub readonly words: WordList, pub readonly figures: Figures }
 
-pub fn Scorer.new(take word_list: Text, table: CodeTable) -> Scorer {
-  Scorer { words: WordList(word_list, table), figures: Figures(table) }
+pub fn Scorer.new(word_lists: [Spelling], table: CodeTable) -> Scorer {
+  Scorer { words: WordList(word_lists, table), figures: Figures(table) }
 }
 
 // The score of the rows from `start` up to `end`, with a letters shift before `shift_at`.

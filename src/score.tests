@@ -1,7 +1,9 @@
-import ./fixtures { Phrase, any_table, word_list_for, passage_of, punch, table_of, word_list }
+import ./fixtures {
+  Phrase, any_table, word_list_for, passage_of, punch, scorer_of, table_of, word_list,
+}
 import ./plain_score { PlainScorer }
 
-const scorer = Scorer(word_list, table_of(:ita2))
+const scorer = scorer_of(word_list, table_of(:ita2))
 
 test "scores that were worked out by hand" {
   rows = punch("12 ^THE TRAIN")[1..]
@@ -23,7 +25,7 @@ test "so it does in an odd code" (phrases: List<Phrase>, position: u16) {
   (table, rows) = (any_table(), passage_of(phrases))
   words = word_list_for(table)
   shift_at = Int(position) % (rows.size + 1)
-  expect Scorer(words, table).passage(rows, shift_at)
+  expect scorer_of(words, table).passage(rows, shift_at)
     == PlainScorer(words, table).passage(rows, shift_at)
 }
 
@@ -35,5 +37,5 @@ test "any text can be a word list, and lists just its words" (
   rows = passage_of(phrases)
   spelled = rows.map(row => table.glyph(row, :letters).text.lower_ascii()).join("")
   words = parts.join(spelled)
-  expect Scorer(words, table).in_letters(rows) == PlainScorer(words, table).in_letters(rows)
+  expect scorer_of(words, table).in_letters(rows) == PlainScorer(words, table).in_letters(rows)
 }

@@ -1,8 +1,10 @@
-import ./fixtures { Phrase, any_table, word_list_for, passage_of, punch, table_of, word_list }
+import ./fixtures {
+  Phrase, any_table, word_list_for, passage_of, punch, scorer_of, table_of, word_list,
+}
 import ./plain_score { PlainScorer, text_in }
 
 const ita2 = table_of(:ita2)
-const scorer = Scorer(word_list + " M", ita2)
+const scorer = scorer_of(word_list + " M", ita2)
 
 // Returns the passage as the best shift would leave it, with `^` at the shift.
 fn mended(typed: Str, opens_message: Bool = false) -> Text? {
@@ -51,6 +53,6 @@ test "agrees with trying every row" (phrases: List<Phrase>, opens_message: Bool)
 test "so it does in an odd code" (phrases: List<Phrase>, opens_message: Bool) {
   (table, rows) = (any_table(), passage_of(phrases))
   words = word_list_for(table)
-  expect best_shift(rows, opens_message, Scorer(words, table))
+  expect best_shift(rows, opens_message, scorer_of(words, table))
     == PlainScorer(words, table).best_shift(rows, opens_message)
 }

@@ -13,7 +13,6 @@ import ./key_set { KeySet }
 pub type WordList {
   roles: [Role; 256],  // What each byte is, when it's read in letters.
   keys: KeySet,
-  has_words: Bool,
 }
 
 // A letter has the number of the first row that prints it, in either case. That's never blank.
@@ -58,26 +57,41 @@ inline fn packed(bytes: u64) -> u64 {
   (fours & 0xf_ffff) | ((fours >> 32) <<% 20)
 }
 
+// A word is listed if it's in any of the lists, which were spelled with the same table.
+pub fn WordList.new(lists: [Spelling], table: CodeTable) -> WordList {
+  WordList { roles: Alphabet(table).roles, keys: keys_of(lists) }
+}
+
+// One list, in a table's letters.
+pub type Spelling { bytes: List<u8>, key_count: Size }
+
 // Each run of letters in the text is a word, so "don't" lists DON and T, as a tape would spell it.
 // A word with a letter that the table lacks can't be on a tape, and is left out.
-pub fn WordList.new(take text: Text, table: CodeTable) -> WordList {
-  var roles = [Role.separator; 256], alphabet = Alphabet {}
+pub fn Spelling.new(take text: Text, table: CodeTable) -> Spelling {
+  bytes = spell(as_seen(text), Alphabet(table))
+  key_count = count_keys(bytes)
+  Spelling { bytes, key_count }
+}
+
+pub fn Spelling.has_words(self) -> Bool { @key_count > 0 }
+
+// What the table prints in letters. Each letter is found by its `capital`.
+type Alphabet { roles: [Role; 256], letters: Map<Text, Letter> = Map(), marks: Set<Text> = Set() }
+
+fn Alphabet.new(table: CodeTable) -> Alphabet {
+  var alphabet = Alphabet { roles: [Role.separator; 256] }
   for row in blank_row..=max_row {
     glyph = table.glyph(row, :letters)
     if glyph.kind is :mark { alphabet.marks.add(glyph.text) }
-    roles[row] = match glyph.kind {
+    alphabet.roles[row] = match glyph.kind {
       :letter => :letter(alphabet.letters.get_or_insert(capital(glyph.text), row))
       :silent => :silent
       :digit | :mark | :space => :separator
     }
   }
 
-  (keys, has_words) = keys_of(spell(as_seen(text), alphabet))
-  WordList { roles, keys, has_words }
+  alphabet
 }
-
-// What the table prints in letters. Each letter is found by its `capital`.
-type Alphabet { letters: Map<Text, Letter> = Map(), marks: Set<Text> = Set() }
 
 // This is the same for a letter in either case, however it's encoded. Folding pairs ẞ with ß.
 fn capital(letter: Str) -> Text { unicode.upper(unicode.fold_simple(unicode.nfc(letter))) }
@@ -131,8 +145,7 @@ fn Alphabet.spell(self, char: Char) -> u8 {
   if is_accent and not @marks.has("{char}") { foreign_letter } else { not_a_letter }
 }
 
-// Returns the keys of the spelling's words, and whether there are any.
-simd fn keys_of(spelling: [u8]) -> (KeySet, Bool) {
+simd fn count_keys(spelling: [u8]) -> Size {
   var key_count: Size = 0
   each_batch(
     spelling,
@@ -141,7 +154,16 @@ simd fn keys_of(spelling: [u8]) -> (KeySet, Bool) {
     },
   )
 
-  var keys = KeySet(key_count)
+  key_count
+}
+
+fn keys_of(lists: [Spelling]) -> KeySet {
+  var keys = KeySet(lists.sum(list => list.key_count))
+  for list in lists { add_keys(list.bytes, edit keys) }
+  keys
+}
+
+simd fn add_keys(spelling: [u8], edit keys: KeySet) {
   each_batch(spelling, words => {
     for (start, size) in words { keys.prefetch(first_key(spelling[start..], size)) }
 
@@ -155,8 +177,6 @@ simd fn keys_of(spelling: [u8]) -> (KeySet, Bool) {
       }
     }
   })
-
-  (keys, key_count > 0)
 }
 
 // Visits the start and size of each word that has no foreign letter, a few dozen words at a time.
@@ -181,8 +201,6 @@ inline fn each_batch(spelling: [u8], visit: fn([(Size, Size)])) {
     }
   }
 }
-
-pub fn WordList.is_empty(self) -> Bool { not @has_words }
 
 // Returns the first row from `start` on that can't be part of a word, or else the number of rows.
 pub fn WordList.word_end(self, rows: [u8], start: Size) -> Size {

@@ -2,11 +2,22 @@ import sim
 import ./code
 import ./fixtures { ita2_text, punch, table_of }
 
-fn look_up(word: Str, list: Str) -> Lookup { WordList(list, table_of(:ita2)).look_up(punch(word)) }
+fn list_of(text: Str, table: CodeTable) -> WordList { WordList([Spelling(text, table)], table) }
+
+fn look_up(word: Str, list: Str) -> Lookup { list_of(list, table_of(:ita2)).look_up(punch(word)) }
 
 test "only a whole word is listed, in either case" {
   expect look_up("TRAIN", "the\r\nTrain") == :listed(5)
   expect look_up(each("TRAI", "RAIN", "TRAINS", "THE TRAIN"), "the\r\nTrain") == :unlisted
+}
+
+test "nothing runs from the end of one list into the next" {
+  table = table_of(:ita2)
+  size = each(3, 63, 64, 65)
+  lists = ["{" ".repeat(size - 3)}the", each("re", "\u{301} re")].map(text => Spelling(text, table))
+  words = WordList(lists, table)
+  expect words.look_up(punch("THE")) == :listed(3) and words.look_up(punch("RE")) == :listed(2)
+  expect words.look_up(punch("THERE")) == :unlisted
 }
 
 test "silent rows aren't letters" {
@@ -17,17 +28,17 @@ test "silent rows aren't letters" {
 test "punctuation divides the list's words, and a foreign letter doesn't" {
   expect look_up("DON", "don't") == :listed(3) and look_up("T", "don't") == :listed(1)
   expect look_up(each("CAF", "CAFS", "S"), "cafés") == :unlisted
-  expect WordList("12 é", table_of(:ita2)).is_empty()
+  expect not Spelling("12 é", table_of(:ita2)).has_words()
 }
 
 test "a table's letters needn't be English, or on one row only" {
   table = code.parse(ita2_text().replace("Q 1", "Ø 1").replace("X /", "l /"))
-  expect WordList("øl", table).look_up(punch(each("QL", "QX"))) == :listed(2)
+  expect list_of("øl", table).look_up(punch(each("QL", "QX"))) == :listed(2)
 }
 
 test "an accent that has a row of its own divides the list's words, as it does a tape's" {
   table = code.parse(ita2_text().replace("X /", "\u{301} /"))
-  expect WordList("aq\u{301}ua", table).look_up(punch(each("AQ", "UA"))) == :listed(2)
+  expect list_of("aq\u{301}ua", table).look_up(punch(each("AQ", "UA"))) == :listed(2)
 }
 
 type Initial = a | b | c
@@ -52,7 +63,7 @@ test "agrees with a plain list" (words: List<List<Initial>>, word: List<Initial>
 test "a long word is listed only if it's whole, wherever its pieces end" {
   alphabet = "QWERTYUIOPASDFGHJKLZXCVBNM"
   size = each(1..26)
-  words = WordList("{alphabet[..size]} é {alphabet[1..]}", table_of(:ita2))
+  words = list_of("{alphabet[..size]} é {alphabet[1..]}", table_of(:ita2))
   for end in 1..=26 {
     expect words.has(punch(alphabet) + List.filled(spelling_padding, u8(255)), end) == (end == size)
     expect (words.look_up(punch(alphabet[..end])) == :listed(end)) == (end == size)
@@ -104,9 +115,10 @@ test "a list has just the words that a reader sees in it" (words: List<ShortWord
     text.add(sim.one_of(dividers))
   }
 
-  list = WordList(text, code.parse(lines))
+  table = code.parse(lines)
+  list = list_of(text, table)
   spellable = words.filter(word => word.all(letter => alphabet.has(letter)))
-  expect list.is_empty() == spellable.is_empty()
+  expect Spelling(text, table).has_words() != spellable.is_empty()
 
   // Each part of a word is tried, and so is each letter by itself.
   for word in words + [[0, 1, 2, 3], [4, 5, 6]] {
