@@ -179,6 +179,17 @@ test "a bad word list doesn't hold back the transcript" with scenarios {
   })
 }
 
+test "a UTF-16 list with no byte-order mark is reported" with scenarios {
+  with_tape(punch("AT 0915 ^COACH LEFT"), () => {
+    write_file("wide", "at coach left\n".bytes.flat_map(byte => [byte, 0]))
+    expect run_command("-c ita2 -w wide a") == CommandResult {
+      exit_code: 2,
+      stdout: "== a, message 1, rows 1-19\nAT 0915 :9-:£ )3%5\n\n",
+      stderr: "papertape: wide: it isn't UTF-8 text, so nothing is proposed\n",
+    }
+  })
+}
+
 const crewe_transcript = "== a, message 1, rows 1-25\nAT 0915 :4323 :9-:£ )3%5\n\n"
 
 test "a word is listed if it's in any of the lists" with scenarios {
