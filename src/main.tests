@@ -220,6 +220,43 @@ test "a missing list is reported, though a later one is sound" with scenarios {
   })
 }
 
+// How a list was saved. Only the first is UTF-8 text.
+type Saving = utf8 | latin_1 | wide(is_utf32: Bool, is_big_endian: Bool) | with_zero(at: u8)
+
+fn saved(text: Str, saving: Saving) -> List<u8> {
+  match saving {
+    :utf8 => copy text.bytes
+    :latin_1 => concat([text, " caf", [0xe9]])
+    :wide(is_utf32, is_big_endian) => text.bytes.flat_map(byte => {
+      unit = [byte] + List.filled(if is_utf32 { 3 } else { 1 }, u8(0))
+      if is_big_endian { unit.reversed() } else { unit }
+    })
+    :with_zero(at) => {
+      cut = Int(at) % (text.size + 1)
+      concat([text.bytes[..cut], [0], text.bytes[cut..]])
+    }
+  }
+}
+
+test "a list that isn't UTF-8 text is reported, however it was saved" (
+  words: List<Word>,
+  saving: Saving,
+) with scenarios {
+  with_tape(punch("1 ^THE"), () => {
+    write_file("list", saved(([Word.the] + words).map(word => "{word.name}").join("\n"), saving))
+    run = run_command(each("-c ita2 -w list a", "-c ita2 -w list -w words a"))
+    if saving is :utf8 {
+      expect run.exit_code == 0 and run.stderr == "" and run.stdout.contains("proposed: 1 THE\n")
+    } else {
+      expect run == CommandResult {
+        exit_code: 2,
+        stdout: "== a, message 1, rows 1-6\n1 5£3\n\n",
+        stderr: "papertape: list: it isn't UTF-8 text, so nothing is proposed\n",
+      }
+    }
+  })
+}
+
 type ListFile = words(Word, more: List<Word>, ends_its_line: Bool) | missing | foreign | latin_1
 type ListFiles = List<ListFile> where it.size <= 5
 
