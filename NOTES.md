@@ -25,7 +25,7 @@
 - A proposal never names a space, a silent row or an unreadable one, so a shift that was lost before a space is proposed after it. In ITA2 it names the first row that would read differently.
 - A proposal points out a possible misread row if the row just before it, spaces apart, is unreadable or one hole away from LTRS.
 - A bad code table stops the run. A tape that can't be read is reported, and the other tapes are still printed.
-- Each word list is checked by itself, and can't be used if it can't be read, or has no word that the table can spell. Such lists are reported in the order that they're named, before any tape.
+- Each word list is checked by itself, and can't be used if it can't be read, isn't UTF-8 text, or has no word that the table can spell. Such lists are reported in the order that they're named, before any tape.
 - A word never runs from the end of one list into the next.
 - Reports and complaints come in the order that the tapes are named. A file may be read before the earlier reports are printed, but a pipe isn't opened until its turn.
 - If `--code` or `--leader` is given twice, the last one is used.

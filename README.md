@@ -21,7 +21,7 @@ Row 1 is the file's first byte. You can name any number of tapes. Ten or more bl
 The exit code is 0 whether or not anything is proposed. It's 1 if a byte has more than five holes, which is transcribed as `�`, 2 for a bad option or a file that can't be used, and 3 if output was lost. A closed pipe ends the run with 141, and a file that's too large for memory with 102.
 
 ## The code table and the word list
-Both are UTF-8 text. The table has a line for each of the 32 rows, as in [samples/ita2.txt](samples/ita2.txt). A line has the row's byte as five binary digits, and then its meaning. A line that starts with `#` is a comment.
+Both are UTF-8 text, and a word list that has a zero byte, as one in UTF-16 does, is reported as not being that. The table has a line for each of the 32 rows, as in [samples/ita2.txt](samples/ita2.txt). A line has the row's byte as five binary digits, and then its meaning. A line that starts with `#` is a comment.
 
 | Meaning | The row |
 |-|-|

@@ -72,7 +72,13 @@ fn read_scorer(files: [cli.File], table: CodeTable) -> (Scorer?, u8) {
 }
 
 fn read_list(file: cli.File, table: CodeTable) -> Spelling fails BadInput {
-  list = Spelling(read_text(file), table)
+  // UTF-16 with no byte-order mark can pass for UTF-8, with zero bytes between its letters.
+  text = read_text(file)
+  if text.has(0) {
+    fail BadInput { message: io.error(file.path(), :not_utf8).unquoted() }
+  }
+
+  list = Spelling(text, table)
   if not list.has_words() {
     fail BadInput { message: "{file.text()}: no word in it can be spelled with the code table" }
   }
