@@ -21,7 +21,7 @@ Row 1 is the file's first byte. You can name any number of tapes. Ten or more bl
 The exit code is 0 whether or not anything is proposed. It's 1 if a byte has more than five holes, which is transcribed as `�`, 2 for a bad option or a file that can't be used, and 3 if output was lost. A closed pipe ends the run with 141, and a file that's too large for memory with 102.
 
 ## The code table and the word list
-Both are UTF-8 text, and a word list that has a zero byte, as one in UTF-16 does, is reported as not being that. The table has a line for each of the 32 rows, as in [samples/ita2.txt](samples/ita2.txt). A line has the row's byte as five binary digits, and then its meaning. A line that starts with `#` is a comment.
+Both are UTF-8 text. A word list that has a zero byte, as one in UTF-16 does, can't be used. The table has a line for each of the 32 rows, as in [samples/ita2.txt](samples/ita2.txt). A line has the row's byte as five binary digits, and then its meaning. A line that starts with `#` is a comment.
 
 | Meaning | The row |
 |-|-|
@@ -44,7 +44,7 @@ A proposal is a suggestion. Some words look like numbers in figures, as TO does 
 - **A shift that's lost before ME, MY or MORE alone is missed,** since they read as `.3`, `.6` and `.943`. So is one before any other word that reads as a number, such as MONEY (`.9,36`) or HAT (`£-5`). A garbled word later in the passage can still recover it.
 - **Some real numbers still count as garbled,** and can get a proposal on a sound tape. They have three characters before the first digit, as in `(-£35)` and `(£.35)`, or some other one there, as in `'45`. Or they have two characters between digits, as in `£5-£9`, or some other one there, as in `5'6` and `1+2=3`. Or they end in three marks, as in `(5%).` and `10/-,`.
 
-In a trial on English prose with 540 shifts cut out, there were 491 proposals, and 470 named the very row. With 560 shifts misread by a hole, there were 507, and 405 named the row after the misread one. The undamaged tape got none.
+In a trial on English prose, with its own words as the list and 516 shifts cut out, there were 478 proposals, and 460 named the very row. With 492 shifts misread by a hole, there were 462, and 400 named the row after the misread one. The undamaged tape got none.
 
 ## What's proved and what's tested
 **Proved,** for any tape, code table and word list, of the report that `Reporter.write` makes:
@@ -58,9 +58,9 @@ In a trial on English prose with 540 shifts cut out, there were 491 proposals, a
 
 **Where the proofs stop.** These are only tested:
 - **That a lost shift is found, and at the best row.** A program that proposed nothing would meet the claims. So would one that repeated a proposal, or ignored the rules above on where a shift may go and how much its letters must score.
-- **Reading the table and the word list.** The proofs take each row's glyph, its class in figures, which rows are the shifts and the set of words as they were loaded, and the table of what's plausible as it's written. That the set has just the volunteers' words isn't proved, and nor is it that loading can't panic.
+- **Reading the table and the word list.** The proofs take each row's glyph, its class in figures, which rows are the shifts and the set of words as they were loaded, and the table of what's plausible as it's written. So that every number of the forms above counts as plausible is only tested. That the set has just the words of all the volunteers' lists isn't proved either, and nor is it that loading can't panic.
 - **Which row is pointed out as misread,** and how its holes are written.
-- **The command around the report:** reading the files, printing the report whole or in parts, the order of the tapes, the complaints and the exit codes.
+- **The command around the report:** reading the files, refusing a word list, printing the report whole or in parts, the order of the tapes, the complaints and the exit codes.
 - **That transcribing ends,** and that a huge passage is searched in good time.
 - **The machine code.** The proofs are of the source, and only the scripts in test/ run the real vector instructions, on whichever processor they find.
 
