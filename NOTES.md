@@ -1,16 +1,18 @@
 # Notes
 
 ## Open questions about the spec
-- **Is it acceptable that more words than ME, MY and MORE are missed?** The ticket names those three, but by its rule any word that reads as a number with a point or two signs before it is plausible. That includes MET, MINE, MONEY, MOTOR, HAT, HAIR and HAPPY. Here the rule is followed as it's written, so a shift that's lost before one of them alone gets no proposal.
+- **Is `delete row 0` a line of no known form, or one that names a row in no message?** Here it's the second, like a row past the tape's end, so only its own tape goes without corrections.
 
 ## Rules that must always hold
 1. The transcript is exactly what a plain decoder gives, reading my tape a row at a time.
-2. I always get the literal transcript. No proposal, word list or damaged row changes the rest of it or holds it back.
+2. I always get the literal transcript. No proposal, word list, correction or damaged row changes the rest of it or holds it back.
 3. Separating the messages loses nothing: every punched row is in exactly one message, and only a leader divides two.
 4. A shift is proposed only if it improves the passage's score against our word list.
-5. A proposal names the exact row: if I splice the shift in there, the tape reads as proposed.
+5. A proposal names the exact row: if I add its `insert LTRS before row R` to our corrections, its passage reads as proposed, whatever we've corrected already.
 6. Figures that all read as ordinary numbers are left alone, and that includes `-£59`, `(-5)`, `.35` and `£.35`.
 7. Naming several word lists, in any order, gives the same report as one list with all their words, so long as each can be used.
+8. A corrected reading is exactly what a plain decoder prints for that message, once I splice all of the tape's corrections into a copy.
+9. A tape with no corrections is reported as it is without `--corrections`, and as fast.
 
 ## Other rules
 - A message runs from its first punched row to its last, so one that has only shifts or punched-out rows still gets a heading. A stray hole in a leader is a message too.
@@ -26,8 +28,13 @@
 - Each word list is checked by itself, and can't be used if it can't be read, isn't UTF-8 text, or has no word that the table can spell. Such lists are reported in the order that they're named, before any tape.
 - A word never runs from the end of one list into the next.
 - Reports and complaints come in the order that the tapes are named. A file may be read before the earlier reports are printed, but a pipe isn't opened until its turn.
-- If `--code` or `--leader` is given twice, the last one is used.
+- If `--code`, `--leader`, `--corrections` or `--rows` is given twice, the last one is used.
 - A listed word is never respelled, so in ITA2 "Straße" doesn't list STRASSE, and there's no warning. A letter that's only in figures counts as one that the table lacks. And i is paired with I, so a Turkish list needs capitals.
 - Soft hyphens and other invisible characters in a listed word are ignored, but a zero-width space or a byte-order mark divides two words.
-- A file that's too large for memory ends the run, and the tapes after it aren't reported.
+- A corrected message may be empty, or have blank rows at its ends or a leader's worth inside. Its first row is the first that it has once it's corrected, even if that's blank.
+- A message has a corrected reading if its text differs at all, even by a last line end that the layout would have added. One whose text is the same still gets its proposals from the corrected rows.
+- A mistake that stops all corrections is reported after the word lists and before any tape. Of two lines that name one row, the later is the bad one. A line that isn't UTF-8 text is a bad line, even if it's a comment.
+- A row that's in no message is reported after its tape's report, once for each time that the tape is named, with the earliest such line of that tape. The lines for a tape that can't be read aren't checked against it.
+- `--rows` lists leaders too, and prints `-- Rows:` even if the capture has none of the rows. A tape that can't be read gets no list.
+- A file that's too large for memory ends the run, and the tapes after it aren't reported. A tape that has corrections has to fit twice.
 - If a run has several problems, the highest exit code wins.
