@@ -29,6 +29,31 @@ pub fn CodeTable.glyph(self, row: u8, shift: Shift) -> read Glyph {
   @glyphs[if row > max_row { 64 } else if shift is :figures { 32 + Int(row) } else { Int(row) }]
 }
 
+// What the row means in a shift, as the table writes it.
+pub fn CodeTable.meaning(self, row: u8, shift: Shift) -> Str {
+  glyph = @glyph(row, shift)
+  match (glyph.kind, glyph.text[..]) {
+    _ if row == @letters_shift => "LTRS"
+    _ if row == @figures_shift => "FIGS"
+    _ if @erase == row => "ERASE"
+    (:silent, _) => "BLANK"
+    (:space, " ") => "SPACE"
+    (:space, "\n") => "LF"
+    (:space, _) => "CR"
+    else => glyph.text
+  }
+}
+
+// The shift that these rows leave the machine in.
+pub fn CodeTable.shift_after(self, rows: [u8], before: Shift) -> Shift {
+  for at in reverse 0..rows.size {
+    if rows[at] == @letters_shift { return :letters }
+    if rows[at] == @figures_shift { return :figures }
+  }
+
+  before
+}
+
 // The claims on the table, in terms of what its rows print.
 pub proof fn blanks_and_shifts_are_silent(table: CodeTable) {
   claim every shift: Shift { table.glyph(blank_row, shift).text == "" }

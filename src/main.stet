@@ -1,4 +1,4 @@
-// papertape --code TABLE [--words LIST]... [--leader ROWS] TAPE...
+// papertape --code TABLE [--words LIST]... [--leader ROWS] [--rows A-B] TAPE...
 //
 // Reads the files, and prints a report on each tape. Only this module uses ports.
 import cli
@@ -8,6 +8,7 @@ import printf
 import system
 import tasks
 import ./code { CodeTable, max_row }
+import ./listing { RowRange }
 import ./messages { LeaderSize }
 import ./page { Page }
 import ./report { Reporter }
@@ -20,13 +21,18 @@ data Options {
   code: cli.File,           // the code table
   words: List<cli.File>,    // a word list. Without any, nothing is proposed
   leader: LeaderSize = 10,  // the fewest blank rows that separate two messages
+  rows: RowRange?,          // list these rows of each tape, with their holes and meanings
   tapes: Tapes,             // captures, with one byte for each row of holes
 }
 
 type Tapes = List<cli.File> where it.size > 0
 
 Options is cli.Cli {
-  code as "-c --code TABLE", words as "-w --words LIST", leader as "--leader ROWS", tapes as "TAPE"
+  code as "-c --code TABLE",
+  words as "-w --words LIST",
+  leader as "--leader ROWS",
+  rows as "--rows A-B",
+  tapes as "TAPE"
 }
 
 const exit_damaged: u8 = 1
@@ -39,8 +45,8 @@ fn main() -> u8 {
 
   // A bad word list doesn't hold back the transcripts, and a bad tape doesn't hold back the others.
   (scorer, lists_code) = read_scorer(options.words, table)
-  reporter = Reporter(table, scorer, options.leader)
-  tapes_code = print_tapes(options.tapes, reporter) catch e {
+  job = Job { reporter: Reporter(table, scorer, options.leader), rows: options.rows }
+  tapes_code = print_tapes(options.tapes, job) catch e {
     complain(exit_output_lost, "the output is incomplete: {e.unquoted()}")
   }
 
@@ -86,6 +92,25 @@ fn read_list(file: cli.File, table: CodeTable) -> Spelling fails BadInput {
   list
 }
 
+// What's done with each tape.
+type Job { reporter: Reporter, rows: RowRange? }
+
+// Adds the tape's report to `page`, which is offered to `print` as it grows. Returns any damage.
+fn Job.write<E>(
+  self,
+  file: cli.File,
+  tape: Tape,
+  edit page: Page,
+  print: fn([u8]) -> Bool fails E,
+) -> Text? {
+  summary = @reporter.write(shown_name(file), tape, edit page, print)
+  if @rows is some(range) {
+    listing.write(range, tape, @reporter.table, edit page, print)
+  }
+
+  if summary.has_unreadable { damage_to(file, tape) } else { none }
+}
+
 // Several reports wait in memory for their turn, so only tapes of up to about eight reels are read
 // ahead. A longer one has the memory to itself.
 const max_rows_ahead = 1 << 20
@@ -109,38 +134,38 @@ locked port SparePages = PageStack { push, pop }
 
 // Makes the reports on all cores, and prints them in order. Returns the highest exit code that a
 // tape calls for. It fails only if output is lost.
-fn print_tapes(files: [cli.File], reporter: Reporter) -> u8 {
+fn print_tapes(files: [cli.File], job: Job) -> u8 {
   with SparePages = PageStack {} {
     cores.fold(
       files,
       :in_order,
       u8(0),
-      file => prepare(file, reporter),
-      (edit exit_code, take prepared) => { exit_code = max(exit_code, print(prepared, reporter)) },
+      file => prepare(file, job),
+      (edit exit_code, take prepared) => { exit_code = max(exit_code, print(prepared, job)) },
     )
   }
 }
 
-fn prepare(file: cli.File, reporter: Reporter) -> Prepared {
+fn prepare(file: cli.File, job: Job) -> Prepared {
   tape = Tape(read_ahead(file.path()) else return :waiting(file))
 
   // A report is usually a little longer than its tape.
   core = tasks.current_unit()  // In a fold, each core has its own.
   var page = SparePages.pop(core) else Page(tape.size + tape.size / 8)
   page.clear()
-  is_damaged = reporter.write(shown_name(file), tape, edit page, _ => false).has_unreadable
-  :ready(page, core, if is_damaged { damage_to(file, tape) } else { none })
+  damage = job.write(file, tape, edit page, _ => false)
+  :ready(page, core, damage)
 }
 
 // Returns the exit code that this tape calls for.
-fn print(take prepared: Prepared, reporter: Reporter) -> u8 {
+fn print(take prepared: Prepared, job: Job) -> u8 {
   match take prepared {
     :ready(page, core, damage) => {
       io.with_stdout(add => add(page.text()))
       SparePages.push(core, page)
       complain_of(damage)
     }
-    :waiting(file) => print_in_turn(file, reporter)
+    :waiting(file) => print_in_turn(file, job)
   }
 }
 
@@ -152,21 +177,20 @@ fn read_ahead(path: Path) -> List<u8>? {
   io.read(path, max_bytes: max_rows_ahead) catch _ { none }
 }
 
-fn print_in_turn(file: cli.File, reporter: Reporter) -> u8 {
+fn print_in_turn(file: cli.File, job: Job) -> u8 {
   tape = Tape(io.read(file.path()) catch e { return complain(exit_bad_input, e.unquoted()) })
-  var page = Page(), is_damaged = false
+  var page = Page(), damage: Text? = none
   io.with_stdout(add => {
-    summary = reporter.write(shown_name(file), tape, edit page, part => {
+    damage = job.write(file, tape, edit page, part => {
       if part.size < part_size { return false }
       add(part)
       true
     })
 
-    is_damaged = summary.has_unreadable
     add(page.text())
   })
 
-  complain_of(if is_damaged { damage_to(file, tape) } else { none })
+  complain_of(damage)
 }
 
 fn shown_name(file: cli.File) -> Text { printf.replace_control_chars(file.text()) }

@@ -415,3 +415,37 @@ test "reports and complaints come in the order that the tapes are named" with sc
     }
   })
 }
+
+test "the last range of rows is listed at the end of each report" with scenarios {
+  with_tape(punch("A1__£"), () => {
+    write_file("b", [1])
+    expect run_command("-c ita2 --leader 2 --rows 1-1 --rows 5-9 a b") == CommandResult {
+      stdout: """
+        == a, message 1, rows 1-3
+        A1
+
+        == a, message 2, rows 6-6
+        £
+
+        -- Rows:
+        5 00000 BLANK
+        6 10100 £
+
+        == b, message 1, rows 1-1
+        E
+
+        -- Rows:
+
+
+        """,
+    }
+  })
+}
+
+test "a bad range of rows is refused" with scenarios {
+  with_tape(punch("E"), () => {
+    run = run_command("-c ita2 --rows {each("0-1", "2-1", "1")} a")
+    expect run.exit_code == 2 and run.stdout == ""
+    expect run.stderr.contains("--rows") and run.stderr.contains("1 <= A <= B")
+  })
+}

@@ -11,7 +11,7 @@ import ./transcript { Batch, Printer }
 import ./wording { Section }
 
 pub type Reporter {
-  table: CodeTable,
+  pub readonly table: CodeTable,
   splitter: Splitter,
   printer: Printer,
   proposer: Proposer?,
