@@ -84,6 +84,13 @@ BadTable is Shown {
 // A row as the table writes it, such as 11011.
 pub fn holes(row: u8) -> Text { u64(row).to_radix(2, 5) }
 
+pub fn parse_holes(field: Str) -> u8? {
+  claim if result is some(row) { row <= max_row }
+
+  number = try field.parse_digits(2)
+  if field.size == 5 { u8(number) } else { none }
+}
+
 type Control = letters_shift | figures_shift | erase
 type Meaning = blank | control(Control) | prints(Glyph, Glyph)
 
@@ -130,9 +137,7 @@ fn parse_line(line: Str) -> (u8, Meaning) fails Mistake {
 
   fields = line.words().list()
   [pattern, ..] = fields else fail :holes
-  number = pattern.parse_digits(2) else fail :holes
-  if pattern.size != 5 { fail :holes }
-  row = u8(number)
+  row = parse_holes(pattern) else fail :holes
 
   meaning: Meaning = match fields[1..] {
     ["BLANK"] => :blank
