@@ -1,7 +1,9 @@
 // Code tables and tapes that the tests share.
 import sim
 import ./code { CodeTable, Shift }
+import ./corrections { Change, Correction, Corrections }
 import ./messages { LeaderSize, Message, Splitter }
+import ./plain
 import ./score { Scorer }
 import ./tape { Tape }
 import ./words { Spelling }
@@ -157,6 +159,39 @@ pub fn any_prose(size: Int, table: CodeTable) -> List<u8> {
   }
 
   rows
+}
+
+// Corrections in no order, to rows of the tape's messages. Many are at a message's ends, some put
+// in a leader's worth of blank rows, and a few delete a whole message.
+pub fn any_corrections(rows: [u8], table: CodeTable, leader_size: Int) -> Corrections {
+  var drawn = Corrections()
+  spans = plain.split(rows, leader_size)
+  if spans.is_empty() { return drawn }
+  for line in 0..Sim.below(12) {
+    span = sim.one_of(spans)
+    if Sim.below(20) == 0 {
+      for row in span.start..span.end { drawn[row] = Correction { line, change: :delete } }
+    }
+
+    inside = span.start + Sim.below(span.end - span.start)
+    put_in = List.filled_by(1 + Sim.below(3), _ => {
+      sim.one_of([table.letters_shift, table.figures_shift, 0, 4, u8(Sim.below(32))])
+    })
+
+    changes: List<Change> = [
+      :insert(put_in),
+      :replace(put_in),
+      :insert(List.filled(70, 0)),
+      :delete,
+      :keep,
+    ]
+    drawn[sim.one_of([inside, inside, span.start, span.end - 1])] = Correction {
+      line,
+      change: sim.one_of(changes),
+    }
+  }
+
+  drawn
 }
 
 // One of the dialects, with other meanings for some of the rows that print.

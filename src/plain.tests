@@ -1,5 +1,6 @@
 // The plain decoder that the tests compare with. It reads one row at a time, and uses no masks.
 import ./code { CodeTable, Shift }
+import ./corrections { Corrections }
 import ./tape { Span }
 
 // The shift that the machine is in after each row.
@@ -38,3 +39,20 @@ pub fn split(rows: [u8], leader_size: Int) -> List<Span> {
 
   messages
 }
+
+// A copy of a tape with its corrections, and the capture's row that each of its rows counts as.
+pub data Spliced { rows: List<u8>, origins: List<Int> }
+
+pub fn splice(rows: [u8], corrections: Corrections) -> Spliced {
+  var spliced = Spliced { rows: [], origins: [] }
+  for at, row in rows {
+    change = corrections.get(at)?.change else :keep
+    if change is :insert(more) | :replace(more) { spliced.rows.extend(more) }
+    if change is :insert(_) | :keep { spliced.rows.push(row) }
+    spliced.origins.grow_to(spliced.rows.size, at)
+  }
+
+  spliced
+}
+
+pub fn Spliced.place_of(self, row: Int) -> Size { @origins.partition_point(origin => origin < row) }
