@@ -71,17 +71,29 @@ fn splice(capture: Tape, corrections: Corrections) -> (Tape, List<Stretch>) {
   (Tape(rows), stretches)
 }
 
+pub fn CorrectedTape.is_corrected(self) -> Bool { @spliced is not none }
+
 // The tape as it reads with its corrections.
 pub fn CorrectedTape.current(self) -> read Tape {
   if @spliced is some(tape) { tape } else { @capture }
 }
 
 // Where the copy has the rows that stand for this one, including any that are put in before it.
-pub fn CorrectedTape.place_of(self, row: Size) -> Size {
+pub spec fn CorrectedTape.place(self, row: Int) -> Int {
+  corrected(@capture.rows, @corrections, row).size
+}
+
+fn CorrectedTape.place_of(self, row: Size) -> Size {
   require row <= @capture.size
 
   stretch = @stretches[@stretches.partition_point(each => each.rows.end < row)]
   stretch.place + (row - stretch.rows.start)
+}
+
+pub fn CorrectedTape.places_of(self, rows: Span) -> Span {
+  require rows.end <= @capture.size
+
+  Span { start: @place_of(rows.start), end: @place_of(rows.end) }
 }
 
 // The capture's row that a place counts as. A row that was put in counts as the one its line names.

@@ -8,6 +8,7 @@ import printf
 import system
 import tasks
 import ./code { CodeTable, max_row }
+import ./corrected_tape { CorrectedTape }
 import ./listing { RowRange }
 import ./messages { LeaderSize }
 import ./page { Page }
@@ -99,16 +100,17 @@ type Job { reporter: Reporter, rows: RowRange? }
 fn Job.write<E>(
   self,
   file: cli.File,
-  tape: Tape,
+  take capture: Tape,
   edit page: Page,
   print: fn([u8]) -> Bool fails E,
 ) -> Text? {
+  tape = CorrectedTape(capture)
   summary = @reporter.write(shown_name(file), tape, edit page, print)
   if @rows is some(range) {
-    listing.write(range, tape, @reporter.table, edit page, print)
+    listing.write(range, tape.capture, @reporter.table, edit page, print)
   }
 
-  if summary.has_unreadable { damage_to(file, tape) } else { none }
+  if summary.has_unreadable { damage_to(file, tape.capture) } else { none }
 }
 
 // Several reports wait in memory for their turn, so only tapes of up to about eight reels are read

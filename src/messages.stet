@@ -1,6 +1,6 @@
 // Separates a tape's messages at its leaders, and classifies each one's rows on the way.
 import masks
-import ./code { CodeTable, blank_row }
+import ./code { CodeTable, Shift, blank_row }
 import ./decoder { is_blank, is_in_figures, is_shift }
 import ./division { has_no_leader, is_undivided }
 import ./figures { Figures, Sieve }
@@ -17,8 +17,8 @@ pub data Block {
   suspects: u64,  // Each passage with a garbled group has one, or the shift that opens it is one.
 }
 
-// A message begins and ends with a punched row. Its first block starts at its first row, and the
-// bits past its last row mean nothing.
+// A message begins and ends with a punched row, but a corrected one can have any rows, or none. Its
+// first block starts at its first row, and the bits past its last row mean nothing.
 pub type Message {
   pub readonly span: Span = Span { start: 0, end: 0 },
   pub readonly blocks: List<Block> = [],
@@ -34,9 +34,13 @@ pub spec fn Block.describes(self, table: CodeTable, rows: [u8], at: Int) -> Bool
     and (every k in 0..64 { not has_bit(@suspects, k) or has_bit(@figures, k) })
 }
 
+// For a message's first block. The sieve only knows where a group starts if a shift or a space
+// comes before it.
+inline fn Block.suspect_first_row(edit self) { @suspects |= @figures & ~@shifts & 1 }
+
 // The message's blocks cover it and describe the tape, and a blank row follows it.
 pub spec fn Message.is_on(self, tape: Tape, table: CodeTable) -> Bool {
-  @span.start < @span.end <= tape.size
+  @span.end <= tape.size
     and tape.rows[@span.end] == blank_row
     and @blocks.size == (@span.end - @span.start) / block_size + 1
     and every index in 0..@blocks.size {
@@ -225,12 +229,11 @@ pub simd fn Splitter.advance(self, tape: Tape, edit position: Position) -> Bool 
       gap_end = next_punched(tape, gap)
       if gap_end < tape.size and gap_end - gap < @leader_size { continue }
 
-      // The sieve only knows where a group starts if a shift or a space comes before it.
       proof if gap_end > gap {
         decoder.blanks_keep_the_shift(@table, tape.rows, gap, gap_end)
       }
 
-      blocks[0].suspects |= blocks[0].figures & ~blocks[0].shifts & 1
+      blocks[0].suspect_first_row()
       position.message.span = Span { start, end: gap }
       position.has_unreadable = position.has_unreadable or all_unreadable != 0
       position.next_start = gap_end
@@ -240,6 +243,31 @@ pub simd fn Splitter.advance(self, tape: Tape, edit position: Position) -> Bool 
 
     at += block_size
   }
+}
+
+// Reads messages whose spans are already known, as they are on a corrected tape, whose leaders no
+// longer say where they end.
+pub type Follower { pub readonly message: Message = Message {}, first_shift: Shift = :letters }
+
+pub fn Follower.new() -> Follower { Follower {} }
+
+// Reads the message that has this span, which can't start before the last one.
+pub simd fn Follower.read(edit self, tape: Tape, span: Span, splitter: Splitter, table: CodeTable) {
+  require @message.span.start <= span.start, span.end <= tape.size
+
+  @first_shift = table.shift_after(tape.rows[@message.span.start..span.start], @first_shift)
+  @message.span = span
+  edit blocks = @message.blocks
+  blocks.clear()
+  var in_figures = @first_shift is :figures
+  for index in 0..(span.end - span.start) / block_size + 1 {
+    at = span.start + index * block_size
+    block = splitter.classify(tape, at, in_figures, unreadable_rows(tape.block(at)))
+    in_figures = (block.figures >> 63) == 1
+    blocks.push(block)
+  }
+
+  blocks[0].suspect_first_row()
 }
 
 // No gap that starts before `end` ends the message, and the last one that was measured ends at

@@ -129,4 +129,10 @@ pub inline fn Page.trim_from(edit self, start: Size) {
   }
 }
 
+pub fn Page.truncate(edit self, size: Size) {
+  require size <= @size
+
+  @size = size
+}
+
 pub fn Page.clear(edit self) { (@size, @printed) = (0, proof_only([])) }

@@ -1,23 +1,36 @@
 // The whole report, made a row at a time. It searches every passage, and uses no masks.
 // Its scores and its search are the plain ones.
 import ./code { CodeTable }
+import ./corrections { Corrections }
 import ./plain
 import ./plain_score { PlainScorer }
 import ./tape { Span }
 
-pub fn report(rows: [u8], table: CodeTable, scorer: PlainScorer, leader_size: Int) -> Text {
+pub fn report(
+  rows: [u8],
+  table: CodeTable,
+  scorer: PlainScorer,
+  leader_size: Int,
+  corrections: Corrections = Corrections(),
+) -> Text {
   messages = plain.split(rows, leader_size)
   if messages.is_empty() { return "== a, no messages\n\n" }
 
   texts = plain.row_texts(rows, table)
+  spliced = plain.splice(rows, corrections)
+  current_texts = plain.row_texts(spliced.rows, table)
   all_shifts = plain.shifts(rows, table)
   var out = ""
   for index, message in messages {
     erased = rows[message.start..message.end].count(row => table.erase == row)
     out.add("== a, message {index + 1}, rows {message.start + 1}-{message.end}")
     out.add(if erased > 0 { ", {erased} punched out\n" } else { "\n" })
-    out.add(texts[message.start..message.end].join(""))
-    out.add(if out.ends_with("\n") { "\n" } else { "\n\n" })
+    literal = texts[message.start..message.end].join("")
+    add_text(literal, edit out)
+
+    places = Span { start: spliced.place_of(message.start), end: spliced.place_of(message.end) }
+    current = current_texts[places.start..places.end].join("")
+    if current != literal { add_text("-- Corrected:\n{current}", edit out) }
 
     var start = message.start
     for end in message.start..=message.end {
@@ -31,6 +44,11 @@ pub fn report(rows: [u8], table: CodeTable, scorer: PlainScorer, leader_size: In
   }
 
   out
+}
+
+fn add_text(text: Str, edit out: Text) {
+  out.add(text)
+  out.add(if out.ends_with("\n") { "\n" } else { "\n\n" })
 }
 
 fn is_shift(row: u8, table: CodeTable) -> Bool {

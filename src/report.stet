@@ -1,8 +1,11 @@
-// The report on a tape. Each message has a heading, its literal transcript and then its proposals.
+// The report on a tape. Each message has a heading, its literal transcript, any corrected reading
+// and then its proposals.
 import ./code { CodeTable }
+import ./corrected_tape { CorrectedTape }
+import ./corrections { Corrections }
 import ./decoder { decoded, read_as }
 import ./division { divides, has_leader_before }
-import ./messages { LeaderSize, Message, Splitter }
+import ./messages { Follower, LeaderSize, Message, Splitter }
 import ./page { Page }
 import ./proposals { Proposal, Proposer, has_true_scores, is_passage }
 import ./score { Scorer }
@@ -48,6 +51,11 @@ pub fn Reporter.new(table: CodeTable, take scorer: Scorer?, leader_size: LeaderS
   }
 }
 
+// Gives the tape its corrections, or fails if one of them names a row that's in no message.
+pub fn Reporter.correct(self, edit tape: CorrectedTape, corrections: Corrections) {
+  tape.correct(corrections, @splitter)
+}
+
 // Memory that's used again for each message.
 type Scratch { batch: Batch = Batch(), passages: List<Span> = [] }
 
@@ -58,7 +66,7 @@ pub data Summary { has_unreadable: Bool, sections: ProofOnly<List<Section>> }
 pub fn Reporter.write<E>(
   self,
   name: Str,
-  tape: Tape,
+  tape: CorrectedTape,
   edit out: Page,
   print: fn([u8]) -> Bool fails E,
 ) -> Summary {
@@ -70,8 +78,8 @@ pub fn Reporter.write<E>(
 
   claim if succeeds {
     divides(
-      tape.rows,
-      tape.size,
+      tape.capture.rows,
+      tape.capture.size,
       result.sections.map(section => section.span),
       @splitter.leader_size,
     )
@@ -82,24 +90,32 @@ pub fn Reporter.write<E>(
   }
 
   heading_start = "== {name}, message "
-  var position = @splitter.start(tape), scratch = Scratch {}, count = 0
+  var position = @splitter.start(tape.capture)
+  var follower = Follower()
+  var scratch = Scratch {}
+  var count = 0
   spec before = out.whole_text()
   spec var sections: List<Section> = []
   loop {
     spec spans = sections.map(section => section.span)
 
-    invariant position.is_on(tape, @table) and count == sections.size
-    invariant divides(tape.rows, position.next_start, spans, @splitter.leader_size)
-    invariant position.next_start == tape.size
+    invariant position.is_on(tape.capture, @table) and count == sections.size
+    invariant divides(tape.capture.rows, position.next_start, spans, @splitter.leader_size)
+    invariant position.next_start == tape.capture.size
       or has_leader_before(position.next_start, spans, @splitter.leader_size)
     invariant every section in sections { @is_sound(section, tape) }
     invariant out.whole_text() == before + wording.sections_text(name, @table, tape, sections)
 
-    if not @splitter.advance(tape, edit position) { break }
+    if not @splitter.advance(tape.capture, edit position) { break }
+    if tape.is_corrected() {
+      follower.read(tape.current(), tape.places_of(position.message.span), @splitter, @table)
+    }
+
+    current = if tape.is_corrected() { follower.message } else { position.message }
     count += 1
     out.add(heading_start)
     out.add_number(count)
-    section = @add_message(position.message, tape, edit scratch, edit out)
+    section = @add_message(position.message, current, tape, edit scratch, edit out)
     spec sections = sections + [section]
     out.offer(print)
   }
@@ -110,41 +126,49 @@ pub fn Reporter.write<E>(
 
 // Each proposal is for a whole passage of the message, and has that passage's true scores. Its type
 // says that the shift raises the score, and that its row is inside the passage.
-pub spec fn Reporter.is_sound(self, section: Section, tape: Tape) -> Bool {
+pub spec fn Reporter.is_sound(self, section: Section, tape: CorrectedTape) -> Bool {
   every proposal in section.proposals {
     @proposer is some(proposer)
-      and is_passage(proposal.passage, section.span, tape.rows, @table)
-      and has_true_scores(proposal, tape.rows, proposer.scorer)
+      and is_passage(proposal.passage, section.span, tape.capture.rows, @table)
+      and has_true_scores(proposal, tape.capture.rows, proposer.scorer)
   }
 }
 
-// Adds all that comes after the message's number.
+// Adds all that comes after the message's number. `current` is the message as it's corrected.
 simd fn Reporter.add_message(
   self,
   message: Message,
-  tape: Tape,
+  current: Message,
+  tape: CorrectedTape,
   edit scratch: Scratch,
   edit out: Page,
 ) -> ProofOnly<Section> {
-  proved require message.is_on(tape, @table)
+  proved require message.is_on(tape.capture, @table), current.is_on(tape.current(), @table)
   claim never panics except [page.Page.grow]
   claim result.span == message.span and @is_sound(result, tape)
   claim out.text() == (old out).text() + wording.section_text(@table, tape, result)
 
-  @add_heading_end(message.span, tape, edit out)
+  @add_heading_end(message.span, tape.capture, edit out)
 
   // The passages are found first, so that their words are fetched while the transcript is made.
-  if @proposer is some(proposer) { proposer.find_passages(tape, message, edit scratch.passages) }
-  @add_transcript(message, tape, edit scratch.batch, edit out)
-  spec literal = out.text()
+  if @proposer is some(proposer) {
+    proposer.find_passages(tape.capture, message, edit scratch.passages)
+  }
+
+  literal = @add_transcript(message, tape.capture, edit scratch.batch, edit out)
+  if tape.is_corrected() {
+    _ = @add_corrected(current, tape.current(), literal, edit scratch.batch, edit out)
+  }
+
+  spec readings = out.text()
   spec var section = Section { span: message.span, proposals: [] }
   proposer = @proposer else return proof_only(section)
   for passage in scratch.passages {
     invariant out.text()
-      == literal + wording.proposals_text(@table, tape, message.span, section.proposals)
+      == readings + wording.proposals_text(@table, tape.capture, message.span, section.proposals)
 
-    if proposer.for_passage(tape, message.span, passage) is some(proposal) {
-      @add_proposal(proposal, tape, message.span, edit out)
+    if proposer.for_passage(tape.capture, message.span, passage) is some(proposal) {
+      @add_proposal(proposal, tape.capture, message.span, edit out)
       spec section = Section { ..section, proposals: section.proposals + [proposal] }
     }
   }
@@ -166,20 +190,41 @@ inline fn Reporter.add_heading_end(self, message: Span, tape: Tape, edit out: Pa
   out.add("\n")
 }
 
+// Returns where the page has the text itself, without the line ends that follow it.
 inline fn Reporter.add_transcript(
   self,
   message: Message,
   tape: Tape,
   edit batch: Batch,
   edit out: Page,
-) {
+) -> Span {
   spec text = decoded(@table, tape.rows, message.span.start, message.span.end, "\n")
   proved require message.is_on(tape, @table), out.text().ends_with("\n")
   claim out.text() == (old out).text() + wording.with_line_end(text) + "\n"
 
+  start = out.size
   @printer.transcribe(tape, message, edit batch, edit out)
+  written = Span { start, end: out.size }
   if not out.text().ends_with("\n") { out.add("\n") }
   out.add("\n")
+  written
+}
+
+// Adds the corrected reading and returns true, unless its text is what the page has at `literal`.
+simd fn Reporter.add_corrected(
+  self,
+  message: Message,
+  tape: Tape,
+  literal: Span,
+  edit batch: Batch,
+  edit out: Page,
+) -> Bool {
+  start = out.size
+  out.add("-- Corrected:\n")
+  written = @add_transcript(message, tape, edit batch, edit out)
+  differs = out.text()[written.start..written.end] != out.text()[literal.start..literal.end]
+  if not differs { out.truncate(start) }
+  differs
 }
 
 inline fn add_span(span: Span, edit out: Page) {

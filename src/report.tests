@@ -1,7 +1,7 @@
 import sim
 import ./fixtures {
-  Dialect, Piece, any_prose, any_table, word_list_for, punch, rows_of, scorer_of, table_of,
-  word_list,
+  Dialect, Piece, any_corrections, any_prose, any_table, word_list_for, punch, rows_of, scorer_of,
+  table_of, word_list,
 }
 import ./plain_report
 import ./plain_score { PlainScorer }
@@ -9,13 +9,20 @@ import ./plain_score { PlainScorer }
 const demo: [u8] = embed "../samples/demo.tape"
 const demo_words: [u8] = embed "../samples/words.txt"
 
-fn expect_plain_report(rows: [u8], table: CodeTable, words: Str, leader_size: LeaderSize = 10) {
-  var out = Page()
+fn expect_plain_report(
+  rows: [u8],
+  table: CodeTable,
+  words: Str,
+  leader_size: LeaderSize = 10,
+  corrections: Corrections = Corrections(),
+) {
+  var out = Page(), tape = CorrectedTape(Tape(rows))
   reporter = Reporter(table, scorer_of(words, table), leader_size)
-  is_damaged = reporter.write("a", Tape(rows), edit out, _ => false).has_unreadable
+  reporter.correct(edit tape, corrections)
+  is_damaged = reporter.write("a", tape, edit out, _ => false).has_unreadable
   expect is_damaged == rows.any(row => row > 31)
   expect out.text().utf8()
-    == plain_report.report(rows, table, PlainScorer(words, table), leader_size)
+    == plain_report.report(rows, table, PlainScorer(words, table), leader_size, corrections)
 }
 
 test "the demo's report is the plain one, wherever the blocks fall" {
@@ -39,6 +46,12 @@ test "so is that of prose in an odd code" (size: u8) {
   expect_plain_report(any_prose(size, table), table, word_list_for(table))
 }
 
+test "so is that of any rows with corrections" (dialect: Dialect, pieces: List<Piece>) {
+  (table, leader_size) = (table_of(dialect), sim.one_of([1, 2, 10, 100]))
+  rows = rows_of(pieces, table)
+  expect_plain_report(rows, table, "", leader_size, any_corrections(rows, table, leader_size))
+}
+
 test "a message of listed words that lost its opening shift is recovered whole" (
   dialect: Dialect,
   size: u8,
@@ -54,7 +67,7 @@ test "a message of listed words that lost its opening shift is recovered whole" 
   before_word = sim.one_of([[], punch("\r\n"), punch(" ") + [silent]])
   var out = Page()
   _ = Reporter(table, scorer_of(text, table), 10)
-    .write("a", Tape(earlier + before_word + punch(text)), edit out, _ => false)
+    .write("a", CorrectedTape(Tape(earlier + before_word + punch(text))), edit out, _ => false)
   expect out.text().contains("before row {earlier.size + before_word.size + 1}\n")
   expect out.text().contains("proposed: {text}\n")
 }
@@ -63,10 +76,11 @@ test "a report that's printed in parts is the same report" (size: u8, part_size:
   table = table_of(:ita2)
   rows = any_prose(size, table)
   var page = Page(), printed = List<u8>()
-  _ = Reporter(table, scorer_of(word_list, table), 1).write("a", Tape(rows), edit page, part => {
-    if part.size >= part_size { printed.extend(part) }
-    part.size >= part_size
-  })
+  _ = Reporter(table, scorer_of(word_list, table), 1)
+    .write("a", CorrectedTape(Tape(rows)), edit page, part => {
+      if part.size >= part_size { printed.extend(part) }
+      part.size >= part_size
+    })
 
   printed.extend(page.text())
   expect printed.utf8() == plain_report.report(rows, table, PlainScorer(word_list, table), 1)

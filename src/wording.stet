@@ -1,5 +1,6 @@
 // What a report has to say, byte for byte. The claims compare with this, and it's never run.
 import ./code { CodeTable }
+import ./corrected_tape { CorrectedTape, corrected }
 import ./decoder { decoded, spliced }
 import ./proposals { Proposal }
 import ./tape { Span, Tape }
@@ -7,7 +8,12 @@ import ./tape { Span, Tape }
 // A message, and the proposals that are printed after it.
 pub spec data Section { span: Span, proposals: List<Proposal> }
 
-pub spec fn report_text(name: Str, table: CodeTable, tape: Tape, sections: [Section]) -> [u8] {
+pub spec fn report_text(
+  name: Str,
+  table: CodeTable,
+  tape: CorrectedTape,
+  sections: [Section],
+) -> [u8] {
   if sections.size == 0 {
     "== {name}, no messages\n\n"
   } else {
@@ -15,19 +21,34 @@ pub spec fn report_text(name: Str, table: CodeTable, tape: Tape, sections: [Sect
   }
 }
 
-pub spec fn sections_text(name: Str, table: CodeTable, tape: Tape, sections: [Section]) -> [u8] {
+pub spec fn sections_text(
+  name: Str,
+  table: CodeTable,
+  tape: CorrectedTape,
+  sections: [Section],
+) -> [u8] {
   last = sections.last() else return []
   sections_text(name, table, tape, sections[..sections.size - 1])
     + "== {name}, message {sections.size}"
     + section_text(table, tape, last)
 }
 
-// All that comes after the message's number. The transcript doesn't depend on the proposals.
-pub spec fn section_text(table: CodeTable, tape: Tape, section: Section) -> [u8] {
-  heading_end(table, tape, section.span)
-    + with_line_end(decoded(table, tape.rows, section.span.start, section.span.end, "\n"))
+// All that comes after the message's number. The heading and the transcript depend on the capture
+// alone.
+pub spec fn section_text(table: CodeTable, tape: CorrectedTape, section: Section) -> [u8] {
+  Span { start, end } = section.span
+  literal = decoded(table, tape.capture.rows, start, end, "\n")
+  mended = corrected(tape.capture.rows, tape.corrections, tape.capture.rows.size)
+  current = decoded(table, mended, tape.place(start), tape.place(end), "\n")
+  heading_end(table, tape.capture, section.span)
+    + with_line_end(literal)
     + "\n"
-    + proposals_text(table, tape, section.span, section.proposals)
+    + corrected_text(literal, current)
+    + proposals_text(table, tape.capture, section.span, section.proposals)
+}
+
+pub spec fn corrected_text(literal: [u8], current: [u8]) -> [u8] {
+  if current == literal { [] } else { "-- Corrected:\n" + with_line_end(current) + "\n" }
 }
 
 pub spec fn heading_end(table: CodeTable, tape: Tape, span: Span) -> [u8] {
