@@ -83,6 +83,10 @@ pub spec fn CorrectedTape.place(self, row: Int) -> Int {
   corrected(@capture.rows, @corrections, row).size
 }
 
+pub spec fn CorrectedTape.has_places(self, rows: Span, places: Span) -> Bool {
+  places.start == @place(rows.start) and places.end == @place(rows.end)
+}
+
 fn CorrectedTape.place_of(self, row: Size) -> Size {
   require row <= @capture.size
 

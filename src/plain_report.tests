@@ -2,7 +2,7 @@
 // Its scores and its search are the plain ones.
 import ./code { CodeTable }
 import ./corrections { Corrections }
-import ./plain
+import ./plain { Spliced }
 import ./plain_score { PlainScorer }
 import ./tape { Span }
 
@@ -19,7 +19,7 @@ pub fn report(
   texts = plain.row_texts(rows, table)
   spliced = plain.splice(rows, corrections)
   current_texts = plain.row_texts(spliced.rows, table)
-  all_shifts = plain.shifts(rows, table)
+  all_shifts = plain.shifts(spliced.rows, table)
   var out = ""
   for index, message in messages {
     erased = rows[message.start..message.end].count(row => table.erase == row)
@@ -32,11 +32,13 @@ pub fn report(
     current = current_texts[places.start..places.end].join("")
     if current != literal { add_text("-- Corrected:\n{current}", edit out) }
 
-    var start = message.start
-    for end in message.start..=message.end {
-      if end < message.end and not is_shift(rows[end], table) { continue }
+    label = if current != literal { "current:" } else { "literal:" }
+    var start = places.start
+    for end in places.start..=places.end {
+      if end < places.end and not is_shift(spliced.rows[end], table) { continue }
       if start < end and all_shifts[start] is :figures {
-        out.add(proposal(rows, Span { start, end }, message, table, scorer) else "")
+        passage = Span { start, end }
+        out.add(proposal(spliced, corrections, passage, places, label, table, scorer) else "")
       }
 
       start = end + 1
@@ -56,31 +58,35 @@ fn is_shift(row: u8, table: CodeTable) -> Bool {
 }
 
 fn proposal(
-  rows: [u8],
+  spliced: Spliced,
+  corrections: Corrections,
   passage: Span,
   message: Span,
+  label: Str,
   table: CodeTable,
   scorer: PlainScorer,
 ) -> Text? {
+  Spliced { rows, origins } = spliced
   Span { start, end } = passage
   shift_at = start + try scorer.best_shift(rows[start..end], start == message.start)
   literal_score = scorer.in_figures(rows[start..end])
   proposed_score = scorer.passage(rows[start..end], shift_at - start)
-  if proposed_score <= literal_score { return none }
+  if proposed_score <= literal_score or corrections.has(origins[shift_at]) { return none }
 
-  var out = "-- Proposal: insert LTRS before row {shift_at + 1}\n"
-  out.add("   Rows {start + 1}-{end} score {literal_score} as they are, ")
+  var out = "-- Proposal: insert LTRS before row {origins[shift_at] + 1}\n"
+  out.add("   Rows {origins[start] + 1}-{origins[end - 1] + 1} score {literal_score} as they are, ")
   out.add("and {proposed_score} with the shift.\n")
   for at in reverse max(start - 1, message.start)..shift_at {
     if rows[at] > 31 or (rows[at] ^ table.letters_shift).count_ones() == 1 {
-      out.add("   Row {at + 1} ({code.holes(rows[at])}) may be that shift, misread.\n")
+      if corrections.has(origins[at]) { break }
+      out.add("   Row {origins[at] + 1} ({code.holes(rows[at])}) may be that shift, misread.\n")
       break
     }
 
     if table.glyph(rows[at], :figures).kind is not :space | :silent { break }
   }
 
-  out.add("   literal:  {reading(rows[start..end], end - start, table)}\n")
+  out.add("   {label}  {reading(rows[start..end], end - start, table)}\n")
   out.add("   proposed: {reading(rows[start..end], shift_at - start, table)}\n\n")
   out
 }

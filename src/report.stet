@@ -28,6 +28,7 @@ pub type Reporter {
   claim @holes.size == 256 and every byte in 0..256 { @holes[byte] == code.holes(u8(byte)) }
 
 const literal_label = "   literal:  "
+const current_label = "   current:  "
 const proposed_label = "   proposed: "
 const next_line = "\n             "
 
@@ -124,13 +125,15 @@ pub fn Reporter.write<E>(
   Summary { has_unreadable: position.has_unreadable, sections: proof_only(sections) }
 }
 
-// Each proposal is for a whole passage of the message, and has that passage's true scores. Its type
-// says that the shift raises the score, and that its row is inside the passage.
+// Each proposal is for a whole passage of the corrected message, and has that passage's true
+// scores, and no line names its row. Its type says that the shift raises the score, and that its
+// row is inside the passage.
 pub spec fn Reporter.is_sound(self, section: Section, tape: CorrectedTape) -> Bool {
-  every proposal in section.proposals {
+  tape.has_places(section.span, section.places) and every proposal in section.proposals {
     @proposer is some(proposer)
-      and is_passage(proposal.passage, section.span, tape.capture.rows, @table)
-      and has_true_scores(proposal, tape.capture.rows, proposer.scorer)
+      and is_passage(proposal.passage, section.places, tape.current().rows, @table)
+      and has_true_scores(proposal, tape.current().rows, proposer.scorer)
+      and not tape.is_named(proposal.row)
   }
 }
 
@@ -144,6 +147,7 @@ simd fn Reporter.add_message(
   edit out: Page,
 ) -> ProofOnly<Section> {
   proved require message.is_on(tape.capture, @table), current.is_on(tape.current(), @table)
+  proved require tape.has_places(message.span, current.span)
   claim never panics except [page.Page.grow]
   claim result.span == message.span and @is_sound(result, tape)
   claim out.text() == (old out).text() + wording.section_text(@table, tape, result)
@@ -152,23 +156,23 @@ simd fn Reporter.add_message(
 
   // The passages are found first, so that their words are fetched while the transcript is made.
   if @proposer is some(proposer) {
-    proposer.find_passages(tape.capture, message, edit scratch.passages)
+    proposer.find_passages(tape.current(), current, edit scratch.passages)
   }
 
   literal = @add_transcript(message, tape.capture, edit scratch.batch, edit out)
-  if tape.is_corrected() {
-    _ = @add_corrected(current, tape.current(), literal, edit scratch.batch, edit out)
-  }
-
+  differs = tape.is_corrected()
+    and @add_corrected(current, tape.current(), literal, edit scratch.batch, edit out)
+  label = if differs { current_label } else { literal_label }
   spec readings = out.text()
-  spec var section = Section { span: message.span, proposals: [] }
+  spec var section = Section { span: message.span, places: current.span, proposals: [] }
   proposer = @proposer else return proof_only(section)
   for passage in scratch.passages {
     invariant out.text()
-      == readings + wording.proposals_text(@table, tape.capture, message.span, section.proposals)
+      == readings + wording.proposals_text(@table, tape, current.span, label, section.proposals)
 
-    if proposer.for_passage(tape.capture, message.span, passage) is some(proposal) {
-      @add_proposal(proposal, tape.capture, message.span, edit out)
+    if proposer.for_passage(tape.current(), current.span, passage) is some(proposal)
+        and not tape.is_named(proposal.row) {
+      @add_proposal(proposal, tape, current.span, label, edit out)
       spec section = Section { ..section, proposals: section.proposals + [proposal] }
     }
   }
@@ -177,11 +181,11 @@ simd fn Reporter.add_message(
 }
 
 inline fn Reporter.add_heading_end(self, message: Span, tape: Tape, edit out: Page) {
-  require message.end <= tape.size
+  require message.start < message.end <= tape.size
   claim out.text() == (old out).text() + wording.heading_end(@table, tape, message)
 
   out.add(", rows ")
-  add_span(message, edit out)
+  add_rows(message.start, message.end - 1, edit out)
   if @table.erase is some(erase) {
     erased = tape.count(message, row => row == erase)
     if erased > 0 { out.add(", {erased} punched out") }
@@ -227,44 +231,47 @@ simd fn Reporter.add_corrected(
   differs
 }
 
-inline fn add_span(span: Span, edit out: Page) {
-  claim out.text() == (old out).text() + "{span.start + 1}-{span.end}"
+inline fn add_rows(first: Size, last: Size, edit out: Page) {
+  claim out.text() == (old out).text() + "{first + 1}-{last + 1}"
 
-  out.add_number(span.start + 1)
+  out.add_number(first + 1)
   out.add("-")
-  out.add_number(span.end)
+  out.add_number(last + 1)
 }
 
 inline fn Reporter.add_proposal(
   self,
   proposal: Proposal,
-  tape: Tape,
+  tape: CorrectedTape,
   message: Span,
+  label: Str,
   edit out: Page,
 ) {
-  require proposal.passage.end <= tape.size
-  proved require is_passage(proposal.passage, message, tape.rows, @table)
-  claim out.text() == (old out).text() + wording.proposal_text(@table, tape, message, proposal)
+  require proposal.passage.end <= tape.current().size
+  proved require is_passage(proposal.passage, message, tape.current().rows, @table)
+  claim out.text()
+    == (old out).text() + wording.proposal_text(@table, tape, message, label, proposal)
 
-  add_scores(proposal, edit out)
+  add_scores(proposal, tape, edit out)
   @add_misread_row(proposal, tape, message, edit out)
   Span { start, end } = proposal.passage
-  out.add(literal_label)
-  @add_reading(tape, proposal.passage, end, edit out)
-  proof decoder.reads_as_it_stands(@table, tape.rows, start, end, end, next_line)
+  out.add(label)
+  @add_reading(tape.current(), proposal.passage, end, edit out)
+  proof decoder.reads_as_it_stands(@table, tape.current().rows, start, end, end, next_line)
   out.add(proposed_label)
-  @add_reading(tape, proposal.passage, proposal.row, edit out)
-  proof decoder.reads_as_spliced(@table, tape.rows, start, proposal.row, end, next_line)
+  @add_reading(tape.current(), proposal.passage, proposal.row, edit out)
+  proof decoder.reads_as_spliced(@table, tape.current().rows, start, proposal.row, end, next_line)
   out.add("\n")
 }
 
-inline fn add_scores(proposal: Proposal, edit out: Page) {
-  claim out.text() == (old out).text() + wording.scores_text(proposal)
+inline fn add_scores(proposal: Proposal, tape: CorrectedTape, edit out: Page) {
+  require proposal.passage.end <= tape.current().size
+  claim out.text() == (old out).text() + wording.scores_text(tape, proposal)
 
   out.add("-- Proposal: insert LTRS before row ")
-  out.add_number(proposal.row + 1)
+  out.add_number(tape.row_at(proposal.row) + 1)
   out.add("\n   Rows ")
-  add_span(proposal.passage, edit out)
+  add_rows(tape.row_at(proposal.passage.start), tape.row_at(proposal.passage.end - 1), edit out)
   out.add(" score ")
   out.add_number(proposal.literal_score)
   out.add(" as they are, and ")
@@ -275,18 +282,20 @@ inline fn add_scores(proposal: Proposal, edit out: Page) {
 inline fn Reporter.add_misread_row(
   self,
   proposal: Proposal,
-  tape: Tape,
+  tape: CorrectedTape,
   message: Span,
   edit out: Page,
 ) {
-  require proposal.passage.end <= tape.size
+  require proposal.passage.end <= tape.current().size
   claim out.text() == (old out).text() + wording.misread_text(@table, tape, message, proposal)
 
-  row = proposal.misread_row(tape, message, @table) else return
+  place = proposal.misread_row(tape.current(), message, @table) else return
+  if tape.is_named(place) { return }
+  row = tape.row_at(place)
   out.add("   Row ")
   out.add_number(row + 1)
   out.add(" (")
-  out.add(@holes[tape.rows[row]])
+  out.add(@holes[tape.capture.rows[row]])
   out.add(") may be that shift, misread.\n")
 }
 

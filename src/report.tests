@@ -1,4 +1,5 @@
 import sim
+import ./corrections { Correction }
 import ./fixtures {
   Dialect, Piece, any_corrections, any_prose, any_table, word_list_for, punch, rows_of, scorer_of,
   table_of, word_list,
@@ -49,7 +50,83 @@ test "so is that of prose in an odd code" (size: u8) {
 test "so is that of any rows with corrections" (dialect: Dialect, pieces: List<Piece>) {
   (table, leader_size) = (table_of(dialect), sim.one_of([1, 2, 10, 100]))
   rows = rows_of(pieces, table)
-  expect_plain_report(rows, table, "", leader_size, any_corrections(rows, table, leader_size))
+  expect_plain_report(
+    rows,
+    table,
+    word_list,
+    leader_size,
+    any_corrections(rows, table, leader_size),
+  )
+}
+
+test "so is that of corrected prose in an odd code" (size: u8) {
+  (table, leader_size) = (any_table(), sim.one_of([1, 2, 10]))
+  rows = any_prose(size, table)
+  corrections = any_corrections(rows, table, leader_size)
+  expect_plain_report(rows, table, word_list_for(table), leader_size, corrections)
+}
+
+const ita2 = table_of(:ita2)
+const ita2_reporter = Reporter(ita2, scorer_of(word_list, ita2), 10)
+
+fn corrected_report(rows: [u8], corrections: Corrections) -> Text {
+  var out = Page(), tape = CorrectedTape(Tape(rows))
+  ita2_reporter.correct(edit tape, corrections)
+  _ = ita2_reporter.write("a", tape, edit out, _ => false)
+  out.text().utf8_lossy()
+}
+
+fn with_lines(text: Str, lines: Str) -> Text {
+  corrected_report(punch(text), corrections.parse("tape a\n{lines}", ita2)["a".bytes])
+}
+
+test "a passage gets no proposal if a line names the best row, whatever the line does" {
+  line = each("keep row 4", "replace row 4 with 10000", "insert 00100 before row 4")
+  expect with_lines("1 ^THE COACH", "keep row 3").contains("before row 4\n")
+  expect not with_lines("1 ^THE COACH", line).contains("Proposal")
+}
+
+test "a row that a line names isn't pointed out as misread" {
+  expect with_lines("1200= ^COACH", "keep row 7").contains("Row 6 (11110) may be")
+  report = with_lines("1200= ^COACH", each("keep row 6", "replace row 6 with 11101"))
+  expect report.contains("before row 8\n") and not report.contains("misread")
+}
+
+test "a message whose text is unchanged is searched as corrected, but labeled as literal" {
+  expect with_lines("1 2 ^COACH", "insert FIGS before row 4") == """
+    == a, message 1, rows 1-10
+    1 2 :9-:£
+
+    -- Proposal: insert LTRS before row 6
+       Rows 4-10 score -2 as they are, and 5 with the shift.
+       literal:  2 :9-:£
+       proposed: 2 COACH
+
+
+    """
+}
+
+test "a corrected reading may be empty, or differ only in its last line end" {
+  literal = "== a, message 1, rows 1-1\nE\n\n"
+  expect with_lines("E", "delete row 1") == "{literal}-- Corrected:\n\n"
+  expect with_lines("E", "replace row 1 with 00001 00010") == "{literal}-- Corrected:\nE\n\n"
+}
+
+test "once a proposal is added to any corrections, its passage reads as proposed" (size: u8) {
+  rows = any_prose(size, ita2)
+  drawn = any_corrections(rows, ita2, 10)
+  for index, section in corrected_report(rows, drawn).split_text("== a, ") {
+    for proposal in section.split_text("-- Proposal: insert LTRS before row ")[1..] {
+      row = proposal.cut('\n').0.to_int() else panic("a proposal names a row")
+      proposed = proposal.split_text("proposed: ")[1].replace(next_line, "\n").trim()
+      expect not drawn.has(row - 1)
+
+      var more = copy drawn
+      more[row - 1] = Correction { line: 0, change: :insert([ita2.letters_shift]) }
+      after = corrected_report(rows, more).split_text("== a, ")[index].split_text("-- Proposal")[0]
+      expect after.split_text("-- Corrected:\n").last()?.contains(proposed) == true
+    }
+  }
 }
 
 test "a message of listed words that lost its opening shift is recovered whole" (

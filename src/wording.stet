@@ -5,8 +5,9 @@ import ./decoder { decoded, spliced }
 import ./proposals { Proposal }
 import ./tape { Span, Tape }
 
-// A message, and the proposals that are printed after it.
-pub spec data Section { span: Span, proposals: List<Proposal> }
+// A message, where the corrected tape has it, and the proposals that are printed after it. Those
+// count places in the corrected tape, but what's printed is the capture's row for each.
+pub spec data Section { span: Span, places: Span, proposals: List<Proposal> }
 
 pub spec fn report_text(
   name: Str,
@@ -40,11 +41,12 @@ pub spec fn section_text(table: CodeTable, tape: CorrectedTape, section: Section
   literal = decoded(table, tape.capture.rows, start, end, "\n")
   mended = corrected(tape.capture.rows, tape.corrections, tape.capture.rows.size)
   current = decoded(table, mended, tape.place(start), tape.place(end), "\n")
+  label: [u8] = if current == literal { "   literal:  " } else { "   current:  " }
   heading_end(table, tape.capture, section.span)
     + with_line_end(literal)
     + "\n"
     + corrected_text(literal, current)
-    + proposals_text(table, tape.capture, section.span, section.proposals)
+    + proposals_text(table, tape, section.places, label, section.proposals)
 }
 
 pub spec fn corrected_text(literal: [u8], current: [u8]) -> [u8] {
@@ -69,37 +71,53 @@ pub spec fn with_line_end(text: [u8]) -> [u8] {
 
 pub spec fn proposals_text(
   table: CodeTable,
-  tape: Tape,
+  tape: CorrectedTape,
   message: Span,
+  label: [u8],
   proposals: [Proposal],
 ) -> [u8] {
   last = proposals.last() else return []
-  proposals_text(table, tape, message, proposals[..proposals.size - 1])
-    + proposal_text(table, tape, message, last)
+  proposals_text(table, tape, message, label, proposals[..proposals.size - 1])
+    + proposal_text(table, tape, message, label, last)
 }
 
-// The proposed text is the plain decoder's, on a tape that has the shift spliced in at that row.
-pub spec fn proposal_text(table: CodeTable, tape: Tape, message: Span, proposal: Proposal) -> [u8] {
+// The proposed text is the plain decoder's, on the corrected tape with the shift spliced in too.
+pub spec fn proposal_text(
+  table: CodeTable,
+  tape: CorrectedTape,
+  message: Span,
+  label: [u8],
+  proposal: Proposal,
+) -> [u8] {
   Span { start, end } = proposal.passage
-  mended = spliced(table, tape.rows, proposal.row)
-  scores_text(proposal)
+  mended = spliced(table, tape.current().rows, proposal.row)
+  scores_text(tape, proposal)
     + misread_text(table, tape, message, proposal)
-    + "   literal:  "
-    + decoded(table, tape.rows, start, end, "\n             ").trim()
+    + label
+    + decoded(table, tape.current().rows, start, end, "\n             ").trim()
     + "\n"
     + "   proposed: "
     + decoded(table, mended, start, end + 1, "\n             ").trim()
     + "\n\n"
 }
 
-pub spec fn scores_text(proposal: Proposal) -> [u8] {
-  "-- Proposal: insert LTRS before row {proposal.row + 1}\n"
-    + "   Rows {proposal.passage.start + 1}-{proposal.passage.end} score {proposal.literal_score}"
+pub spec fn scores_text(tape: CorrectedTape, proposal: Proposal) -> [u8] {
+  Span { start, end } = proposal.passage
+  if end > tape.current().size { return [] }
+  "-- Proposal: insert LTRS before row {tape.row_at(proposal.row) + 1}\n"
+    + "   Rows {tape.row_at(start) + 1}-{tape.row_at(end - 1) + 1} score {proposal.literal_score}"
     + " as they are, and {proposal.proposed_score} with the shift.\n"
 }
 
-pub spec fn misread_text(table: CodeTable, tape: Tape, message: Span, proposal: Proposal) -> [u8] {
-  if proposal.passage.end > tape.size { return [] }
-  row = proposal.misread_row(tape, message, table) else return []
-  "   Row {row + 1} ({code.holes(tape.rows[row])}) may be that shift, misread.\n"
+pub spec fn misread_text(
+  table: CodeTable,
+  tape: CorrectedTape,
+  message: Span,
+  proposal: Proposal,
+) -> [u8] {
+  if proposal.passage.end > tape.current().size { return [] }
+  place = proposal.misread_row(tape.current(), message, table) else return []
+  if tape.is_named(place) { return [] }
+  row = tape.row_at(place)
+  "   Row {row + 1} ({code.holes(tape.capture.rows[row])}) may be that shift, misread.\n"
 }
