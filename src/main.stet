@@ -1,4 +1,5 @@
-// papertape --code TABLE [--words LIST]... [--leader ROWS] [--rows A-B] TAPE...
+// papertape --code TABLE [--words LIST]... [--leader ROWS] [--corrections FILE] [--rows A-B]
+//           TAPE...
 //
 // Reads the files, and prints a report on each tape. Only this module uses ports.
 import cli
@@ -9,6 +10,7 @@ import system
 import tasks
 import ./code { CodeTable, max_row }
 import ./corrected_tape { CorrectedTape }
+import ./corrections { ByTape }
 import ./listing { RowRange }
 import ./messages { LeaderSize }
 import ./page { Page }
@@ -22,6 +24,7 @@ data Options {
   code: cli.File,           // the code table
   words: List<cli.File>,    // a word list. Without any, nothing is proposed
   leader: LeaderSize = 10,  // the fewest blank rows that separate two messages
+  corrections: cli.File?,   // your corrections, which each message is also read with
   rows: RowRange?,          // list these rows of each tape, with their holes and meanings
   tapes: Tapes,             // captures, with one byte for each row of holes
 }
@@ -32,6 +35,7 @@ Options is cli.Cli {
   code as "-c --code TABLE",
   words as "-w --words LIST",
   leader as "--leader ROWS",
+  corrections as "--corrections FILE",
   rows as "--rows A-B",
   tapes as "TAPE"
 }
@@ -44,14 +48,16 @@ fn main() -> u8 {
   options = cli.read<Options>("papertape") catch e { return cli.report(e) }
   table = read_table(options.code) catch e { return complain(exit_bad_input, e.message) }
 
-  // A bad word list doesn't hold back the transcripts, and a bad tape doesn't hold back the others.
+  // Bad word lists or corrections don't hold back the transcripts, and a bad tape doesn't hold back
+  // the others.
   (scorer, lists_code) = read_scorer(options.words, table)
-  job = Job { reporter: Reporter(table, scorer, options.leader), rows: options.rows }
+  (corrections, corrections_code) = read_corrections(options.corrections, table)
+  job = Job { reporter: Reporter(table, scorer, options.leader), corrections, rows: options.rows }
   tapes_code = print_tapes(options.tapes, job) catch e {
     complain(exit_output_lost, "the output is incomplete: {e.unquoted()}")
   }
 
-  max(lists_code, tapes_code)
+  max(max(lists_code, corrections_code), tapes_code)
 }
 
 type BadInput { message: Text }
@@ -93,24 +99,56 @@ fn read_list(file: cli.File, table: CodeTable) -> Spelling fails BadInput {
   list
 }
 
-// What's done with each tape.
-type Job { reporter: Reporter, rows: RowRange? }
+type CorrectionsFile { name: Text, by_tape: ByTape }
 
-// Adds the tape's report to `page`, which is offered to `print` as it grows. Returns any damage.
+// Reports a file that can't be used, and returns the exit code that it calls for.
+fn read_corrections(named: cli.File?, table: CodeTable) -> (CorrectionsFile?, u8) {
+  file = named else return (none, 0)
+  by_tape = corrections.parse(io.read(file.path()), table) catch e {
+    problem = match e {
+      io.Error(unread) => "{unread.unquoted()}"
+      corrections.BadLine(line) => "{file.text()}: {line}"
+    }
+
+    return (none, complain(exit_bad_input, "{problem}, so no corrections are used"))
+  }
+
+  (CorrectionsFile { name: file.text(), by_tape }, 0)
+}
+
+// What's wrong with a tape, or with its corrections. It's printed after the tape's report.
+data Complaint { exit_code: u8, message: Text }
+
+// What's done with each tape.
+type Job { reporter: Reporter, corrections: CorrectionsFile?, rows: RowRange? }
+
+// Adds the tape's report to `page`, which is offered to `print` as it grows.
 fn Job.write<E>(
   self,
   file: cli.File,
   take capture: Tape,
   edit page: Page,
   print: fn([u8]) -> Bool fails E,
-) -> Text? {
-  tape = CorrectedTape(capture)
+) -> List<Complaint> {
+  var tape = CorrectedTape(capture), complaints = List<Complaint>()
+  if @corrections is some(ours)
+      and ours.by_tape.get(system.raw_name_bytes(file.text())) is some(its) {
+    @reporter.correct(edit tape, its) catch e {
+      message = "{ours.name}: {e}, so {file.text()} goes without its corrections"
+      complaints.push(Complaint { exit_code: exit_bad_input, message })
+    }
+  }
+
   summary = @reporter.write(shown_name(file), tape, edit page, print)
   if @rows is some(range) {
     listing.write(range, tape.capture, @reporter.table, edit page, print)
   }
 
-  if summary.has_unreadable { damage_to(file, tape.capture) } else { none }
+  if summary.has_unreadable {
+    complaints.push(Complaint { exit_code: exit_damaged, message: damage_to(file, tape.capture) })
+  }
+
+  complaints
 }
 
 // Several reports wait in memory for their turn, so only tapes of up to about eight reels are read
@@ -120,7 +158,7 @@ const max_rows_ahead = 1 << 20
 // A report that's made in its turn is printed in parts of about this size.
 const part_size = 1 << 16
 
-type Prepared = ready(Page, core: tasks.UnitId, damage: Text?) | waiting(cli.File)
+type Prepared = ready(Page, core: tasks.UnitId, List<Complaint>) | waiting(cli.File)
 
 // Pages that have been printed, and can be used again without being cleared or allocated. Each goes
 // back to the core that wrote it, whose cache still has it.
@@ -155,17 +193,17 @@ fn prepare(file: cli.File, job: Job) -> Prepared {
   core = tasks.current_unit()  // In a fold, each core has its own.
   var page = SparePages.pop(core) else Page(tape.size + tape.size / 8)
   page.clear()
-  damage = job.write(file, tape, edit page, _ => false)
-  :ready(page, core, damage)
+  complaints = job.write(file, tape, edit page, _ => false)
+  :ready(page, core, complaints)
 }
 
 // Returns the exit code that this tape calls for.
 fn print(take prepared: Prepared, job: Job) -> u8 {
   match take prepared {
-    :ready(page, core, damage) => {
+    :ready(page, core, complaints) => {
       io.with_stdout(add => add(page.text()))
       SparePages.push(core, page)
-      complain_of(damage)
+      complain_of(complaints)
     }
     :waiting(file) => print_in_turn(file, job)
   }
@@ -181,9 +219,9 @@ fn read_ahead(path: Path) -> List<u8>? {
 
 fn print_in_turn(file: cli.File, job: Job) -> u8 {
   tape = Tape(io.read(file.path()) catch e { return complain(exit_bad_input, e.unquoted()) })
-  var page = Page(), damage: Text? = none
+  var page = Page(), complaints = List<Complaint>()
   io.with_stdout(add => {
-    damage = job.write(file, tape, edit page, part => {
+    complaints = job.write(file, tape, edit page, part => {
       if part.size < part_size { return false }
       add(part)
       true
@@ -192,7 +230,7 @@ fn print_in_turn(file: cli.File, job: Job) -> u8 {
     add(page.text())
   })
 
-  complain_of(damage)
+  complain_of(complaints)
 }
 
 fn shown_name(file: cli.File) -> Text { printf.replace_control_chars(file.text()) }
@@ -203,8 +241,14 @@ fn damage_to(file: cli.File, tape: Tape) -> Text {
   "{file.text()}: {count} more than five holes, starting at row {first + 1}"
 }
 
-fn complain_of(damage: Text?) -> u8 {
-  if damage is some(message) { complain(exit_damaged, message) } else { 0 }
+// Returns the highest exit code that they call for.
+fn complain_of(complaints: [Complaint]) -> u8 {
+  var exit_code: u8 = 0
+  for each in complaints {
+    exit_code = max(exit_code, complain(each.exit_code, each.message))
+  }
+
+  exit_code
 }
 
 // Prints the message on standard error, with any control characters escaped, and returns the code.
