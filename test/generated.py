@@ -3,6 +3,7 @@
 and on generated tapes. To try more than the gate does, give the first seed and the last."""
 import os
 import random
+import re
 import subprocess
 import sys
 from pathlib import Path
@@ -63,8 +64,45 @@ def any_tape(generator, code, words):
     return bytes(tape)
 
 
+def any_corrections(generator, code, tape, report):
+    """Many are at the ends of messages, or at the rows that the tape's report names."""
+    spans = code.messages(tape)
+    inside = [row for start, end in spans for row in range(start + 1, end + 1)]
+    ends = [row for start, end in spans for row in (start + 1, end)]
+    reported = [int(row) for row in re.findall(r"(?:before row|   Row) (\d+)", report)]
+    new_rows = [code.controls["LTRS"], code.controls["FIGS"], 0] * 10 + [*range(32)]
+    corrections = {}
+    for rows in filter(None, [inside, ends, reported]):
+        for row in generator.choices(rows, k=generator.choice([0, 1, 8])):
+            verb = generator.choice(["insert", "replace", "delete", "keep"])
+            put_in = generator.choices(new_rows, k=generator.choice([1, 1, 3]))
+            put_in += [0] * generator.choice([0, 0, 0, 70])
+            corrections[row] = verb, put_in if verb in ["insert", "replace"] else []
+    return corrections
+
+
+def corrections_text(generator, code, by_tape):
+    forms = {"insert": "insert {1} before row {0}", "replace": "replace row {0} with {1}"}
+    shifts = {code.controls[name]: name for name in ["LTRS", "FIGS"]}
+    lines = []
+    for name, corrections in by_tape.items():
+        for row, (verb, put_in) in corrections.items():
+            rows = " ".join(shifts.get(new, f"{new:05b}") for new in put_in)
+            lines.append(f"tape {name}\n" + forms.get(verb, verb + " row {0}").format(row, rows))
+    return "\n".join(generator.sample(lines, len(lines)))
+
+
+def expect_output(seed, options, tapes, expected):
+    run = subprocess.run([os.environ["PROGRAM"], *options, *tapes], capture_output=True, timeout=50)
+    is_damaged = any(row > 31 for tape in tapes.values() for row in tape)
+    assert run.returncode == int(is_damaged), (seed, run.returncode, run.stderr)
+    for line, expected_line in zip(run.stdout.decode().split("\n"), expected.split("\n")):
+        assert line == expected_line, (seed, line, expected_line)
+    assert run.stdout.decode() == expected, seed
+
+
 def compare(seed):
-    """Returns the number of proposals."""
+    """Returns the tapes' reports, without corrections and then with them."""
     generator = random.Random(seed)
     table, leader_size = any_table(generator), generator.choice([1, 2, 10, 10, 64])
     code = Reference(table, "", leader_size)
@@ -79,18 +117,24 @@ def compare(seed):
 
     options = ["--code", "table", "--leader", str(leader_size)]
     options += [part for name in lists for part in ("--words", name)]
-    run = subprocess.run([os.environ["PROGRAM"], *options, *tapes], capture_output=True, timeout=50)
     reference = Reference(table, word_list, leader_size)
-    expected = "".join(reference.report(name, tape) for name, tape in tapes.items())
-    is_damaged = any(row > 31 for tape in tapes.values() for row in tape)
-    assert run.returncode == int(is_damaged), (seed, run.returncode, run.stderr)
-    for line, expected_line in zip(run.stdout.decode().split("\n"), expected.split("\n")):
-        assert line == expected_line, (seed, line, expected_line)
-    assert run.stdout.decode() == expected, seed
-    return expected.count("-- Proposal")
+    reports = {name: reference.report(name, tape) for name, tape in tapes.items()}
+    expect_output(seed, options, tapes, "".join(reports.values()))
+
+    by_tape = {name: any_corrections(generator, code, tapes[name], reports[name]) for name in tapes}
+    Path("ours").write_text(corrections_text(generator, code, by_tape))
+    low, high = sorted(generator.choices(range(1, 500), k=2))
+    corrected = "".join(
+        reference.report(name, tape, by_tape[name]) + reference.listing(tape, low, high)
+        for name, tape in tapes.items()
+    )
+    options += ["--corrections", "ours", "--rows", f"{low}-{high}"]
+    expect_output(seed, options, tapes, corrected)
+    return "".join(reports.values()), corrected
 
 
 first, last = map(int, sys.argv[1:] or [1, 200])
-proposals = sum(compare(seed) for seed in range(first, last + 1))
-print(f"{proposals} proposals matched")
-assert proposals >= 10 * (last - first), "the tapes no longer try the search"
+literal, corrected = map("".join, zip(*map(compare, range(first, last + 1))))
+proposals, current = literal.count("-- Proposal"), corrected.count("   current:  ")
+print(f"{proposals} proposals matched, and {current} more in corrected readings")
+assert min(proposals, current) >= 10 * (last - first), "the tapes no longer try the search"

@@ -70,6 +70,28 @@ def test_a_report_that_is_printed_in_parts_is_whole():
     assert report(rows, "--words", SAMPLES / "words.txt") == expected
 
 
+def test_every_proposal_in_a_box_of_reels_can_be_accepted():
+    demo = (SAMPLES / "demo.tape").read_bytes()
+    rows = demo * (12_000_000 // len(demo))
+    proposed = proposed_rows(rows)
+    lines = [f"insert LTRS before row {row}\n" for row in reversed(proposed)]
+    Path("ours").write_text("tape t\n" + "".join(lines))
+    text = report(rows, "--words", SAMPLES / "words.txt", "--corrections", "ours")
+    assert "-- Proposal" not in text and text.count("-- Corrected:") == len(proposed)
+    assert text.count("-- Corrected:\nPAID £12/6 =FOR LAMP OIL\n") == len(proposed) // 2
+
+
+def test_one_shift_corrects_many_messages_and_all_rows_are_listed_in_time():
+    # Looking back for the last shift from each message, or from each row, would take hours.
+    count = 1_000_000
+    Path("ours").write_text("tape t\ninsert FIGS before row 1\n")
+    options = ["--leader", "1", "--corrections", "ours", "--rows", f"1-{10**30}"]
+    messages, listed = report(bytes([1, 0]) * count, *options).split("-- Rows:\n")
+    assert messages.count("\nE\n\n-- Corrected:\n3\n\n") == count
+    pairs = (f"{row} 00001 E\n{row + 1} 00000 BLANK\n" for row in range(1, 2 * count, 2))
+    assert listed == "".join(pairs) + "\n"
+
+
 def test_one_enormous_passage_is_searched_in_time():
     # A search that scored the passage again for each row would take days over these.
     size = 4_000_000
@@ -86,20 +108,26 @@ def test_tapes_that_are_read_on_several_cores_are_reported_in_order():
         Path(f"damaged{size}").write_bytes(demo * size + bytes([200]))
     names = [path.name for path in Path().glob("[gd]*")] + ["missing"]
     command = [os.environ["PROGRAM"], "-c", SAMPLES / "ita2.txt", "-w", SAMPLES / "words.txt"]
+    # Those with no rows are complained of, and the two with 600 copies have no corrections.
+    corrected = [name for name in names if not name.endswith("600")]
+    Path("ours").write_text("".join(f"tape {name}\ndelete row 30\n" for name in corrected))
 
-    def run(tapes):
+    def run(arguments):
         both = {"stdout": subprocess.PIPE, "stderr": subprocess.STDOUT}
-        return subprocess.run(command + tapes, timeout=50, **both)
+        return subprocess.run(command + arguments, timeout=50, **both)
 
-    alone = {name: run([name]).stdout for name in names}
-    tapes = random.Random(1).choices(sorted(names), k=100)
-    together = run(tapes)
-    assert together.returncode == 2
-    assert together.stdout == b"".join(alone[name] for name in tapes)
+    for options in [[], ["--corrections", "ours", "--rows", "20-40"]]:
+        alone = {name: run(options + [name]).stdout for name in names}
+        tapes = random.Random(1).choices(sorted(names), k=100)
+        together = run(options + tapes)
+        assert together.returncode == 2
+        assert together.stdout == b"".join(alone[name] for name in tapes)
 
 
 test_random_rows_match_the_plain_decoder()
 test_every_row_is_exact_in_a_box_of_reels()
 test_a_report_that_is_printed_in_parts_is_whole()
+test_every_proposal_in_a_box_of_reels_can_be_accepted()
+test_one_shift_corrects_many_messages_and_all_rows_are_listed_in_time()
 test_one_enormous_passage_is_searched_in_time()
 test_tapes_that_are_read_on_several_cores_are_reported_in_order()

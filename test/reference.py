@@ -1,5 +1,7 @@
 """The whole report, as README.md and NOTES.md describe it. It goes a row at a time, tries a shift
 at every row, and shares nothing with the program, not even the reading of the table."""
+import bisect
+import functools
 import itertools
 import re
 
@@ -17,11 +19,17 @@ def garbled_count(text):
     return sum(not PLAUSIBLE.fullmatch(group) for group in text.split())
 
 
+def laid_out(text):
+    return text + ("\n" if text.endswith("\n") else "\n\n")
+
+
 class Reference:
     def __init__(self, table, word_list, leader_size):
         self.letters, self.figures, self.controls = ["\ufffd"] * 256, ["\ufffd"] * 256, {}
+        self.written = {}
         for holes, *meanings in (line.split() for line in table.splitlines() if line[0] != "#"):
             row = int(holes, 2)
+            self.written[row] = meanings
             if meanings[0] in CONTROLS:
                 self.controls[meanings[0]], meanings = row, [""]
             self.letters[row] = NAMED.get(meanings[0], meanings[0])
@@ -62,6 +70,7 @@ class Reference:
             return False
         return garbled_count(kept + after) > 0
 
+    @functools.lru_cache(maxsize=1000)  # Corrections leave most passages as they were.
     def best_shift(self, rows, opens_message):
         allowed = [at for at in range(len(rows)) if self.is_allowed(rows, at, opens_message)]
         best = max(allowed, key=lambda at: self.score(rows, at), default=None)
@@ -74,39 +83,71 @@ class Reference:
         decoded = self.decode(bytes([self.controls["FIGS"]]) + rows)
         return "".join(text for text, _ in decoded).strip().replace("\n", "\n" + " " * 13)
 
-    def proposal(self, tape, message_start, start, end):
+    def splice(self, tape, corrections):
+        """Returns the corrected copy, and the capture's row number for each of its rows. A
+        correction is a verb and the rows that it puts in, and they're kept by row number."""
+        rows, numbers = bytearray(), []
+        for number, row in enumerate(tape, 1):
+            verb, put_in = corrections.get(number, ("keep", []))
+            more = put_in + [row] * (verb in ["insert", "keep"])
+            rows += bytes(more)
+            numbers += [number] * len(more)
+        return bytes(rows), numbers
+
+    def proposal(self, tape, numbers, named, label, message_start, start, end):
         rows = tape[start:end]
         at = self.best_shift(rows, start == message_start)
-        if at is None:
+        if at is None or numbers[start + at] in named:
             return ""
-        text = f"-- Proposal: insert LTRS before row {start + at + 1}\n"
-        text += f"   Rows {start + 1}-{end} score {self.score(rows, len(rows))} as they are, "
+        text = f"-- Proposal: insert LTRS before row {numbers[start + at]}\n"
+        text += f"   Rows {numbers[start]}-{numbers[end - 1]} "
+        text += f"score {self.score(rows, len(rows))} as they are, "
         text += f"and {self.score(rows, at)} with the shift.\n"
         for earlier in reversed(range(max(start - 1, message_start), start + at)):
             row = tape[earlier]
             if row > 31 or bin(row ^ self.controls["LTRS"]).count("1") == 1:
-                text += f"   Row {earlier + 1} ({row:05b}) may be that shift, misread.\n"
+                if numbers[earlier] not in named:
+                    text += f"   Row {numbers[earlier]} ({row:05b}) may be that shift, misread.\n"
                 break
             if self.figures[row].strip():
                 break
         spliced = rows[:at] + bytes([self.controls["LTRS"]]) + rows[at:]
-        return text + f"   literal:  {self.reading(rows)}\n   proposed: {self.reading(spliced)}\n\n"
+        return text + f"   {label}:  {self.reading(rows)}\n   proposed: {self.reading(spliced)}\n\n"
 
-    def report(self, name, tape):
-        decoded, parts = self.decode(tape), []
-        messages = re.finditer(rb"[^\0](\0{0,%d}[^\0])*" % (self.leader_size - 1), tape)
-        for number, (start, end) in enumerate((found.span() for found in messages), 1):
+    def messages(self, tape):
+        pattern = rb"[^\0](\0{0,%d}[^\0])*" % (self.leader_size - 1)
+        return [found.span() for found in re.finditer(pattern, tape)]
+
+    def report(self, name, tape, corrections={}):
+        copy, numbers = self.splice(tape, corrections)
+        decoded, corrected, parts = self.decode(tape), self.decode(copy), []
+        for number, (start, end) in enumerate(self.messages(tape), 1):
             erased = list(tape[start:end]).count(self.controls.get("ERASE"))
-            text = f"== {name}, message {number}, rows {start + 1}-{end}"
-            text += f", {erased} punched out\n" if erased else "\n"
-            text += "".join(printed for printed, _ in decoded[start:end])
-            parts.append(text + ("\n" if text.endswith("\n") else "\n\n"))
+            heading = f"== {name}, message {number}, rows {start + 1}-{end}"
+            heading += f", {erased} punched out\n" if erased else "\n"
+            literal = "".join(printed for printed, _ in decoded[start:end])
+            parts.append(laid_out(heading + literal))
+
+            places = range(bisect.bisect(numbers, start), bisect.bisect(numbers, end))
+            current, label = "".join(corrected[at][0] for at in places), "literal"
+            if current != literal:
+                parts.append(laid_out("-- Corrected:\n" + current))
+                label = "current"
 
             def is_in_passage(at):
-                return decoded[at][1] and tape[at] not in self.shifts
+                return corrected[at][1] and copy[at] not in self.shifts
 
-            for is_passage, run in itertools.groupby(range(start, end), is_in_passage):
+            for is_passage, run in itertools.groupby(places, is_in_passage):
                 run = list(run)
                 if is_passage:
-                    parts.append(self.proposal(tape, start, run[0], run[-1] + 1))
+                    where = places.start, run[0], run[-1] + 1
+                    parts.append(self.proposal(copy, numbers, corrections, label, *where))
         return "".join(parts) or f"== {name}, no messages\n\n"
+
+    def listing(self, tape, first, last):
+        lines = ["-- Rows:\n"]
+        for number, (row, (_, in_figures)) in enumerate(zip(tape, self.decode(tape)), 1):
+            if first <= number <= last:
+                meaning = self.written.get(row, ["\ufffd"])[-1 if in_figures else 0]
+                lines.append(f"{number} {row:05b} {meaning}\n")
+        return "".join(lines) + "\n"
