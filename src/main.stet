@@ -122,15 +122,15 @@ data Complaint { exit_code: u8, message: Text }
 // What's done with each tape.
 type Job { reporter: Reporter, corrections: CorrectionsFile?, rows: RowRange? }
 
-// Adds the tape's report to `page`, which is offered to `print` as it grows.
+// Corrects the tape, and adds its report to `page`, which is offered to `print` as it grows.
 fn Job.write<E>(
   self,
   file: cli.File,
-  take capture: Tape,
+  edit tape: CorrectedTape,
   edit page: Page,
   print: fn([u8]) -> Bool fails E,
 ) -> List<Complaint> {
-  var tape = CorrectedTape(capture), complaints = List<Complaint>()
+  var complaints = List<Complaint>()
   if @corrections is some(ours)
       and ours.by_tape.get(system.raw_name_bytes(file.text())) is some(its) {
     @reporter.correct(edit tape, its) catch e {
@@ -187,13 +187,13 @@ fn print_tapes(files: [cli.File], job: Job) -> u8 {
 }
 
 fn prepare(file: cli.File, job: Job) -> Prepared {
-  tape = Tape(read_ahead(file.path()) else return :waiting(file))
+  var tape = CorrectedTape(Tape(read_ahead(file.path()) else return :waiting(file)))
 
   // A report is usually a little longer than its tape.
   core = tasks.current_unit()  // In a fold, each core has its own.
-  var page = SparePages.pop(core) else Page(tape.size + tape.size / 8)
+  var page = SparePages.pop(core) else Page(tape.capture.size + tape.capture.size / 8)
   page.clear()
-  complaints = job.write(file, tape, edit page, _ => false)
+  complaints = job.write(file, edit tape, edit page, _ => false)
   :ready(page, core, complaints)
 }
 
@@ -218,10 +218,10 @@ fn read_ahead(path: Path) -> List<u8>? {
 }
 
 fn print_in_turn(file: cli.File, job: Job) -> u8 {
-  tape = Tape(io.read(file.path()) catch e { return complain(exit_bad_input, e.unquoted()) })
-  var page = Page(), complaints = List<Complaint>()
+  rows = io.read(file.path()) catch e { return complain(exit_bad_input, e.unquoted()) }
+  var tape = CorrectedTape(Tape(rows)), page = Page(), complaints = List<Complaint>()
   io.with_stdout(add => {
-    complaints = job.write(file, tape, edit page, part => {
+    complaints = job.write(file, edit tape, edit page, part => {
       if part.size < part_size { return false }
       add(part)
       true
