@@ -44,9 +44,19 @@ pub fn CodeTable.meaning(self, row: u8, shift: Shift) -> Str {
   }
 }
 
+pub spec fn CodeTable.shift_by_rows(self, rows: [u8], before: Shift) -> Shift {
+  last = rows.last() else return before
+  if last == @letters_shift { return :letters }
+  if last == @figures_shift { :figures } else { @shift_by_rows(rows[..rows.size - 1], before) }
+}
+
 // The shift that these rows leave the machine in.
 pub fn CodeTable.shift_after(self, rows: [u8], before: Shift) -> Shift {
+  claim result == @shift_by_rows(rows, before)
+
   for at in reverse 0..rows.size {
+    invariant @shift_by_rows(rows, before) == @shift_by_rows(rows[..at], before)
+
     if rows[at] == @letters_shift { return :letters }
     if rows[at] == @figures_shift { return :figures }
   }

@@ -1,6 +1,11 @@
 // A capture, and a copy that has its corrections spliced in. A *place* is a position in the copy,
 // and a *row* is one in the capture. A tape with no corrections isn't copied.
+part proofs/corrected_tape
+
+import ./code { CodeTable }
 import ./corrections { BadLine, Corrections }
+import ./decoder { spliced }
+import ./division { is_in_a_message, is_undivided }
 import ./messages { Splitter }
 import ./tape { Span, Tape }
 
@@ -21,27 +26,63 @@ data Stretch { rows: Span, place: Size }
 pub type CorrectedTape {
   pub readonly capture: Tape,
   pub readonly corrections: Corrections,
-  spliced: Tape?,
+  mended: Tape?,
   stretches: List<Stretch>,  // They cover the capture, but for one named row between each two.
+}
+  claim (@mended is none) == @corrections.is_empty()
+  claim is_copy_of(if @mended is some(tape) { tape } else { @capture }, @capture, @corrections)
+  claim are_stretches(@stretches, @capture.rows, @corrections, @capture.size)
+
+spec fn is_copy_of(tape: Tape, capture: Tape, corrections: Corrections) -> Bool {
+  tape.rows == corrected(capture.rows, corrections, capture.rows.size)
+    and tape.size == corrected(capture.rows, corrections, capture.size).size
+}
+
+pub spec fn are_in_messages(corrections: Corrections, capture: Tape, leader_size: Int) -> Bool {
+  every row, _ in corrections {
+    0 <= row < capture.size and is_in_a_message(capture.rows, row, leader_size)
+  }
 }
 
 pub fn CorrectedTape.new(take capture: Tape) -> CorrectedTape {
+  claim result.capture == old capture and result.corrections.is_empty()
+
+  proof unnamed_rows_are_copied(capture.rows, Corrections(), 0, capture.size)
+  proof unnamed_rows_are_copied(capture.rows, Corrections(), 0, capture.rows.size)
   stretches = [Stretch { rows: capture.whole(), place: 0 }].list()
-  CorrectedTape { capture, corrections: Corrections(), spliced: none, stretches }
+  CorrectedTape { capture, corrections: Corrections(), mended: none, stretches }
 }
 
 // Uses these corrections, unless one of them names a row that's in no message.
 pub fn CorrectedTape.correct(edit self, corrections: Corrections, splitter: Splitter) {
+  proved require @corrections.is_empty()
+  claim never panics
+  claim terminates
+  claim @capture == old @capture
+  claim if succeeds { @corrections == corrections } else { @corrections.is_empty() }
+  claim are_in_messages(@corrections, @capture, splitter.leader_size)
+
   if corrections.is_empty() { return }
   check_rows(@capture, corrections, splitter)
-  (spliced, stretches) = splice(@capture, corrections)
-  (@corrections, @spliced, @stretches) = (corrections, spliced, stretches)
+  (mended, stretches) = splice(@capture, corrections)
+  (@corrections, @mended, @stretches) = (corrections, mended, stretches)
 }
 
 // Fails with the first line that names a row outside the tape's messages.
 fn check_rows(capture: Tape, corrections: Corrections, splitter: Splitter) fails BadLine {
+  claim if succeeds { are_in_messages(corrections, capture, splitter.leader_size) }
+
   var position = splitter.start(capture), spans = List<Span>()
-  while splitter.advance(capture, edit position) { spans.push(position.message.span) }
+  loop {
+    decreases capture.size - position.next_start
+    invariant position.is_on(capture, splitter.table)
+    invariant every span in spans {
+      span.end <= capture.size and is_undivided(capture.rows, span, splitter.leader_size)
+    }
+
+    if not splitter.advance(capture, edit position) { break }
+    spans.push(position.message.span)
+  }
 
   for row, correction in corrections {
     next = spans.partition_point(span => span.end <= row)
@@ -52,8 +93,19 @@ fn check_rows(capture: Tape, corrections: Corrections, splitter: Splitter) fails
 }
 
 fn splice(capture: Tape, corrections: Corrections) -> (Tape, List<Stretch>) {
+  proved require every row, _ in corrections { 0 <= row < capture.size }
+  claim is_copy_of(result.0, capture, corrections)
+  claim are_stretches(result.1, capture.rows, corrections, capture.size)
+
+  named = corrections.keys().sorted()
   var rows = List<u8>(), stretches = List<Stretch>(), start: Size = 0
-  for row in corrections.keys().sorted() {
+  for index, row in named {
+    invariant start == if index == 0 { 0 } else { named[index - 1] + 1 }
+    invariant rows == corrected(capture.rows, corrections, start)
+    invariant stretches.size == index
+    invariant index == 0 or are_stretches(stretches, capture.rows, corrections, start - 1)
+
+    proof unnamed_rows_are_copied(capture.rows, corrections, start, row)
     stretches.push(Stretch { rows: Span { start, end: row }, place: rows.size })
     rows.extend(capture.rows[start..row])
     match corrections[row].change {
@@ -66,16 +118,18 @@ fn splice(capture: Tape, corrections: Corrections) -> (Tape, List<Stretch>) {
     start = row + 1
   }
 
+  proof unnamed_rows_are_copied(capture.rows, corrections, start, capture.size)
+  proof unnamed_rows_are_copied(capture.rows, corrections, capture.size, capture.rows.size)
   stretches.push(Stretch { rows: Span { start, end: capture.size }, place: rows.size })
   rows.extend(capture.rows[start..capture.size])
   (Tape(rows), stretches)
 }
 
-pub fn CorrectedTape.is_corrected(self) -> Bool { @spliced is not none }
+pub fn CorrectedTape.is_corrected(self) -> Bool { @mended is not none }
 
 // The tape as it reads with its corrections.
 pub fn CorrectedTape.current(self) -> read Tape {
-  if @spliced is some(tape) { tape } else { @capture }
+  if @mended is some(tape) { tape } else { @capture }
 }
 
 // Where the copy has the rows that stand for this one, including any that are put in before it.
@@ -89,23 +143,34 @@ pub spec fn CorrectedTape.has_places(self, rows: Span, places: Span) -> Bool {
 
 fn CorrectedTape.place_of(self, row: Size) -> Size {
   require row <= @capture.size
+  claim result == @place(row)
 
   stretch = @stretches[@stretches.partition_point(each => each.rows.end < row)]
+  proof unnamed_rows_are_copied(@capture.rows, @corrections, stretch.rows.start, row)
+  proof places_are_in_order(self, row, row)
   stretch.place + (row - stretch.rows.start)
 }
 
 pub fn CorrectedTape.places_of(self, rows: Span) -> Span {
   require rows.end <= @capture.size
+  claim never panics
+  claim @has_places(rows, result) and result.end <= @current().size
 
+  proof places_are_in_order(self, rows.start, rows.end)
   Span { start: @place_of(rows.start), end: @place_of(rows.end) }
 }
 
 // The capture's row that a place counts as. A row that was put in counts as the one its line names.
 pub fn CorrectedTape.row_at(self, place: Size) -> Size {
   require place < @current().size
+  claim never panics
+  claim terminates
+  claim result < @capture.size and @place(result) <= place < @place(result + 1)
 
   stretch = @stretches[@stretches.partition_point(each => each.place <= place) - 1]
-  stretch.rows.start + min(place - stretch.place, stretch.rows.end - stretch.rows.start)
+  row = stretch.rows.start + min(place - stretch.place, stretch.rows.end - stretch.rows.start)
+  proof unnamed_rows_are_copied(@capture.rows, @corrections, stretch.rows.start, row)
+  row
 }
 
 // Does a line name the row that this place counts as?

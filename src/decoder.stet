@@ -35,6 +35,14 @@ pub proof fn only_shifts_change_the_shift(table: CodeTable, rows: [u8], start: I
   claim is_in_figures(table, rows, end) == is_in_figures(table, rows, start)
 }
 
+pub proof fn last_shift_counts(table: CodeTable, rows: [u8], start: Int, end: Int, before: Shift) {
+  require 0 <= start <= end <= rows.size, (before is :figures) == is_in_figures(table, rows, start)
+  claim (table.shift_by_rows(rows[start..end], before) is :figures)
+    == is_in_figures(table, rows, end)
+
+  if start < end { last_shift_counts(table, rows, start, end - 1, before) }
+}
+
 // What a row prints in a shift. A line's end is printed as `line_end`.
 pub spec fn glyph_text(table: CodeTable, row: u8, in_figures: Bool, line_end: [u8]) -> [u8] {
   text = table.glyph(row, if in_figures { :figures } else { :letters }).text.bytes

@@ -15,6 +15,12 @@ pub spec fn has_no_leader(rows: [u8], start: Int, end: Int, leader_size: Int) ->
   every at in start..end { not is_blank(rows, at, at + leader_size) }
 }
 
+pub spec fn is_in_a_message(rows: [u8], row: Int, leader_size: Int) -> Bool {
+  any span: Span {
+    span.start <= row < span.end and is_undivided(rows, span, leader_size)
+  }
+}
+
 // These are the messages of the rows before `end`. All other rows are blank, and there's a leader
 // between each two.
 pub spec fn divides(rows: [u8], end: Int, messages: [Span], leader_size: Int) -> Bool {

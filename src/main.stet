@@ -130,6 +130,8 @@ fn Job.write<E>(
   edit page: Page,
   print: fn([u8]) -> Bool fails E,
 ) -> List<Complaint> {
+  proved require tape.corrections.is_empty()
+
   var complaints = List<Complaint>()
   if @corrections is some(ours)
       and ours.by_tape.get(system.raw_name_bytes(file.text())) is some(its) {

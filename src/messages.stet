@@ -249,18 +249,33 @@ pub simd fn Splitter.advance(self, tape: Tape, edit position: Position) -> Bool 
 // longer say where they end.
 pub type Follower { pub readonly message: Message = Message {}, first_shift: Shift = :letters }
 
+pub spec fn Follower.is_on(self, tape: Tape, table: CodeTable) -> Bool {
+  (@first_shift is :figures) == is_in_figures(table, tape.rows, @message.span.start)
+}
+
 pub fn Follower.new() -> Follower { Follower {} }
 
 // Reads the message that has this span, which can't start before the last one.
 pub simd fn Follower.read(edit self, tape: Tape, span: Span, splitter: Splitter, table: CodeTable) {
   require @message.span.start <= span.start, span.end <= tape.size
+  proved require splitter.table == table, @is_on(tape, table), tape.rows[span.end] == blank_row
+  claim never panics
+  claim terminates
+  claim @is_on(tape, table) and @message.span == span and @message.is_on(tape, table)
 
+  proof decoder.last_shift_counts(table, tape.rows, @message.span.start, span.start, @first_shift)
   @first_shift = table.shift_after(tape.rows[@message.span.start..span.start], @first_shift)
   @message.span = span
   edit blocks = @message.blocks
   blocks.clear()
   var in_figures = @first_shift is :figures
   for index in 0..(span.end - span.start) / block_size + 1 {
+    invariant blocks.size == index
+    invariant in_figures == is_in_figures(table, tape.rows, span.start + index * block_size)
+    invariant every done in 0..index {
+      blocks[done].describes(table, tape.rows, span.start + done * block_size)
+    }
+
     at = span.start + index * block_size
     block = splitter.classify(tape, at, in_figures, unreadable_rows(tape.block(at)))
     in_figures = (block.figures >> 63) == 1

@@ -1,7 +1,7 @@
 // The report on a tape. Each message has a heading, its literal transcript, any corrected reading
 // and then its proposals.
 import ./code { CodeTable }
-import ./corrected_tape { CorrectedTape }
+import ./corrected_tape { CorrectedTape, are_in_messages }
 import ./corrections { Corrections }
 import ./decoder { decoded, read_as }
 import ./division { divides, has_leader_before }
@@ -52,8 +52,16 @@ pub fn Reporter.new(table: CodeTable, take scorer: Scorer?, leader_size: LeaderS
   }
 }
 
+// No correction names a row that's outside the tape's messages.
+pub spec fn Reporter.accepts(self, tape: CorrectedTape) -> Bool {
+  are_in_messages(tape.corrections, tape.capture, @splitter.leader_size)
+}
+
 // Gives the tape its corrections, or fails if one of them names a row that's in no message.
 pub fn Reporter.correct(self, edit tape: CorrectedTape, corrections: Corrections) {
+  proved require tape.corrections.is_empty()
+  claim @accepts(tape)
+
   tape.correct(corrections, @splitter)
 }
 
@@ -71,6 +79,8 @@ pub fn Reporter.write<E>(
   edit out: Page,
   print: fn([u8]) -> Bool fails E,
 ) -> Summary {
+  proved require @accepts(tape)
+
   // The report has a section for each of the tape's messages, and nothing else.
   claim if succeeds {
     out.whole_text()
@@ -104,12 +114,20 @@ pub fn Reporter.write<E>(
     invariant divides(tape.capture.rows, position.next_start, spans, @splitter.leader_size)
     invariant position.next_start == tape.capture.size
       or has_leader_before(position.next_start, spans, @splitter.leader_size)
+    invariant follower.is_on(tape.current(), @table)
+      and follower.message.span.start <= tape.place(position.next_start)
     invariant every section in sections { @is_sound(section, tape) }
     invariant out.whole_text() == before + wording.sections_text(name, @table, tape, sections)
 
     if not @splitter.advance(tape.capture, edit position) { break }
+    spec span = position.message.span
+    proof corrected_tape.places_are_in_order(tape, span.start, position.next_start)
     if tape.is_corrected() {
+      proof corrected_tape.unnamed_row_is_kept(tape, span.end)
       follower.read(tape.current(), tape.places_of(position.message.span), @splitter, @table)
+    } else {
+      proof corrected_tape.no_corrections_change_nothing(tape, span.start)
+      proof corrected_tape.no_corrections_change_nothing(tape, span.end)
     }
 
     current = if tape.is_corrected() { follower.message } else { position.message }
@@ -147,7 +165,7 @@ simd fn Reporter.add_message(
   edit out: Page,
 ) -> ProofOnly<Section> {
   proved require message.is_on(tape.capture, @table), current.is_on(tape.current(), @table)
-  proved require tape.has_places(message.span, current.span)
+  proved require message.span.start < message.span.end, tape.has_places(message.span, current.span)
   claim never panics except [page.Page.grow]
   claim result.span == message.span and @is_sound(result, tape)
   claim out.text() == (old out).text() + wording.section_text(@table, tape, result)
@@ -160,6 +178,11 @@ simd fn Reporter.add_message(
   }
 
   literal = @add_transcript(message, tape.capture, edit scratch.batch, edit out)
+  proof if not tape.is_corrected() {
+    corrected_tape.no_corrections_change_nothing(tape, message.span.start)
+    corrected_tape.no_corrections_change_nothing(tape, message.span.end)
+  }
+
   differs = tape.is_corrected()
     and @add_corrected(current, tape.current(), literal, edit scratch.batch, edit out)
   label = if differs { current_label } else { literal_label }
@@ -205,6 +228,7 @@ inline fn Reporter.add_transcript(
   spec text = decoded(@table, tape.rows, message.span.start, message.span.end, "\n")
   proved require message.is_on(tape, @table), out.text().ends_with("\n")
   claim out.text() == (old out).text() + wording.with_line_end(text) + "\n"
+  claim result.start == old out.size and result.end == result.start + text.size
 
   start = out.size
   @printer.transcribe(tape, message, edit batch, edit out)
@@ -223,6 +247,14 @@ simd fn Reporter.add_corrected(
   edit batch: Batch,
   edit out: Page,
 ) -> Bool {
+  require literal.end <= out.size
+  proved require message.is_on(tape, @table)
+
+  spec text = decoded(@table, tape.rows, message.span.start, message.span.end, "\n")
+  spec literal_text = (old out).text()[literal.start..literal.end]
+  claim result == (text != literal_text)
+  claim out.text() == (old out).text() + wording.corrected_text(literal_text, text)
+
   start = out.size
   out.add("-- Corrected:\n")
   written = @add_transcript(message, tape, edit batch, edit out)

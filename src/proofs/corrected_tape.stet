@@ -1,0 +1,119 @@
+// How a corrected copy is built from its stretches, and what one more correction does to it.
+part of corrected_tape
+
+// The copy's stretches as far as the row `end`, each at its true place.
+spec fn are_stretches(
+  stretches: [Stretch],
+  rows: [u8],
+  corrections: Corrections,
+  end: Int,
+) -> Bool {
+  stretches.size > 0
+    and stretches[0].rows.start == 0
+    and stretches[stretches.size - 1].rows.end == end
+    and (every stretch in stretches {
+      stretch.rows.end <= end
+        and stretch.place == corrected(rows, corrections, stretch.rows.start).size
+        and is_unnamed(corrections, stretch.rows.start, stretch.rows.end)
+    })
+    and every index in 1..stretches.size {
+      stretches[index].rows.start == stretches[index - 1].rows.end + 1
+    }
+}
+
+spec fn is_unnamed(corrections: Corrections, start: Int, end: Int) -> Bool {
+  every row in start..end { not corrections.has(row) }
+}
+
+proof fn unnamed_rows_are_copied(rows: [u8], corrections: Corrections, start: Int, end: Int) {
+  require 0 <= start <= end <= rows.size, is_unnamed(corrections, start, end)
+  claim corrected(rows, corrections, end) == corrected(rows, corrections, start) + rows[start..end]
+
+  if start < end { unnamed_rows_are_copied(rows, corrections, start, end - 1) }
+}
+
+proof fn later_rows_only_add(rows: [u8], corrections: Corrections, middle: Int, end: Int) {
+  require 0 <= middle <= end <= rows.size
+
+  spec part = corrected(rows, corrections, middle)
+  spec whole = corrected(rows, corrections, end)
+  claim part.size <= whole.size and whole[..part.size] == part
+
+  if middle < end { later_rows_only_add(rows, corrections, middle, end - 1) }
+}
+
+pub proof fn places_are_in_order(tape: CorrectedTape, earlier: Int, later: Int) {
+  require 0 <= earlier <= later <= tape.capture.size
+  claim tape.place(earlier) <= tape.place(later) <= tape.current().size
+
+  later_rows_only_add(tape.capture.rows, tape.corrections, earlier, later)
+  later_rows_only_add(tape.capture.rows, tape.corrections, later, tape.capture.size)
+}
+
+pub proof fn unnamed_row_is_kept(tape: CorrectedTape, row: Int) {
+  require 0 <= row <= tape.capture.size, not tape.corrections.has(row)
+  claim tape.place(row) < tape.current().rows.size
+    and tape.current().rows[tape.place(row)] == tape.capture.rows[row]
+
+  later_rows_only_add(tape.capture.rows, tape.corrections, row + 1, tape.capture.rows.size)
+}
+
+// With no corrections, the copy is the capture and every place is its own row.
+pub proof fn no_corrections_change_nothing(tape: CorrectedTape, row: Int) {
+  require tape.corrections.is_empty(), 0 <= row <= tape.capture.size
+  claim tape.current().rows == tape.capture.rows and tape.place(row) == row
+
+  unnamed_rows_are_copied(tape.capture.rows, tape.corrections, 0, row)
+  unnamed_rows_are_copied(tape.capture.rows, tape.corrections, 0, tape.capture.rows.size)
+}
+
+// `more` has one more line than `corrections`, which inserts a letters shift before the row.
+pub spec fn adds_a_shift(
+  more: Corrections,
+  corrections: Corrections,
+  row: Int,
+  table: CodeTable,
+) -> Bool {
+  not corrections.has(row)
+    and more.get(row)?.change is some(:insert(put_in))
+    and put_in == [table.letters_shift]
+    and every other: Int {
+      other == row or more.get(other)?.change == corrections.get(other)?.change
+    }
+}
+
+// Whatever has been corrected already, adding the line for the row that a proposal prints gives the
+// very tape that its proposed text was read from.
+pub proof fn accepting_a_proposal(
+  tape: CorrectedTape,
+  place: Size,
+  more: Corrections,
+  table: CodeTable,
+) {
+  require place < tape.current().size
+  require adds_a_shift(more, tape.corrections, tape.row_at(place), table)
+  claim corrected(tape.capture.rows, more, tape.capture.rows.size)
+    == spliced(table, tape.current().rows, place)
+
+  spec rows = tape.capture.rows
+  one_more_shift(rows, tape.corrections, more, tape.row_at(place), table, rows.size)
+}
+
+proof fn one_more_shift(
+  rows: [u8],
+  corrections: Corrections,
+  more: Corrections,
+  row: Int,
+  table: CodeTable,
+  end: Int,
+) {
+  require 0 <= row, 0 <= end <= rows.size, adds_a_shift(more, corrections, row, table)
+
+  spec before = corrected(rows, corrections, end)
+  spec place = corrected(rows, corrections, row).size
+  claim corrected(rows, more, end)
+    == if end <= row { before } else { spliced(table, before, place) }
+
+  if end > 0 { one_more_shift(rows, corrections, more, row, table, end - 1) }
+  if end > row { later_rows_only_add(rows, corrections, row, end - 1) }
+}
