@@ -55,8 +55,6 @@ pub fn CodeTable.shift_after(self, rows: [u8], before: Shift) -> Shift {
   claim result == @shift_by_rows(rows, before)
 
   for at in reverse 0..rows.size {
-    invariant @shift_by_rows(rows, before) == @shift_by_rows(rows[..at], before)
-
     if rows[at] == @letters_shift { return :letters }
     if rows[at] == @figures_shift { return :figures }
   }

@@ -75,7 +75,6 @@ fn check_rows(capture: Tape, corrections: Corrections, splitter: Splitter) fails
   var position = splitter.start(capture), spans = List<Span>()
   loop {
     decreases capture.size - position.next_start
-    invariant position.is_on(capture, splitter.table)
     invariant every span in spans {
       span.end <= capture.size and is_undivided(capture.rows, span, splitter.leader_size)
     }

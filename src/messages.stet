@@ -271,6 +271,8 @@ pub simd fn Follower.read(edit self, tape: Tape, span: Span, splitter: Splitter,
   var in_figures = @first_shift is :figures
   for index in 0..(span.end - span.start) / block_size + 1 {
     invariant blocks.size == index
+
+    // The carry from block to block is the plain decoder's shift.
     invariant in_figures == is_in_figures(table, tape.rows, span.start + index * block_size)
     invariant every done in 0..index {
       blocks[done].describes(table, tape.rows, span.start + done * block_size)

@@ -46,7 +46,6 @@ pub proof fn places_are_in_order(tape: CorrectedTape, earlier: Int, later: Int) 
   require 0 <= earlier <= later <= tape.capture.size
   claim tape.place(earlier) <= tape.place(later) <= tape.current().size
 
-  later_rows_only_add(tape.capture.rows, tape.corrections, earlier, later)
   later_rows_only_add(tape.capture.rows, tape.corrections, later, tape.capture.size)
 }
 
@@ -62,9 +61,6 @@ pub proof fn unnamed_row_is_kept(tape: CorrectedTape, row: Int) {
 pub proof fn no_corrections_change_nothing(tape: CorrectedTape, row: Int) {
   require tape.corrections.is_empty(), 0 <= row <= tape.capture.size
   claim tape.current().rows == tape.capture.rows and tape.place(row) == row
-
-  unnamed_rows_are_copied(tape.capture.rows, tape.corrections, 0, row)
-  unnamed_rows_are_copied(tape.capture.rows, tape.corrections, 0, tape.capture.rows.size)
 }
 
 // `more` has one more line than `corrections`, which inserts a letters shift before the row.
