@@ -1,6 +1,6 @@
 # Paper Tape Transcriber
 
-`papertape` reads captures of five-hole paper tape, with one byte for each row of holes. It separates the messages, prints the literal transcript of each, and proposes where a lost letters shift has turned words into figures.
+`papertape` reads captures of five-hole paper tape, with one byte for each row of holes. It separates the messages, prints the literal transcript of each, and proposes where a lost letters shift has turned words into figures. If you keep a file of corrections, it reads each message with those too.
 
     stet build -o tmp/papertape
     tmp/papertape --code samples/ita2.txt --words samples/words.txt samples/demo.tape
@@ -18,7 +18,41 @@ The last of the demo's three messages comes out like this:
 
 Row 1 is the file's first byte. You can name any number of tapes. Ten or more blank rows separate two messages, and `--leader ROWS` changes that. `--words` can be given any number of times, and a word is listed if it's in any of the lists. Without it, you get just the transcripts. If any list can't be used, each such list is reported, nothing is proposed, and the transcripts are still printed.
 
-The exit code is 0 whether or not anything is proposed. It's 1 if a byte has more than five holes, which is transcribed as `�`, 2 for a bad option or a file that can't be used, and 3 if output was lost. A closed pipe ends the run with 141, and a file that's too large for memory with 102.
+The exit code is 0 whether or not anything is proposed. It's 1 if a byte has more than five holes, even once it's corrected. Such a byte is transcribed as `�`. It's 2 for a bad option, a file that can't be used or a mistake in the corrections, and 3 if output was lost. A closed pipe ends the run with 141, and a file that's too large for memory with 102.
+
+## Correcting a tape
+Captures are never changed. To find the row to correct, `--rows 176-178` ends each tape's report with those rows' numbers, holes and literal meanings:
+
+    -- Rows:
+    176 00100 SPACE
+    177 11110 =
+    178 01101 %
+
+Keep your decisions in a UTF-8 file, and name it with `--corrections FILE`. Spacing, blank lines and comments are as in the code table.
+
+    tape samples/demo.tape
+    insert LTRS before row 100
+    replace row 177 with LTRS
+
+| Line | What it does |
+|-|-|
+| `tape NAME` | says which tape the lines below are for, exactly as it's named on the command line. A name may recur, or not be in this run |
+| `insert ROWS before row R` | puts in one or more rows, each `LTRS`, `FIGS` or five binary digits |
+| `replace row R with ROWS` | puts them in that row's place |
+| `delete row R` | leaves the row out |
+| `keep row R` | changes nothing, and rejects a proposal for that row |
+
+Lines come in any order, and row numbers are always the capture's. A row that's put in counts as the row that its line names, so messages are never joined, divided or renumbered. The shift still carries over leaders, so correcting one message can change later ones. Wherever a message's corrected text differs, it follows the literal transcript:
+
+    == samples/demo.tape, message 3, rows 164-191
+    PAID £12/6 =%94 )-.0 98)
+
+    -- Corrected:
+    PAID £12/6 FOR LAMP OIL
+
+Proposals come after that, with `current:` in place of `literal:`. They're always made for the corrected message, and to accept one, add its `insert LTRS before row R` to the file. A proposal is left out if a line names its row, and that passage gets no other. So is a note that a row may be misread.
+
+A mistake is reported with the first bad line's number, and the tapes are still printed. If the file can't be read, or has a line of no known form, a correction before any `tape` line or two lines for one row of a tape, no corrections are used. If a line names a row that's in no message, just that tape goes without its corrections.
 
 ## The code table and the word list
 Both are UTF-8 text. A word list that has a zero byte, as one in UTF-16 does, can't be used. The table has a line for each of the 32 rows, as in [samples/ita2.txt](samples/ita2.txt). A line has the row's byte as five binary digits, and then its meaning. A line that starts with `#` is a comment.
@@ -47,18 +81,21 @@ A proposal is a suggestion. Some words look like numbers in figures, as TO does 
 In a trial on English prose, with its own words as the list and 516 shifts cut out, there were 478 proposals, and 460 named the very row. With 492 shifts misread by a hole, there were 462, and 400 named the row after the misread one. The undamaged tape got none.
 
 ## What's proved and what's tested
-**Proved,** for any tape, code table and word list, of the report that `Reporter.write` makes:
-- **The transcript** of each message is what a plain decoder prints, reading the tape a row at a time, whatever is proposed. That covers the masks, the shift's carry across blocks and leaders, and the packing. The decoder is in [src/decoder.stet](src/decoder.stet).
+**Proved,** for any tape, code table, word list and corrections, of the report that `Reporter.write` makes:
+- **The transcript** of each message is what a plain decoder prints, reading the tape a row at a time, whatever is proposed or corrected. That covers the masks, the shift's carry across blocks and leaders, and the packing. The decoder is in [src/decoder.stet](src/decoder.stet).
 - **The messages** lose nothing. Every punched row is in exactly one, there's a leader between each two and none inside one, and their transcripts add up to the whole tape's ([src/division.stet](src/division.stet)).
-- **A proposal improves the score.** It's for a whole passage of its message, and its row is inside that passage. Its two scores are the passage's true ones, as it stands and with a shift at that very row, and the second is higher. That holds for both the quick search and the search by rows. The score is defined in [src/score.stet](src/score.stet).
-- **A proposal names the exact row.** Its `proposed:` text is what the plain decoder prints for the passage once the shift is spliced in before the printed row, and its `literal:` text is what that prints now. Both are trimmed and indented.
+- **A corrected reading** is what the plain decoder prints for that message once all of the tape's corrections are spliced into a copy, and it's printed just if that differs from the literal text. A tape gets all of its corrections or none, and with none the copy is the capture. Splicing is defined in [src/corrected_tape.stet](src/corrected_tape.stet).
+- **A proposal improves the score.** It's for a whole passage of its corrected message, and its row is inside that passage. Its two scores are the passage's true ones, as it stands and with a shift at that very row, and the second is higher. That holds for both the quick search and the search by rows. The score is defined in [src/score.stet](src/score.stet).
+- **A proposal names the exact row.** Its `proposed:` text is what the plain decoder prints for the passage once its `insert` line is added to the corrections, whatever they are, and its `literal:` or `current:` text is what that prints now. Both are trimmed and indented. No line names its row already, or the row that it says may be misread.
 - **A passage with no garbled group** gets no proposal. By the rules above, a few real numbers are garbled, such as `(-£35)` and `£5-£9`, and those can get one.
-- **The printed text** is, byte for byte, what [src/wording.stet](src/wording.stet) says: the headings, the row numbers, the count of punched-out rows and the scores.
-- **Nothing on a tape causes a panic** while a message is split off, transcribed or searched, or while its rows, text and proposals are written, short of running out of memory. Splitting off a message and searching it always end.
+- **The printed text,** apart from the list of rows, is, byte for byte, what [src/wording.stet](src/wording.stet) says: the headings, the row numbers, the count of punched-out rows and the scores.
+- **Nothing on a tape causes a panic** while its corrections are checked and spliced in, while a message is split off, transcribed or searched, or while its heading, readings and proposals are written, short of running out of memory. Correcting a tape, splitting off a message and searching it always end.
 
 **Where the proofs stop.** These are only tested:
 - **That a lost shift is found, and at the best row.** A program that proposed nothing would meet the claims. So would one that repeated a proposal, or ignored the rules above on where a shift may go and how much its letters must score.
 - **Reading the table and the word list.** The proofs take each row's glyph, its class in figures, which rows are the shifts and the set of words as they were loaded, and the table of what's plausible as it's written. So that every number of the forms above counts as plausible is only tested. That the set has just the words of all the volunteers' lists isn't proved either, and nor is it that loading can't panic.
+- **Reading the corrections,** and giving each tape its own. That they're refused only for a mistake, and which line is blamed, aren't proved: a program that refused them all would meet the claims.
+- **The list that `--rows` prints.**
 - **Which row is pointed out as misread,** and how its holes are written.
 - **The command around the report:** reading the files, refusing a word list, printing the report whole or in parts, the order of the tapes, the complaints and the exit codes.
 - **That transcribing ends,** and that a huge passage is searched in good time.
@@ -66,7 +103,7 @@ In a trial on English prose, with its own words as the list and 516 shifts cut o
 
 **Checked as the program runs:** the two true scores of each shift that a search finds are compared, and the shift is dropped unless it raises the score. No rule rests on a panic.
 
-**The tests** compare the whole report with two plain versions, on generated tapes in generated codes. Each has its own scorer, and tries a shift at every row. The one in src/ shares only the parsed table with the program. The other, [test/reference.py](test/reference.py), shares nothing, and test/generated.py compares the built program with it in 200 codes, with about 6,000 proposals.
+**The tests** compare the whole report with two plain versions, on generated tapes in generated codes, with and without corrections. Each has its own scorer, and tries a shift at every row. The one in src/ shares only the parsed table and corrections with the program. The other, [test/reference.py](test/reference.py), shares nothing, and test/generated.py compares the built program with it in 200 codes, with about 6,000 proposals, and 4,000 more in corrected readings.
 
 ## Speed
 A museum's collection of 2,000 reels, each named ten times, has 2.4 billion rows. With a list of 100,000 words, on four cores of an EPYC with AVX-512, it takes about 0.3 s and 14 MB if the output is thrown away. That's 0.9 s on one core, or 0.6 s with only AVX2. Printing the 2.4 GB takes longer than making it: about 0.9 s in all to a pipe, and 1.7 s to a file.
@@ -75,3 +112,5 @@ A museum's collection of 2,000 reels, each named ten times, has 2.4 billion rows
     sh bench/time.sh tmp/papertape tmp/load > /dev/null
 
 Tapes are read whole. Those of up to about a million rows are read ahead on all cores, and `STET_CORES=1` keeps to one. A longer tape, or a pipe, is read in its turn on one core, and an ordinary one takes a byte of memory for each row. 200 million rows of prose take 0.1 s that way, and as many random rows take 2 s.
+
+A tape with no corrections takes the same time and memory with `--corrections` as without. One that has some is copied and read again, which takes about twice as much of each. The corrections themselves take about 1.5 s and 200 MB for a million lines, and `--rows` lists about 18 million rows a second.
