@@ -1,7 +1,7 @@
 # Notes
 
 ## Open questions about the spec
-- **Is `delete row 0` a line of no known form, or one that names a row in no message?** Here it's the second, like a row past the tape's end, so only its own tape goes without corrections.
+- **Should a `--min-score` below -1 allow a shift that doesn't improve the passage's score?** The ticket gives a proposal whenever the letters score enough, but SPEC.md and rule 4 forbid this one, and here they win. So `40 CREWE` with its shift lost, which scores -2 either way if CREWE isn't listed, gets no proposal even at -99. From -1 up, the two never clash.
 
 ## Rules that must always hold
 1. The transcript is exactly what a plain decoder gives, reading my tape a row at a time.
@@ -13,6 +13,7 @@
 7. Naming several word lists, in any order, gives the same report as one list with all their words, so long as each can be used.
 8. A corrected reading is exactly what a plain decoder prints for that message, once I splice all of the tape's corrections into a copy.
 9. A tape with no corrections is reported as it is without `--corrections`, and as fast.
+10. Raising `--min-score` only takes proposals away. It never moves or rewords one, or changes anything else in the report.
 
 ## Other rules
 - A message runs from its first punched row to its last, so one that has only shifts or punched-out rows still gets a heading. A stray hole in a leader is a message too.
@@ -22,18 +23,20 @@
 - Only letters shifts are proposed.
 - A passage gets at most one proposal, and is scored by itself, without the text on either side of it.
 - A proposal never names a space, a silent row or an unreadable one, so a shift that was lost before a space is proposed after it. In ITA2 it names the first row that would read differently. In another code, the shift may go before a mark that both shifts print.
+- If what follows a shift has no letters at all, it scores 0. So with a `--min-score` of 0 or less, a garbled run of marks that both shifts print can get a proposal that reads the same. ITA2 has no such marks.
 - If blank tape is the figures shift, a leader still isn't part of its message, so the shift may take in the message's opening punctuation. A blank row inside the message counts as a figures shift there.
 - A proposal points out a possible misread row if the row just before it, spaces apart, is unreadable or one hole away from LTRS.
 - A bad code table stops the run. A tape that can't be read is reported, and the other tapes are still printed.
 - Each word list is checked by itself, and can't be used if it can't be read, isn't UTF-8 text, or has no word that the table can spell. Such lists are reported in the order that they're named, before any tape.
 - A word never runs from the end of one list into the next.
 - Reports and complaints come in the order that the tapes are named. A file may be read before the earlier reports are printed, but a pipe isn't opened until its turn.
-- If `--code`, `--leader`, `--corrections` or `--rows` is given twice, the last one is used.
+- If `--code`, `--leader`, `--min-score`, `--corrections` or `--rows` is given twice, the last one is used, and the earlier one isn't checked. A bad `--min-score` stops the run even without `--words`.
 - A listed word is never respelled, so in ITA2 "Straße" doesn't list STRASSE, and there's no warning. A letter that's only in figures counts as one that the table lacks. And i is paired with I, so a Turkish list needs capitals.
 - Soft hyphens and other invisible characters in a listed word are ignored, but a zero-width space or a byte-order mark divides two words.
 - A corrected message may be empty, or have blank rows at its ends or a leader's worth inside. Its first row is the first that it has once it's corrected, even if that's blank.
 - A message has a corrected reading if its text differs at all, even by a last line end that the layout would have added. One whose text is the same still gets its proposals from the corrected rows.
 - A mistake that stops all corrections is reported after the word lists and before any tape. Of two lines that name one row, the later is the bad one. A line that isn't UTF-8 text is a bad line, even if it's a comment.
+- Row 0 is in no message, like a row past the tape's end, so `delete row 0` costs only its own tape's corrections.
 - A row that's in no message is reported after its tape's report, once for each time that the tape is named, with the earliest such line of that tape. The lines for a tape that can't be read aren't checked against it.
 - `--rows` lists leaders too, and prints `-- Rows:` even if the capture has none of the rows. A tape that can't be read gets no list.
 - A file that's too large for memory ends the run, and the tapes after it aren't reported. A tape that has corrections has to fit twice.
