@@ -69,6 +69,7 @@ fn proposal(
   Spliced { rows, origins } = spliced
   Span { start, end } = passage
   shift_at = start + try scorer.best_shift(rows[start..end], start == message.start)
+  if scorer.in_letters(rows[shift_at..end]) < 2 { return none }
   literal_score = scorer.in_figures(rows[start..end])
   proposed_score = scorer.passage(rows[start..end], shift_at - start)
   if proposed_score <= literal_score or corrections.has(origins[shift_at]) { return none }

@@ -76,8 +76,7 @@ pub fn PlainScorer.best_shift(self, rows: [u8], opens_message: Bool) -> Size? {
   allowed = List
     .filled_by(rows.size, at => at)
     .filter(at => rows[at] <= 31 and is_allowed(texts, at, opens_message))
-  best = try allowed.min_by(at => (-@passage(rows, at), at))
-  if @in_letters(rows[best..]) >= 2 { Size(best) } else { none }
+  Size(try allowed.min_by(at => (-@passage(rows, at), at)))
 }
 
 // `texts` has what each row prints in figures.

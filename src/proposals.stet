@@ -7,6 +7,9 @@ import ./score { Scorer }
 import ./search
 import ./tape { Span, Tape }
 
+// The letters after a shift have to score this much, so that a stray A or I isn't enough.
+const min_letters_score = 2
+
 // A *passage* is a run of rows in figures, which ends at the next shift or with its message. The
 // proposal is to insert a letters shift before `row`, which is counted from the start of the tape.
 pub type Proposal {
@@ -89,9 +92,9 @@ pub fn Proposer.for_passage(self, tape: Tape, message: Span, passage: Span) -> P
 
   opens_message = passage.start == message.start
   outcome = @quick.best_shift(tape, passage, opens_message, @scorer)
-  Finding { row, literal_score, proposed_score } = match outcome {
-    :found(finding) => finding
-    :nothing => return none
+  Finding { row, literal_score, proposed_score, .. } = match outcome {
+    :found(finding) if finding.letters_score >= min_letters_score => finding
+    :found(_) | :nothing => return none
     :not_ordinary => try search_by_rows(tape, passage, opens_message, @scorer)
   }
 
@@ -101,13 +104,16 @@ pub fn Proposer.for_passage(self, tape: Tape, message: Span, passage: Span) -> P
   Proposal { passage, row, literal_score, proposed_score }
 }
 
-// This search only suggests a row, so the passage is scored afresh, with the shift and without.
+// If the best shift's letters score enough, the passage is scored afresh, with the shift and
+// without.
 fn search_by_rows(tape: Tape, passage: Span, opens_message: Bool, scorer: Scorer) -> Finding? {
   require passage.end <= tape.size
   claim if result is some(finding) { finding.is_true(scorer, tape.rows, passage) }
 
   rows = tape.rows[passage.start..passage.end]
-  shift_at = try search.best_shift(rows, opens_message, scorer)
+  search.Candidate { at: shift_at, letters_score, .. } =
+    try search.best_shift(rows, opens_message, scorer)
+  if letters_score < min_letters_score { return none }
   proof score.passage_cut_out(
     scorer,
     tape.rows,
@@ -119,6 +125,7 @@ fn search_by_rows(tape: Tape, passage: Span, opens_message: Bool, scorer: Scorer
     row: passage.start + shift_at,
     literal_score: scorer.passage(rows, rows.size),
     proposed_score: scorer.passage(rows, shift_at),
+    letters_score,
   }
 }
 

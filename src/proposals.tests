@@ -45,6 +45,12 @@ test "each passage gets its own proposal" {
   ]
 }
 
+test "garbled figures are left alone if they spell too little" {
+  typed = each("1+2=3", "12 ^SMITH", "1==-", "[^THE SMITH SMITH")
+  silent = each("", "_ ")  // A blank row sends the passage to the search by rows.
+  expect proposals_for(punch(typed + silent)) == []
+}
+
 test "a passage stays inside its message" {
   rows = punch("1 ^THE___COACH")
   tape = Tape(rows)

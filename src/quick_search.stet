@@ -12,12 +12,12 @@ import ./decoder { has_no_shift, is_shift }
 import ./figures { Sieve }
 import ./runs { Runs }
 import ./score { Scorer, garbled_group_score, unlisted_word_score }
-import ./search { min_letters_score }
 import ./tape { Span, Tape, block_size, first_bits, last_set_bit, unreadable_rows }
 import ./words { spelling_padding }
 
-// The scores are the passage's as it stands, and with a shift before `row`.
-pub data Finding { row: Size, literal_score: Int, proposed_score: Int }
+// The scores are the passage's as it stands, the passage's with a shift before `row`, and that of
+// the letters after the shift.
+pub data Finding { row: Size, literal_score: Int, proposed_score: Int, letters_score: Int }
 
 // The row is inside the passage, both scores are the scorer's, and some group is garbled.
 pub spec fn Finding.is_true(self, scorer: Scorer, rows: [u8], passage: Span) -> Bool {
@@ -170,8 +170,12 @@ pub simd fn QuickSearch.best_shift(
   Tally { winner, figures_score, letters_score, .. } = tally
   if figures_score == 0 { return :nothing }
   proposed_score = letters_score + winner.gain
-  if proposed_score - winner.figures_score < min_letters_score { return :nothing }
-  :found(Finding { row: winner.row, literal_score: figures_score, proposed_score })
+  :found(Finding {
+    row: winner.row,
+    literal_score: figures_score,
+    proposed_score,
+    letters_score: proposed_score - winner.figures_score,
+  })
 }
 
 // Returns none if the passage isn't ordinary here.

@@ -1,5 +1,6 @@
 import sim
 import ./fixtures { Phrase, passage_of, punch, scorer_of, table_of, word_list }
+import ./search
 
 const long_words = "INTERNATIONAL UNDERSTANDING STANDING TELEGRAPHIST"
 const scorer = scorer_of("{word_list} {long_words} M", table_of(:ita2))
@@ -11,9 +12,13 @@ fn quick_outcome(rows: [u8], opens_message: Bool = false) -> Outcome {
 }
 
 fn plain_outcome(rows: [u8], opens_message: Bool) -> Outcome {
-  at = search.best_shift(rows, opens_message, scorer) else return :nothing
-  literal_score = scorer.in_figures(rows)
-  :found(Finding { row: 1 + at, literal_score, proposed_score: scorer.passage(rows, at) })
+  at = search.best_shift(rows, opens_message, scorer)?.at else return :nothing
+  :found(Finding {
+    row: 1 + at,
+    literal_score: scorer.in_figures(rows),
+    proposed_score: scorer.passage(rows, at),
+    letters_score: scorer.in_letters(rows[at..]),
+  })
 }
 
 fn passage(typed: Str) -> List<u8> { punch(typed).filter(row => row != 27 and row != 31) }

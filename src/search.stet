@@ -4,21 +4,20 @@ import ./code { max_row }
 import ./figures { Shape }
 import ./score { Scorer, garbled_group_score }
 
-// The letters after a shift have to score this much, so that a stray A or I isn't enough.
-pub const min_letters_score = 2
+// A shift before the row `at`, with the score of the whole passage and of the letters from there
+// on.
+pub data Candidate { at: Size, score: Int, letters_score: Int }
 
-data Candidate { at: Size, score: Int, letters_score: Int }
-
-// Returns the row that the best shift would go before, or none if there's no case for one. A tie
+// Returns the best shift, however badly it scores, or none if there's nowhere for one to go. A tie
 // goes to the earliest row, so that a name which isn't listed is recovered with the words after it.
 //
 // A passage that opens its message had its figures carried over the leader, so nobody shifted for
 // its opening punctuation.
-pub fn best_shift(rows: [u8], opens_message: Bool, scorer: Scorer) -> Size? {
+pub fn best_shift(rows: [u8], opens_message: Bool, scorer: Scorer) -> Candidate? {
   claim never panics
   claim terminates
-  claim if result is some(at) {
-    at < rows.size and scorer.figures_score(rows, 0, rows.size) < 0
+  claim if result is some(best) {
+    best.at < rows.size and scorer.figures_score(rows, 0, rows.size) < 0
   }
 
   // A shift has to turn some garbled figures into letters, so most passages stop here.
@@ -55,8 +54,7 @@ pub fn best_shift(rows: [u8], opens_message: Bool, scorer: Scorer) -> Size? {
     start = group.end + 1
   }
 
-  winner = try best
-  if winner.letters_score >= min_letters_score { winner.at } else { none }
+  best
 }
 
 // Returns where the last garbled group ends, or 0 if there's none.

@@ -9,7 +9,7 @@ const scorer = scorer_of(word_list + " M", ita2)
 // Returns the passage as the best shift would leave it, with `^` at the shift.
 fn mended(typed: Str, opens_message: Bool = false) -> Text? {
   rows = punch(typed).filter(row => row != 27)
-  at = try best_shift(rows, opens_message, scorer)
+  at = try best_shift(rows, opens_message, scorer)?.at
   "{text_in(rows[..at], :figures, ita2)}^{text_in(rows[at..], :letters, ita2)}"
 }
 
@@ -40,19 +40,25 @@ test "plausible figures are left alone, even if they spell words" {
   expect mended(each("59", "59 59 59", "943.", "-", "£12/6 (59)", "")) is none
 }
 
-test "garbled figures are left alone if they spell too little" {
-  expect mended(each("1+2=3", "12 ^SMITH", "1==-", "^THE SMITH SMITH")) is none
+test "garbled figures have a best shift, even if they spell little" {
+  typed = each("12 ^SMITH", "^THE SMITH SMITH", "1==^A")
+  expect mended(typed) == typed
+}
+
+fn plain_candidate(rows: [u8], opens_message: Bool, plain: PlainScorer) -> Candidate? {
+  at = try plain.best_shift(rows, opens_message)
+  Candidate { at, score: plain.passage(rows, at), letters_score: plain.in_letters(rows[at..]) }
 }
 
 test "agrees with trying every row" (phrases: List<Phrase>, opens_message: Bool) {
   rows = passage_of(phrases)
   expect best_shift(rows, opens_message, scorer)
-    == PlainScorer(word_list + " M", ita2).best_shift(rows, opens_message)
+    == plain_candidate(rows, opens_message, PlainScorer(word_list + " M", ita2))
 }
 
 test "so it does in an odd code" (phrases: List<Phrase>, opens_message: Bool) {
   (table, rows) = (any_table(), passage_of(phrases))
   words = word_list_for(table)
   expect best_shift(rows, opens_message, scorer_of(words, table))
-    == PlainScorer(words, table).best_shift(rows, opens_message)
+    == plain_candidate(rows, opens_message, PlainScorer(words, table))
 }
