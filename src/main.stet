@@ -1,5 +1,5 @@
-// papertape --code TABLE [--words LIST]... [--leader ROWS] [--corrections FILE] [--rows A-B]
-//           TAPE...
+// papertape --code TABLE [--words LIST]... [--min-score POINTS] [--leader ROWS]
+//           [--corrections FILE] [--rows A-B] TAPE...
 //
 // Reads the files, and prints a report on each tape. Only this module uses ports.
 import cli
@@ -14,6 +14,7 @@ import ./corrections { ByTape }
 import ./listing { RowRange }
 import ./messages { LeaderSize }
 import ./page { Page }
+import ./proposals { MinScore, default_min_score }
 import ./report { Reporter }
 import ./score { Scorer }
 import ./tape { Tape, unreadable_rows }
@@ -21,12 +22,13 @@ import ./words { Spelling }
 
 // Transcribes five-hole paper tapes, and proposes where a letters shift was lost.
 data Options {
-  code: cli.File,           // the code table
-  words: List<cli.File>,    // a word list. Without any, nothing is proposed
+  code: cli.File,  // the code table
+  words: List<cli.File>,  // a word list. Without any, nothing is proposed
+  min_score: MinScore = default_min_score,  // what a proposal's letters must score
   leader: LeaderSize = 10,  // the fewest blank rows that separate two messages
-  corrections: cli.File?,   // your corrections, which each message is also read with
-  rows: RowRange?,          // list these rows of each tape, with their holes and meanings
-  tapes: Tapes,             // captures, with one byte for each row of holes
+  corrections: cli.File?,  // your corrections, which each message is also read with
+  rows: RowRange?,  // list these rows of each tape, with their holes and meanings
+  tapes: Tapes,  // captures, with one byte for each row of holes
 }
 
 type Tapes = List<cli.File> where it.size > 0
@@ -34,6 +36,7 @@ type Tapes = List<cli.File> where it.size > 0
 Options is cli.Cli {
   code as "-c --code TABLE",
   words as "-w --words LIST",
+  min_score as "--min-score POINTS",
   leader as "--leader ROWS",
   corrections as "--corrections FILE",
   rows as "--rows A-B",
@@ -52,7 +55,8 @@ fn main() -> u8 {
   // the others.
   (scorer, lists_code) = read_scorer(options.words, table)
   (corrections, corrections_code) = read_corrections(options.corrections, table)
-  job = Job { reporter: Reporter(table, scorer, options.leader), corrections, rows: options.rows }
+  reporter = Reporter(table, scorer, options.leader, options.min_score)
+  job = Job { reporter, corrections, rows: options.rows }
   tapes_code = print_tapes(options.tapes, job) catch e {
     complain(exit_output_lost, "the output is incomplete: {e.unquoted()}")
   }

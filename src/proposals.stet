@@ -7,8 +7,9 @@ import ./score { Scorer }
 import ./search
 import ./tape { Span, Tape }
 
-// The letters after a shift have to score this much, so that a stray A or I isn't enough.
-const min_letters_score = 2
+// What the letters after a shift have to score. By default, a stray A or I isn't enough.
+pub type MinScore = Int where -99 <= it <= 99
+pub const default_min_score = 2
 
 // A *passage* is a run of rows in figures, which ends at the next shift or with its message. The
 // proposal is to insert a letters shift before `row`, which is counted from the start of the tape.
@@ -82,7 +83,13 @@ pub spec fn has_true_scores(proposal: Proposal, tape_rows: [u8], scorer: Scorer)
     and proposal.proposed_score == scorer.passage(tape_rows[start..end], proposal.row - start)
 }
 
-pub fn Proposer.for_passage(self, tape: Tape, message: Span, passage: Span) -> Proposal? {
+pub fn Proposer.for_passage(
+  self,
+  tape: Tape,
+  message: Span,
+  passage: Span,
+  min_score: MinScore,
+) -> Proposal? {
   require passage.end <= tape.size
   proved require 0 < passage.start, has_no_shift(@table, tape.rows, passage.start, passage.end)
   claim never panics
@@ -93,11 +100,12 @@ pub fn Proposer.for_passage(self, tape: Tape, message: Span, passage: Span) -> P
   opens_message = passage.start == message.start
   outcome = @quick.best_shift(tape, passage, opens_message, @scorer)
   Finding { row, literal_score, proposed_score, .. } = match outcome {
-    :found(finding) if finding.letters_score >= min_letters_score => finding
+    :found(finding) if finding.letters_score >= min_score => finding
     :found(_) | :nothing => return none
-    :not_ordinary => try search_by_rows(tape, passage, opens_message, @scorer)
+    :not_ordinary => try search_by_rows(tape, passage, opens_message, @scorer, min_score)
   }
 
+  // Letters that score less than -1 may cost as much as the garbled figures did, or more.
   if proposed_score <= literal_score { return none }
   proof score.passage_cut_out(@scorer, tape.rows, passage.start, row, passage.end)
   proof score.passage_cut_out(@scorer, tape.rows, passage.start, passage.end, passage.end)
@@ -106,14 +114,20 @@ pub fn Proposer.for_passage(self, tape: Tape, message: Span, passage: Span) -> P
 
 // If the best shift's letters score enough, the passage is scored afresh, with the shift and
 // without.
-fn search_by_rows(tape: Tape, passage: Span, opens_message: Bool, scorer: Scorer) -> Finding? {
+fn search_by_rows(
+  tape: Tape,
+  passage: Span,
+  opens_message: Bool,
+  scorer: Scorer,
+  min_score: MinScore,
+) -> Finding? {
   require passage.end <= tape.size
   claim if result is some(finding) { finding.is_true(scorer, tape.rows, passage) }
 
   rows = tape.rows[passage.start..passage.end]
   search.Candidate { at: shift_at, letters_score, .. } =
     try search.best_shift(rows, opens_message, scorer)
-  if letters_score < min_letters_score { return none }
+  if letters_score < min_score { return none }
   proof score.passage_cut_out(
     scorer,
     tape.rows,

@@ -7,14 +7,14 @@ import ./plain_score { PlainScorer }
 const ita2 = table_of(:ita2)
 const proposer = Proposer(scorer_of(word_list, ita2), ita2)
 
-fn in_message(tape: Tape, message: Message) -> List<Proposal> {
+fn in_message(tape: Tape, message: Message, min_score: MinScore = 2) -> List<Proposal> {
   var passages = List<Span>()
   proposer.find_passages(tape, message, edit passages)
-  passages.filter_map(passage => proposer.for_passage(tape, message.span, passage))
+  passages.filter_map(passage => proposer.for_passage(tape, message.span, passage, min_score))
 }
 
-fn proposals_for(rows: [u8]) -> List<Proposal> {
-  messages_of(rows, ita2).flat_map(message => in_message(Tape(rows), message))
+fn proposals_for(rows: [u8], min_score: MinScore = 2) -> List<Proposal> {
+  messages_of(rows, ita2).flat_map(message => in_message(Tape(rows), message, min_score))
 }
 
 fn with_shift(rows: [u8], before: Size) -> List<u8> {
@@ -51,6 +51,26 @@ test "garbled figures are left alone if they spell too little" {
   expect proposals_for(punch(typed + silent)) == []
 }
 
+test "a shift is proposed up to the limit that its letters just reach" {
+  (typed, letters_score) = each(
+    ("40 ^COACH", 5),
+    ("40 ^SMITH COACH", 3),  // COACH alone would reach 5, but no other row is tried.
+    ("40 ^TO SMITH", 0),
+    ("40 ^THE SMITH SMITH", -1),
+    ("40 ^TO SMITH SMITH", -2),
+  )
+  rows = punch(typed + each("", "_ "))
+  for min_score in -99..=99 {
+    expect proposals_for(rows, min_score).map(proposal => proposal.row)
+      == if letters_score >= min_score { [4] } else { [] }
+  }
+}
+
+test "no limit is low enough for a shift that doesn't improve the score" {
+  rows = punch(each("40 ^SMITH", "40 ^SMITH SMITH", "1+2=3") + each("", "_ "))
+  expect proposals_for(rows, each(-2, -4, -99)) == []
+}
+
 test "a passage stays inside its message" {
   rows = punch("1 ^THE___COACH")
   tape = Tape(rows)
@@ -62,13 +82,14 @@ test "a passage stays inside its message" {
 test "splicing in a proposed shift changes that row first, and improves the score" (
   passages: List<(Bool, List<Phrase>)>,
 ) {
+  min_score = each(2, -99)
   rows = passages.flat_map(((is_in_figures, phrases)) => {
     punch(if is_in_figures { "[" } else { "]" }) + passage_of(phrases)
   })
 
   plain_scorer = PlainScorer(word_list, ita2)
   literal = plain.row_texts(rows, ita2)
-  for proposal in proposals_for(rows) {
+  for proposal in proposals_for(rows, min_score) {
     Span { start, end } = proposal.passage
     var spliced = plain.row_texts(with_shift(rows, proposal.row), ita2)
     spliced.remove(proposal.row)
@@ -82,7 +103,7 @@ test "splicing in a proposed shift changes that row first, and improves the scor
 
 test "a table of numbers never gets a proposal" (numbers: List<(u8, u16)>) {
   text = numbers.map(((small, large)) => "{small} £{large}.{small}, (59)\r\n").join("")
-  expect proposals_for(punch(text)) == []
+  expect proposals_for(punch(text), each(2, -99)) == []
 }
 
 // A number as someone might write it, with any of the signs, joiners and marks that it can have.
@@ -108,7 +129,7 @@ test "no number gets a proposal, even if every ending of it spells a listed word
   tape = Tape(punch("[") + numbers.join(punch(each(" ", "\r\n", " _"))))
   passage = Span { start: 1, end: tape.size }
   expect Proposer(scorer_of(endings.join(" "), table), table)
-      .for_passage(tape, tape.whole(), passage)
+      .for_passage(tape, tape.whole(), passage, each(2, -99))
     is none
 }
 
@@ -129,7 +150,8 @@ test "a mark that both shifts print goes with the word after it" {
   table = code.parse(fixtures.ita2_text().replace("K (", "("))
   rows = punch("1200 (^COACH")
   (tape, passage) = (Tape(rows), Span { start: 1, end: rows.size })
-  expect Proposer(scorer_of(word_list, table), table).for_passage(tape, tape.whole(), passage)?.row
+  expect Proposer(scorer_of(word_list, table), table)
+      .for_passage(tape, tape.whole(), passage, 2)?.row
     == 6
   expect table.glyph(rows[6], :letters) == table.glyph(rows[6], :figures)
 }

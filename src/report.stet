@@ -7,7 +7,7 @@ import ./decoder { decoded, read_as }
 import ./division { divides, has_leader_before }
 import ./messages { Follower, LeaderSize, Message, Splitter }
 import ./page { Page }
-import ./proposals { Proposal, Proposer, has_true_scores, is_passage }
+import ./proposals { MinScore, Proposal, Proposer, default_min_score, has_true_scores, is_passage }
 import ./score { Scorer }
 import ./tape { Span, Tape }
 import ./transcript { Batch, Printer }
@@ -18,6 +18,7 @@ pub type Reporter {
   splitter: Splitter,
   printer: Printer,
   proposer: Proposer?,
+  min_score: MinScore,
   passage_printer: Printer,  // It indents a passage's later lines to match its label.
   holes: List<Text>,         // Each byte as the table would write it.
 }
@@ -33,7 +34,12 @@ const proposed_label = "   proposed: "
 const next_line = "\n             "
 
 // With no scorer, nothing is proposed.
-pub fn Reporter.new(table: CodeTable, take scorer: Scorer?, leader_size: LeaderSize) -> Reporter {
+pub fn Reporter.new(
+  table: CodeTable,
+  take scorer: Scorer?,
+  leader_size: LeaderSize,
+  min_score: MinScore = default_min_score,
+) -> Reporter {
   claim result.table == table and result.splitter.leader_size == leader_size
   claim result.proposer?.scorer == old scorer
 
@@ -47,6 +53,7 @@ pub fn Reporter.new(table: CodeTable, take scorer: Scorer?, leader_size: LeaderS
     splitter: Splitter(table, leader_size),
     printer: Printer(table),
     proposer,
+    min_score,
     passage_printer: Printer(table, next_line),
     holes: List.filled_by(256, byte => code.holes(u8(byte))),
   }
@@ -193,7 +200,7 @@ simd fn Reporter.add_message(
     invariant out.text()
       == readings + wording.proposals_text(@table, tape, current.span, label, section.proposals)
 
-    if proposer.for_passage(tape.current(), current.span, passage) is some(proposal)
+    if proposer.for_passage(tape.current(), current.span, passage, @min_score) is some(proposal)
         and not tape.is_named(proposal.row) {
       @add_proposal(proposal, tape, current.span, label, edit out)
       spec section = Section { ..section, proposals: section.proposals + [proposal] }
