@@ -12,6 +12,7 @@ pub fn report(
   scorer: PlainScorer,
   leader_size: Int,
   corrections: Corrections = Corrections(),
+  min_score: Int = 2,
 ) -> Text {
   messages = plain.split(rows, leader_size)
   if messages.is_empty() { return "== a, no messages\n\n" }
@@ -38,7 +39,9 @@ pub fn report(
       if end < places.end and not is_shift(spliced.rows[end], table) { continue }
       if start < end and all_shifts[start] is :figures {
         passage = Span { start, end }
-        out.add(proposal(spliced, corrections, passage, places, label, table, scorer) else "")
+        out.add(
+          proposal(spliced, corrections, passage, places, label, table, scorer, min_score) else ""
+        )
       }
 
       start = end + 1
@@ -65,11 +68,12 @@ fn proposal(
   label: Str,
   table: CodeTable,
   scorer: PlainScorer,
+  min_score: Int,
 ) -> Text? {
   Spliced { rows, origins } = spliced
   Span { start, end } = passage
   shift_at = start + try scorer.best_shift(rows[start..end], start == message.start)
-  if scorer.in_letters(rows[shift_at..end]) < 2 { return none }
+  if scorer.in_letters(rows[shift_at..end]) < min_score { return none }
   literal_score = scorer.in_figures(rows[start..end])
   proposed_score = scorer.passage(rows[start..end], shift_at - start)
   if proposed_score <= literal_score or corrections.has(origins[shift_at]) { return none }

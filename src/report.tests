@@ -16,14 +16,21 @@ fn expect_plain_report(
   words: Str,
   leader_size: LeaderSize = 10,
   corrections: Corrections = Corrections(),
+  min_score: MinScore = 2,
 ) {
   var out = Page(), tape = CorrectedTape(Tape(rows))
-  reporter = Reporter(table, scorer_of(words, table), leader_size)
+  reporter = Reporter(table, scorer_of(words, table), leader_size, min_score)
   reporter.correct(edit tape, corrections)
   is_damaged = reporter.write("a", tape, edit out, _ => false).has_unreadable
   expect is_damaged == rows.any(row => row > 31)
-  expect out.text().utf8()
-    == plain_report.report(rows, table, PlainScorer(words, table), leader_size, corrections)
+  expect out.text().utf8() == plain_report.report(
+    rows,
+    table,
+    PlainScorer(words, table),
+    leader_size,
+    corrections,
+    min_score,
+  )
 }
 
 test "the demo's report is the plain one, wherever the blocks fall" {
@@ -66,13 +73,51 @@ test "so is that of corrected prose in an odd code" (size: u8) {
   expect_plain_report(rows, table, word_list_for(table), leader_size, corrections)
 }
 
-const ita2 = table_of(:ita2)
-const ita2_reporter = Reporter(ita2, scorer_of(word_list, ita2), 10)
+// Most passages' letters score close to 0.
+fn any_min_score() -> MinScore {
+  MinScore(sim.one_of([-99, 99, Sim.below(5) - 3, Sim.below(20) - 8]))
+}
 
-fn corrected_report(rows: [u8], corrections: Corrections) -> Text {
+test "so it is, whatever the letters have to score" (size: u8) {
+  table = sim.one_of([table_of(:ita2), any_table()])
+  rows = any_prose(size, table)
+  corrections = any_corrections(rows, table, 10)
+  expect_plain_report(rows, table, word_list_for(table), 10, corrections, any_min_score())
+}
+
+// The report has a part for each message's heading and readings, and one for each proposal.
+fn report_parts(
+  rows: [u8],
+  table: CodeTable,
+  corrections: Corrections,
+  min_score: MinScore,
+) -> List<Text> {
   var out = Page(), tape = CorrectedTape(Tape(rows))
-  ita2_reporter.correct(edit tape, corrections)
-  _ = ita2_reporter.write("a", tape, edit out, _ => false)
+  reporter = Reporter(table, scorer_of(word_list_for(table), table), 10, min_score)
+  reporter.correct(edit tape, corrections)
+  _ = reporter.write("a", tape, edit out, _ => false)
+  marked = out.text().utf8_lossy().replace("-- Proposal", "== a, Proposal")
+  marked.split_text("== a, ").map(part => "{part}")
+}
+
+test "raising the limit only takes proposals away" (size: u8) {
+  table = sim.one_of([table_of(:ita2), any_table()])
+  rows = any_prose(size, table)
+  corrections = any_corrections(rows, table, 10)
+  (first, second) = (any_min_score(), any_min_score())
+  lenient = report_parts(rows, table, corrections, min(first, second))
+  strict = report_parts(rows, table, corrections, max(first, second))
+  expect strict == lenient.filter(part => not part.starts_with("Proposal") or strict.has(part))
+}
+
+const ita2 = table_of(:ita2)
+const ita2_scorer = scorer_of(word_list, ita2)
+
+fn corrected_report(rows: [u8], corrections: Corrections, min_score: MinScore = 2) -> Text {
+  var out = Page(), tape = CorrectedTape(Tape(rows))
+  reporter = Reporter(ita2, ita2_scorer, 10, min_score)
+  reporter.correct(edit tape, corrections)
+  _ = reporter.write("a", tape, edit out, _ => false)
   out.text().utf8_lossy()
 }
 
@@ -115,7 +160,8 @@ test "a corrected reading may be empty, or differ only in its last line end" {
 test "once a proposal is added to any corrections, its passage reads as proposed" (size: u8) {
   rows = any_prose(size, ita2)
   drawn = any_corrections(rows, ita2, 10)
-  for index, section in corrected_report(rows, drawn).split_text("== a, ") {
+  min_score = each(2, -99)
+  for index, section in corrected_report(rows, drawn, min_score).split_text("== a, ") {
     for proposal in section.split_text("-- Proposal: insert LTRS before row ")[1..] {
       row = proposal.cut('\n').0.to_int() else panic("a proposal names a row")
       proposed = proposal.split_text("proposed: ")[1].replace(next_line, "\n").trim()

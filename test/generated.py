@@ -102,7 +102,8 @@ def expect_output(seed, options, tapes, expected):
 
 
 def compare(seed):
-    """Returns the tapes' reports, without corrections and then with them."""
+    """Returns the tapes' reports, without corrections and then with them. Seeds after the first
+    200 also choose what a proposal's letters must score."""
     generator = random.Random(seed)
     table, leader_size = any_table(generator), generator.choice([1, 2, 10, 10, 64])
     code = Reference(table, "", leader_size)
@@ -117,7 +118,11 @@ def compare(seed):
 
     options = ["--code", "table", "--leader", str(leader_size)]
     options += [part for name in lists for part in ("--words", name)]
-    reference = Reference(table, word_list, leader_size)
+    min_score = 2
+    if seed > 200:
+        min_score = generator.choice([-99, -3, -2, -1, 0, 1, 3, 4, generator.randint(-99, 99)])
+        options += ["--min-score", str(min_score)]
+    reference = Reference(table, word_list, leader_size, min_score)
     reports = {name: reference.report(name, tape) for name, tape in tapes.items()}
     expect_output(seed, options, tapes, "".join(reports.values()))
 

@@ -39,8 +39,8 @@ def report(rows, *options, exit_code=0):
     return run.stdout.decode()
 
 
-def proposed_rows(rows):
-    text = report(rows, "--words", SAMPLES / "words.txt")
+def proposed_rows(rows, *options):
+    text = report(rows, "--words", SAMPLES / "words.txt", *options)
     return [int(row) for row in re.findall(r"-- Proposal: insert LTRS before row (\d+)", text)]
 
 
@@ -101,6 +101,15 @@ def test_one_enormous_passage_is_searched_in_time():
     assert proposed_rows(bytes([FIGS]) + punch("THE ") * size) == [2]
 
 
+def test_the_lowest_limit_is_exact_in_an_enormous_passage():
+    # After a million numbers, OIL scores 3, and each name that isn't listed loses 2.
+    figures = bytes([FIGS]) + punch("QQ ") * 1_000_000
+    for silent in [b"", bytes(1)]:  # A blank row sends the passage to the search by rows.
+        for names, expected in [(51, [len(figures) + 1]), (52, [])]:
+            rows = figures + punch("OIL") + silent + punch(" SHAP") * names
+            assert proposed_rows(rows, "--min-score", "-99") == expected
+
+
 def test_tapes_that_are_read_on_several_cores_are_reported_in_order():
     demo = (SAMPLES / "demo.tape").read_bytes()
     for size in [0, 1, 600, 7000]:  # The last is too long to be read ahead.
@@ -130,4 +139,5 @@ test_a_report_that_is_printed_in_parts_is_whole()
 test_every_proposal_in_a_box_of_reels_can_be_accepted()
 test_one_shift_corrects_many_messages_and_all_rows_are_listed_in_time()
 test_one_enormous_passage_is_searched_in_time()
+test_the_lowest_limit_is_exact_in_an_enormous_passage()
 test_tapes_that_are_read_on_several_cores_are_reported_in_order()

@@ -24,7 +24,7 @@ def laid_out(text):
 
 
 class Reference:
-    def __init__(self, table, word_list, leader_size):
+    def __init__(self, table, word_list, leader_size, min_score=2):
         self.letters, self.figures, self.controls = ["\ufffd"] * 256, ["\ufffd"] * 256, {}
         self.written = {}
         for holes, *meanings in (line.split() for line in table.splitlines() if line[0] != "#"):
@@ -36,6 +36,7 @@ class Reference:
             self.figures[row] = NAMED.get(meanings[-1], meanings[-1])
         self.shifts = {self.controls["LTRS"]: self.letters, self.controls["FIGS"]: self.figures}
         self.words, self.leader_size = set(words_in(word_list)), leader_size
+        self.min_score = min_score
 
     def decode(self, rows):
         """Returns what each row prints, and whether it leaves the machine in figures."""
@@ -74,7 +75,7 @@ class Reference:
     def best_shift(self, rows, opens_message):
         allowed = [at for at in range(len(rows)) if self.is_allowed(rows, at, opens_message)]
         best = max(allowed, key=lambda at: self.score(rows, at), default=None)
-        if best is None or self.letters_score(rows[best:]) < 2:
+        if best is None or self.letters_score(rows[best:]) < self.min_score:
             return None
         return best if self.score(rows, best) > self.score(rows, len(rows)) else None
 
