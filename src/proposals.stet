@@ -83,6 +83,11 @@ pub spec fn has_true_scores(proposal: Proposal, tape_rows: [u8], scorer: Scorer)
     and proposal.proposed_score == scorer.passage(tape_rows[start..end], proposal.row - start)
 }
 
+// The score of the letters that follow the proposed shift.
+pub spec fn Proposal.letters_score(self, tape_rows: [u8], scorer: Scorer) -> Int {
+  scorer.letters_score(tape_rows, @row, @passage.end)
+}
+
 pub fn Proposer.for_passage(
   self,
   tape: Tape,
@@ -96,6 +101,7 @@ pub fn Proposer.for_passage(
   claim terminates
   claim if result is some(proposal) { proposal.passage == passage }
   claim if result is some(proposal) { has_true_scores(proposal, tape.rows, @scorer) }
+  claim if result is some(proposal) { proposal.letters_score(tape.rows, @scorer) >= min_score }
 
   opens_message = passage.start == message.start
   outcome = @quick.best_shift(tape, passage, opens_message, @scorer)
@@ -112,6 +118,29 @@ pub fn Proposer.for_passage(
   Proposal { passage, row, literal_score, proposed_score }
 }
 
+// At a higher limit, a passage keeps the very same proposal if its letters still score enough, and
+// otherwise has none.
+pub proof fn raising_the_limit_only_takes_proposals_away(
+  proposer: Proposer,
+  tape: Tape,
+  message: Span,
+  passage: Span,
+  low: MinScore,
+  high: MinScore,
+) {
+  require low <= high, 0 < passage.start, passage.end <= tape.size
+  require has_no_shift(proposer.table, tape.rows, passage.start, passage.end)
+
+  spec lenient = proposer.for_passage(tape, message, passage, low)
+  spec strict = proposer.for_passage(tape, message, passage, high)
+  claim if lenient is some(proposal)
+      and proposal.letters_score(tape.rows, proposer.scorer) >= high {
+    strict == lenient
+  } else {
+    strict is none
+  }
+}
+
 // If the best shift's letters score enough, the passage is scored afresh, with the shift and
 // without.
 fn search_by_rows(
@@ -122,7 +151,9 @@ fn search_by_rows(
   min_score: MinScore,
 ) -> Finding? {
   require passage.end <= tape.size
-  claim if result is some(finding) { finding.is_true(scorer, tape.rows, passage) }
+  claim if result is some(finding) {
+    finding.is_true(scorer, tape.rows, passage) and finding.letters_score >= min_score
+  }
 
   rows = tape.rows[passage.start..passage.end]
   search.Candidate { at: shift_at, letters_score, .. } =
@@ -134,6 +165,13 @@ fn search_by_rows(
     passage.start,
     passage.start + shift_at,
     passage.end,
+  )
+  proof score.letters_cut_out(
+    scorer,
+    tape.rows,
+    passage.start,
+    passage.end,
+    passage.start + shift_at,
   )
   Finding {
     row: passage.start + shift_at,

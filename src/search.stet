@@ -20,6 +20,10 @@ pub fn best_shift(rows: [u8], opens_message: Bool, scorer: Scorer) -> Candidate?
     best.at < rows.size and scorer.figures_score(rows, 0, rows.size) < 0
   }
 
+  claim if result is some(best) {
+    best.letters_score == scorer.letters_score(rows, best.at, rows.size)
+  }
+
   // A shift has to turn some garbled figures into letters, so most passages stop here.
   search_end = last_garbled_end(rows, scorer)
   if search_end == 0 { return none }
@@ -29,10 +33,13 @@ pub fn best_shift(rows: [u8], opens_message: Bool, scorer: Scorer) -> Candidate?
   var start = if opens_message { 0 } else { opening_punctuation_end(rows, scorer) }
   while start < search_end {
     invariant ahead.is_in_range(rows) and garbled_group_score * start <= figures_score <= 0
+    invariant ahead.is_true_from(start, rows, scorer)
 
     group = scorer.figures.group_from(rows, start)
     var shape = Shape.empty
     for at in start..group.end {
+      invariant ahead.is_true_from(at, rows, scorer)
+
       class = scorer.figures.class(rows[at])
       if class is :silent { continue }
 
@@ -94,24 +101,38 @@ spec fn WordsAhead.is_in_range(self, rows: [u8]) -> Bool {
   @word_end <= rows.size and @later_score.abs() <= 2 * (rows.size + @word_end)
 }
 
+// The position hasn't passed the word that `at` is in, and the later words have the scorer's score.
+spec fn WordsAhead.is_true_from(self, at: Int, rows: [u8], scorer: Scorer) -> Bool {
+  0 <= at
+    and @word_end <= rows.size
+    and (every k in at..@word_end { not scorer.words.is_separator(rows[k]) })
+    and (@word_end == rows.size or scorer.words.is_separator(rows[@word_end]))
+    and @later_score == scorer.letters_score(rows, @word_end, rows.size)
+}
+
 fn WordsAhead.new(rows: [u8], scorer: Scorer) -> WordsAhead {
-  claim result.is_in_range(rows)
+  claim result.is_in_range(rows) and result.is_true_from(0, rows, scorer)
 
   word_end = scorer.words.word_end(rows, 0)
+  proof score.letters_cut_out(scorer, rows, word_end, rows.size, word_end)
   WordsAhead { word_end, later_score: scorer.in_letters(rows[word_end..]) }
 }
 
 fn WordsAhead.score_from(edit self, at: Size, rows: [u8], scorer: Scorer) -> Int {
-  proved require at < rows.size, @is_in_range(rows)
+  proved require at < rows.size, @is_in_range(rows), @is_true_from(at, rows, scorer)
   claim @is_in_range(rows) and result.abs() <= 6 * rows.size
+  claim @is_true_from(at, rows, scorer) and result == scorer.letters_score(rows, at, rows.size)
 
   while @word_end < at {
-    invariant @is_in_range(rows)
+    invariant @is_in_range(rows) and @is_true_from(at, rows, scorer)
 
     start = @word_end + 1
     @word_end = scorer.words.word_end(rows, start)
+    proof score.one_word(scorer, rows, start - 1, start - 1, rows.size)
+    proof score.one_word(scorer, rows, start, @word_end, rows.size)
     @later_score -= scorer.word(rows[start..@word_end])
   }
 
+  proof score.one_word(scorer, rows, at, @word_end, rows.size)
   scorer.word(rows[at..@word_end]) + @later_score
 }

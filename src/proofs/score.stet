@@ -35,7 +35,7 @@ proof fn figures_cut_out(scorer: Scorer, rows: [u8], start: Int, end: Int, size:
   if size > 0 { figures_cut_out(scorer, rows, start, end, size - 1) }
 }
 
-proof fn letters_cut_out(scorer: Scorer, rows: [u8], start: Int, end: Int, at: Int) {
+pub proof fn letters_cut_out(scorer: Scorer, rows: [u8], start: Int, end: Int, at: Int) {
   require 0 <= start <= at, start <= end <= rows.size
   decreases max(end - at, 0)
   claim scorer.letters_score(rows[start..end], at - start, end - start)
