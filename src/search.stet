@@ -38,6 +38,7 @@ pub fn best_shift(rows: [u8], opens_message: Bool, scorer: Scorer) -> Candidate?
     group = scorer.figures.group_from(rows, start)
     var shape = Shape.empty
     for at in start..group.end {
+      // A row that's skipped leaves `ahead` behind, and it catches up when it's next asked.
       invariant ahead.is_true_from(at, rows, scorer)
 
       class = scorer.figures.class(rows[at])
@@ -133,6 +134,7 @@ fn WordsAhead.score_from(edit self, at: Size, rows: [u8], scorer: Scorer) -> Int
     @later_score -= scorer.word(rows[start..@word_end])
   }
 
+  // What's left of this word is scored as a word by itself.
   proof score.one_word(scorer, rows, at, @word_end, rows.size)
   scorer.word(rows[at..@word_end]) + @later_score
 }
