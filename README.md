@@ -72,7 +72,9 @@ A *passage* is a run of rows in figures, up to the next shift or the end of the 
 - A listed word gains a point for each letter, and any other word loses 2.
 - A group of figures between spaces loses 2 if it's garbled. It's plausible, and scores 0, if it's a number or nothing, and then at most two marks. A number may have one of `. , : / -` between its digits, and up to two characters before the first. Each of those is one of `( £ $ + -`, but the one next to the digit may be a point, as in `-£59`, `(-5)`, `.35` and `£.35`.
 
-The shift goes where the passage scores best, or at the earliest such row. It's proposed only if it raises the score, it turns some garbled figures into letters, and the letters after it score at least 2. It never splits a plausible group, leaves a garbled part of one before it, or takes in punctuation that opens the passage after a figures shift. But if a passage starts at its message's first row, its figures were carried over the leader, so there the shift may take in the opening punctuation, and `- :9-:£` becomes `A COACH`.
+The shift goes where the passage scores best, or at the earliest such row. It's proposed only if it raises the score, it turns some garbled figures into letters, and the letters after it score at least 2, or the limit that you choose. It never splits a plausible group, leaves a garbled part of one before it, or takes in punctuation that opens the passage after a figures shift. But if a passage starts at its message's first row, its figures were carried over the leader, so there the shift may take in the opening punctuation, and `- :9-:£` becomes `A COACH`.
+
+`--min-score POINTS` sets that limit, to a whole number from -99 to 99. Raise it, to 4 say, if sound prose gets stray proposals. Lower it for tapes that are full of unlisted names: `40 TO CREWE` with its shift lost needs 0, since TO gains 2 and CREWE loses 2. The best row is chosen first, and if its letters fall short, no other row is tried, so raising the limit only takes proposals away. However low it is, a shift still has to raise the score, so `40 CREWE` gets no proposal unless CREWE is listed. Without `--words`, it has no effect.
 
 A proposal is a suggestion. Some words look like numbers in figures, as TO does like 59, so a shift can be missed, or put a word early or late. The rule for numbers has a limit on each side:
 - **A shift that's lost before ME, MY or MORE alone is missed,** since they read as `.3`, `.6` and `.943`. So is one before any other word that reads as a number, such as MONEY (`.9,36`) or HAT (`£-5`). A garbled word later in the passage can still recover it.
@@ -81,29 +83,31 @@ A proposal is a suggestion. Some words look like numbers in figures, as TO does 
 In a trial on English prose, with its own words as the list and 516 shifts cut out, there were 478 proposals, and 460 named the very row. With 492 shifts misread by a hole, there were 462, and 400 named the row after the misread one. The undamaged tape got none.
 
 ## What's proved and what's tested
-**Proved,** for any tape, code table, word list and corrections, of the report that `Reporter.write` makes:
+**Proved,** for any tape, code table, word list, corrections and `--min-score`, of the report that `Reporter.write` makes:
 - **The transcript** of each message is what a plain decoder prints, reading the tape a row at a time, whatever is proposed or corrected. That covers the masks, the shift's carry across blocks and leaders, and the packing. The decoder is in [src/decoder.stet](src/decoder.stet).
 - **The messages** lose nothing. Every punched row is in exactly one, there's a leader between each two and none inside one, and their transcripts add up to the whole tape's ([src/division.stet](src/division.stet)).
 - **A corrected reading** is what the plain decoder prints for that message once all of the tape's corrections are spliced into a copy, and it's printed just if that differs from the literal text. A tape gets all of its corrections or none, and with none the copy is the capture. Splicing is defined in [src/corrected_tape.stet](src/corrected_tape.stet).
 - **A proposal improves the score.** It's for a whole passage of its corrected message, and its row is inside that passage. Its two scores are the passage's true ones, as it stands and with a shift at that very row, and the second is higher. That holds for both the quick search and the search by rows. The score is defined in [src/score.stet](src/score.stet).
+- **A proposal's letters score at least `--min-score`.** And at a higher limit, the search of a passage gives the very same proposal if its letters still score enough, and otherwise none.
 - **A proposal names the exact row.** Its `proposed:` text is what the plain decoder prints for the passage once its `insert` line is added to the corrections, whatever they are, and its `literal:` or `current:` text is what that prints now. Both are trimmed and indented. No line names its row already, or the row that it says may be misread.
 - **A passage with no garbled group** gets no proposal. By the rules above, a few real numbers are garbled, such as `(-£35)` and `£5-£9`, and those can get one.
 - **The printed text,** apart from the list of rows, is, byte for byte, what [src/wording.stet](src/wording.stet) says: the headings, the row numbers, the count of punched-out rows and the scores.
 - **Nothing on a tape causes a panic** while its corrections are checked and spliced in, while a message is split off, transcribed or searched, or while its heading, readings and proposals are written, short of running out of memory. Correcting a tape, splitting off a message and searching it always end.
 
 **Where the proofs stop.** These are only tested:
-- **That a lost shift is found, and at the best row.** A program that proposed nothing would meet the claims. So would one that repeated a proposal, or ignored the rules above on where a shift may go and how much its letters must score.
+- **That a lost shift is found, and at the best row.** A program that proposed nothing would meet the claims. So would one that repeated a proposal, or ignored the rules above on where a shift may go.
+- **That raising `--min-score` changes nothing else in a whole report.** The proof compares two limits on one passage, and not which passages are searched or printed.
 - **Reading the table and the word list.** The proofs take each row's glyph, its class in figures, which rows are the shifts and the set of words as they were loaded, and the table of what's plausible as it's written. So that every number of the forms above counts as plausible is only tested. That the set has just the words of all the volunteers' lists isn't proved either, and nor is it that loading can't panic.
 - **Reading the corrections,** and giving each tape its own. That they're refused only for a mistake, and which line is blamed, aren't proved: a program that refused them all would meet the claims.
 - **The list that `--rows` prints.**
 - **Which row is pointed out as misread,** and how its holes are written.
-- **The command around the report:** reading the files, refusing a word list, printing the report whole or in parts, the order of the tapes, the complaints and the exit codes.
+- **The command around the report:** reading the options and the files, refusing a word list, printing the report whole or in parts, the order of the tapes, the complaints and the exit codes.
 - **That transcribing ends,** and that a huge passage is searched in good time.
 - **The machine code.** The proofs are of the source, and only the scripts in test/ run the real vector instructions, on whichever processor they find.
 
 **Checked as the program runs:** the two true scores of each shift that a search finds are compared, and the shift is dropped unless it raises the score. No rule rests on a panic.
 
-**The tests** compare the whole report with two plain versions, on generated tapes in generated codes, with and without corrections. Each has its own scorer, and tries a shift at every row. The one in src/ shares only the parsed table and corrections with the program. The other, [test/reference.py](test/reference.py), shares nothing, and test/generated.py compares the built program with it in 200 codes, with about 6,000 proposals, and 4,000 more in corrected readings.
+**The tests** compare the whole report with two plain versions, on generated tapes in generated codes, with and without corrections, and at many limits. Each has its own scorer, and tries a shift at every row. The one in src/ shares only the parsed table and corrections with the program. The other, [test/reference.py](test/reference.py), shares nothing, and test/generated.py compares the built program with it in 200 codes, with about 6,000 proposals, and 4,000 more in corrected readings. test/min_score.sh does so in 100 more codes, each with its own `--min-score`.
 
 ## Speed
 A museum's collection of 2,000 reels, each named ten times, has 2.4 billion rows. With a list of 100,000 words, on four cores of an EPYC with AVX-512, it takes about 0.3 s and 14 MB if the output is thrown away. That's 0.9 s on one core, or 0.6 s with only AVX2. Printing the 2.4 GB takes longer than making it: about 0.9 s in all to a pipe, and 1.7 s to a file.
