@@ -83,29 +83,29 @@ A proposal is a suggestion. Some words look like numbers in figures, as TO does 
 In a trial on English prose, with its own words as the list and 516 shifts cut out, there were 478 proposals, and 460 named the very row. With 492 shifts misread by a hole, there were 462, and 400 named the row after the misread one. The undamaged tape got none.
 
 ## What's proved and what's tested
-**Proved,** for any tape, code table, word list, corrections and `--min-score`, of the report that `Reporter.write` makes:
-- **The transcript** of each message is what a plain decoder prints, reading the tape a row at a time, whatever is proposed or corrected. That covers the masks, the shift's carry across blocks and leaders, and the packing. The decoder is in [src/decoder.stet](src/decoder.stet).
-- **The messages** lose nothing. Every punched row is in exactly one, there's a leader between each two and none inside one, and their transcripts add up to the whole tape's ([src/division.stet](src/division.stet)).
-- **A corrected reading** is what the plain decoder prints for that message once all of the tape's corrections are spliced into a copy, and it's printed just if that differs from the literal text. A tape gets all of its corrections or none, and with none the copy is the capture. Splicing is defined in [src/corrected_tape.stet](src/corrected_tape.stet).
-- **A proposal improves the score.** It's for a whole passage of its corrected message, and its row is inside that passage. Its two scores are the passage's true ones, as it stands and with a shift at that very row, and the second is higher. That holds for both the quick search and the search by rows. The score is defined in [src/score.stet](src/score.stet).
-- **A proposal's letters score at least `--min-score`.** And at a higher limit, the search of a passage gives the very same proposal if its letters still score enough, and otherwise none.
-- **A proposal names the exact row.** Its `proposed:` text is what the plain decoder prints for the passage once its `insert` line is added to the corrections, whatever they are, and its `literal:` or `current:` text is what that prints now. Both are trimmed and indented. No line names its row already, or the row that it says may be misread.
-- **A passage with no garbled group** gets no proposal. By the rules above, a few real numbers are garbled, such as `(-£35)` and `£5-£9`, and those can get one.
-- **The printed text,** apart from the list of rows, is, byte for byte, what [src/wording.stet](src/wording.stet) says: the headings, the row numbers, the count of punched-out rows and the scores.
-- **Nothing on a tape causes a panic** while its corrections are checked and spliced in, while a message is split off, transcribed or searched, or while its heading, readings and proposals are written, short of running out of memory. Correcting a tape, splitting off a message and searching it always end.
+**Proved,** of a tape's report, for any tape, code table, word list, corrections and `--min-score`:
+- **The transcript** of each message is what a [plain decoder](src/decoder.stet) prints, reading the tape a row at a time, whatever is proposed or corrected.
+- **Separating the messages loses nothing.** Every punched row is in exactly one, there's a leader between each two and none inside one, and their transcripts add up to the whole tape's ([src/division.stet](src/division.stet)).
+- **A corrected reading** is what the plain decoder prints for that message once the tape's corrections are [spliced into a copy](src/corrected_tape.stet). It's printed just if it differs from the literal text. A tape gets all of its corrections or none.
+- **A proposal improves the score.** Its two [scores](src/score.stet) are the true ones for a whole passage of the corrected message: as it stands, and with a shift at the row that's named, which is inside the passage. That the second is higher is checked on every proposal, and one that fails is dropped.
+- **A proposal's letters score at least `--min-score`.** At a higher limit, a passage keeps the very same proposal if its letters still score enough, and otherwise has none.
+- **A proposal names the exact row.** Its `literal:` or `current:` text is how the passage reads now. Its `proposed:` text is how it reads once you add the `insert` line to your corrections, so long as no other line names that row.
+- **A passage with no garbled group gets no proposal.** But a few real numbers count as garbled, such as `(-£35)` and `£5-£9`, and those can get one.
+- **The report is worded** byte for byte as [src/wording.stet](src/wording.stet) says, with the true row numbers and count of punched-out rows. That leaves out the list that `--rows` prints.
+- **No tape can crash these steps,** short of running out of memory: correcting it, splitting off a message, transcribing or searching that, and writing its readings and proposals. Correcting, splitting and searching always end.
 
-**Where the proofs stop.** These are only tested:
+**Only tested:**
 - **That a lost shift is found, and at the best row.** A program that proposed nothing would meet the claims. So would one that repeated a proposal, or ignored the rules above on where a shift may go.
-- **That raising `--min-score` changes nothing else in a whole report.** The proof compares two limits on one passage, and not which passages are searched or printed.
-- **Reading the table and the word list.** The proofs take each row's glyph, its class in figures, which rows are the shifts and the set of words as they were loaded, and the table of what's plausible as it's written. So that every number of the forms above counts as plausible is only tested. That the set has just the words of all the volunteers' lists isn't proved either, and nor is it that loading can't panic.
+- **That a proposal is left out if a correction names its row,** as `keep row R` does, and likewise the note that a row may be misread. The claims ask the program's own test of whether a row is named, so they'd share a mistake in it.
+- **That raising `--min-score` changes nothing else in a whole report.** The proof is about one passage at a time.
+- **Reading the table and the word lists.** The proofs take both as they were loaded. So it isn't proved that each row means what your table says, or that the listed words are just those in your lists.
+- **Which figures count as plausible.** The proofs take that rule as the program has it, so it isn't proved that it covers every number of the forms above.
 - **Reading the corrections,** and giving each tape its own. That they're refused only for a mistake, and which line is blamed, aren't proved: a program that refused them all would meet the claims.
 - **The list that `--rows` prints.**
 - **Which row is pointed out as misread,** and how its holes are written.
-- **The command around the report:** reading the options and the files, refusing a word list, printing the report whole or in parts, the order of the tapes, the complaints and the exit codes.
-- **That transcribing ends,** and that a huge passage is searched in good time.
+- **The command around the report:** reading the options and the files, refusing a word list, printing the report, the order of the tapes, the complaints and the exit codes.
+- **That a whole run finishes, in good time and without a crash.** Only the steps named above are proved not to crash. Loading the files isn't, and nor is going from one message to the next.
 - **The machine code.** The proofs are of the source, and only the scripts in test/ run the real vector instructions, on whichever processor they find.
-
-**Checked as the program runs:** the two true scores of each shift that a search finds are compared, and the shift is dropped unless it raises the score. No rule rests on a panic.
 
 **The tests** compare the whole report with two plain versions, on generated tapes in generated codes, with and without corrections, and at many limits. Each has its own scorer, and tries a shift at every row. The one in src/ shares only the parsed table and corrections with the program. The other, [test/reference.py](test/reference.py), shares nothing, and test/generated.py compares the built program with it in 200 codes, with about 6,000 proposals, and 4,000 more in corrected readings. test/min_score.sh does so in 100 more codes, each with its own `--min-score`.
 
