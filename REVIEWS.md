@@ -39,3 +39,29 @@ Each of these follows README.md or NOTES.md, was seen, and could hurt a voluntee
 - Eleven awkward tapes of 20 million rows, a list of 12 million words, a million corrections, and 100,000 tapes in one run, each in under a second. Row numbers past 2³², with and without corrections.
 
 Only a processor with AVX-512 was used.
+
+## 2027-01-07, of 93d6ccb (a second look, at the same program)
+No new bug was found. The one above is still there, with both of its tapes, and its five questions are still open.
+
+### For the owner to decide
+Each of these was seen. The first two follow from the scoring rules, but README.md doesn't warn of them, and they strain rule 6 in NOTES.md, that ordinary numbers are left alone.
+1. **Showing carriage returns changes what's proposed.** README.md says to write `<CR>` in the table if you want to see them. A CR then counts as a mark and no longer as a space, so a sound number next to one can count as garbled. This tape is `AT 59.` and then CR CR LF, a usual teleprinter line end:
+
+       sed 's/^01000 CR$/01000 <CR>/' samples/ita2.txt > table
+       printf '\003\020\004\033\020\030\034\010\010\002' > t; echo to tom > list
+       papertape --code table --words list t
+
+   It gets `insert LTRS before row 5`, with `proposed: TOM<CR><CR>`, and with samples/ita2.txt it gets nothing. Likewise, a `59` that opens a line after LF CR is offered as `TO`. Six licences that were punched soundly with CR CR LF got 7 proposals with `<CR>`, and none with `CR`. With CR LF or LF CR, they got none either way. Should `<CR>` divide groups as `CR` does, or should README.md warn of this?
+2. **Only 0 to 9 count as digits,** though letters may be in any script. In a table whose digits are ٠ to ٩, a number of three digits is garbled, so a sound `٥٢٩` is offered as `TWO`. This matters only if you have such tapes.
+3. **One very long listed word can make the search very slow.** With a word of 100,000 Qs listed, a passage of 400,000 such rows was stopped after a minute. With a word of 100, it takes 0.14 s. No real list is likely to have one, so it isn't counted as a bug.
+
+### What was tried, and was right
+- Other builds: `--no-avx512`, `--dev` and `stet release`, each on 200 new generated codes (seeds 7000 to 7399) and on test/large.py. The benchmark's 2.4 GB of reports have the same checksum from the plain, AVX2 and release builds, and on one core.
+- Every passage of up to six rows, made of a digit, five kinds of mark, a space, a blank and an unreadable row, both after a figures shift and opening a message. Also each of up to five rows at the edge of a block. That's 1.26 million, compared with test/reference.py on AVX-512 and AVX2.
+- A volunteer's whole job, on 400 generated tapes with corrections: accept or reject one proposal, and run again until there's none. All 2,594 that were accepted then read as proposed, by a plain decoder.
+- Tables and lists in Greek, Russian, Hebrew, Georgian, Turkish, Devanagari and katakana. Lists of up to 200,000 words of up to 39 letters, against near misses and starts of words.
+- Output to a terminal, a non-blocking pipe, a closed descriptor or a file that reaches its size limit. A closed or full standard error, few open files, 1 to 256 cores, and signals.
+- A named pipe whose writer comes late or twice, a tape from a terminal, and a tape that's still being captured.
+- Millions of spaces, blanks or unreadable rows in one passage, two million proposals in one message, three million rows in one `insert`, corrections for 500,000 tapes, and 5,000 word lists, each in under a second.
+
+Not tried: an ARM processor, or an x86 one without AVX2. README.md's times weren't checked, since this processor is another kind.
