@@ -943,3 +943,42 @@ test "the limit is 2 unless another is given" with scenarios {
     expect run.exit_code == 0 and run.stdout.count("-- Proposal") == count
   })
 }
+
+const names_no_tape =
+  "papertape: ours: names none of this run's tapes, so no corrections are used\n"
+
+test "corrections for tapes that are named some other way are said to be unused" with scenarios {
+  ours = "tape ./a.tape\ninsert LTRS before row 5\ntape b.tape # box 4\ndelete row 1\n"
+  with_corrections(ours, () => {
+    write_file("a.tape", punch("40 ^COAL"))
+    write_file("b.tape", punch("SEND"))
+    write_file("list", "coal\n")
+    expect run_command("-c ita2 -w list --corrections ours a.tape b.tape") == CommandResult {
+      stdout: """
+        == a.tape, message 1, rows 1-8
+        40 :9-)
+
+        -- Proposal: insert LTRS before row 5
+           Rows 2-8 score -2 as they are, and 4 with the shift.
+           literal:  40 :9-)
+           proposed: 40 COAL
+
+        == b.tape, message 1, rows 1-4
+        SEND
+
+
+        """,
+      stderr: names_no_tape,
+    }
+  })
+}
+
+test "so are corrections whose lines end in CR alone" with scenarios {
+  with_corrections(each("# Ours.\r", "") + "tape a.tape\rinsert LTRS before row 5\r", () => {
+    write_file("a.tape", punch("40 ^COAL"))
+    expect run_command("-c ita2 --corrections ours a.tape") == CommandResult {
+      stdout: "== a.tape, message 1, rows 1-8\n40 :9-)\n\n",
+      stderr: names_no_tape,
+    }
+  })
+}
