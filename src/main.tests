@@ -982,3 +982,48 @@ test "so are corrections whose lines end in CR alone" with scenarios {
     }
   })
 }
+
+// `gone` isn't on the machine. Only the first of the ways to write a name is exact.
+type TapeName = a | b | gone
+type Writing = exact | with_folder | quoted | with_comment | in_capitals | commented_out
+data TapeLine { tape: TapeName, writing: Writing, has_correction: Bool }
+type TapeLines = List<TapeLine> where it.size <= 4
+type TapeNames = List<TapeName> where 1 <= it.size <= 4
+
+fn TapeLine.text(self, kept_row: Int) -> Text {
+  name = @tape.name
+  line = match @writing {
+    :exact => "tape {name}"
+    :with_folder => "tape ./{name}"
+    :quoted => "tape \"{name}\""
+    :with_comment => "tape {name} # box 4"
+    :in_capitals => "tape {name.upper_ascii()}"
+    :commented_out => return "# tape {name}\n"
+  }
+
+  if @has_correction { "{line}\nkeep row {kept_row}\n" } else { "{line}\n" }
+}
+
+test "corrections are said to be unused just if they name none of the run's tapes" (
+  lines: TapeLines,
+  tapes: TapeNames,
+  has_bad_list: Bool,
+) with scenarios {
+  // These rows have no proposal, so keeping them leaves the reports as they are.
+  var ours = ""
+  for index, line in lines { ours.add(line.text(index + 1)) }
+
+  with_corrections(ours, () => {
+    write_file("a", punch("1200 ^THE"))
+    write_file("b", [1, 1, 1, 200])
+    options = "-c ita2 -w {if has_bad_list { "x" } else { "words" }}"
+    names = tapes.map(tape => "{tape.name}").join(" ")
+    is_used = lines.any(line => line.writing is :exact and tapes.has(line.tape))
+    of_list = run_command("{options} a").stderr
+    without = run_command("{options} {names}")
+    expect run_command("{options} --corrections ours {names}") == CommandResult {
+      ..without,
+      stderr: of_list + (if is_used { "" } else { names_no_tape }) + without.stderr[of_list.size..],
+    }
+  })
+}
