@@ -36,6 +36,7 @@
 - A corrected message may be empty, or have blank rows at its ends or a leader's worth inside. Its first row is the first that it has once it's corrected, even if that's blank.
 - A message has a corrected reading if its text differs at all, even by a last line end that the layout would have added. One whose text is the same still gets its proposals from the corrected rows.
 - A mistake that stops all corrections is reported after the word lists and before any tape. Of two lines that name one row, the later is the bad one. A line that isn't UTF-8 text is a bad line, even if it's a comment.
+- A `tape` line names its tape even if no correction follows it, or the tape can't be read. Either way, the file isn't said to name none of the run's tapes.
 - Row 0 is in no message, like a row past the tape's end, so `delete row 0` costs only its own tape's corrections.
 - A row that's in no message is reported after its tape's report, once for each time that the tape is named, with the earliest such line of that tape. The lines for a tape that can't be read aren't checked against it.
 - `--rows` lists leaders too, and prints `-- Rows:` even if the capture has none of the rows. A tape that can't be read gets no list.

@@ -54,6 +54,12 @@ Proposals come after that, with `current:` in place of `literal:`. They're alway
 
 A mistake is reported with the first bad line's number, and the tapes are still printed. If the file can't be read, or has a line of no known form, a correction before any `tape` line or two lines for one row of a tape, no corrections are used. If a line names a row that's in no message, just that tape goes without its corrections.
 
+If the file can be used, but no `tape` line in it names a tape on the command line, you're told so once on standard error, after any word list complaints and before any tape. The reports and the exit code stay as they are.
+
+    papertape: ours.txt: names none of this run's tapes, so no corrections are used
+
+Names have to match exactly, so neither `tape ./a.tape` nor `tape a.tape # box 4` names `a.tape`, and a file whose lines end in CR alone is read as one long line. **If any tape of the run is named, a misspelt name for another goes unnoticed.**
+
 ## The code table and the word list
 Both are UTF-8 text. A word list that has a zero byte, as one in UTF-16 does, can't be used. The table has a line for each of the 32 rows, as in [samples/ita2.txt](samples/ita2.txt). A line has the row's byte as five binary digits, and then its meaning. A line that starts with `#` is a comment.
 

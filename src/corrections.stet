@@ -10,7 +10,8 @@ pub data Correction { line: Int, change: Change }
 // and needn't be on the tape.
 pub type Corrections = Map<Int, Correction>
 
-// A tape's name is in bytes, as it is on the command line.
+// Each tape that a `tape` line names, even with nothing below it. The name is in bytes, as it is on
+// the command line.
 pub type ByTape = Map<List<u8>, Corrections>
 
 pub table Mistake | message: Str {
@@ -36,7 +37,9 @@ pub fn parse(contents: [u8], table: CodeTable) -> ByTape fails BadLine {
     if line.is_blank() or line.starts_with("#") { continue }
     fields = line.words().list()
     if fields is ["tape", _, ..] {
-      tape = line.trim_prefix("tape").trim()
+      name = line.trim_prefix("tape").trim()
+      _ = by_tape.get_or_insert(name.bytes, Corrections())
+      tape = name
       continue
     }
 
@@ -52,8 +55,7 @@ pub fn parse(contents: [u8], table: CodeTable) -> ByTape fails BadLine {
       fail BadLine { number, mistake: :repeated_row }
     }
 
-    edit corrections = by_tape.get_or_insert(name.bytes, Corrections())
-    _ = corrections.get_or_insert(row - 1, Correction { line: number, change })
+    _ = by_tape[name.bytes].get_or_insert(row - 1, Correction { line: number, change })
   }
 
   by_tape

@@ -42,6 +42,10 @@ test "a name may recur, and each tape has its own rows" {
   expect changes(text, "a") == [(2, :keep), (1, :keep)] and changes(text, "./a") == [(2, :delete)]
 }
 
+test "a tape is named even if it has no corrections" {
+  expect parsed("tape a\ntape b\nkeep row 1\ntape b").map((_, its) => its.size) == [0, 1]
+}
+
 test "a line of no known form is refused" {
   line = each(
     "tape",

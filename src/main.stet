@@ -10,7 +10,7 @@ import system
 import tasks
 import ./code { CodeTable, max_row }
 import ./corrected_tape { CorrectedTape }
-import ./corrections { ByTape }
+import ./corrections { ByTape, Corrections }
 import ./listing { RowRange }
 import ./messages { LeaderSize }
 import ./page { Page }
@@ -54,7 +54,7 @@ fn main() -> u8 {
   // Bad word lists or corrections don't hold back the transcripts, and a bad tape doesn't hold back
   // the others.
   (scorer, lists_code) = read_scorer(options.words, table)
-  (corrections, corrections_code) = read_corrections(options.corrections, table)
+  (corrections, corrections_code) = read_corrections(options.corrections, options.tapes, table)
   reporter = Reporter(table, scorer, options.leader, options.min_score)
   job = Job { reporter, corrections, rows: options.rows }
   tapes_code = print_tapes(options.tapes, job) catch e {
@@ -105,8 +105,18 @@ fn read_list(file: cli.File, table: CodeTable) -> Spelling fails BadInput {
 
 type CorrectionsFile { name: Text, by_tape: ByTape }
 
-// Reports a file that can't be used, and returns the exit code that it calls for.
-fn read_corrections(named: cli.File?, table: CodeTable) -> (CorrectionsFile?, u8) {
+// Returns none if no `tape` line has exactly this name.
+fn CorrectionsFile.for_tape(self, tape: cli.File) -> read Corrections? {
+  @by_tape.get(system.raw_name_bytes(tape.text()))
+}
+
+// Reports a file that can't be used, or that names none of the tapes, and returns the exit code
+// that it calls for.
+fn read_corrections(
+  named: cli.File?,
+  tapes: [cli.File],
+  table: CodeTable,
+) -> (CorrectionsFile?, u8) {
   file = named else return (none, 0)
   by_tape = corrections.parse(io.read(file.path()), table) catch e {
     problem = match e {
@@ -117,7 +127,11 @@ fn read_corrections(named: cli.File?, table: CodeTable) -> (CorrectionsFile?, u8
     return (none, complain(exit_bad_input, "{problem}, so no corrections are used"))
   }
 
-  (CorrectionsFile { name: file.text(), by_tape }, 0)
+  ours = CorrectionsFile { name: file.text(), by_tape }
+  if tapes.any(tape => ours.for_tape(tape) is not none) { return (ours, 0) }
+
+  // One file serves a whole collection, so this needn't be a mistake.
+  (none, complain(0, "{ours.name}: names none of this run's tapes, so no corrections are used"))
 }
 
 // What's wrong with a tape, or with its corrections. It's printed after the tape's report.
@@ -137,8 +151,7 @@ fn Job.write<E>(
   proved require tape.corrections.is_empty()
 
   var complaints = List<Complaint>()
-  if @corrections is some(ours)
-      and ours.by_tape.get(system.raw_name_bytes(file.text())) is some(its) {
+  if @corrections is some(ours) and ours.for_tape(file) is some(its) {
     @reporter.correct(edit tape, its) catch e {
       message = "{ours.name}: {e}, so {file.text()} goes without its corrections"
       complaints.push(Complaint { exit_code: exit_bad_input, message })

@@ -753,7 +753,8 @@ test "the last corrections file is used, and a missing one holds nothing back" w
 test "a tape is known by its name as it was typed, and not as it's shown" with scenarios {
   with_corrections("tape ./a\ndelete row 2\ntape b\tc\ndelete row 1", () => {
     write_file("b\tc", punch("AB"))
-    expect run_command("-c ita2 --corrections ours a") == run_command("-c ita2 a")
+    expect run_command("-c ita2 --corrections ours a")
+      == CommandResult { ..run_command("-c ita2 a"), stderr: names_no_tape }
     expect run_command("-c ita2 --corrections ours 'b\tc'").stdout.ends_with("Corrected:\nB\n\n")
   })
 }
