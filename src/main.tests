@@ -1028,3 +1028,63 @@ test "corrections are said to be unused just if they name none of the run's tape
     }
   })
 }
+
+test "showing carriage returns gives no proposal on a sound tape" with scenarios {
+  with_tape(punch("AT 59.\r\r\n__________]AT 12\n\r59 WAGONS"), () => {
+    write_file("table", ita2_text().replace("01000 CR", "01000 <CR>"))
+    write_file("list", "at to tom wagons\n")
+    expect run_command("-c table -w list --rows 7-10 a") == CommandResult {
+      stdout: """
+        == a, message 1, rows 1-10
+        AT 59.<CR><CR>
+
+        == a, message 2, rows 21-39
+        AT 12
+        <CR>59 WAGONS
+
+        -- Rows:
+        7 11100 .
+        8 01000 <CR>
+        9 01000 <CR>
+        10 00010 LF
+
+
+        """,
+    }
+  })
+}
+
+test "spaces that are shown print as written, and a shift goes after them" with scenarios {
+  table = ita2_text()
+    .replace("01000 CR", "01000 <CR>")
+    .replace("00010 LF", "00010 <LF>")
+    .replace("00100 SPACE", "00100 SPACE <SPACE>")
+  with_tape(punch("AT 0915=\r\r\n^SEND COAL"), () => {
+    write_file("table", table)
+    write_file("list", "at send coal\n")
+    expect run_command("-c table -w list --rows 10-17 a") == CommandResult {
+      stdout: """
+        == a, message 1, rows 1-21
+        AT 0915=<CR><CR><LF>'3,<WRU><SPACE>:9-)
+
+        -- Proposal: insert LTRS before row 13
+           Rows 5-21 score -4 as they are, and 8 with the shift.
+           Row 9 (11110) may be that shift, misread.
+           literal:  0915=<CR><CR><LF>'3,<WRU><SPACE>:9-)
+           proposed: 0915=<CR><CR><LF>SEND COAL
+
+        -- Rows:
+        10 01000 <CR>
+        11 01000 <CR>
+        12 00010 <LF>
+        13 00101 '
+        14 00001 3
+        15 01100 ,
+        16 01001 <WRU>
+        17 00100 <SPACE>
+
+
+        """,
+    }
+  })
+}
