@@ -195,16 +195,21 @@ pub fn any_corrections(rows: [u8], table: CodeTable, leader_size: Int) -> Correc
 }
 
 // One of the dialects, with other meanings for some of the rows that print.
-pub fn any_table() -> CodeTable {
+pub fn any_table_text() -> Text {
   meanings = [
-    "E", "t", "Ж", "ß", "7", ".", "-", "(", "£", "SPACE", "LF", "CR", "<A_VERY_LONG_NAME_INDEED>",
+    "E", "t", "Ж", "ß", "7", ".", "-", "(", "£", "SPACE", "LF", "CR", "<SPACE>", "<LF>", "<CR>",
+    "<cr>", "<A_VERY_LONG_NAME_INDEED>",
   ]
   lines = table_text(sim.one_of(Dialect.all)).lines().map(line => {
     if line.words().count() != 3 or Sim.below(5) > 0 { return "{line}" }
     "{line.first_bytes(5)} {sim.one_of(meanings)} {sim.one_of(meanings)}"
   })
 
-  code.parse(lines.join("\n")) catch e { panic("{e}") }
+  lines.join("\n")
+}
+
+pub fn any_table() -> CodeTable {
+  code.parse(any_table_text()) catch e { panic("{e}") }
 }
 
 // The usual list, and what its words' rows spell in this table, so that an odd code gets proposals.

@@ -1,4 +1,5 @@
-import ./fixtures { Dialect, Piece, rows_of, table_of, table_text }
+import sim
+import ./fixtures { Dialect, Piece, any_table_text, rows_of, table_text }
 import ./plain
 
 test "a range is two row numbers in order" {
@@ -33,7 +34,8 @@ test "each row that the tape has is listed as the table writes it" (
   skipped: u8,
   more: u8,
 ) {
-  (table, text) = (table_of(dialect), table_text(dialect))
+  text = sim.one_of([table_text(dialect), any_table_text()])
+  table = code.parse(text)
   rows = rows_of(pieces, table)
   range = RowRange { first: Int(skipped) + 1, last: Int(skipped) + 1 + Int(more) }
   var out = Page(), expected = "-- Rows:\n"

@@ -88,7 +88,7 @@ fn proposal(
       break
     }
 
-    if table.glyph(rows[at], :figures).kind is not :space | :silent { break }
+    if not plain_score.text_in([rows[at]], :figures, table).is_blank() { break }
   }
 
   out.add("   {label}  {reading(rows[start..end], end - start, table)}\n")

@@ -3,12 +3,12 @@
 import unicode
 import ./code { CodeTable, Shift }
 
-// The rows' text in one shift, with a space for each kind of space and `*` for a named glyph.
+// The rows' text in one shift, with a space for each kind of space and `*` for any other name.
 pub fn text_in(rows: [u8], shift: Shift, table: CodeTable) -> Text {
   rows
     .map(row => {
       glyph = table.glyph(row, shift)
-      if glyph.kind is :space {
+      if glyph.kind is :space or glyph.text[..] is "<SPACE>" | "<LF>" | "<CR>" {
         " "
       } else if glyph.text.starts_with("<") {
         "*"

@@ -1,8 +1,8 @@
 import sim
 import ./corrections { Correction }
 import ./fixtures {
-  Dialect, Piece, any_corrections, any_prose, any_table, word_list_for, punch, rows_of, scorer_of,
-  table_of, word_list,
+  Dialect, Piece, any_corrections, any_prose, any_table, any_table_text, word_list_for, punch,
+  rows_of, scorer_of, table_of, word_list,
 }
 import ./plain_report
 import ./plain_score { PlainScorer }
@@ -89,11 +89,12 @@ test "so it is, whatever the letters have to score" (size: u8) {
 fn report_parts(
   rows: [u8],
   table: CodeTable,
+  words: Str,
   corrections: Corrections,
   min_score: MinScore,
 ) -> List<Text> {
   var out = Page(), tape = CorrectedTape(Tape(rows))
-  reporter = Reporter(table, scorer_of(word_list_for(table), table), 10, min_score)
+  reporter = Reporter(table, scorer_of(words, table), 10, min_score)
   reporter.correct(edit tape, corrections)
   _ = reporter.write("a", tape, edit out, _ => false)
   marked = out.text().utf8_lossy().replace("-- Proposal", "== a, Proposal")
@@ -105,9 +106,40 @@ test "raising the limit only takes proposals away" (size: u8) {
   rows = any_prose(size, table)
   corrections = any_corrections(rows, table, 10)
   (first, second) = (any_min_score(), any_min_score())
-  lenient = report_parts(rows, table, corrections, min(first, second))
-  strict = report_parts(rows, table, corrections, max(first, second))
+  lenient = report_parts(rows, table, word_list_for(table), corrections, min(first, second))
+  strict = report_parts(rows, table, word_list_for(table), corrections, max(first, second))
   expect strict == lenient.filter(part => not part.starts_with("Proposal") or strict.has(part))
+}
+
+// The same table, with some of its meanings written another way. Each column is chosen by itself.
+fn respelled(table_text: Str) -> Text {
+  lines = table_text.lines().map(line => {
+    var fields = line.words().map(field => "{field}")
+    if fields[..] is [_, "SPACE" | "LF" | "CR"] { fields.push(copy fields[1]) }
+    fields.map(field => sim.one_of([copy field, other_spelling(field)])).join(" ")
+  })
+
+  lines.join("\n")
+}
+
+fn other_spelling(field: Str) -> Text {
+  if field is "SPACE" | "LF" | "CR" { "<{field}>" } else { field }
+}
+
+// Each proposal's row, its scores and any row that may be misread, without its readings.
+fn findings(parts: [Text]) -> List<Text> {
+  parts
+    .filter(part => part.starts_with("Proposal"))
+    .map(part => "{part.cut_text("   literal:").0.cut_text("   current:").0}")
+}
+
+test "how the table writes its spaces never changes what's proposed" (size: u8) {
+  text = sim.one_of([fixtures.ita2_text(), any_table_text()])
+  (table, other) = (code.parse(text), code.parse(respelled(text)))
+  (rows, words) = (any_prose(size, table), word_list_for(table))
+  (corrections, min_score) = (any_corrections(rows, table, 10), any_min_score())
+  expect findings(report_parts(rows, other, words, corrections, min_score))
+    == findings(report_parts(rows, table, words, corrections, min_score))
 }
 
 const ita2 = table_of(:ita2)

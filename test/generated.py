@@ -13,6 +13,7 @@ from reference import Reference
 
 ITA2 = (Path(__file__).resolve().parent.parent / "samples" / "ita2.txt").read_text()
 ODD_MEANINGS = [*"EtЖßø07.,-($£€<", "SPACE", "LF", "CR", "<BELL>", "<A_VERY_LONG_NAME_INDEED>"]
+ODD_MEANINGS += ["<SPACE>", "<LF>", "<CR>", "<cr>"]
 
 
 def any_table(generator):
@@ -22,6 +23,8 @@ def any_table(generator):
     for row, meaning in enumerate(meanings):
         if " " in meaning and generator.random() < oddness:
             meanings[row] = " ".join(generator.choices(ODD_MEANINGS, k=generator.choice([1, 2, 2])))
+        if meaning in ["SPACE", "LF", "CR"] and generator.random() < 0.3:
+            meanings[row] = generator.choice(["<{0}>", "{0} <{0}>", "<{0}> {0}"]).format(meaning)
     if generator.random() < 0.3:
         meanings[17] = "ERASE"
     if generator.random() < 0.3:
@@ -42,7 +45,7 @@ def any_words(generator, code):
 def any_tape(generator, code, words):
     """Words and numbers, with many lost shifts and some damaged rows."""
     def rows_for(chars):
-        return [row for row in range(32) if code.figures[row] in chars] or [0]
+        return [row for row in range(32) if code.to_score([row], code.figures) in chars] or [0]
 
     digits, marks, spaces = (rows_for([*chars]) for chars in ["0123456789", ".,:/-(£+?", " \n\r"])
     to_letters, to_figures = code.controls["LTRS"], code.controls["FIGS"]

@@ -6,6 +6,7 @@ import itertools
 import re
 
 NAMED = {"SPACE": " ", "LF": "\n", "CR": "\r"}  # A CR divides words, and is dropped when printed.
+SHOWN_SPACES = ["<SPACE>", "<LF>", "<CR>"]
 CONTROLS = ["BLANK", "LTRS", "FIGS", "ERASE"]
 PLAUSIBLE = re.compile(r"([(£$+-]?[(£$+.-]?[0-9]+([.,:/-][0-9]+)*)?[^0-9]{0,2}")
 
@@ -47,8 +48,12 @@ class Reference:
         return decoded
 
     def to_score(self, rows, column):
-        """The rows' text, with one mark for each named glyph."""
-        return "".join(column[row] if len(column[row]) < 2 else "*" for row in rows)
+        """The rows' text, with a space or one mark for each named glyph."""
+        glyphs = (" " if column[row] in SHOWN_SPACES else column[row] for row in rows)
+        return "".join(glyph if len(glyph) < 2 else "*" for glyph in glyphs)
+
+    def is_space_or_silent(self, row):
+        return not self.to_score([row], self.figures).strip()
 
     def letters_score(self, rows):
         words = words_in(self.to_score(rows, self.letters))
@@ -59,7 +64,7 @@ class Reference:
         return in_figures + self.letters_score(rows[shift_at:])
 
     def is_allowed(self, rows, at, opens_message):
-        if rows[at] > 31 or not self.figures[rows[at]].strip():
+        if rows[at] > 31 or self.is_space_or_silent(rows[at]):
             return False
         before, after = (self.to_score(part, self.figures) for part in (rows[:at], rows[at:]))
         kept = re.split(r"\s", before)[-1]
@@ -110,7 +115,7 @@ class Reference:
                 if numbers[earlier] not in named:
                     text += f"   Row {numbers[earlier]} ({row:05b}) may be that shift, misread.\n"
                 break
-            if self.figures[row].strip():
+            if not self.is_space_or_silent(row):
                 break
         spliced = rows[:at] + bytes([self.controls["LTRS"]]) + rows[at:]
         return text + f"   {label}:  {self.reading(rows)}\n   proposed: {self.reading(spliced)}\n\n"
