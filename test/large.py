@@ -125,8 +125,14 @@ def test_tapes_that_are_read_on_several_cores_are_reported_in_order():
         both = {"stdout": subprocess.PIPE, "stderr": subprocess.STDOUT}
         return subprocess.run(command + arguments, timeout=50, **both)
 
+    def run_alone(options, name):
+        printed = run(options + [name]).stdout
+        unused = b"papertape: ours: names none of this run's tapes, so no corrections are used\n"
+        assert printed.startswith(unused) == ("ours" in options and name not in corrected)
+        return printed.removeprefix(unused)
+
     for options in [[], ["--corrections", "ours", "--rows", "20-40"]]:
-        alone = {name: run(options + [name]).stdout for name in names}
+        alone = {name: run_alone(options, name) for name in names}
         tapes = random.Random(1).choices(sorted(names), k=100)
         together = run(options + tapes)
         assert together.returncode == 2
