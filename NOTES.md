@@ -14,6 +14,7 @@
 8. A corrected reading is exactly what a plain decoder prints for that message, once I splice all of the tape's corrections into a copy.
 9. A tape with no corrections is reported as it is without `--corrections`, and as fast.
 10. Raising `--min-score` only takes proposals away. It never moves or rewords one, or changes anything else in the report.
+11. Writing `<CR>`, `<LF>` or `<SPACE>` for the plain name never adds, removes or moves a proposal, or changes its scores.
 
 ## Other rules
 - A message runs from its first punched row to its last, so one that has only shifts or punched-out rows still gets a heading. A stray hole in a leader is a message too.
@@ -26,6 +27,7 @@
 - If what follows a shift has no letters at all, it scores 0. So with a `--min-score` of 0 or less, a garbled run of marks that both shifts print can get a proposal that reads the same. ITA2 has no such marks.
 - If blank tape is the figures shift, a leader still isn't part of its message, so the shift may take in the message's opening punctuation. A blank row inside the message counts as a figures shift there.
 - A proposal points out a possible misread row if the row just before it, spaces apart, is unreadable or one hole away from LTRS.
+- A proposal's two readings leave out the spaces and line ends at each end of the passage, but not those that are shown, such as `<CR>`.
 - A bad code table stops the run. A tape that can't be read is reported, and the other tapes are still printed.
 - Each word list is checked by itself, and can't be used if it can't be read, isn't UTF-8 text, or has no word that the table can spell. Such lists are reported in the order that they're named, before any tape.
 - A word never runs from the end of one list into the next.

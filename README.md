@@ -71,7 +71,9 @@ Both are UTF-8 text. A word list that has a zero byte, as one in UTF-16 does, ca
 | `BLANK` | is blank tape. 00000 has to be this or a shift |
 | `ERASE` | is a punched-out mistake, which prints nothing and is counted in the heading. ITA2 has none, since its five holes are `LTRS` |
 
-`CR` prints nothing, so write `<CR>` if you want to see it. In the word list, each run of letters is a word, in either case. A word with a letter that the table lacks, such as the É of "café" in ITA2, is left out. In both files, an accent may be saved with its letter or after it.
+`CR` prints nothing, so write `<CR>` if you want to see it. `<CR>`, `<LF>` and `<SPACE>`, spelt just so and in either column, print as they're written, but count as `CR`, `LF` and `SPACE` do, so they never change a proposal's row or its scores. Any other name is a mark.
+
+In the word list, each run of letters is a word, in either case. A word with a letter that the table lacks, such as the É of "café" in ITA2, is left out. In both files, an accent may be saved with its letter or after it.
 
 ## How a shift is proposed
 A *passage* is a run of rows in figures, up to the next shift or the end of the message. In its score:

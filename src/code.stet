@@ -6,7 +6,8 @@ pub const max_row: u8 = 31  // All five holes. A larger byte isn't a row of this
 
 pub type Shift = letters | figures
 
-// Shifts, blanks and punched-out rows are silent. A line's end counts as a space.
+// Shifts, blanks and punched-out rows are silent. A line's end counts as a space, and so does
+// a space or a line's end that's shown by its name.
 pub type Kind = letter | digit | mark | space | silent
 
 // What a row prints in one shift.
@@ -39,7 +40,7 @@ pub fn CodeTable.meaning(self, row: u8, shift: Shift) -> Str {
     (:silent, _) => "BLANK"
     (:space, " ") => "SPACE"
     (:space, "\n") => "LF"
-    (:space, _) => "CR"
+    (:space, "") => "CR"
     else => glyph.text
   }
 }
@@ -169,6 +170,7 @@ fn parse_glyph(field: Str) -> Glyph fails Mistake {
     "SPACE" => return Glyph { text: " ", kind: :space }
     "LF" => return Glyph { text: "\n", kind: :space }
     "CR" => return Glyph { text: "", kind: :space }
+    "<SPACE>" | "<LF>" | "<CR>" => return Glyph { text: field, kind: :space }
     else => {}
   }
 

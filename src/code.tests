@@ -20,6 +20,13 @@ test "each glyph has its kind" {
   expect table_of(:blank_shifts).glyph(27, :letters) == Glyph { text: "Ø", kind: :letter }
 }
 
+test "only three names are spaces, and each prints as it's written" {
+  name = each("<SPACE>", "<LF>", "<CR>")
+  expect parse_changed("E 3", name).glyph(1, each(Shift.all)) == Glyph { text: name, kind: :space }
+  expect parse_changed("E 3", each("<cr>", "<CRLF>", "<<CR>>", "<BELL>")).glyph(1, :figures).kind
+    == :mark
+}
+
 test "a byte with more than five holes is unreadable" (row: u8, shift: Shift) {
   expect (table_of(:ita2).glyph(row, shift).text == "�") == (row > 31)
 }
