@@ -1088,3 +1088,49 @@ test "spaces that are shown print as written, and a shift goes after them" with 
     }
   })
 }
+
+test "a mark that's repeated after a figures shift gets no proposal" with scenarios {
+  with_tape(punch("WAIT... SEND__________WHAT?_?? SEND"), () => {
+    write_file("list", "wait what send mmm bbb\n")
+    expect run_command("-c ita2 -w list a") == CommandResult {
+      stdout: "== a, message 1, rows 1-14\nWAIT... SEND\n\n"
+        + "== a, message 2, rows 25-39\nWHAT??? SEND\n\n",
+    }
+  })
+}
+
+test "a ruled line stays, but another first group, or a message's, may be taken in" with scenarios {
+  with_tape(punch("END ----- ^SEND COAL__________]LIFE-^LIKE__________MMM SEND"), () => {
+    write_file("list", "end send coal life like alike mmm\n")
+    expect run_command("-c ita2 -w list a") == CommandResult {
+      stdout: """
+        == a, message 1, rows 1-20
+        END ----- '3,<WRU> :9-)
+
+        -- Proposal: insert LTRS before row 12
+           Rows 6-20 score -6 as they are, and 6 with the shift.
+           literal:  ----- '3,<WRU> :9-)
+           proposed: ----- SEND COAL
+
+        == a, message 2, rows 31-41
+        LIFE-)8(3
+
+        -- Proposal: insert LTRS before row 37
+           Rows 37-41 score -2 as they are, and 5 with the shift.
+           Row 36 (11011) may be that shift, misread.
+           literal:  -)8(3
+           proposed: ALIKE
+
+        == a, message 3, rows 52-59
+        ... '3,<WRU>
+
+        -- Proposal: insert LTRS before row 52
+           Rows 52-59 score -4 as they are, and 7 with the shift.
+           literal:  ... '3,<WRU>
+           proposed: MMM SEND
+
+
+        """,
+    }
+  })
+}
