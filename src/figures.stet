@@ -83,6 +83,27 @@ pub fn Figures.group_from(self, rows: [u8], start: Size) -> Group {
   Group { end, is_garbled: shape is :garbled }
 }
 
+// The rows from `start` up to `end` are the passage's first group, and it's one or two marks, or
+// one mark's row repeated. Silent rows don't count.
+pub spec fn Figures.is_opening_punctuation(self, passage: [u8], start: Int, end: Int) -> Bool {
+  0 <= start < end <= passage.size
+    and (every at in 0..start { @class(passage[at]) is :space | :silent })
+    and @class(passage[start]) is not :silent
+    and (every at in start..end { @class(passage[at]) is not :space | :digit })
+    and (end == passage.size or @class(passage[end]) is :space)
+    and (passage[start..end].count(row => @class(row) is not :silent) <= 2
+      or every at in start..end {
+        passage[at] == passage[start] or @class(passage[at]) is :silent
+      })
+}
+
+// A shift before the passage's row `shift_at` comes after any opening punctuation.
+pub spec fn Figures.keeps_opening(self, passage: [u8], shift_at: Int) -> Bool {
+  every start: Int, end: Int {
+    if @is_opening_punctuation(passage, start, end) { end <= shift_at }
+  }
+}
+
 // Finds garbled groups with vectors. Unless a group has a silent row, it's garbled just if some
 // three rows that end in it match one of these patterns, other than two signs and a digit at its
 // start. A shift counts as a space.

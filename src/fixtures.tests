@@ -148,7 +148,9 @@ pub fn any_prose(size: Int, table: CodeTable) -> List<u8> {
       6 | 7 => rows.push(table.letters_shift)
       8..=12 => {
         rows.push(table.figures_shift)
-        figures = ["£12.50", "1943", "(3/4),", "1+2=3", ".", "-£59", ".35", "£5-£9"]
+        figures = [
+          "£12.50", "1943", "(3/4),", "1+2=3", ".", "-£59", ".35", "£5-£9", "...", "-----", "--.",
+        ]
         rows.extend(punch(sim.one_of(figures))[1..])
       }
       13..=15 => rows.append(punch("{word}\r\n"))

@@ -73,23 +73,29 @@ pub fn PlainScorer.passage(self, rows: [u8], shift_at: Size) -> Int {
 // Tries every row, and scores the whole passage for each.
 pub fn PlainScorer.best_shift(self, rows: [u8], opens_message: Bool) -> Size? {
   texts = rows.map(row => text_in([row], :figures, @table))
+  first_allowed = if opens_message { 0 } else { after_opening_punctuation(rows, texts) }
   allowed = List
     .filled_by(rows.size, at => at)
-    .filter(at => rows[at] <= 31 and is_allowed(texts, at, opens_message))
+    .filter(at => at >= first_allowed and rows[at] <= 31 and is_allowed(texts, at))
   Size(try allowed.min_by(at => (-@passage(rows, at), at)))
 }
 
 // `texts` has what each row prints in figures.
-fn is_allowed(texts: [Text], at: Int, opens_message: Bool) -> Bool {
+fn after_opening_punctuation(rows: [u8], texts: [Text]) -> Int {
+  printed = List.filled_by(rows.size, at => at).filter(at => texts[at] != "")
+  groups = printed.split_where(at => texts[at] == " ")
+  first = groups.first_where(group => not group.is_empty()) else return 0
+  is_punctuation = first.all(at => not texts[at].chars.any(char => char.is_digit()))
+    and (first.size <= 2 or first.all(at => rows[at] == rows[first[0]]))
+  if is_punctuation { first[first.size - 1] + 1 } else { 0 }
+}
+
+fn is_allowed(texts: [Text], at: Int) -> Bool {
   if texts[at].is_blank() { return false }
 
   (before, after) = (texts[..at].join(""), texts[at..].join(""))
   kept = before.split(' ').last() else panic("a split has a part")
   group = "{kept}{after.cut(' ').0}"
-  is_opening_punctuation =
-    before.is_blank() and is_plausible(group) and not group.chars.any(char => char.is_digit())
-
   (kept == "" or (is_plausible(kept) and not is_plausible(group)))
     and "{kept}{after}".words().any(later => not is_plausible(later))
-    and (opens_message or not is_opening_punctuation)
 }

@@ -88,6 +88,13 @@ pub spec fn Proposal.letters_score(self, tape_rows: [u8], scorer: Scorer) -> Int
   scorer.letters_score(tape_rows, @row, @passage.end)
 }
 
+// After a figures shift in its message, the passage's opening punctuation reads as it did.
+pub spec fn Proposal.keeps_opening(self, message: Span, tape_rows: [u8], scorer: Scorer) -> Bool {
+  Span { start, end } = @passage
+  start == message.start
+    or (end <= tape_rows.size and scorer.figures.keeps_opening(tape_rows[start..end], @row - start))
+}
+
 pub fn Proposer.for_passage(
   self,
   tape: Tape,
@@ -102,6 +109,7 @@ pub fn Proposer.for_passage(
   claim if result is some(proposal) { proposal.passage == passage }
   claim if result is some(proposal) { has_true_scores(proposal, tape.rows, @scorer) }
   claim if result is some(proposal) { proposal.letters_score(tape.rows, @scorer) >= min_score }
+  claim if result is some(proposal) { proposal.keeps_opening(message, tape.rows, @scorer) }
 
   opens_message = passage.start == message.start
   outcome = @quick.best_shift(tape, passage, opens_message, @scorer)

@@ -1,6 +1,8 @@
 import sim
 import ./code
-import ./fixtures { Phrase, messages_of, passage_of, punch, scorer_of, table_of, word_list }
+import ./fixtures {
+  Dialect, Phrase, Repeats, messages_of, passage_of, punch, scorer_of, table_of, word_list,
+}
 import ./plain
 import ./plain_score { PlainScorer }
 
@@ -131,6 +133,38 @@ test "no number gets a proposal, even if every ending of it spells a listed word
   expect Proposer(scorer_of(endings.join(" "), table), table)
       .for_passage(tape, tape.whole(), passage, each(2, -99))
     is none
+}
+
+test "a shift comes after any opening punctuation, even if every ending of it is listed" (
+  dialect: Dialect,
+  repeats: Repeats,
+  has_words: Bool,
+) {
+  table = table_of(dialect)
+  marks = List.filled_by(32, row => u8(row)).filter(row => table.glyph(row, :figures).kind is :mark)
+  mark = sim.one_of(marks)
+  opening = sim.one_of([[mark, sim.one_of(marks)], List.filled(1 + repeats, mark)])
+  endings = List.filled_by(opening.size, at => plain.decode(opening[at..], table))
+
+  // A silent row sends the passage to the search by rows.
+  silent = List.filled(Sim.below(2), table.erase else 0)
+  var rows = [table.figures_shift] + silent + punch(sim.one_of(["", " ", "\r\n"]))
+  for row in opening { rows.append([row] + silent.repeat(Sim.below(2))) }
+  rows.append(punch(" "))
+
+  tape = Tape(rows + punch(if has_words { "COACH" } else { "TO" }))  // TO reads as a number.
+  passage = Span { start: 1, end: tape.size }
+  expect Proposer(scorer_of("COACH TO {endings.join(" ")}", table), table)
+      .for_passage(tape, tape.whole(), passage, each(2, -99))?.row
+    == if has_words { rows.size } else { none }
+}
+
+test "two rows that print the same aren't one row repeated" {
+  table = code.parse(fixtures.ita2_text().replace("X /", "M ."))
+  tape = Tape(punch(each("../", "/..", "./.") + each("", "_ ")))
+  expect Proposer(scorer_of("MMM", table), table)
+      .for_passage(tape, tape.whole(), Span { start: 1, end: tape.size }, 2)?.row
+    == 1
 }
 
 fn misread_rows(rows: [u8]) -> List<Size?> {

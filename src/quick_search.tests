@@ -29,6 +29,10 @@ test "ordinary passages get the plain search's answer, wherever the blocks fall"
     "1200COACH",
     "1943 THE COACH",
     ". THE COACH",
+    "... THE COACH",
+    "... 59",
+    "--- ---",
+    "..- THE COACH",
     "1200= THE COACH",
     "12 SMITH",
     "59 59",
@@ -48,7 +52,7 @@ test "ordinary passages get the plain search's answer, wherever the blocks fall"
 }
 
 test "so does any run of words and figures" (size: u8, opens_message: Bool) {
-  pieces = "{word_list} {long_words} SMITH 12 £3.50 -£59 (.35 . ) -".words().list()
+  pieces = "{word_list} {long_words} SMITH 12 £3.50 -£59 (.35 . ) - ... -----".words().list()
   rows = List
     .filled_by(Int(size) % 40, _ => {
       passage(sim.one_of(pieces))

@@ -151,14 +151,15 @@ pub fn Reporter.write<E>(
 }
 
 // Each proposal is for a whole passage of the corrected message, and has that passage's true
-// scores. Its letters score enough, and no line names its row. Its type says that the shift raises
-// the score, and that its row is inside the passage.
+// scores. Its letters score enough, it leaves the opening punctuation, and no line names its row.
+// Its type says that the shift raises the score, and that its row is inside the passage.
 pub spec fn Reporter.is_sound(self, section: Section, tape: CorrectedTape) -> Bool {
   tape.has_places(section.span, section.places) and every proposal in section.proposals {
     @proposer is some(proposer)
       and is_passage(proposal.passage, section.places, tape.current().rows, @table)
       and has_true_scores(proposal, tape.current().rows, proposer.scorer)
       and proposal.letters_score(tape.current().rows, proposer.scorer) >= @min_score
+      and proposal.keeps_opening(section.places, tape.current().rows, proposer.scorer)
       and not tape.is_named(proposal.row)
   }
 }

@@ -54,6 +54,7 @@ def any_tape(generator, code, words):
         (15, lambda: generator.choices(digits * 3 + marks, k=generator.randint(1, 6))),
         (4, lambda: generator.choices(marks, k=generator.randint(1, 3))),
         (5, lambda: [to_figures]),
+        (2, lambda: [to_figures] + generator.choices(marks) * generator.choice([3, 3, 4, 62, 63])),
         (generator.choice([1, 5]), lambda: [to_letters]),
         (1, lambda: [to_letters ^ 1 << generator.randrange(5)]),
         (generator.choice([0, 2]), lambda: [generator.randrange(generator.choice([32, 256]))]),

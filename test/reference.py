@@ -63,22 +63,29 @@ class Reference:
         in_figures = -2 * garbled_count(self.to_score(rows[:shift_at], self.figures))
         return in_figures + self.letters_score(rows[shift_at:])
 
-    def is_allowed(self, rows, at, opens_message):
+    def after_opening_punctuation(self, rows):
+        printed = [at for at, row in enumerate(rows) if self.figures[row]]
+        first = re.match(r"\s*(\S*)", self.to_score(rows, self.figures))
+        group = printed[first.start(1):first.end(1)]
+        is_marks = group and not re.search("[0-9]", first[1])
+        if is_marks and (len(group) <= 2 or len({rows[at] for at in group}) == 1):
+            return group[-1] + 1
+        return 0
+
+    def is_allowed(self, rows, at):
         if rows[at] > 31 or self.is_space_or_silent(rows[at]):
             return False
         before, after = (self.to_score(part, self.figures) for part in (rows[:at], rows[at:]))
         kept = re.split(r"\s", before)[-1]
         group = kept + after.split()[0]
-        is_punctuation = not garbled_count(group) and not re.search("[0-9]", group)
-        if is_punctuation and not before.strip() and not opens_message:
-            return False
         if kept and (garbled_count(kept) or not garbled_count(group)):
             return False
         return garbled_count(kept + after) > 0
 
     @functools.lru_cache(maxsize=1000)  # Corrections leave most passages as they were.
     def best_shift(self, rows, opens_message):
-        allowed = [at for at in range(len(rows)) if self.is_allowed(rows, at, opens_message)]
+        first = 0 if opens_message else self.after_opening_punctuation(rows)
+        allowed = [at for at in range(first, len(rows)) if self.is_allowed(rows, at)]
         best = max(allowed, key=lambda at: self.score(rows, at), default=None)
         if best is None or self.letters_score(rows[best:]) < self.min_score:
             return None
