@@ -15,6 +15,7 @@
 9. A tape with no corrections is reported as it is without `--corrections`, and as fast.
 10. Raising `--min-score` only takes proposals away. It never moves or rewords one, or changes anything else in the report.
 11. Writing `<CR>`, `<LF>` or `<SPACE>` for the plain name never adds, removes or moves a proposal, or changes its scores.
+12. After a figures shift in its message, a proposal leaves the passage's opening punctuation as it reads.
 
 ## Other rules
 - A message runs from its first punched row to its last, so one that has only shifts or punched-out rows still gets a heading. A stray hole in a leader is a message too.
@@ -24,6 +25,7 @@
 - Only letters shifts are proposed.
 - A passage gets at most one proposal, and is scored by itself, without the text on either side of it.
 - A proposal never names a space, a silent row or an unreadable one, so a shift that was lost before a space is proposed after it. In ITA2 it names the first row that would read differently. In another code, the shift may go before a mark that both shifts print.
+- In figures, whatever prints and isn't a digit or a space is a mark, even a letter or an unreadable row, so it can be opening punctuation. Two rows that print the same mark aren't one row repeated.
 - If what follows a shift has no letters at all, it scores 0. So with a `--min-score` of 0 or less, a garbled run of marks that both shifts print can get a proposal that reads the same. ITA2 has no such marks.
 - If blank tape is the figures shift, a leader still isn't part of its message, so the shift may take in the message's opening punctuation. A blank row inside the message counts as a figures shift there.
 - A proposal points out a possible misread row if the row just before it, spaces apart, is unreadable or one hole away from LTRS.

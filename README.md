@@ -80,7 +80,11 @@ A *passage* is a run of rows in figures, up to the next shift or the end of the 
 - A listed word gains a point for each letter, and any other word loses 2.
 - A group of figures between spaces loses 2 if it's garbled. It's plausible, and scores 0, if it's a number or nothing, and then at most two marks. A number may have one of `. , : / -` between its digits, and up to two characters before the first. Each of those is one of `( £ $ + -`, but the one next to the digit may be a point, as in `-£59`, `(-5)`, `.35` and `£.35`.
 
-The shift goes where the passage scores best, or at the earliest such row. It's proposed only if it raises the score, it turns some garbled figures into letters, and the letters after it score at least 2, or the limit that you choose. It never splits a plausible group, leaves a garbled part of one before it, or takes in punctuation that opens the passage after a figures shift. But if a passage starts at its message's first row, its figures were carried over the leader, so there the shift may take in the opening punctuation, and `- :9-:£` becomes `A COACH`.
+The shift goes where the passage scores best, or at the earliest such row. It's proposed only if it raises the score, it turns some garbled figures into letters, and the letters after it score at least 2, or the limit that you choose. It never splits a plausible group, or leaves a garbled part of one before it.
+
+A passage's first group is *opening punctuation* if it's one or two marks, or one mark's row repeated any number of times, as in `...` and `-----`. Blank and punched-out rows don't count. That group is scored like any other, but no shift goes in it or before it. The exception is a passage that starts at its message's first row. Its figures were carried over the leader, so there the shift may take in the opening punctuation, and `- :9-:£` becomes `A COACH`.
+
+**Any other first group may be taken in.** So `LIFE-LIKE`, with the shift after the hyphen lost, is offered as `ALIKE` if that's listed, since a letters shift that's misread as FIGS gives the very same tape.
 
 `--min-score POINTS` sets that limit, to a whole number from -99 to 99. Raise it, to 4 say, if sound prose gets stray proposals. Lower it for tapes that are full of unlisted names: `40 TO CREWE` with its shift lost needs 0, since TO gains 2 and CREWE loses 2. The best row is chosen first, and if its letters fall short, no other row is tried, so raising the limit only takes proposals away. However low it is, a shift still has to raise the score, so `40 CREWE` gets no proposal unless CREWE is listed. Without `--words`, it has no effect.
 

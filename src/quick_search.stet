@@ -115,6 +115,7 @@ data Lanes {
   line: [u8; block_size],  // Each row's traits.
   in_groups: u64,
   digits: u64,
+  changes: u64,   // The row isn't the same as the one before it.
   garbling: u64,  // A pattern of the sieve ends at the row, and isn't the start of a number.
 }
 
@@ -169,7 +170,7 @@ pub simd fn QuickSearch.best_shift(
   }
 
   Tally { winner, figures_score, letters_score, .. } = tally
-  if figures_score == 0 { return :nothing }
+  if winner == no_candidate { return :nothing }
   proposed_score = letters_score + winner.gain
   :found(Finding {
     row: winner.row,
@@ -198,12 +199,14 @@ inline fn QuickSearch.lanes_at(self, tape: Tape, passage: Span, at: Size) -> Lan
   if size == 0 or (boundaries & 1) == 0 or (odd & first_bits(remaining)) != 0 { return none }
 
   garbling = @sieve.garbling(tape, at, boundaries)
+  next_rows = tape.block(at + 1)
   Lanes {
     at,
     size,
     line,
     in_groups: ~boundaries & first_bits(size),
     digits,
+    changes: masks.bitmask_x64(k => rows[k] != next_rows[k]) <<% 1,
     garbling: garbling <<% 2,
   }
 }
@@ -235,12 +238,13 @@ inline fn Tally.add_group(
   is_listed = scorer.words.has(spelling[start..], end - start)
   word_score = if is_listed { end - start } else { unlisted_word_score }
   gain = @figures_score - @letters_score
-  is_opening_punctuation = @follows_shift & ((group & (lanes.garbling | lanes.digits)) == 0)
+  is_one_row_repeated = (lanes.changes & group & (group <<% 1)) == 0
+  is_opening_punctuation =
+    @follows_shift & ((lanes.digits & group) == 0) & ((end - start <= 2) | is_one_row_repeated)
   prove every k in 0..64 {
     has_bit(lanes.garbling & group, k) == (start <= k < end and has_bit(lanes.garbling, k))
   }
 
-  prove not (is_garbled and is_opening_punctuation)
   spec first = min(masks.first_set_bit(lanes.garbling & group), end)
   proof group_in_figures(lanes, scorer, table, rows, passage, start, end, first)
   var best = @best
@@ -249,7 +253,7 @@ inline fn Tally.add_group(
   }
 
   // A split can only gain more if it trades an unlisted word for a listed ending.
-  if is_garbled & (not is_listed) {
+  if is_garbled & (not is_listed) & (not is_opening_punctuation) {
     for split in start + 1..=masks.first_set_bit(lanes.garbling & group) {
       invariant best.is_true(scorer, rows, passage)
 

@@ -29,8 +29,8 @@ pub fn best_shift(rows: [u8], opens_message: Bool, scorer: Scorer) -> Candidate?
   if search_end == 0 { return none }
 
   var best: Candidate? = none, ahead = WordsAhead.new(rows, scorer)
-  var figures_score = 0
   var start = if opens_message { 0 } else { opening_punctuation_end(rows, scorer) }
+  var figures_score = scorer.in_figures(rows[..start])
   while start < search_end {
     invariant ahead.is_in_range(rows) and garbled_group_score * start <= figures_score <= 0
     invariant ahead.is_true_from(start, rows, scorer)
@@ -82,13 +82,15 @@ fn last_garbled_end(rows: [u8], scorer: Scorer) -> Size {
   found
 }
 
-// If a figures shift is followed by a full stop or the like, that's what the operator shifted for,
-// and it isn't the word M. Returns where that punctuation ends, or 0 if there's none.
+// If a figures shift is followed by a full stop, a ruled line or the like, that's what the operator
+// shifted for, and it isn't the word M. Returns where that punctuation ends, or 0 if there's none.
 fn opening_punctuation_end(rows: [u8], scorer: Scorer) -> Size {
   start = rows.find_where(row => scorer.figures.class(row) is not :space | :silent) else return 0
   group = scorer.figures.group_from(rows, start)
   has_digit = rows[start..group.end].any(row => scorer.figures.class(row) is :digit)
-  if group.is_garbled or has_digit { 0 } else { group.end }
+  is_one_row_repeated =
+    rows[start..group.end].all(row => row == rows[start] or scorer.figures.class(row) is :silent)
+  if has_digit or (group.is_garbled and not is_one_row_repeated) { 0 } else { group.end }
 }
 
 // The score of the rest of a passage in letters, for a position that only moves forward.
