@@ -1134,3 +1134,55 @@ test "a ruled line stays, but another first group, or a message's, may be taken 
     }
   })
 }
+
+test "a sound number in another script's digits gets no proposal" with scenarios {
+  table = ita2_text().lines().map(line => {
+    (holes, meanings) = line.cut(' ')
+    var written: Text = meanings else ""
+    for value, digit in "٠١٢٣٤٥٦٧٨٩".char_list() { written = written.replace("{value}", "{digit}") }
+    "{holes} {written}"
+  })
+
+  with_tape(punch("AT 529 AT £5.29__________]AT 0915 ^WAGONS"), () => {
+    write_file("table", table.join("\n"))
+    write_file("list", "at two wagons\n")
+    expect run_command("-c table -w list a") == CommandResult {
+      stdout: """
+        == a, message 1, rows 1-18
+        AT ٥٢٩ AT £٥.٢٩
+
+        == a, message 2, rows 29-44
+        AT ٠٩١٥ ٢-@٩,'
+
+        -- Proposal: insert LTRS before row 39
+           Rows 34-44 score -2 as they are, and 6 with the shift.
+           literal:  ٠٩١٥ ٢-@٩,'
+           proposed: ٠٩١٥ WAGONS
+
+
+        """,
+    }
+  })
+}
+
+test "a superscript or a fraction is still a mark" with scenarios {
+  mark = each("²", "½")
+  with_tape(punch("AT 529"), () => {
+    write_file("table", ita2_text().replace("W 2", "W {mark}"))
+    write_file("list", "at two\n")
+    expect run_command("-c table -w list a") == CommandResult {
+      stdout: """
+        == a, message 1, rows 1-7
+        AT 5{mark}9
+
+        -- Proposal: insert LTRS before row 5
+           Rows 5-7 score -2 as they are, and 3 with the shift.
+           Row 4 (11011) may be that shift, misread.
+           literal:  5{mark}9
+           proposed: TWO
+
+
+        """,
+    }
+  })
+}
