@@ -14,7 +14,7 @@
 8. A corrected reading is exactly what a plain decoder prints for that message, once I splice all of the tape's corrections into a copy.
 9. A tape with no corrections is reported as it is without `--corrections`, and as fast.
 10. Raising `--min-score` only takes proposals away. It never moves or rewords one, or changes anything else in the report.
-11. Writing `<CR>`, `<LF>` or `<SPACE>` for the plain name never adds, removes or moves a proposal, or changes its scores.
+11. Writing `<CR>`, `<LF>` or `<SPACE>` for the plain name, or another script's digits for 0 to 9, never adds, removes or moves a proposal, or changes its scores.
 12. After a figures shift in its message, a proposal leaves the passage's opening punctuation as it reads.
 
 ## Other rules

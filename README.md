@@ -78,7 +78,7 @@ In the word list, each run of letters is a word, in either case. A word with a l
 ## How a shift is proposed
 A *passage* is a run of rows in figures, up to the next shift or the end of the message. In its score:
 - A listed word gains a point for each letter, and any other word loses 2.
-- A group of figures between spaces loses 2 if it's garbled. It's plausible, and scores 0, if it's a number or nothing, and then at most two marks. A number may have one of `. , : / -` between its digits, and up to two characters before the first. Each of those is one of `( £ $ + -`, but the one next to the digit may be a point, as in `-£59`, `(-5)`, `.35` and `£.35`.
+- A group of figures between spaces loses 2 if it's garbled. It's plausible, and scores 0, if it's a number or nothing, and then at most two marks. A number may have one of `. , : / -` between its digits, and up to two characters before the first. Each of those is one of `( £ $ + -`, but the one next to the digit may be a point, as in `-£59`, `(-5)`, `.35` and `£.35`. A decimal digit of any script, such as `٥`, counts as 0 to 9 do, but `²` and `½` are marks.
 
 The shift goes where the passage scores best, or at the earliest such row. It's proposed only if it raises the score, it turns some garbled figures into letters, and the letters after it score at least 2, or the limit that you choose. It never splits a plausible group, or leaves a garbled part of one before it.
 

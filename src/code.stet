@@ -179,7 +179,7 @@ fn parse_glyph(field: Str) -> Glyph fails Mistake {
   if chars.any(char => char.is_unsafe_to_print()) { fail :meaning }
   kind: Kind = match chars {
     [char] if unicode.is_letter(char) => :letter
-    [char] if char.is_digit() => :digit
+    [char] if unicode.is_digit(char) => :digit
     [_] => :mark
     ['<', _, .., '>'] => :mark
     else => fail :meaning

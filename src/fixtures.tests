@@ -200,7 +200,7 @@ pub fn any_corrections(rows: [u8], table: CodeTable, leader_size: Int) -> Correc
 pub fn any_table_text() -> Text {
   meanings = [
     "E", "t", "Ж", "ß", "7", ".", "-", "(", "£", "SPACE", "LF", "CR", "<SPACE>", "<LF>", "<CR>",
-    "<cr>", "<A_VERY_LONG_NAME_INDEED>",
+    "<cr>", "٧", "²", "<A_VERY_LONG_NAME_INDEED>",
   ]
   lines = table_text(sim.one_of(Dialect.all)).lines().map(line => {
     if line.words().count() != 3 or Sim.below(5) > 0 { return "{line}" }

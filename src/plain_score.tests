@@ -19,6 +19,8 @@ pub fn text_in(rows: [u8], shift: Shift, table: CodeTable) -> Text {
     .join("")
 }
 
+fn is_digit(char: Char) -> Bool { unicode.category(char).label == "Nd" }
+
 fn is_number(text: Str) -> Bool {
   signs: List<Text> = ["", "(", "£", "$", "+", "-"]
   signs
@@ -26,14 +28,14 @@ fn is_number(text: Str) -> Bool {
     .any(
       opening => text.strip_prefix(opening) is some(rest)
         and rest.split_in(ascii_set(".,:/-"))
-          .all(digits => digits.size > 0 and digits.chars.all(char => char.is_digit()))
+          .all(digits => digits.size > 0 and digits.chars.all(char => is_digit(char)))
     )
 }
 
 pub fn is_plausible(group: Str) -> Bool {
   var body: Text = group
   for _ in 0..2 {
-    if body.char_list().last() is some(last) and not last.is_digit() { _ = body.pop() }
+    if body.char_list().last() is some(last) and not is_digit(last) { _ = body.pop() }
   }
 
   body == "" or is_number(body)
@@ -85,7 +87,7 @@ fn after_opening_punctuation(rows: [u8], texts: [Text]) -> Int {
   printed = List.filled_by(rows.size, at => at).filter(at => texts[at] != "")
   groups = printed.split_where(at => texts[at] == " ")
   first = groups.first_where(group => not group.is_empty()) else return 0
-  is_punctuation = first.all(at => not texts[at].chars.any(char => char.is_digit()))
+  is_punctuation = first.all(at => not texts[at].chars.any(char => is_digit(char)))
     and (first.size <= 2 or first.all(at => rows[at] == rows[first[0]]))
   if is_punctuation { first[first.size - 1] + 1 } else { 0 }
 }

@@ -123,7 +123,10 @@ fn respelled(table_text: Str) -> Text {
 }
 
 fn other_spelling(field: Str) -> Text {
-  if field is "SPACE" | "LF" | "CR" { "<{field}>" } else { field }
+  if field is "SPACE" | "LF" | "CR" { return "<{field}>" }
+  digits =
+    sim.one_of(["٠١٢٣٤٥٦٧٨٩", "०१२३४५६७८९", "０１２３４５６７８９", "𝟘𝟙𝟚𝟛𝟜𝟝𝟞𝟟𝟠𝟡"]).char_list()
+  if field.size == 1 and field.to_int() is some(value) { "{digits[value]}" } else { field }
 }
 
 // Each proposal's row, its scores and any row that may be misread, without its readings.
@@ -133,7 +136,7 @@ fn findings(parts: [Text]) -> List<Text> {
     .map(part => "{part.cut_text("   literal:").0.cut_text("   current:").0}")
 }
 
-test "how the table writes its spaces never changes what's proposed" (size: u8) {
+test "how the table writes its spaces and digits never changes what's proposed" (size: u8) {
   text = sim.one_of([fixtures.ita2_text(), any_table_text()])
   (table, other) = (code.parse(text), code.parse(respelled(text)))
   (rows, words) = (any_prose(size, table), word_list_for(table))

@@ -13,12 +13,15 @@ from reference import Reference
 
 ITA2 = (Path(__file__).resolve().parent.parent / "samples" / "ita2.txt").read_text()
 ODD_MEANINGS = [*"EtЖßø07.,-($£€<", "SPACE", "LF", "CR", "<BELL>", "<A_VERY_LONG_NAME_INDEED>"]
-ODD_MEANINGS += ["<SPACE>", "<LF>", "<CR>", "<cr>"]
+ODD_MEANINGS += ["<SPACE>", "<LF>", "<CR>", "<cr>", *"٧²½"]
+DIGITS = ["0123456789", "٠١٢٣٤٥٦٧٨٩", "०१२३४५६७८९", "𝟘𝟙𝟚𝟛𝟜𝟝𝟞𝟟𝟠𝟡"]
 
 
 def any_table(generator):
     """ITA2, with its meanings moved to other rows, and some of them changed."""
     meanings = [line[6:] for line in ITA2.splitlines() if line[0] != "#"]
+    script = str.maketrans(DIGITS[0], generator.choice(DIGITS[:1] * 4 + DIGITS))
+    meanings = [meaning.translate(script) for meaning in meanings]
     oddness = generator.choice([0, 0, 0.1, 0.4])
     for row, meaning in enumerate(meanings):
         if " " in meaning and generator.random() < oddness:
@@ -47,7 +50,8 @@ def any_tape(generator, code, words):
     def rows_for(chars):
         return [row for row in range(32) if code.to_score([row], code.figures) in chars] or [0]
 
-    digits, marks, spaces = (rows_for([*chars]) for chars in ["0123456789", ".,:/-(£+?", " \n\r"])
+    kinds = ["".join(DIGITS), ".,:/-(£+?", " \n\r"]
+    digits, marks, spaces = (rows_for([*chars]) for chars in kinds)
     to_letters, to_figures = code.controls["LTRS"], code.controls["FIGS"]
     pieces = [
         (50, lambda: generator.choice(words)),

@@ -8,7 +8,7 @@ import re
 NAMED = {"SPACE": " ", "LF": "\n", "CR": "\r"}  # A CR divides words, and is dropped when printed.
 SHOWN_SPACES = ["<SPACE>", "<LF>", "<CR>"]
 CONTROLS = ["BLANK", "LTRS", "FIGS", "ERASE"]
-PLAUSIBLE = re.compile(r"([(£$+-]?[(£$+.-]?[0-9]+([.,:/-][0-9]+)*)?[^0-9]{0,2}")
+PLAUSIBLE = re.compile(r"([(£$+-]?[(£$+.-]?\d+([.,:/-]\d+)*)?\D{0,2}")  # In any script.
 
 
 def words_in(text):
@@ -67,7 +67,7 @@ class Reference:
         printed = [at for at, row in enumerate(rows) if self.figures[row]]
         first = re.match(r"\s*(\S*)", self.to_score(rows, self.figures))
         group = printed[first.start(1):first.end(1)]
-        is_marks = group and not re.search("[0-9]", first[1])
+        is_marks = group and not re.search(r"\d", first[1])
         if is_marks and (len(group) <= 2 or len({rows[at] for at in group}) == 1):
             return group[-1] + 1
         return 0
