@@ -2,7 +2,7 @@
 import ./code { CodeTable, max_row }
 import ./decoder { has_no_shift, is_in_figures, is_shift }
 import ./messages { Message }
-import ./quick_search { Finding, QuickSearch }
+import ./quick_search { Finding, QuickSearch, keeps_opening }
 import ./score { Scorer }
 import ./search
 import ./tape { Span, Tape }
@@ -90,9 +90,7 @@ pub spec fn Proposal.letters_score(self, tape_rows: [u8], scorer: Scorer) -> Int
 
 // After a figures shift in its message, the passage's opening punctuation reads as it did.
 pub spec fn Proposal.keeps_opening(self, message: Span, tape_rows: [u8], scorer: Scorer) -> Bool {
-  Span { start, end } = @passage
-  start == message.start
-    or (end <= tape_rows.size and scorer.figures.keeps_opening(tape_rows[start..end], @row - start))
+  @passage.start == message.start or keeps_opening(scorer, tape_rows, @passage, @row)
 }
 
 pub fn Proposer.for_passage(
@@ -161,6 +159,10 @@ fn search_by_rows(
   require passage.end <= tape.size
   claim if result is some(finding) {
     finding.is_true(scorer, tape.rows, passage) and finding.letters_score >= min_score
+  }
+
+  claim if result is some(finding) {
+    opens_message or keeps_opening(scorer, tape.rows, passage, finding.row)
   }
 
   rows = tape.rows[passage.start..passage.end]

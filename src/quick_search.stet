@@ -28,6 +28,12 @@ pub spec fn Finding.is_true(self, scorer: Scorer, rows: [u8], passage: Span) -> 
     and @letters_score == scorer.letters_score(rows, @row, passage.end)
 }
 
+// A shift before `row` comes after any punctuation that opens the passage.
+pub spec fn keeps_opening(scorer: Scorer, rows: [u8], passage: Span, row: Int) -> Bool {
+  passage.end <= rows.size
+    and scorer.figures.keeps_opening(rows[passage.start..passage.end], row - passage.start)
+}
+
 pub type Outcome = found(Finding) | nothing | not_ordinary
 
 // Each row has a byte. Its low five bits are the row's letter, and the others are these.
@@ -132,12 +138,17 @@ pub simd fn QuickSearch.best_shift(
   claim never panics
   claim terminates
   claim if result is :found(finding) { finding.is_true(scorer, tape.rows, passage) }
+  claim if result is :found(finding) {
+    opens_message or keeps_opening(scorer, tape.rows, passage, finding.row)
+  }
 
   var tally = Tally { follows_shift: not opens_message }
   var spelling = [u8(0); block_size + spelling_padding], at = passage.start - 1
   while at + 1 < passage.end {
     invariant passage.start <= at + 1
       and tally.is_true(scorer, tape.rows, passage, max(at, passage.start))
+    invariant opens_message
+      or tally.keeps_opening(scorer, tape.rows, passage, max(at, passage.start))
     invariant at < passage.start or at == passage.end or is_divider(scorer, tape.rows[at])
 
     lanes = @lanes_at(tape, passage, at) else return :not_ordinary
@@ -148,6 +159,8 @@ pub simd fn QuickSearch.best_shift(
 
       // The totals are the scorer's, as far as the end of the last group.
       invariant tally.is_true(scorer, tape.rows, passage, max(at + groups.done, passage.start))
+      invariant opens_message
+        or tally.keeps_opening(scorer, tape.rows, passage, max(at + groups.done, passage.start))
 
       spec done = max(at + groups.done, passage.start)
       (start, end) = groups.next() else {
@@ -231,6 +244,9 @@ inline fn Tally.add_group(
   proved require lanes.has_group(start, end), @is_true(scorer, rows, passage, lanes.at + start)
   proved require passage.end <= 1 << 48
   claim @is_true(scorer, rows, passage, lanes.at + end)
+  claim if (old self).keeps_opening(scorer, rows, passage, lanes.at + start) {
+    @keeps_opening(scorer, rows, passage, lanes.at + end)
+  }
 
   group = (u64(1) <<% end) -% (u64(1) <<% start)
   is_garbled = (lanes.garbling & group) != 0
@@ -247,6 +263,12 @@ inline fn Tally.add_group(
 
   spec first = min(masks.first_set_bit(lanes.garbling & group), end)
   proof group_in_figures(lanes, scorer, table, rows, passage, start, end, first)
+  proof if @follows_shift and @keeps_opening(scorer, rows, passage, lanes.at + start) {
+    bits_in_group(lanes.digits, group, start, end)
+    bits_in_group(lanes.changes, group, start, end)
+    first_group(lanes, scorer, table, rows, passage, start, end, is_opening_punctuation)
+  }
+
   var best = @best
   if (gain > best.gain) & (not is_opening_punctuation) {
     best = Candidate { row: lanes.at + start, gain, figures_score: @figures_score }
@@ -256,6 +278,7 @@ inline fn Tally.add_group(
   if is_garbled & (not is_listed) & (not is_opening_punctuation) {
     for split in start + 1..=masks.first_set_bit(lanes.garbling & group) {
       invariant best.is_true(scorer, rows, passage)
+      invariant best.row == @best.row or best.row >= lanes.at + start
 
       split_gain = gain - unlisted_word_score + end - split
       if split_gain <= best.gain { break }

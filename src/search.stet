@@ -24,6 +24,8 @@ pub fn best_shift(rows: [u8], opens_message: Bool, scorer: Scorer) -> Candidate?
     best.letters_score == scorer.letters_score(rows, best.at, rows.size)
   }
 
+  claim if result is some(best) { opens_message or scorer.figures.keeps_opening(rows, best.at) }
+
   // A shift has to turn some garbled figures into letters, so most passages stop here.
   search_end = last_garbled_end(rows, scorer)
   if search_end == 0 { return none }
@@ -85,8 +87,11 @@ fn last_garbled_end(rows: [u8], scorer: Scorer) -> Size {
 // If a figures shift is followed by a full stop, a ruled line or the like, that's what the operator
 // shifted for, and it isn't the word M. Returns where that punctuation ends, or 0 if there's none.
 fn opening_punctuation_end(rows: [u8], scorer: Scorer) -> Size {
+  claim result <= rows.size and scorer.figures.keeps_opening(rows, result)
+
   start = rows.find_where(row => scorer.figures.class(row) is not :space | :silent) else return 0
   group = scorer.figures.group_from(rows, start)
+  proof figures.two_marks_are_plausible(scorer.figures, rows, start, group.end)
   has_digit = rows[start..group.end].any(row => scorer.figures.class(row) is :digit)
   is_one_row_repeated =
     rows[start..group.end].all(row => row == rows[start] or scorer.figures.class(row) is :silent)

@@ -45,3 +45,20 @@ pub proof fn sieve_finds_garbling(
 
   if at > start { sieve_finds_garbling(figures, table, rows, start, at - 1) }
 }
+
+// Without a digit, it takes three marks to garble a group.
+pub proof fn two_marks_are_plausible(figures: Figures, rows: [u8], start: Int, end: Int) {
+  require 0 <= start <= end <= rows.size
+
+  spec count = rows[start..end].count(row => figures.class(row) is not :silent)
+  claim if every at in start..end { figures.class(rows[at]) is not :digit } {
+    count >= match figures.shape(rows, start, end) {
+      :empty => 0
+      :opened | :joined | :one_mark => 1
+      :two_signs | :two_marks => 2
+      :number | :garbled => 3
+    }
+  }
+
+  if start < end { two_marks_are_plausible(figures, rows, start, end - 1) }
+}

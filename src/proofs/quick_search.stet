@@ -15,7 +15,9 @@ spec fn is_divider(scorer: Scorer, row: u8) -> Bool {
 
 // The row is part of both a group and a word.
 spec fn is_plain_letter(scorer: Scorer, row: u8, traits: u8) -> Bool {
-  scorer.figures.class(row) is not :space | :silent and scorer.words.letter(row) == (traits & 31)
+  scorer.figures.class(row) is not :space | :silent
+    and scorer.words.letter(row) == (traits & 31)
+    and ((traits & is_digit) != 0) == (scorer.figures.class(row) is :digit)
 }
 
 // The candidate has the score of the figures before its row, and its gain over the whole passage in
@@ -35,7 +37,20 @@ spec fn Tally.is_true(self, scorer: Scorer, rows: [u8], passage: Span, done: Int
       == scorer.letters_score(rows, passage.start, passage.end)
     and -2 * (done - passage.start) <= @letters_score <= done - passage.start
     and (@best == no_candidate or @best.is_true(scorer, rows, passage))
-    and (@figures_score == 0 or @winner.is_true(scorer, rows, passage))
+    and (@winner == no_candidate or (@figures_score < 0 and @winner.is_true(scorer, rows, passage)))
+}
+
+// Either the first group is still to come, or it's too late for a shift to take in any opening
+// punctuation. Neither candidate takes it in.
+spec fn Tally.keeps_opening(self, scorer: Scorer, rows: [u8], passage: Span, done: Int) -> Bool {
+  done <= rows.size
+    and (if @follows_shift {
+      every at in passage.start..done { scorer.figures.class(rows[at]) is :space }
+    } else {
+      keeps_opening(scorer, rows, passage, done)
+    })
+    and (@best == no_candidate or keeps_opening(scorer, rows, passage, @best.row))
+    and (@winner == no_candidate or keeps_opening(scorer, rows, passage, @winner.row))
 }
 
 // The first `size` lanes are ordinary rows of the passage, but for lane 0, which is a boundary. A
@@ -57,7 +72,10 @@ spec fn Lanes.describe_lane(self, scorer: Scorer, table: CodeTable, rows: [u8], 
     not is_shift(table, row) and is_plain_letter(scorer, row, @line[k])
   } else {
     is_shift(table, row) or is_divider(scorer, row)
-  }) and has_bit(@garbling, k) == (k >= 2 and scorer.figures.has_garbling(table, rows, @at + k - 2))
+  })
+    and has_bit(@garbling, k) == (k >= 2 and scorer.figures.has_garbling(table, rows, @at + k - 2))
+    and has_bit(@digits, k) == ((@line[k] & is_digit) != 0)
+    and has_bit(@changes, k) == (k >= 1 and row != rows[@at + k - 1])
 }
 
 // Dividers change neither score.
@@ -127,6 +145,44 @@ proof fn group_in_figures(
   }
 }
 
+// A mask that meets the group, or the group less its first lane, has a bit there.
+proof fn bits_in_group(mask: u64, group: u64, start: Int, end: Int) {
+  require 0 < start < end < 64, group == (u64(1) <<% end) -% (u64(1) <<% start)
+
+  spec later = mask & group & (group <<% 1)
+  claim if (mask & group) != 0 {
+    any k in start..end { has_bit(mask, k) }
+  }
+
+  claim if later != 0 {
+    any k in start + 1..end { has_bit(mask, k) }
+  }
+
+  prove every k in 0..64 { has_bit(group, k) == (start <= k < end) }
+  prove if (mask & group) != 0 { has_bit(mask & group, masks.first_set_bit(mask & group)) }
+  prove if later != 0 { has_bit(later, masks.first_set_bit(later)) }
+}
+
+// If the passage has opening punctuation, it's this group, and the masks show it.
+proof fn first_group(
+  lanes: Lanes,
+  scorer: Scorer,
+  table: CodeTable,
+  rows: [u8],
+  passage: Span,
+  start: Int,
+  end: Int,
+  is_punctuation: Bool,
+) {
+  require lanes.describe(scorer, table, rows, passage), lanes.has_group(start, end)
+  require has_no_shift(table, rows, passage.start, passage.end)
+  require every at in passage.start..lanes.at + start { scorer.figures.class(rows[at]) is :space }
+  require is_punctuation
+    or (any k in start..end { has_bit(lanes.digits, k) })
+    or (end - start > 2 and any k in start + 1..end { has_bit(lanes.changes, k) })
+  claim keeps_opening(scorer, rows, passage, lanes.at + if is_punctuation { end } else { start })
+}
+
 // The group's lanes from `split` on are one word.
 proof fn ending_in_letters(
   lanes: Lanes,
@@ -181,6 +237,9 @@ proof fn skip_lanes(
     end <= lanes.size
   require every k in done - lanes.at..end { not has_bit(lanes.in_groups, k) }
   claim tally.is_true(scorer, rows, passage, lanes.at + end)
+  claim if tally.keeps_opening(scorer, rows, passage, done) {
+    tally.keeps_opening(scorer, rows, passage, lanes.at + end)
+  }
 
   skip_dividers(tally, scorer, rows, passage, done, lanes.at + end)
 }
