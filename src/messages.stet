@@ -274,9 +274,6 @@ pub simd fn Follower.read(edit self, tape: Tape, span: Span, splitter: Splitter,
 
     // The carry from block to block is the plain decoder's shift.
     invariant in_figures == is_in_figures(table, tape.rows, span.start + index * block_size)
-    invariant every done in 0..index {
-      blocks[done].describes(table, tape.rows, span.start + done * block_size)
-    }
 
     at = span.start + index * block_size
     block = splitter.classify(tape, at, in_figures, unreadable_rows(tape.block(at)))

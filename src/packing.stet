@@ -45,6 +45,7 @@ pub inline fn pack(line: Line, counts: Line, size: Size) -> Line {
   }
 
   for _ in 0..3 {
+    // A better guess still hasn't passed its byte.
     invariant never_overshoots(line, sources)
 
     sources = next_guess(sources, counts, proof_only(line))
@@ -52,7 +53,10 @@ pub inline fn pack(line: Line, counts: Line, size: Size) -> Line {
 
   var next = next_guess(sources, counts, proof_only(line))
   while masks.first_set_bit(masks.bitmask_x64(k => next[k] != sources[k])) < size {
+    // Nor has either of the last two.
     invariant never_overshoots(line, sources) and never_overshoots(line, next)
+
+    // So that the loop's test says that a guess no longer changes.
     invariant every k in 0..64 { next[k] == u8(k) +% counts[sources[k] & 63] }
 
     sources = next

@@ -155,8 +155,6 @@ pub simd fn QuickSearch.best_shift(
     spelling[..block_size].copy_from(lanes.line)
     var groups = Runs(lanes.in_groups)
     loop {
-      invariant groups.mask == lanes.in_groups and groups.done <= lanes.size
-
       // The totals are the scorer's, as far as the end of the last group.
       invariant tally.is_true(scorer, tape.rows, passage, max(at + groups.done, passage.start))
       invariant opens_message

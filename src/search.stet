@@ -137,6 +137,8 @@ fn WordsAhead.score_from(edit self, at: Size, rows: [u8], scorer: Scorer) -> Int
     start = @word_end + 1
     @word_end = scorer.words.word_end(rows, start)
     proof score.one_word(scorer, rows, start - 1, start - 1, rows.size)
+
+    // The word that's now at the position is no longer one of the later ones.
     proof score.one_word(scorer, rows, start, @word_end, rows.size)
     @later_score -= scorer.word(rows[start..@word_end])
   }

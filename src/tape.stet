@@ -60,7 +60,6 @@ pub inline fn Tape.count(self, span: Span, passes: fn(u8) -> Bool) -> Int {
     found = masks.bitmask_x64(k => passes(block[k])) & first_bits(span.end - at)
     spec size = min(block_size, span.end - at)
     proof bits_are_counted(found, block, size, passes)
-    prove @rows[span.start..at + size] == @rows[span.start..at] + block[..size]
     total += found.count_ones()
   }
 

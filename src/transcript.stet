@@ -361,7 +361,6 @@ inline fn look_up(by_slot: Line, rows: [u8], figures: u64, if_unreadable: u8) ->
   for k in 0..64 {
     // Testing the mask by its bytes makes this one instruction.
     is_in_figures = (figures.le_bytes()[k / 8] & (u8(1) << (k % 8))) != 0
-    prove is_in_figures == has_bit(figures, k)
     slots[k] = if is_in_figures { rows[k] | 32 } else { rows[k] }
   }
 

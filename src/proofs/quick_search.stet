@@ -125,9 +125,6 @@ proof fn group_in_figures(
   }
 
   group = lanes.at + start
-  prove every at in group..lanes.at + end {
-    not is_shift(table, rows[at]) and scorer.figures.class(rows[at]) is not :silent | :space
-  }
 
   prove every at in group..=lanes.at + end {
     (scorer.figures.shape(rows, group, at) is :garbled) == (at > lanes.at + first)
@@ -159,8 +156,6 @@ proof fn bits_in_group(mask: u64, group: u64, start: Int, end: Int) {
   }
 
   prove every k in 0..64 { has_bit(group, k) == (start <= k < end) }
-  prove if (mask & group) != 0 { has_bit(mask & group, masks.first_set_bit(mask & group)) }
-  prove if later != 0 { has_bit(later, masks.first_set_bit(later)) }
 }
 
 // If the passage has opening punctuation, it's this group, and the masks show it.

@@ -155,7 +155,6 @@ proof fn cut_at_message_end(
   claim printer.is_ready(cut, tape, message, index)
 
   (rows, figures) = (block_at(tape.rows, at), message.blocks[index].figures)
-  if cut.size < block_size { prove printer.lane_text(rows, figures, cut.size).size == 0 }
   prove every end in 0..=cut.size {
     cut.text(printer, rows, figures, end) == whole.text(printer, rows, figures, end)
   }
