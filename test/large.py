@@ -101,6 +101,15 @@ def test_one_enormous_passage_is_searched_in_time():
     assert proposed_rows(bytes([FIGS]) + punch("THE ") * size) == [2]
 
 
+def test_a_ruled_line_of_any_length_is_left_alone():
+    # In letters it's a run of As. The quick search takes a line of up to 62 rows.
+    for size in [3, 62, 63, 64, 4_000_000]:
+        ruled = bytes([FIGS]) + punch("A") * size + punch(" ")
+        Path("list").write_text("a aaa " + "a" * min(size, 64))
+        assert proposed_rows(ruled, "--words", "list", "--min-score", "-99") == []
+        assert proposed_rows(ruled + punch("STATION"), "--words", "list") == [len(ruled) + 1]
+
+
 def test_the_lowest_limit_is_exact_in_an_enormous_passage():
     # After a million numbers, OIL scores 3, and each name that isn't listed loses 2.
     figures = bytes([FIGS]) + punch("QQ ") * 1_000_000
@@ -145,5 +154,6 @@ test_a_report_that_is_printed_in_parts_is_whole()
 test_every_proposal_in_a_box_of_reels_can_be_accepted()
 test_one_shift_corrects_many_messages_and_all_rows_are_listed_in_time()
 test_one_enormous_passage_is_searched_in_time()
+test_a_ruled_line_of_any_length_is_left_alone()
 test_the_lowest_limit_is_exact_in_an_enormous_passage()
 test_tapes_that_are_read_on_several_cores_are_reported_in_order()
