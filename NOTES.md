@@ -1,7 +1,7 @@
 # Notes
 
 ## Open questions about the spec
-- **Should a `--min-score` below -1 allow a shift that doesn't improve the passage's score?** The ticket gives a proposal whenever the letters score enough, but SPEC.md and rule 4 forbid this one, and here they win. So `40 CREWE` with its shift lost, which scores -2 either way if CREWE isn't listed, gets no proposal even at -99. From -1 up, the two never clash.
+None.
 
 ## Rules that must always hold
 1. The transcript is exactly what a plain decoder gives, reading my tape a row at a time.
@@ -32,6 +32,7 @@
 - A proposal's two readings leave out the spaces and line ends at each end of the passage, but not those that are shown, such as `<CR>`.
 - A bad code table stops the run. A tape that can't be read is reported, and the other tapes are still printed.
 - Each word list is checked by itself, and can't be used if it can't be read, isn't UTF-8 text, or has no word that the table can spell. Such lists are reported in the order that they're named, before any tape.
+- A listed word may be of any length, but one of thousands of letters may slow the search.
 - A word never runs from the end of one list into the next.
 - Reports and complaints come in the order that the tapes are named. A file may be read before the earlier reports are printed, but a pipe isn't opened until its turn.
 - If `--code`, `--leader`, `--min-score`, `--corrections` or `--rows` is given twice, the last one is used, and the earlier one isn't checked. A bad `--min-score` stops the run even without `--words`.

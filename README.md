@@ -92,7 +92,7 @@ A proposal is a suggestion. Some words look like numbers in figures, as TO does 
 - **A shift that's lost before ME, MY or MORE alone is missed,** since they read as `.3`, `.6` and `.943`. So is one before any other word that reads as a number, such as MONEY (`.9,36`) or HAT (`£-5`). A garbled word later in the passage can still recover it.
 - **Some real numbers still count as garbled,** and can get a proposal on a sound tape. They have three characters before the first digit, as in `(-£35)` and `(£.35)`, or some other one there, as in `'45`. Or they have two characters between digits, as in `£5-£9`, or some other one there, as in `5'6` and `1+2=3`. Or they end in three marks, as in `(5%).` and `10/-,`.
 
-In a trial on English prose, with its own words as the list and 516 shifts cut out, there were 478 proposals, and 460 named the very row. With 492 shifts misread by a hole, there were 462, and 400 named the row after the misread one. The undamaged tape got none.
+In a trial on English prose, with its own words as the list and 465 shifts cut out, there were 430 proposals, and 412 named the very row. With the same shifts misread by a hole, there were 434, and 368 named the row after the misread one. The undamaged tape got none.
 
 ## What's proved and what's tested
 **Proved,** of a tape's report, for any tape, code table, word list, corrections and `--min-score`:
@@ -102,24 +102,26 @@ In a trial on English prose, with its own words as the list and 516 shifts cut o
 - **A proposal improves the score.** Its two [scores](src/score.stet) are the true ones for a whole passage of the corrected message: as it stands, and with a shift at the row that's named, which is inside the passage. That the second is higher is checked on every proposal, and one that fails is dropped.
 - **A proposal's letters score at least `--min-score`.** At a higher limit, a passage keeps the very same proposal if its letters still score enough, and otherwise has none.
 - **A proposal names the exact row.** Its `literal:` or `current:` text is how the passage reads now. Its `proposed:` text is how it reads once you add the `insert` line to your corrections, so long as no other line names that row.
+- **A proposal leaves the opening punctuation as it reads.** Unless the passage starts at its message's first row, the shift comes after a first group of one or two marks, or of one mark's row repeated.
 - **A passage with no garbled group gets no proposal.** But a few real numbers count as garbled, such as `(-£35)` and `£5-£9`, and those can get one.
 - **The report is worded** byte for byte as [src/wording.stet](src/wording.stet) says, with the true row numbers and count of punched-out rows. That leaves out the list that `--rows` prints.
 - **No tape can crash these steps,** short of running out of memory: correcting it, splitting off a message, transcribing or searching that, and writing its readings and proposals. Correcting, splitting and searching always end.
 
 **Only tested:**
-- **That a lost shift is found, and at the best row.** A program that proposed nothing would meet the claims. So would one that repeated a proposal, or ignored the rules above on where a shift may go.
+- **That a lost shift is found, and at the best row.** A program that proposed nothing would meet the claims. So would one that repeated a proposal, or ignored the other rules above on where a shift may go.
 - **That a proposal is left out if a correction names its row,** as `keep row R` does, and likewise the note that a row may be misread. The claims ask the program's own test of whether a row is named, so they'd share a mistake in it.
 - **That raising `--min-score` changes nothing else in a whole report.** The proof is about one passage at a time.
 - **Reading the table and the word lists.** The proofs take both as they were loaded. So it isn't proved that each row means what your table says, or that the listed words are just those in your lists.
+- **Which rows count as digits, marks and spaces.** The proofs take those as the program has them, so it isn't proved that writing `<CR>`, `<LF>`, `<SPACE>` or another script's digits leaves the proposals as they were.
 - **Which figures count as plausible.** The proofs take that rule as the program has it, so it isn't proved that it covers every number of the forms above.
-- **Reading the corrections,** and giving each tape its own. That they're refused only for a mistake, and which line is blamed, aren't proved: a program that refused them all would meet the claims.
+- **Reading the corrections,** giving each tape its own, and saying when they name none of the run's tapes. That they're refused only for a mistake, and which line is blamed, aren't proved: a program that refused them all would meet the claims.
 - **The list that `--rows` prints.**
 - **Which row is pointed out as misread,** and how its holes are written.
 - **The command around the report:** reading the options and the files, refusing a word list, printing the report, the order of the tapes, the complaints and the exit codes.
 - **That a whole run finishes, in good time and without a crash.** Only the steps named above are proved not to crash. Loading the files isn't, and nor is going from one message to the next.
 - **The machine code.** The proofs are of the source, and only the scripts in test/ run the real vector instructions, on whichever processor they find.
 
-**The tests** compare the whole report with two plain versions, on generated tapes in generated codes, with and without corrections, and at many limits. Each has its own scorer, and tries a shift at every row. The one in src/ shares only the parsed table and corrections with the program. The other, [test/reference.py](test/reference.py), shares nothing, and test/generated.py compares the built program with it in 200 codes, with about 6,000 proposals, and 4,000 more in corrected readings. test/min_score.sh does so in 100 more codes, each with its own `--min-score`.
+**The tests** compare the whole report with two plain versions, on generated tapes in generated codes, with and without corrections, and at many limits. Each has its own scorer, and tries a shift at every row. The one in src/ shares only the parsed table and corrections with the program. The other, [test/reference.py](test/reference.py), shares nothing, and test/generated.py compares the built program with it in 200 codes, with over 7,000 proposals, and 4,000 more in corrected readings. test/min_score.sh does so in 100 more codes, each with its own `--min-score`.
 
 ## Speed
 A museum's collection of 2,000 reels, each named ten times, has 2.4 billion rows. With a list of 100,000 words, on four cores of an EPYC with AVX-512, it takes about 0.3 s and 14 MB if the output is thrown away. That's 0.9 s on one core, or 0.6 s with only AVX2. Printing the 2.4 GB takes longer than making it: about 0.9 s in all to a pipe, and 1.7 s to a file.

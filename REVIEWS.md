@@ -1,4 +1,5 @@
 # Reviews
+Nothing below is still open. Each finding has been fixed, or settled by the owner as README.md and NOTES.md now have it.
 
 ## 2027-01-07, of 4f728c6 (after `--min-score`)
 One bug was found, and it's a small one. No transcript, corrected reading, score or row number was wrong.
