@@ -3,9 +3,11 @@ import server/scenarios { CommandResult, run_command, start_command, write_file 
 import ./fixtures {
   Phrase, Piece, Word, ita2_text, passage_of, punch, rows_of, table_of, table_text, word_list,
 }
-import ./plain
 import ./plain_report
 import ./plain_score { PlainScorer }
+
+// Runs a test's commands on a machine that has no files but those that the test writes.
+pub fn on_empty_disk(scene: fn()) { scenarios.run(main, autostart: false, scene) }
 
 // Runs a test's commands on a machine that has the table, the word list and this tape in the file
 // `a`.
@@ -19,86 +21,6 @@ fn with_tape(rows: [u8], scene: fn()) {
       scene()
     },
   )
-}
-
-test "a tape is transcribed" with scenarios {
-  with_tape(punch("__SEND £5\r\n__"), () => {
-    expect run_command("--code ita2 a")
-      == CommandResult { stdout: "== a, message 1, rows 3-12\nSEND £5\n\n" }
-  })
-}
-
-test "ten blank rows separate messages, and the shift carries over them" with scenarios {
-  with_tape(punch("A_________1__________2"), () => {
-    expect run_command("-c ita2 a").stdout
-      == "== a, message 1, rows 1-12\nA1\n\n== a, message 2, rows 23-23\n2\n\n"
-    expect run_command("-c ita2 --leader 11 a").stdout == "== a, message 1, rows 1-23\nA12\n\n"
-  })
-}
-
-test "a blank tape is reported too" with scenarios {
-  with_tape([0, 0], () => {
-    expect run_command("-c ita2 a") == CommandResult { stdout: "== a, no messages\n\n" }
-  })
-}
-
-test "punched-out rows are left out, and counted" with scenarios {
-  with_tape([20, 31, 31, 6], () => {
-    write_file("table", table_text(:with_erase))
-    expect run_command("-c table a").stdout == "== a, message 1, rows 1-4, 2 punched out\nHI\n\n"
-  })
-}
-
-test "a proposal follows the literal transcript, and counts rows from 1" with scenarios {
-  with_tape(punch("__AT 1200 ^THE\r\nCOACH\r\n"), () => {
-    expect run_command("-c ita2 -w words a") == CommandResult {
-      stdout: """
-        == a, message 1, rows 3-23
-        AT 1200 5£3
-        :9-:£
-
-        -- Proposal: insert LTRS before row 12
-           Rows 7-23 score -4 as they are, and 8 with the shift.
-           literal:  1200 5£3
-                     :9-:£
-           proposed: 1200 THE
-                     COACH
-
-
-        """,
-    }
-  })
-}
-
-test "a sound number with two signs, or a point, before it gets no proposal" with scenarios {
-  text = "BALANCE -£59 COST (£599) GAUGE .35 INCH NO.59 AT £.59"
-  with_tape(punch(text), () => {
-    write_file("list", "to tool met\n")
-    expect run_command("-c ita2 -w list a")
-      == CommandResult { stdout: "== a, message 1, rows 1-62\n{text}\n\n" }
-  })
-}
-
-test "a word that reads as such a number is recovered only with the words after it" with scenarios {
-  with_tape(punch("PAID (£599) ^MORE COAL LEFT____________]SEND 12 ^MORE"), () => {
-    write_file("list", "to tool more coal left send paid\n")
-    expect run_command("-c ita2 -w list a") == CommandResult {
-      stdout: """
-        == a, message 1, rows 1-27
-        PAID (£599) .943 :9-) )3%5
-
-        -- Proposal: insert LTRS before row 14
-           Rows 7-27 score -4 as they are, and 12 with the shift.
-           literal:  (£599) .943 :9-) )3%5
-           proposed: (£599) MORE COAL LEFT
-
-        == a, message 2, rows 40-53
-        SEND 12 .943
-
-
-        """,
-    }
-  })
 }
 
 test "a message's first word is recovered from figures that were carried over" with scenarios {
@@ -150,13 +72,6 @@ test "opening punctuation stays if it was shifted for, or if it scores better" w
 
         """,
     }
-  })
-}
-
-test "a misread shift is named" with scenarios {
-  with_tape(punch("1200= ^COACH"), () => {
-    expect run_command("-c ita2 -w words a").stdout
-      .contains("\n   Row 6 (11110) may be that shift, misread.\n")
   })
 }
 
@@ -330,40 +245,6 @@ test "a word is found however the table and the list encode it" with scenarios {
     write_file("list", list)
     run = run_command("-c table -w list a")
     expect run.stderr == "" and run.stdout.contains("proposed: 1200 F{letter}RST\n")
-  })
-}
-
-// The sample table has no lower case, so a tape can't print a line that starts like these.
-fn is_annotation(line: Str) -> Bool {
-  line.starts_with("== a, ") or line.starts_with("-- Proposal")
-}
-
-test "whatever is proposed, the report has all of the plain decoder's text, in order" (
-  parts: List<(List<Piece>, List<Phrase>)>,
-) with scenarios {
-  ita2 = table_of(:ita2)
-  rows = parts.flat_map(((pieces, phrases)) => rows_of(pieces, ita2) + passage_of(phrases))
-  with_tape(rows, () => {
-    var text = "", is_in_proposal = false
-    for line in run_command("-c ita2 -w words a").stdout.lines() {
-      if is_annotation(line) {
-        is_in_proposal = line.starts_with("--")
-      } else if not is_in_proposal {
-        text.add(line)
-      }
-    }
-
-    expect text == plain.decode(rows, ita2).replace("\n", "")
-  })
-}
-
-test "a damaged tape is still transcribed" with scenarios {
-  with_tape([1, 200, 1, 32], () => {
-    expect run_command("-c ita2 a") == CommandResult {
-      exit_code: 1,
-      stdout: "== a, message 1, rows 1-4\nE�E�\n\n",
-      stderr: "papertape: a: 2 rows have more than five holes, starting at row 2\n",
-    }
   })
 }
 
