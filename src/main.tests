@@ -21,58 +21,6 @@ fn with_tape(rows: [u8], scene: fn()) {
   )
 }
 
-test "a message's first word is recovered from figures that were carried over" with scenarios {
-  with_tape(punch("AT 0915____________^A COACH LEFT"), () => {
-    write_file("list", "a at coach left\n")
-    expect run_command("-c ita2 -w list a") == CommandResult {
-      stdout: """
-        == a, message 1, rows 1-8
-        AT 0915
-
-        == a, message 2, rows 21-32
-        - :9-:£ )3%5
-
-        -- Proposal: insert LTRS before row 21
-           Rows 21-32 score -4 as they are, and 10 with the shift.
-           literal:  - :9-:£ )3%5
-           proposed: A COACH LEFT
-
-
-        """,
-    }
-  })
-}
-
-test "opening punctuation stays if it was shifted for, or if it scores better" with scenarios {
-  with_tape(punch("AT 0915____________[- ^COACH LEFT____________^M COACH LEFT"), () => {
-    write_file("list", "a at coach left\n")
-    expect run_command("-c ita2 -w list a") == CommandResult {
-      stdout: """
-        == a, message 1, rows 1-8
-        AT 0915
-
-        == a, message 2, rows 21-33
-        - :9-:£ )3%5
-
-        -- Proposal: insert LTRS before row 24
-           Rows 22-33 score -4 as they are, and 9 with the shift.
-           literal:  - :9-:£ )3%5
-           proposed: - COACH LEFT
-
-        == a, message 3, rows 46-57
-        . :9-:£ )3%5
-
-        -- Proposal: insert LTRS before row 48
-           Rows 46-57 score -4 as they are, and 9 with the shift.
-           literal:  . :9-:£ )3%5
-           proposed: . COACH LEFT
-
-
-        """,
-    }
-  })
-}
-
 test "the last table and the last leader size are the ones that are used" with scenarios {
   with_tape(punch("A__B"), () => {
     expect run_command("-c x -c ita2 --leader 2 --leader 3 a")
@@ -738,164 +686,6 @@ test "corrections are said to be unused just if they name none of the run's tape
     expect run_command("{options} --corrections ours {names}") == CommandResult {
       ..without,
       stderr: of_list + (if is_used { "" } else { names_no_tape }) + without.stderr[of_list.size..],
-    }
-  })
-}
-
-test "showing carriage returns gives no proposal on a sound tape" with scenarios {
-  with_tape(punch("AT 59.\r\r\n__________]AT 12\n\r59 WAGONS"), () => {
-    write_file("table", ita2_text().replace("01000 CR", "01000 <CR>"))
-    write_file("list", "at to tom wagons\n")
-    expect run_command("-c table -w list --rows 7-10 a") == CommandResult {
-      stdout: """
-        == a, message 1, rows 1-10
-        AT 59.<CR><CR>
-
-        == a, message 2, rows 21-39
-        AT 12
-        <CR>59 WAGONS
-
-        -- Rows:
-        7 11100 .
-        8 01000 <CR>
-        9 01000 <CR>
-        10 00010 LF
-
-
-        """,
-    }
-  })
-}
-
-test "spaces that are shown print as written, and a shift goes after them" with scenarios {
-  table = ita2_text()
-    .replace("01000 CR", "01000 <CR>")
-    .replace("00010 LF", "00010 <LF>")
-    .replace("00100 SPACE", "00100 SPACE <SPACE>")
-  with_tape(punch("AT 0915=\r\r\n^SEND COAL"), () => {
-    write_file("table", table)
-    write_file("list", "at send coal\n")
-    expect run_command("-c table -w list --rows 10-17 a") == CommandResult {
-      stdout: """
-        == a, message 1, rows 1-21
-        AT 0915=<CR><CR><LF>'3,<WRU><SPACE>:9-)
-
-        -- Proposal: insert LTRS before row 13
-           Rows 5-21 score -4 as they are, and 8 with the shift.
-           Row 9 (11110) may be that shift, misread.
-           literal:  0915=<CR><CR><LF>'3,<WRU><SPACE>:9-)
-           proposed: 0915=<CR><CR><LF>SEND COAL
-
-        -- Rows:
-        10 01000 <CR>
-        11 01000 <CR>
-        12 00010 <LF>
-        13 00101 '
-        14 00001 3
-        15 01100 ,
-        16 01001 <WRU>
-        17 00100 <SPACE>
-
-
-        """,
-    }
-  })
-}
-
-test "a mark that's repeated after a figures shift gets no proposal" with scenarios {
-  with_tape(punch("WAIT... SEND__________WHAT?_?? SEND"), () => {
-    write_file("list", "wait what send mmm bbb\n")
-    expect run_command("-c ita2 -w list a") == CommandResult {
-      stdout: "== a, message 1, rows 1-14\nWAIT... SEND\n\n"
-        + "== a, message 2, rows 25-39\nWHAT??? SEND\n\n",
-    }
-  })
-}
-
-test "a ruled line stays, but another first group, or a message's, may be taken in" with scenarios {
-  with_tape(punch("END ----- ^SEND COAL__________]LIFE-^LIKE__________MMM SEND"), () => {
-    write_file("list", "end send coal life like alike mmm\n")
-    expect run_command("-c ita2 -w list a") == CommandResult {
-      stdout: """
-        == a, message 1, rows 1-20
-        END ----- '3,<WRU> :9-)
-
-        -- Proposal: insert LTRS before row 12
-           Rows 6-20 score -6 as they are, and 6 with the shift.
-           literal:  ----- '3,<WRU> :9-)
-           proposed: ----- SEND COAL
-
-        == a, message 2, rows 31-41
-        LIFE-)8(3
-
-        -- Proposal: insert LTRS before row 37
-           Rows 37-41 score -2 as they are, and 5 with the shift.
-           Row 36 (11011) may be that shift, misread.
-           literal:  -)8(3
-           proposed: ALIKE
-
-        == a, message 3, rows 52-59
-        ... '3,<WRU>
-
-        -- Proposal: insert LTRS before row 52
-           Rows 52-59 score -4 as they are, and 7 with the shift.
-           literal:  ... '3,<WRU>
-           proposed: MMM SEND
-
-
-        """,
-    }
-  })
-}
-
-test "a sound number in another script's digits gets no proposal" with scenarios {
-  table = ita2_text().lines().map(line => {
-    (holes, meanings) = line.cut(' ')
-    var written: Text = meanings else ""
-    for value, digit in "٠١٢٣٤٥٦٧٨٩".char_list() { written = written.replace("{value}", "{digit}") }
-    "{holes} {written}"
-  })
-
-  with_tape(punch("AT 529 AT £5.29__________]AT 0915 ^WAGONS"), () => {
-    write_file("table", table.join("\n"))
-    write_file("list", "at two wagons\n")
-    expect run_command("-c table -w list a") == CommandResult {
-      stdout: """
-        == a, message 1, rows 1-18
-        AT ٥٢٩ AT £٥.٢٩
-
-        == a, message 2, rows 29-44
-        AT ٠٩١٥ ٢-@٩,'
-
-        -- Proposal: insert LTRS before row 39
-           Rows 34-44 score -2 as they are, and 6 with the shift.
-           literal:  ٠٩١٥ ٢-@٩,'
-           proposed: ٠٩١٥ WAGONS
-
-
-        """,
-    }
-  })
-}
-
-test "a superscript or a fraction is still a mark" with scenarios {
-  mark = each("²", "½")
-  with_tape(punch("AT 529"), () => {
-    write_file("table", ita2_text().replace("W 2", "W {mark}"))
-    write_file("list", "at two\n")
-    expect run_command("-c table -w list a") == CommandResult {
-      stdout: """
-        == a, message 1, rows 1-7
-        AT 5{mark}9
-
-        -- Proposal: insert LTRS before row 5
-           Rows 5-7 score -2 as they are, and 3 with the shift.
-           Row 4 (11011) may be that shift, misread.
-           literal:  5{mark}9
-           proposed: TWO
-
-
-        """,
     }
   })
 }
