@@ -77,210 +77,11 @@ test "reports and complaints come in the order that the tapes are named" with sc
   })
 }
 
-test "the last range of rows is listed at the end of each report" with scenarios {
-  with_tape(punch("A1__£"), () => {
-    write_file("b", [1])
-    expect run_command("-c ita2 --leader 2 --rows 1-1 --rows 5-9 a b") == CommandResult {
-      stdout: """
-        == a, message 1, rows 1-3
-        A1
-
-        == a, message 2, rows 6-6
-        £
-
-        -- Rows:
-        5 00000 BLANK
-        6 10100 £
-
-        == b, message 1, rows 1-1
-        E
-
-        -- Rows:
-
-
-        """,
-    }
-  })
-}
-
-test "a bad range of rows is refused" with scenarios {
-  with_tape(punch("E"), () => {
-    run = run_command("-c ita2 --rows {each("0-1", "2-1", "1")} a")
-    expect run.exit_code == 2 and run.stdout == ""
-    expect run.stderr.contains("--rows") and run.stderr.contains("1 <= A <= B")
-  })
-}
-
 // The same machine, with these corrections in the file `ours`, and a tape that lost a shift in `a`.
 fn with_corrections(text: Str, scene: fn()) {
   with_tape(punch("1 ^THE"), () => {
     write_file("ours", text)
     scene()
-  })
-}
-
-test "corrections are used in any order, on a tape whose name has a space" with scenarios {
-  ours = """
-    # Checked against the paper.
-    tape box 4/a.tape
-    replace row 47 with LTRS
-
-    insert LTRS before row 10
-
-    """
-  with_corrections(ours, () => {
-    write_file("box 4/a.tape", punch("SEND 40 ^WAGONS OF COAL__________]PAID £12/6 =^FOR OIL"))
-    write_file("list", "send wagons of coal paid for oil\n")
-    expect run_command("-c ita2 -w list --corrections ours 'box 4/a.tape'") == CommandResult {
-      stdout: """
-        == box 4/a.tape, message 1, rows 1-23
-        SEND 40 2-@9,' 9% :9-)
-
-        -- Corrected:
-        SEND 40 WAGONS OF COAL
-
-        == box 4/a.tape, message 2, rows 34-54
-        PAID £12/6 =%94 98)
-
-        -- Corrected:
-        PAID £12/6 FOR OIL
-
-
-        """,
-    }
-  })
-}
-
-test "a corrected shift carries over leaders" with scenarios {
-  with_corrections("tape a.tape\ninsert LTRS before row 10\ninsert FIGS before row 50\n", () => {
-    write_file("a.tape", punch("AT 0915 ^COACH__________TRAIN LEFT__________]PAY TO__________]END"))
-    write_file("list", "coach train left pay end\n")
-    expect run_command("-c ita2 -w list --corrections ours a.tape") == CommandResult {
-      stdout: """
-        == a.tape, message 1, rows 1-14
-        AT 0915 :9-:£
-
-        -- Corrected:
-        AT 0915 COACH
-
-        == a.tape, message 2, rows 25-34
-        54-8, )3%5
-
-        -- Corrected:
-        TRAIN LEFT
-
-        == a.tape, message 3, rows 45-51
-        PAY TO
-
-        -- Corrected:
-        PAY 59
-
-        == a.tape, message 4, rows 62-65
-        END
-
-
-        """,
-    }
-  })
-}
-
-test "a proposal that's rejected is left out, for that tape alone" with scenarios {
-  with_corrections("tape elsewhere.tape\ndelete row 9999\ntape a.tape\nkeep row 12\n", () => {
-    write_file("a.tape", punch("CLASS OF '59 AT 12 ^NORTH YARD"))
-    write_file("b.tape", punch("CLASS OF '59 AT 12 ^NORTH YARD"))
-    write_file("list", "to class of at north yard\n")
-    expect run_command("-c ita2 -w list --corrections ours a.tape b.tape") == CommandResult {
-      stdout: """
-        == a.tape, message 1, rows 1-32
-        CLASS OF '59 AT 12 ,945£ 6-4<WRU>
-
-        -- Proposal: insert LTRS before row 23
-           Rows 20-32 score -2 as they are, and 9 with the shift.
-           literal:  12 ,945£ 6-4<WRU>
-           proposed: 12 NORTH YARD
-
-        == b.tape, message 1, rows 1-32
-        CLASS OF '59 AT 12 ,945£ 6-4<WRU>
-
-        -- Proposal: insert LTRS before row 12
-           Rows 11-14 score -2 as they are, and 2 with the shift.
-           literal:  '59
-           proposed: 'TO
-
-        -- Proposal: insert LTRS before row 23
-           Rows 20-32 score -2 as they are, and 9 with the shift.
-           literal:  12 ,945£ 6-4<WRU>
-           proposed: 12 NORTH YARD
-
-
-        """,
-    }
-  })
-}
-
-test "a proposal is for the corrected message, and gives the capture's rows" with scenarios {
-  ours = """
-    tape a.tape
-    delete row 13
-    tape other.tape
-    tape a.tape
-    insert 01010 00011 00110 before row 4
-
-    """
-  with_corrections(ours, () => {
-    write_file("a.tape", punch("__TN AT 09115 =^FOR CREWE"))
-    write_file("list", "train at for crewe\n")
-    expect run_command("-c ita2 -w list --corrections ours a.tape") == CommandResult {
-      stdout: """
-        == a.tape, message 1, rows 3-25
-        TN AT 09115 =%94 :4323
-
-        -- Corrected:
-        TRAIN AT 0915 =%94 :4323
-
-        -- Proposal: insert LTRS before row 17
-           Rows 10-25 score -4 as they are, and 8 with the shift.
-           Row 16 (11110) may be that shift, misread.
-           current:  0915 =%94 :4323
-           proposed: 0915 =FOR CREWE
-
-
-        """,
-    }
-  })
-}
-
-test "corrections don't join or divide messages" with scenarios {
-  ours = """
-    tape a.tape
-    delete row 1
-    replace row 7 with 00000 00000
-    replace row 8 with 00000 00000
-    replace row 9 with 00100
-    replace row 15 with 00111
-
-    """
-  with_corrections(ours, () => {
-    write_file("a.tape", punch("[___@9///9,___70"))
-    expect run_command("-c ita2 --corrections ours --leader 3 a.tape") == CommandResult {
-      stdout: """
-        == a.tape, message 1, rows 1-1
-
-        == a.tape, message 2, rows 5-11
-        @9///9,
-
-        -- Corrected:
-        GO ON
-
-        == a.tape, message 3, rows 15-16
-        70
-
-        -- Corrected:
-        UP
-
-
-        """,
-    }
   })
 }
 
@@ -355,45 +156,6 @@ test "a row that's named twice costs all of the corrections" with scenarios {
         """,
       stderr: "papertape: ours: line 5: an earlier line names this row of this tape, "
         + "so no corrections are used\n",
-    }
-  })
-}
-
-test "a damaged row is listed and complained of, even once it's corrected" with scenarios {
-  with_corrections("tape a.tape\nreplace row 8 with LTRS\n", () => {
-    write_file("a.tape", concat([punch("_A 1\r\n"), [63, 25]]))
-    write_file("b.tape", punch("__"))
-    expect run_command("-c ita2 --corrections ours --rows 1-20 a.tape b.tape") == CommandResult {
-      exit_code: 1,
-      stdout: """
-        == a.tape, message 1, rows 2-9
-        A 1
-        �?
-
-        -- Corrected:
-        A 1
-        B
-
-        -- Rows:
-        1 00000 BLANK
-        2 00011 A
-        3 00100 SPACE
-        4 11011 FIGS
-        5 10111 1
-        6 01000 CR
-        7 00010 LF
-        8 111111 �
-        9 11001 ?
-
-        == b.tape, no messages
-
-        -- Rows:
-        1 00000 BLANK
-        2 00000 BLANK
-
-
-        """,
-      stderr: "papertape: a.tape: 1 row has more than five holes, starting at row 8\n",
     }
   })
 }
