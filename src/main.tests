@@ -1,45 +1,15 @@
-// These tests run the real main on a simulated machine.
+// These tests run the real main on a simulated machine. They cover the command line and the run as
+// a whole, and each other subject has a file in command/.
 import server/scenarios { CommandResult, run_command, start_command, write_file }
-import ./fixtures {
-  Phrase, Piece, Word, ita2_text, passage_of, punch, rows_of, table_of, table_text, word_list,
-}
+import ./fixtures { ita2_text, punch, word_list }
 
 // Runs a test's commands on a machine that has no files but those that the test writes.
 pub fn on_empty_disk(scene: fn()) { scenarios.run(main, autostart: false, scene) }
 
-// Runs a test's commands on a machine that has the table, the word list and this tape in the file
-// `a`.
-fn with_tape(rows: [u8], scene: fn()) {
-  scenarios.run(
-    main,
-    autostart: false,
-    files: [("ita2", ita2_text()), ("words", word_list)],
-    () => {
-      write_file("a", rows)
-      scene()
-    },
-  )
-}
-
-test "the last table and the last leader size are the ones that are used" with scenarios {
-  with_tape(punch("A__B"), () => {
-    expect run_command("-c x -c ita2 --leader 2 --leader 3 a")
-      == CommandResult { stdout: "== a, message 1, rows 1-4\nAB\n\n" }
-  })
-}
-
-test "a missing tape doesn't hold back the others" with scenarios {
-  with_tape(punch("E\n"), () => {
-    expect run_command("-c ita2 x a") == CommandResult {
-      exit_code: 2,
-      stdout: "== a, message 1, rows 1-2\nE\n\n",
-      stderr: "papertape: x: no such file or folder\n",
-    }
-  })
-}
-
 test "a bad table or command line is refused" with scenarios {
-  with_tape(punch("E"), () => {
+  on_empty_disk(() => {
+    write_file("ita2", ita2_text())
+    write_file("a", punch("E"))
     write_file("bad", "\n0000 BLANK\n")
     expect run_command("-c bad a") == CommandResult {
       exit_code: 2,
@@ -55,16 +25,32 @@ test "a bad table or command line is refused" with scenarios {
   })
 }
 
-test "a reader that goes away ends the tool with 141" with scenarios {
-  with_tape(punch("E"), () => {
-    process = start_command("-c ita2 a")
-    process.close_output()
-    expect process.wait_for_exit(1m) == 141
+test "the last table and the last leader size are the ones that are used" with scenarios {
+  on_empty_disk(() => {
+    write_file("ita2", ita2_text())
+    write_file("a", punch("A__B"))
+    expect run_command("-c x -c ita2 --leader 2 --leader 3 a")
+      == CommandResult { stdout: "== a, message 1, rows 1-4\nAB\n\n" }
+  })
+}
+
+test "a missing tape doesn't hold back the others" with scenarios {
+  on_empty_disk(() => {
+    write_file("ita2", ita2_text())
+    write_file("a", punch("E\n"))
+    expect run_command("-c ita2 x a") == CommandResult {
+      exit_code: 2,
+      stdout: "== a, message 1, rows 1-2\nE\n\n",
+      stderr: "papertape: x: no such file or folder\n",
+    }
   })
 }
 
 test "reports and complaints come in the order that the tapes are named" with scenarios {
-  with_tape(punch("1 ^THE"), () => {
+  on_empty_disk(() => {
+    write_file("ita2", ita2_text())
+    write_file("words", word_list)
+    write_file("a", punch("1 ^THE"))
     write_file("b", [1, 200])
     write_file("c", punch("__A".repeat(40)))
     names = ["c", "a", "x", "b", "a"].repeat(5)
@@ -77,16 +63,11 @@ test "reports and complaints come in the order that the tapes are named" with sc
   })
 }
 
-// The same machine, with these corrections in the file `ours`, and a tape that lost a shift in `a`.
-fn with_corrections(text: Str, scene: fn()) {
-  with_tape(punch("1 ^THE"), () => {
-    write_file("ours", text)
-    scene()
-  })
-}
-
 test "each tape's complaints come in its turn, and the highest exit code wins" with scenarios {
-  with_corrections("tape b\nkeep row 9\ntape x\nkeep row 9\ntape a\nkeep row 0", () => {
+  on_empty_disk(() => {
+    write_file("ita2", ita2_text())
+    write_file("a", punch("1 ^THE"))
+    write_file("ours", "tape b\nkeep row 9\ntape x\nkeep row 9\ntape a\nkeep row 0")
     write_file("b", [200])
     expect run_command("-c ita2 --corrections ours b").exit_code == 2
     expect run_command("-c ita2 --corrections ours a x b") == CommandResult {
@@ -100,5 +81,15 @@ test "each tape's complaints come in its turn, and the highest exit code wins" w
 
         """,
     }
+  })
+}
+
+test "a reader that goes away ends the tool with 141" with scenarios {
+  on_empty_disk(() => {
+    write_file("ita2", ita2_text())
+    write_file("a", punch("E"))
+    process = start_command("-c ita2 a")
+    process.close_output()
+    expect process.wait_for_exit(1m) == 141
   })
 }

@@ -1,6 +1,6 @@
 // What the report says once a tape has corrections.
 import server/scenarios { CommandResult, run_command, write_file }
-import ../fixtures { ita2_text, punch, word_list }
+import ../fixtures { ita2_text, punch }
 import ../main { on_empty_disk }
 
 test "corrections are used in any order, on a tape whose name has a space" with scenarios {
