@@ -3,6 +3,17 @@ import server/scenarios { CommandResult, run_command, write_file }
 import ../fixtures { ita2_text, punch }
 import ../main { on_empty_disk }
 
+test "a table that lists a row twice stops the run" with scenarios {
+  on_empty_disk(() => {
+    write_file("table", ita2_text().replace("00010 LF", "00001 LF"))
+    write_file("a.tape", punch("END"))
+    expect run_command("-c table a.tape") == CommandResult {
+      exit_code: 2,
+      stderr: "papertape: table: line 5: these holes are listed twice\n",
+    }
+  })
+}
+
 test "showing carriage returns gives no proposal on a sound tape" with scenarios {
   on_empty_disk(() => {
     write_file("a", punch("AT 59.\r\r\n__________]AT 12\n\r59 WAGONS"))

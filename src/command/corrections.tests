@@ -177,3 +177,31 @@ test "a proposal that's rejected is left out, for that tape alone" with scenario
     }
   })
 }
+
+test "a message can be deleted whole, and a row that's kept isn't said to be misread"
+    with scenarios {
+  on_empty_disk(() => {
+    write_file("ita2", ita2_text())
+    write_file("list", "coal\n")
+    write_file("ours", "tape a.tape\ndelete row 1\nkeep row 16\n")
+    write_file("a.tape", punch("E__________12 =^COAL"))
+    expect run_command("-c ita2 -w list --corrections ours a.tape") == CommandResult {
+      stdout: """
+        == a.tape, message 1, rows 1-1
+        E
+
+        -- Corrected:
+
+        == a.tape, message 2, rows 12-20
+        12 =:9-)
+
+        -- Proposal: insert LTRS before row 17
+           Rows 13-20 score -2 as they are, and 4 with the shift.
+           literal:  12 =:9-)
+           proposed: 12 =COAL
+
+
+        """,
+    }
+  })
+}

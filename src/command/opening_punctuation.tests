@@ -108,3 +108,33 @@ test "a ruled line stays, but another first group, or a message's, may be taken 
     }
   })
 }
+
+test "blank tape that shifts to figures keeps the punctuation only inside a message"
+    with scenarios {
+  on_empty_disk(() => {
+    write_file("table", ita2_text().replace("FIGS", "ERASE").replace("BLANK", "FIGS"))
+    write_file("list", "a at coach\n")
+    write_file("a.tape", punch("__________A COACH__________]AT_A COACH"))
+    expect run_command("-c table -w list a.tape") == CommandResult {
+      stdout: """
+        == a.tape, message 1, rows 11-17
+        - :9-:£
+
+        -- Proposal: insert LTRS before row 11
+           Rows 11-17 score -2 as they are, and 6 with the shift.
+           literal:  - :9-:£
+           proposed: A COACH
+
+        == a.tape, message 2, rows 28-38
+        AT- :9-:£
+
+        -- Proposal: insert LTRS before row 34
+           Rows 32-38 score -2 as they are, and 5 with the shift.
+           literal:  - :9-:£
+           proposed: - COACH
+
+
+        """,
+    }
+  })
+}

@@ -82,6 +82,20 @@ test "a row that's named twice costs all of the corrections" with scenarios {
   })
 }
 
+test "so does a line of no known form, and the rows are still listed" with scenarios {
+  on_empty_disk(() => {
+    write_file("ita2", ita2_text())
+    write_file("ours", "tape a.tape\ninsert LTRS before row 5\ninsert FIGS after row 7\n")
+    write_file("a.tape", punch("12 ^OIL"))
+    expect run_command("-c ita2 --corrections ours --rows 8-9 a.tape") == CommandResult {
+      exit_code: 2,
+      stdout: "== a.tape, message 1, rows 1-7\n12 98)\n\n-- Rows:\n\n",
+      stderr: "papertape: ours: line 3: expected a tape's name, or a row to insert before, "
+        + "replace, delete or keep, so no corrections are used\n",
+    }
+  })
+}
+
 test "the last corrections file is used, and a missing one holds nothing back" with scenarios {
   on_empty_disk(() => {
     write_file("ita2", ita2_text())

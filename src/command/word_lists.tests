@@ -26,6 +26,30 @@ test "a word is listed if it's in any of the lists" with scenarios {
   })
 }
 
+test "each run of letters is a word, unless the table lacks one of them" with scenarios {
+  on_empty_disk(() => {
+    write_file("ita2", ita2_text())
+    write_file("list", "don't\r\nStop, café\r\n")
+    write_file("a.tape", punch("12 ^DON STOP__________12 ^CAF"))
+    expect run_command("-c ita2 -w list a.tape") == CommandResult {
+      stdout: """
+        == a.tape, message 1, rows 1-12
+        12 <WRU>9, '590
+
+        -- Proposal: insert LTRS before row 5
+           Rows 2-12 score -4 as they are, and 7 with the shift.
+           literal:  12 <WRU>9, '590
+           proposed: 12 DON STOP
+
+        == a.tape, message 2, rows 23-29
+        12 :-%
+
+
+        """,
+    }
+  })
+}
+
 test "an accent that's saved apart from its letter doesn't divide a listed word" with scenarios {
   on_empty_disk(() => {
     write_file("ita2", ita2_text())
