@@ -1,17 +1,17 @@
 import ./corrections { Correction }
-import ./fixtures { Piece, any_corrections, punch, rows_of, table_of }
+import ./fixtures { Piece, any_corrections, corrections_of, punch, rows_of, table_of }
 import ./plain
 
 const ita2 = table_of(:ita2)
 
-fn with_lines(text: Str, lines: Str) -> CorrectedTape {
+fn corrected_tape_of(text: Str, lines: Str) -> CorrectedTape {
   var tape = CorrectedTape(Tape(punch(text)))
-  tape.correct(corrections.parse("tape a\n{lines}", ita2)["a".bytes], Splitter(ita2, 3))
+  tape.correct(corrections_of(lines), Splitter(ita2, 3))
   tape
 }
 
 test "a row that's put in counts as the row that its line names" {
-  tape = with_lines(
+  tape = corrected_tape_of(
     "ABCDE",
     "replace row 4 with 00001 00001\ndelete row 2\nkeep row 5\ninsert 00100 before row 1",
   )
@@ -21,8 +21,8 @@ test "a row that's put in counts as the row that its line names" {
 }
 
 test "the earliest line that names a row in no message is refused" {
-  _ = with_lines("_A__B___C_", "keep row {each(2, 3, 4, 5, 9)}")
-  expect with_lines(
+  _ = corrected_tape_of("_A__B___C_", "keep row {each(2, 3, 4, 5, 9)}")
+  expect corrected_tape_of(
     "_A__B___C_",
     "keep row 2\nkeep row {each(0, 6, 8, 10, 11, 999)}\nkeep row 1",
   ) fails BadLine { number: 3, mistake: :stray_row }

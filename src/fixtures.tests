@@ -163,6 +163,11 @@ pub fn any_prose(size: Int, table: CodeTable) -> List<u8> {
   rows
 }
 
+// One tape's corrections, in ITA2. These lines follow its `tape` line, so the first is line 2.
+pub fn corrections_of(lines: Str) -> Corrections {
+  corrections.parse("tape a\n{lines}", table_of(:ita2))["a".bytes]
+}
+
 // Corrections in no order, to rows of the tape's messages. Many are at a message's ends, some put
 // in a leader's worth of blank rows, and a few delete a whole message.
 pub fn any_corrections(rows: [u8], table: CodeTable, leader_size: Int) -> Corrections {
