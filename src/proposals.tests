@@ -19,6 +19,13 @@ fn proposals_for(rows: [u8], min_score: MinScore = 2) -> List<Proposal> {
   messages_of(rows, ita2).flat_map(message => in_message(Tape(rows), message, min_score))
 }
 
+// The proposal for a tape that's a figures shift and then one passage, in any code.
+fn only_proposal(rows: [u8], table: CodeTable, words: Str, min_score: MinScore = 2) -> Proposal? {
+  tape = Tape(rows)
+  Proposer(scorer_of(words, table), table)
+    .for_passage(tape, tape.whole(), Span { start: 1, end: tape.size }, min_score)
+}
+
 fn with_shift(rows: [u8], before: Size) -> List<u8> {
   concat([rows[..before], [ita2.letters_shift], rows[before..]])
 }
@@ -128,11 +135,8 @@ test "no number gets a proposal, even if every ending of it spells a listed word
   })
 
   // A blank row sends the passage to the search by rows.
-  tape = Tape(punch("[") + numbers.join(punch(each(" ", "\r\n", " _"))))
-  passage = Span { start: 1, end: tape.size }
-  expect Proposer(scorer_of(endings.join(" "), table), table)
-      .for_passage(tape, tape.whole(), passage, each(2, -99))
-    is none
+  rows = punch("[") + numbers.join(punch(each(" ", "\r\n", " _")))
+  expect only_proposal(rows, table, endings.join(" "), each(2, -99)) is none
 }
 
 test "a shift comes after any opening punctuation, even if every ending of it is listed" (
@@ -152,19 +156,15 @@ test "a shift comes after any opening punctuation, even if every ending of it is
   for row in opening { rows.append([row] + silent.repeat(Sim.below(2))) }
   rows.append(punch(" "))
 
-  tape = Tape(rows + punch(if has_words { "COACH" } else { "TO" }))  // TO reads as a number.
-  passage = Span { start: 1, end: tape.size }
-  expect Proposer(scorer_of("COACH TO {endings.join(" ")}", table), table)
-      .for_passage(tape, tape.whole(), passage, each(2, -99))?.row
+  word = punch(if has_words { "COACH" } else { "TO" })  // TO reads as a number.
+  expect only_proposal(rows + word, table, "COACH TO {endings.join(" ")}", each(2, -99))?.row
     == if has_words { rows.size } else { none }
 }
 
 test "two rows that print the same aren't one row repeated" {
   table = code.parse(fixtures.ita2_text().replace("X /", "M ."))
-  tape = Tape(punch(each("../", "/..", "./.") + each("", "_ ")))
-  expect Proposer(scorer_of("MMM", table), table)
-      .for_passage(tape, tape.whole(), Span { start: 1, end: tape.size }, 2)?.row
-    == 1
+  rows = punch(each("../", "/..", "./.") + each("", "_ "))
+  expect only_proposal(rows, table, "MMM")?.row == 1
 }
 
 fn misread_rows(rows: [u8]) -> List<Size?> {
@@ -183,9 +183,6 @@ expect misread_rows(punch("100 ^COACH")) == [none]
 test "a mark that both shifts print goes with the word after it" {
   table = code.parse(fixtures.ita2_text().replace("K (", "("))
   rows = punch("1200 (^COACH")
-  (tape, passage) = (Tape(rows), Span { start: 1, end: rows.size })
-  expect Proposer(scorer_of(word_list, table), table)
-      .for_passage(tape, tape.whole(), passage, 2)?.row
-    == 6
+  expect only_proposal(rows, table, word_list)?.row == 6
   expect table.glyph(rows[6], :letters) == table.glyph(rows[6], :figures)
 }

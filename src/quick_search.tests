@@ -11,7 +11,7 @@ fn quick_outcome(rows: [u8], opens_message: Bool = false) -> Outcome {
   quick.best_shift(Tape(concat([[27], rows])), span, opens_message, scorer)
 }
 
-fn plain_outcome(rows: [u8], opens_message: Bool) -> Outcome {
+fn outcome_by_rows(rows: [u8], opens_message: Bool) -> Outcome {
   at = search.best_shift(rows, opens_message, scorer)?.at else return :nothing
   :found(Finding {
     row: 1 + at,
@@ -23,7 +23,7 @@ fn plain_outcome(rows: [u8], opens_message: Bool) -> Outcome {
 
 fn passage(typed: Str) -> List<u8> { punch(typed).filter(row => row != 27 and row != 31) }
 
-test "ordinary passages get the plain search's answer, wherever the blocks fall" {
+test "ordinary passages get the answer of the search by rows, wherever the blocks fall" {
   typed = each(
     "1200 THE COACH",
     "1200COACH",
@@ -47,7 +47,7 @@ test "ordinary passages get the plain search's answer, wherever the blocks fall"
   opens_message = each(false, true)
   for padding in 0..70 {
     rows = passage("{" ".repeat(padding)}{typed}")
-    expect quick_outcome(rows, opens_message) == plain_outcome(rows, opens_message)
+    expect quick_outcome(rows, opens_message) == outcome_by_rows(rows, opens_message)
   }
 }
 
@@ -60,13 +60,13 @@ test "so does any run of words and figures" (size: u8, opens_message: Bool) {
         + passage(sim.one_of([" ", "\r\n"]))
     })
     .flatten()
-  expect quick_outcome(rows, opens_message) == plain_outcome(rows, opens_message)
+  expect quick_outcome(rows, opens_message) == outcome_by_rows(rows, opens_message)
 }
 
 test "any other passage gets that answer or none" (phrases: List<Phrase>, opens_message: Bool) {
   rows = passage_of(phrases)
   outcome = quick_outcome(rows, opens_message)
-  expect outcome is :not_ordinary or outcome == plain_outcome(rows, opens_message)
+  expect outcome is :not_ordinary or outcome == outcome_by_rows(rows, opens_message)
 }
 
 test "a silent row, an unreadable one or a group that fills a block isn't ordinary" {
