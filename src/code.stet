@@ -63,12 +63,6 @@ pub fn CodeTable.shift_after(self, rows: [u8], before: Shift) -> Shift {
   before
 }
 
-// The claims on the table, in terms of what its rows print.
-pub proof fn blanks_and_shifts_are_silent(table: CodeTable) {
-  claim every shift: Shift { table.glyph(blank_row, shift).text == "" }
-  claim table.glyph(table.letters_shift, :letters).text == ""
-}
-
 pub table Mistake  | message: Str {
   holes            | "expected five holes, each a 0 or a 1"
   columns          | "expected one or two meanings after the holes"

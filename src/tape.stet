@@ -7,7 +7,7 @@ import ./code { blank_row, max_row }
 
 pub const block_size = 64
 
-// A block can start at any row, and a reader may look a little past it.
+// A block can start at any row or at the tape's end, and the sieve reads two rows past a block.
 const padding = block_size + 2
 
 // The rows from `start` up to, but not including, `end`.
@@ -31,7 +31,7 @@ pub fn Tape.new(take rows: List<u8>) -> Tape {
 pub fn Tape.whole(self) -> Span { Span { start: 0, end: @size } }
 
 pub inline fn Tape.block(self, start: Size) -> [u8] {
-  require start <= @size + 2
+  require start <= @size
 
   @rows[start..start + block_size]
 }

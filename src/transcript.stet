@@ -1,4 +1,5 @@
-// The literal transcript: what a teleprinter would print for the rows, with nothing mended.
+// Prints rows as a teleprinter would. That gives a message's literal transcript and its corrected
+// reading, and a passage's text with a proposed shift and without.
 part proofs/transcript
 
 import masks

@@ -1,6 +1,6 @@
 #!/usr/bin/env python3
-"""Runs the built program, $PROGRAM, on large tapes. The other tests run its vector code a lane at
-a time, so this is where the real instructions are compared with a plain decoder."""
+"""Runs the built program, $PROGRAM, on large tapes, to see that it's still exact and finishes in
+time. Like generated.py, it runs the real vector instructions, which the tests in src/ don't."""
 import os
 import random
 import re
