@@ -1,6 +1,7 @@
 #!/usr/bin/env python3
 """Compares the whole report of the built program, $PROGRAM, with reference.py's, in generated codes
-and on generated tapes. To try more than the gate does, give the first seed and the last."""
+and on generated tapes. To try more than the gate does, give it other --seeds."""
+import argparse
 import os
 import random
 import re
@@ -109,9 +110,8 @@ def expect_output(seed, options, tapes, expected):
     assert run.stdout.decode() == expected, seed
 
 
-def compare(seed):
-    """Returns the tapes' reports, without corrections and then with them. Seeds after the first
-    200 also choose what a proposal's letters must score."""
+def compare(seed, has_any_min_score):
+    """Returns the tapes' reports, without corrections and then with them."""
     generator = random.Random(seed)
     table, leader_size = any_table(generator), generator.choice([1, 2, 10, 10, 64])
     code = Reference(table, "", leader_size)
@@ -127,7 +127,7 @@ def compare(seed):
     options = ["--code", "table", "--leader", str(leader_size)]
     options += [part for name in lists for part in ("--words", name)]
     min_score = 2
-    if seed > 200:
+    if has_any_min_score:
         min_score = generator.choice([-99, -3, -2, -1, 0, 1, 3, 4, generator.randint(-99, 99)])
         options += ["--min-score", str(min_score)]
     reference = Reference(table, word_list, leader_size, min_score)
@@ -146,8 +146,13 @@ def compare(seed):
     return "".join(reports.values()), corrected
 
 
-first, last = map(int, sys.argv[1:] or [1, 200])
-literal, corrected = map("".join, zip(*map(compare, range(first, last + 1))))
+parser = argparse.ArgumentParser(description=__doc__)
+parser.add_argument("--seeds", nargs=2, type=int, default=[1, 200], metavar=("FIRST", "LAST"))
+parser.add_argument("--any-min-score", action="store_true", help="give each code its own limit")
+arguments = parser.parse_args()
+first, last = arguments.seeds
+compared = [compare(seed, arguments.any_min_score) for seed in range(first, last + 1)]
+literal, corrected = map("".join, zip(*compared))
 proposals, current = literal.count("-- Proposal"), corrected.count("   current:  ")
 print(f"{proposals} proposals matched, and {current} more in corrected readings")
 assert min(proposals, current) >= 10 * (last - first), "the tapes no longer try the search"
