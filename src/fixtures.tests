@@ -5,7 +5,7 @@ import ./corrections { Change, Correction, Corrections }
 import ./messages { LeaderSize, Message, Splitter }
 import ./plain
 import ./score { Scorer }
-import ./tape { Tape }
+import ./tape { Span, Tape }
 import ./words { Spelling }
 
 const ita2_file: [u8] = embed "../samples/ita2.txt"
@@ -134,6 +134,11 @@ pub fn passage_of(phrases: [Phrase]) -> List<u8> {
   }
 
   rows.filter(row => row != shift_row(:letters) and row != shift_row(:figures))
+}
+
+// A tape that has an ITA2 figures shift and then this passage, and where it has the passage.
+pub fn on_a_tape(passage: [u8]) -> (Tape, Span) {
+  (Tape(concat([[shift_row(:figures)], passage])), Span { start: 1, end: 1 + passage.size })
 }
 
 // Messages of up to `size` words and numbers in all, with many lost shifts and some damaged rows.

@@ -1,8 +1,9 @@
 // Proposes the letters shifts that a message seems to have lost.
 import ./code { CodeTable, max_row }
 import ./decoder { has_no_shift, is_in_figures, is_shift }
+import ./finding { Finding }
 import ./messages { Message }
-import ./quick_search { Finding, QuickSearch, keeps_opening }
+import ./quick_search { QuickSearch, keeps_opening }
 import ./score { Scorer }
 import ./search
 import ./tape { Span, Tape }
@@ -110,12 +111,15 @@ pub fn Proposer.for_passage(
   claim if result is some(proposal) { proposal.keeps_opening(message, tape.rows, @scorer) }
 
   opens_message = passage.start == message.start
-  outcome = @quick.best_shift(tape, passage, opens_message, @scorer)
-  Finding { row, literal_score, proposed_score, .. } = match outcome {
-    :found(finding) if finding.letters_score >= min_score => finding
-    :found(_) | :nothing => return none
-    :not_ordinary => try search_by_rows(tape, passage, opens_message, @scorer, min_score)
+  Finding { row, literal_score, proposed_score, letters_score } = match @quick.best_shift(
+    tape, passage, opens_message, @scorer,
+  ) {
+    :found(finding) => finding
+    :nothing => return none
+    :not_ordinary => try search.best_shift(tape, passage, opens_message, @scorer)
   }
+
+  if letters_score < min_score { return none }
 
   // Letters that score less than -1 may cost as much as the garbled figures did, or more.
   if proposed_score <= literal_score { return none }
@@ -144,50 +148,6 @@ pub proof fn raising_the_limit_only_takes_proposals_away(
     strict == lenient
   } else {
     strict is none
-  }
-}
-
-// If the best shift's letters score enough, the passage is scored afresh, with the shift and
-// without.
-fn search_by_rows(
-  tape: Tape,
-  passage: Span,
-  opens_message: Bool,
-  scorer: Scorer,
-  min_score: MinScore,
-) -> Finding? {
-  require passage.end <= tape.size
-  claim if result is some(finding) {
-    finding.is_true(scorer, tape.rows, passage) and finding.letters_score >= min_score
-  }
-
-  claim if result is some(finding) {
-    opens_message or keeps_opening(scorer, tape.rows, passage, finding.row)
-  }
-
-  rows = tape.rows[passage.start..passage.end]
-  search.Candidate { at: shift_at, letters_score, .. } =
-    try search.best_shift(rows, opens_message, scorer)
-  if letters_score < min_score { return none }
-  proof score.passage_cut_out(
-    scorer,
-    tape.rows,
-    passage.start,
-    passage.start + shift_at,
-    passage.end,
-  )
-  proof score.letters_cut_out(
-    scorer,
-    tape.rows,
-    passage.start,
-    passage.end,
-    passage.start + shift_at,
-  )
-  Finding {
-    row: passage.start + shift_at,
-    literal_score: scorer.passage(rows, rows.size),
-    proposed_score: scorer.passage(rows, shift_at),
-    letters_score,
   }
 }
 

@@ -10,23 +10,11 @@ import masks
 import ./code { CodeTable, blank_row, max_row }
 import ./decoder { has_no_shift, is_shift }
 import ./figures { Sieve }
+import ./finding { Finding }
 import ./runs { Runs }
 import ./score { Scorer, garbled_group_score, unlisted_word_score }
 import ./tape { Span, Tape, block_size, first_bits, last_set_bit, unreadable_rows }
 import ./words { spelling_padding }
-
-// The scores are the passage's as it stands, the passage's with a shift before `row`, and that of
-// the letters after the shift.
-pub data Finding { row: Size, literal_score: Int, proposed_score: Int, letters_score: Int }
-
-// The row is inside the passage, the scores are the scorer's, and some group is garbled.
-pub spec fn Finding.is_true(self, scorer: Scorer, rows: [u8], passage: Span) -> Bool {
-  passage.start <= @row < passage.end
-    and @literal_score == scorer.score(rows, passage.start, passage.end, passage.end)
-    and @literal_score < 0
-    and @proposed_score == scorer.score(rows, passage.start, @row, passage.end)
-    and @letters_score == scorer.letters_score(rows, @row, passage.end)
-}
 
 // A shift before `row` comes after any punctuation that opens the passage.
 pub spec fn keeps_opening(scorer: Scorer, rows: [u8], passage: Span, row: Int) -> Bool {

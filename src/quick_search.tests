@@ -1,5 +1,5 @@
 import sim
-import ./fixtures { Phrase, passage_of, punch, scorer_of, table_of, word_list }
+import ./fixtures { Phrase, on_a_tape, passage_of, punch, scorer_of, table_of, word_list }
 import ./search
 
 const long_words = "INTERNATIONAL UNDERSTANDING STANDING TELEGRAPHIST"
@@ -7,18 +7,13 @@ const scorer = scorer_of("{word_list} {long_words} M", table_of(:ita2))
 const quick = QuickSearch(table_of(:ita2), scorer)
 
 fn quick_outcome(rows: [u8], opens_message: Bool = false) -> Outcome {
-  span = Span { start: 1, end: 1 + rows.size }
-  quick.best_shift(Tape(concat([[27], rows])), span, opens_message, scorer)
+  (tape, span) = on_a_tape(rows)
+  quick.best_shift(tape, span, opens_message, scorer)
 }
 
 fn outcome_by_rows(rows: [u8], opens_message: Bool) -> Outcome {
-  at = search.best_shift(rows, opens_message, scorer)?.at else return :nothing
-  :found(Finding {
-    row: 1 + at,
-    literal_score: scorer.in_figures(rows),
-    proposed_score: scorer.passage(rows, at),
-    letters_score: scorer.in_letters(rows[at..]),
-  })
+  (tape, span) = on_a_tape(rows)
+  :found(search.best_shift(tape, span, opens_message, scorer) else return :nothing)
 }
 
 fn passage(typed: Str) -> List<u8> { punch(typed).filter(row => row != 27 and row != 31) }

@@ -59,7 +59,8 @@ pub spec fn Scorer.word_score(self, rows: [u8]) -> Int {
   if letters.size == 0 or @words.lists(letters) { letters.size } else { unlisted_word_score }
 }
 
-// The passage's score if it's in figures before `shift_at`, and in letters from there on.
+// The passage's score if it's in figures before `shift_at`, and in letters from there on. The
+// searches keep running scores, which the claims and the tests compare with this.
 pub fn Scorer.passage(self, rows: [u8], shift_at: Size) -> Int {
   require shift_at <= rows.size
   claim result == @score(rows, 0, shift_at, rows.size)

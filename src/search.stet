@@ -2,38 +2,34 @@
 // running scores, and doesn't score the passage again for each row that it tries.
 import ./code { max_row }
 import ./figures { Shape }
+import ./finding { Finding }
+import ./quick_search { keeps_opening }
 import ./score { Scorer, garbled_group_score }
-
-// A shift before the row `at`, with the score of the whole passage and of the letters from there
-// on.
-pub data Candidate { at: Size, score: Int, letters_score: Int }
+import ./tape { Span, Tape }
 
 // Returns the best shift, however badly it scores, or none if there's nowhere for one to go. A tie
 // goes to the earliest row, so that a name which isn't listed is recovered with the words after it.
 //
 // A passage that opens its message had its figures carried over the leader, so nobody shifted for
 // its opening punctuation.
-pub fn best_shift(rows: [u8], opens_message: Bool, scorer: Scorer) -> Candidate? {
+pub fn best_shift(tape: Tape, passage: Span, opens_message: Bool, scorer: Scorer) -> Finding? {
+  require passage.end <= tape.size
   claim never panics
   claim terminates
-  claim if result is some(best) {
-    best.at < rows.size and scorer.figures_score(rows, 0, rows.size) < 0
+  claim if result is some(finding) { finding.is_true(scorer, tape.rows, passage) }
+  claim if result is some(finding) {
+    opens_message or keeps_opening(scorer, tape.rows, passage, finding.row)
   }
-
-  claim if result is some(best) {
-    best.letters_score == scorer.letters_score(rows, best.at, rows.size)
-  }
-
-  claim if result is some(best) { opens_message or scorer.figures.keeps_opening(rows, best.at) }
 
   // A shift has to turn some garbled figures into letters, so most passages stop here.
-  search_end = last_garbled_end(rows, scorer)
-  if search_end == 0 { return none }
+  rows = tape.rows[passage.start..passage.end]
+  Literal { score: literal_score, garbled_end } = read_in_figures(rows, scorer)
+  if garbled_end == 0 { return none }
 
-  var best: Candidate? = none, ahead = WordsAhead.new(rows, scorer)
+  var best: Finding? = none, ahead = WordsAhead.new(rows, scorer)
   var start = if opens_message { 0 } else { opening_punctuation_end(rows, scorer) }
   var figures_score = scorer.in_figures(rows[..start])
-  while start < search_end {
+  while start < garbled_end {
     invariant ahead.is_in_range(rows) and garbled_group_score * start <= figures_score <= 0
     invariant ahead.is_true_from(start, rows, scorer)
 
@@ -49,9 +45,9 @@ pub fn best_shift(rows: [u8], opens_message: Bool, scorer: Scorer) -> Candidate?
       // An unreadable row looks the same in either shift, so the shift goes after it.
       if rows[at] <= max_row {
         letters_score = ahead.score_from(at, rows, scorer)
-        score = figures_score + letters_score
-        if best.map(rival => score > rival.score) else true {
-          best = Candidate { at, score, letters_score }
+        proposed_score = figures_score + letters_score
+        if best.map(rival => proposed_score > rival.proposed_score) else true {
+          best = Finding { row: passage.start + at, literal_score, proposed_score, letters_score }
         }
       }
 
@@ -67,21 +63,28 @@ pub fn best_shift(rows: [u8], opens_message: Bool, scorer: Scorer) -> Candidate?
   best
 }
 
-// Returns where the last garbled group ends, or 0 if there's none.
-fn last_garbled_end(rows: [u8], scorer: Scorer) -> Size {
-  claim (result > 0) == (scorer.figures_score(rows, 0, rows.size) < 0)
+// A passage's score as it stands, and where its last garbled group ends, or 0 if it has none.
+data Literal { score: Int, garbled_end: Size }
 
-  var found: Size = 0, start: Size = 0
+fn read_in_figures(rows: [u8], scorer: Scorer) -> Literal {
+  claim result.score == scorer.figures_score(rows, 0, rows.size)
+  claim (result.garbled_end > 0) == (result.score < 0)
+
+  var literal = Literal { score: 0, garbled_end: 0 }, start: Size = 0
   while start < rows.size {
-    invariant (found > 0) == (scorer.figures_score(rows, 0, min(start, rows.size)) < 0)
+    invariant literal.score == scorer.figures_score(rows, 0, min(start, rows.size))
+    invariant (literal.garbled_end > 0) == (literal.score < 0)
 
     group = scorer.figures.group_from(rows, start)
     proof score.one_group(scorer, rows, 0, start, group.end)
-    if group.is_garbled { found = group.end }
+    if group.is_garbled {
+      literal = Literal { score: literal.score + garbled_group_score, garbled_end: group.end }
+    }
+
     start = group.end + 1
   }
 
-  found
+  literal
 }
 
 // If a figures shift is followed by a full stop, a ruled line or the like, that's what the operator
