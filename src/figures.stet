@@ -5,7 +5,7 @@ part proofs/figures
 import masks
 import ./code { CodeTable, Glyph, blank_row, max_row }
 import ./decoder { is_shift }
-import ./tape { Tape, block_size }
+import ./tape { Span, Tape, block_size }
 
 pub type Class = digit | opener | joiner | point | dash | mark | silent | space
 
@@ -97,10 +97,12 @@ pub spec fn Figures.is_opening_punctuation(self, passage: [u8], start: Int, end:
       })
 }
 
-// A shift before the passage's row `shift_at` comes after any opening punctuation.
-pub spec fn Figures.keeps_opening(self, passage: [u8], shift_at: Int) -> Bool {
-  every start: Int, end: Int {
-    if @is_opening_punctuation(passage, start, end) { end <= shift_at }
+// A shift before `shift_at` comes after any punctuation that opens the passage.
+pub spec fn Figures.keeps_opening(self, rows: [u8], passage: Span, shift_at: Int) -> Bool {
+  passage.end <= rows.size and every start: Int, end: Int {
+    if @is_opening_punctuation(rows[passage.start..passage.end], start, end) {
+      passage.start + end <= shift_at
+    }
   }
 }
 

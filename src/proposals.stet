@@ -3,7 +3,7 @@ import ./code { CodeTable, max_row }
 import ./decoder { has_no_shift, is_in_figures, is_shift }
 import ./finding { Finding }
 import ./messages { Message }
-import ./quick_search { QuickSearch, keeps_opening }
+import ./quick_search { QuickSearch }
 import ./score { Scorer }
 import ./search
 import ./tape { Span, Tape }
@@ -89,11 +89,6 @@ pub spec fn Proposal.letters_score(self, tape_rows: [u8], scorer: Scorer) -> Int
   scorer.letters_score(tape_rows, @row, @passage.end)
 }
 
-// After a figures shift in its message, the passage's opening punctuation reads as it did.
-pub spec fn Proposal.keeps_opening(self, message: Span, tape_rows: [u8], scorer: Scorer) -> Bool {
-  @passage.start == message.start or keeps_opening(scorer, tape_rows, @passage, @row)
-}
-
 pub fn Proposer.for_passage(
   self,
   tape: Tape,
@@ -108,7 +103,12 @@ pub fn Proposer.for_passage(
   claim if result is some(proposal) { proposal.passage == passage }
   claim if result is some(proposal) { has_true_scores(proposal, tape.rows, @scorer) }
   claim if result is some(proposal) { proposal.letters_score(tape.rows, @scorer) >= min_score }
-  claim if result is some(proposal) { proposal.keeps_opening(message, tape.rows, @scorer) }
+
+  // After a figures shift in its message, the passage's opening punctuation reads as it did.
+  claim if result is some(proposal) {
+    passage.start == message.start
+      or @scorer.figures.keeps_opening(tape.rows, passage, proposal.row)
+  }
 
   opens_message = passage.start == message.start
   Finding { row, literal_score, proposed_score, letters_score } = match @quick.best_shift(

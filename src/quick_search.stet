@@ -16,12 +16,6 @@ import ./score { Scorer, garbled_group_score, unlisted_word_score }
 import ./tape { Span, Tape, block_size, first_bits, last_set_bit, unreadable_rows }
 import ./words { spelling_padding }
 
-// A shift before `row` comes after any punctuation that opens the passage.
-pub spec fn keeps_opening(scorer: Scorer, rows: [u8], passage: Span, row: Int) -> Bool {
-  passage.end <= rows.size
-    and scorer.figures.keeps_opening(rows[passage.start..passage.end], row - passage.start)
-}
-
 pub type Outcome = found(Finding) | nothing | not_ordinary
 
 // Each row has a byte. Its low five bits are the row's letter, and the others are these.
@@ -97,7 +91,7 @@ const no_candidate = Candidate { row: 0, gain: Int.min_value(), figures_score: 0
 data Tally {
   best: Candidate = no_candidate,
   winner: Candidate = no_candidate,
-  follows_shift: Bool,  // The next group is the first after a figures shift in its message.
+  has_groups: Bool = false,
   figures_score: Int = 0,
   letters_score: Int = 0,
 }
@@ -127,16 +121,17 @@ pub simd fn QuickSearch.best_shift(
   claim terminates
   claim if result is :found(finding) { finding.is_true(scorer, tape.rows, passage) }
   claim if result is :found(finding) {
-    opens_message or keeps_opening(scorer, tape.rows, passage, finding.row)
+    opens_message or scorer.figures.keeps_opening(tape.rows, passage, finding.row)
   }
 
-  var tally = Tally { follows_shift: not opens_message }
+  spec context = Context { table: @table, rows: tape.rows, passage }
+  var tally = Tally {}
   var spelling = [u8(0); block_size + spelling_padding], at = passage.start - 1
   while at + 1 < passage.end {
     invariant passage.start <= at + 1
       and tally.is_true(scorer, tape.rows, passage, max(at, passage.start))
     invariant opens_message
-      or tally.keeps_opening(scorer, tape.rows, passage, max(at, passage.start))
+      or tally.is_clear_of_opening(scorer, tape.rows, passage, max(at, passage.start))
     invariant at < passage.start or at == passage.end or is_divider(scorer, tape.rows[at])
 
     lanes = @lanes_at(tape, passage, at) else return :not_ordinary
@@ -146,7 +141,12 @@ pub simd fn QuickSearch.best_shift(
       // The totals are the scorer's, as far as the end of the last group.
       invariant tally.is_true(scorer, tape.rows, passage, max(at + groups.done, passage.start))
       invariant opens_message
-        or tally.keeps_opening(scorer, tape.rows, passage, max(at + groups.done, passage.start))
+        or tally.is_clear_of_opening(
+          scorer,
+          tape.rows,
+          passage,
+          max(at + groups.done, passage.start),
+        )
 
       spec done = max(at + groups.done, passage.start)
       (start, end) = groups.next() else {
@@ -155,14 +155,17 @@ pub simd fn QuickSearch.best_shift(
       }
 
       proof skip_lanes(tally, lanes, scorer, @table, tape.rows, passage, done, start)
-      tally.add_group(
-        lanes,
-        spelling,
-        start,
-        end,
-        scorer,
-        proof_only(Context { table: @table, rows: tape.rows, passage }),
-      )
+      group = lanes.group(start, end, spelling, scorer, proof_only(context))
+      is_opening = not opens_message and not tally.has_groups and lanes.is_punctuation(group)
+      proof if not opens_message and not tally.has_groups {
+        first_group(lanes, scorer, @table, tape.rows, passage, start, end, is_opening)
+      }
+
+      if not is_opening {
+        tally.try_shifts_in(group, lanes, spelling, scorer, proof_only(context))
+      }
+
+      tally.add(group)
     }
 
     at += lanes.size
@@ -210,65 +213,105 @@ inline fn QuickSearch.lanes_at(self, tape: Tape, passage: Span, at: Size) -> Lan
   }
 }
 
-// `spelling` is the block's line, with padding.
-inline fn Tally.add_group(
-  edit self,
-  lanes: Lanes,
-  spelling: [u8],
+// The mask of the lanes from `start` up to `end`. Taking the lower bit from the higher one borrows
+// through all of the bits between them.
+inline fn lanes_between(start: Size, end: Size) -> u64 {
+  proved require start <= end < block_size
+  claim every k in 0..64 { has_bit(result, k) == (start <= k < end) }
+
+  (u64(1) <<% end) -% (u64(1) <<% start)
+}
+
+// A run of lanes between two boundaries, which is one group in figures and one word in letters.
+data Group {
   start: Size,
   end: Size,
+  garbling: u64,  // Its part of the block's mask. The group is plausible up to the first bit.
+  is_listed: Bool,
+}
+
+inline fn Group.is_garbled(self) -> Bool { @garbling != 0 }
+
+inline fn Group.word_score(self) -> Int {
+  if @is_listed { @end - @start } else { unlisted_word_score }
+}
+
+// `spelling` is the block's line, with padding.
+inline fn Lanes.group(
+  self,
+  start: Size,
+  end: Size,
+  spelling: [u8],
   scorer: Scorer,
   context: ProofOnly<Context>,
-) {
+) -> Group {
   spec table = context.table
   spec rows = context.rows
   spec passage = context.passage
-  proved require lanes.describe(scorer, table, rows, passage),
-    has_no_shift(table, rows, passage.start, passage.end)
-  proved require spelling.size == block_size + spelling_padding,
-    every k in 0..64 { spelling[k] == lanes.line[k] }
-  proved require lanes.has_group(start, end), @is_true(scorer, rows, passage, lanes.at + start)
-  proved require passage.end <= 1 << 48
-  claim @is_true(scorer, rows, passage, lanes.at + end)
-  claim if (old self).keeps_opening(scorer, rows, passage, lanes.at + start) {
-    @keeps_opening(scorer, rows, passage, lanes.at + end)
-  }
+  proved require @are_spelled(spelling, scorer, context), @has_group(start, end)
+  claim result.start == start and result.end == end
+  claim result.is_true(@at, scorer, rows, passage)
 
-  group = (u64(1) <<% end) -% (u64(1) <<% start)
-  is_garbled = (lanes.garbling & group) != 0
-  proof ending_in_letters(lanes, scorer, table, rows, passage, spelling, start, end)
-  is_listed = scorer.words.has(spelling[start..], end - start)
-  word_score = if is_listed { end - start } else { unlisted_word_score }
-  gain = @figures_score - @letters_score
-  is_one_row_repeated = (lanes.changes & group & (group <<% 1)) == 0
-  is_opening_punctuation =
-    @follows_shift & ((lanes.digits & group) == 0) & ((end - start <= 2) | is_one_row_repeated)
+  garbling = @garbling & lanes_between(start, end)
   prove every k in 0..64 {
-    has_bit(lanes.garbling & group, k) == (start <= k < end and has_bit(lanes.garbling, k))
+    has_bit(garbling, k) == (start <= k < end and has_bit(@garbling, k))
   }
 
-  spec first = min(masks.first_set_bit(lanes.garbling & group), end)
-  proof group_in_figures(lanes, scorer, table, rows, passage, start, end, first)
-  proof if @follows_shift and @keeps_opening(scorer, rows, passage, lanes.at + start) {
-    bits_in_group(lanes.digits, group, start, end)
-    bits_in_group(lanes.changes, group, start, end)
-    first_group(lanes, scorer, table, rows, passage, start, end, is_opening_punctuation)
-  }
+  spec first = min(masks.first_set_bit(garbling), end)
+  proof group_in_figures(self, scorer, table, rows, passage, start, end, first)
+  proof ending_in_letters(self, scorer, table, rows, passage, spelling, start, end)
+  Group { start, end, garbling, is_listed: scorer.words.has(spelling[start..], end - start) }
+}
 
+// Is the group one or two marks, or one mark's row repeated?
+inline fn Lanes.is_punctuation(self, group: Group) -> Bool {
+  proved require group.start < group.end < block_size
+  claim result or @rule_out_punctuation(group.start, group.end)
+
+  Group { start, end, .. } = group
+  has_digit = (@digits & lanes_between(start, end)) != 0
+
+  // The first row is left out, since it always differs from the boundary before it.
+  is_one_row_repeated = (@changes & lanes_between(start + 1, end)) == 0
+  not has_digit and (end - start <= 2 or is_one_row_repeated)
+}
+
+// Tries a shift before the group, and wherever it can be split. The group hasn't been added yet.
+inline fn Tally.try_shifts_in(
+  edit self,
+  group: Group,
+  lanes: Lanes,
+  spelling: [u8],
+  scorer: Scorer,
+  context: ProofOnly<Context>,
+) {
+  spec rows = context.rows
+  spec passage = context.passage
+  proved require lanes.are_spelled(spelling, scorer, context),
+    lanes.has_group(group.start, group.end)
+  proved require group.is_true(lanes.at, scorer, rows, passage),
+    @is_true(scorer, rows, passage, lanes.at + group.start)
+  claim self == Tally { ..old self, best: @best } and @best.is_true(scorer, rows, passage)
+  claim @best == old @best or @best.row >= lanes.at + group.start
+
+  Group { start, end, .. } = group
+  gain = @figures_score - @letters_score
   var best = @best
-  if (gain > best.gain) & (not is_opening_punctuation) {
+  if gain > best.gain {
     best = Candidate { row: lanes.at + start, gain, figures_score: @figures_score }
   }
 
-  // A split can only gain more if it trades an unlisted word for a listed ending.
-  if is_garbled & (not is_listed) & (not is_opening_punctuation) {
-    for split in start + 1..=masks.first_set_bit(lanes.garbling & group) {
+  // A split can only gain more if it trades an unlisted word for a listed ending. It can't leave a
+  // garbled part before it, so it comes no later than the first garbling.
+  if group.is_garbled() & (not group.is_listed) {
+    for split in start + 1..=masks.first_set_bit(group.garbling) {
       invariant best.is_true(scorer, rows, passage)
-      invariant best.row == @best.row or best.row >= lanes.at + start
+      invariant best == @best or best.row >= lanes.at + start
 
+      // Each later split leaves a shorter ending, and so gains less.
       split_gain = gain - unlisted_word_score + end - split
       if split_gain <= best.gain { break }
-      proof ending_in_letters(lanes, scorer, table, rows, passage, spelling, split, end)
+      proof ending_in_letters(lanes, scorer, context.table, rows, passage, spelling, split, end)
       if scorer.words.has(spelling[split..], end - split) {
         best = Candidate { row: lanes.at + split, gain: split_gain, figures_score: @figures_score }
       }
@@ -276,8 +319,11 @@ inline fn Tally.add_group(
   }
 
   @best = best
-  if is_garbled { @winner = best }
-  @figures_score += Int(is_garbled) * garbled_group_score
-  @letters_score += word_score
-  @follows_shift = false
+}
+
+inline fn Tally.add(edit self, group: Group) {
+  if group.is_garbled() { @winner = @best }
+  @figures_score += Int(group.is_garbled()) * garbled_group_score
+  @letters_score += group.word_score()
+  @has_groups = true
 }

@@ -159,7 +159,12 @@ pub spec fn Reporter.is_sound(self, section: Section, tape: CorrectedTape) -> Bo
       and is_passage(proposal.passage, section.places, tape.current().rows, @table)
       and has_true_scores(proposal, tape.current().rows, proposer.scorer)
       and proposal.letters_score(tape.current().rows, proposer.scorer) >= @min_score
-      and proposal.keeps_opening(section.places, tape.current().rows, proposer.scorer)
+      and (proposal.passage.start == section.places.start
+        or proposer.scorer.figures.keeps_opening(
+          tape.current().rows,
+          proposal.passage,
+          proposal.row,
+        ))
       and not tape.is_named(proposal.row)
   }
 }

@@ -3,7 +3,6 @@
 import ./code { max_row }
 import ./figures { Shape }
 import ./finding { Finding }
-import ./quick_search { keeps_opening }
 import ./score { Scorer, garbled_group_score }
 import ./tape { Span, Tape }
 
@@ -18,7 +17,7 @@ pub fn best_shift(tape: Tape, passage: Span, opens_message: Bool, scorer: Scorer
   claim terminates
   claim if result is some(finding) { finding.is_true(scorer, tape.rows, passage) }
   claim if result is some(finding) {
-    opens_message or keeps_opening(scorer, tape.rows, passage, finding.row)
+    opens_message or scorer.figures.keeps_opening(tape.rows, passage, finding.row)
   }
 
   // A shift has to turn some garbled figures into letters, so most passages stop here.
@@ -90,7 +89,8 @@ fn read_in_figures(rows: [u8], scorer: Scorer) -> Literal {
 // If a figures shift is followed by a full stop, a ruled line or the like, that's what the operator
 // shifted for, and it isn't the word M. Returns where that punctuation ends, or 0 if there's none.
 fn opening_punctuation_end(rows: [u8], scorer: Scorer) -> Size {
-  claim result <= rows.size and scorer.figures.keeps_opening(rows, result)
+  claim result <= rows.size
+  claim scorer.figures.keeps_opening(rows, Span { start: 0, end: rows.size }, result)
 
   start = rows.find_where(row => scorer.figures.class(row) is not :space | :silent) else return 0
   group = scorer.figures.group_from(rows, start)

@@ -42,15 +42,21 @@ spec fn Tally.is_true(self, scorer: Scorer, rows: [u8], passage: Span, done: Int
 
 // Either the first group is still to come, or it's too late for a shift to take in any opening
 // punctuation. Neither candidate takes it in.
-spec fn Tally.keeps_opening(self, scorer: Scorer, rows: [u8], passage: Span, done: Int) -> Bool {
+spec fn Tally.is_clear_of_opening(
+  self,
+  scorer: Scorer,
+  rows: [u8],
+  passage: Span,
+  done: Int,
+) -> Bool {
   done <= rows.size
-    and (if @follows_shift {
+    and (if not @has_groups {
       every at in passage.start..done { scorer.figures.class(rows[at]) is :space }
     } else {
-      keeps_opening(scorer, rows, passage, done)
+      scorer.figures.keeps_opening(rows, passage, done)
     })
-    and (@best == no_candidate or keeps_opening(scorer, rows, passage, @best.row))
-    and (@winner == no_candidate or keeps_opening(scorer, rows, passage, @winner.row))
+    and (@best == no_candidate or scorer.figures.keeps_opening(rows, passage, @best.row))
+    and (@winner == no_candidate or scorer.figures.keeps_opening(rows, passage, @winner.row))
 }
 
 // The first `size` lanes are ordinary rows of the passage, but for lane 0, which is a boundary. A
@@ -76,6 +82,31 @@ spec fn Lanes.describe_lane(self, scorer: Scorer, table: CodeTable, rows: [u8], 
     and has_bit(@garbling, k) == (k >= 2 and scorer.figures.has_garbling(table, rows, @at + k - 2))
     and has_bit(@digits, k) == ((@line[k] & is_digit) != 0)
     and has_bit(@changes, k) == (k >= 1 and row != rows[@at + k - 1])
+}
+
+// The lanes are part of the passage that's being searched, and `spelling` is their line.
+spec fn Lanes.are_spelled(self, spelling: [u8], scorer: Scorer, context: Context) -> Bool {
+  Context { table, rows, passage } = context
+  @describe(scorer, table, rows, passage)
+    and has_no_shift(table, rows, passage.start, passage.end)
+    and passage.end <= 1 << 48
+    and spelling.size == block_size + spelling_padding
+    and every k in 0..64 { spelling[k] == @line[k] }
+}
+
+// In the block at `at`, the group costs its penalty from its first garbling on, and in letters it
+// adds its word's score.
+spec fn Group.is_true(self, at: Int, scorer: Scorer, rows: [u8], passage: Span) -> Bool {
+  first = masks.first_set_bit(@garbling)
+  earlier = scorer.figures_score(rows, passage.start, at + @start)
+  @start < @end < block_size
+    and (@garbling == 0 or @start <= first < @end)
+    and (every row in at + @start..=at + @end {
+      scorer.figures_score(rows, passage.start, row)
+        == earlier + if row > at + first { garbled_group_score } else { 0 }
+    })
+    and scorer.letters_score(rows, at + @start, passage.end)
+      == scorer.letters_score(rows, at + @end, passage.end) + @word_score()
 }
 
 // Dividers change neither score.
@@ -142,20 +173,10 @@ proof fn group_in_figures(
   }
 }
 
-// A mask that meets the group, or the group less its first lane, has a bit there.
-proof fn bits_in_group(mask: u64, group: u64, start: Int, end: Int) {
-  require 0 < start < end < 64, group == (u64(1) <<% end) -% (u64(1) <<% start)
-
-  spec later = mask & group & (group <<% 1)
-  claim if (mask & group) != 0 {
-    any k in start..end { has_bit(mask, k) }
-  }
-
-  claim if later != 0 {
-    any k in start + 1..end { has_bit(mask, k) }
-  }
-
-  prove every k in 0..64 { has_bit(group, k) == (start <= k < end) }
+// The masks show a digit in the group, or more than two rows that aren't all the same.
+spec fn Lanes.rule_out_punctuation(self, start: Int, end: Int) -> Bool {
+  (any k in start..end { has_bit(@digits, k) })
+    or (end - start > 2 and any k in start + 1..end { has_bit(@changes, k) })
 }
 
 // If the passage has opening punctuation, it's this group, and the masks show it.
@@ -172,10 +193,12 @@ proof fn first_group(
   require lanes.describe(scorer, table, rows, passage), lanes.has_group(start, end)
   require has_no_shift(table, rows, passage.start, passage.end)
   require every at in passage.start..lanes.at + start { scorer.figures.class(rows[at]) is :space }
-  require is_punctuation
-    or (any k in start..end { has_bit(lanes.digits, k) })
-    or (end - start > 2 and any k in start + 1..end { has_bit(lanes.changes, k) })
-  claim keeps_opening(scorer, rows, passage, lanes.at + if is_punctuation { end } else { start })
+  require is_punctuation or lanes.rule_out_punctuation(start, end)
+  claim scorer.figures.keeps_opening(
+    rows,
+    passage,
+    lanes.at + if is_punctuation { end } else { start },
+  )
 }
 
 // The group's lanes from `split` on are one word.
@@ -232,8 +255,8 @@ proof fn skip_lanes(
     end <= lanes.size
   require every k in done - lanes.at..end { not has_bit(lanes.in_groups, k) }
   claim tally.is_true(scorer, rows, passage, lanes.at + end)
-  claim if tally.keeps_opening(scorer, rows, passage, done) {
-    tally.keeps_opening(scorer, rows, passage, lanes.at + end)
+  claim if tally.is_clear_of_opening(scorer, rows, passage, done) {
+    tally.is_clear_of_opening(scorer, rows, passage, lanes.at + end)
   }
 
   skip_dividers(tally, scorer, rows, passage, done, lanes.at + end)
