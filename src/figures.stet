@@ -62,6 +62,11 @@ pub spec fn Figures.shape(self, rows: [u8], start: Int, end: Int) -> Shape {
   if class is :space { :empty } else { @shape(rows, start, end - 1).after(class) }
 }
 
+// No group runs on from the row before `at` to that row.
+pub spec fn Figures.is_group_edge(self, rows: [u8], at: Int) -> Bool {
+  not (0 < at < rows.size) or @class(rows[at - 1]) is :space or @class(rows[at]) is :space
+}
+
 // A group's rows end at a space or with the passage. There may be none.
 pub data Group { end: Size, is_garbled: Bool }
 

@@ -1,4 +1,4 @@
-// Searches a passage of figures for the place where a letters shift would score best. It keeps
+// Searches a passage of figures for where a letters shift would score best. It keeps
 // running scores, and doesn't score the passage again for each row that it tries.
 import ./code { max_row }
 import ./figures { Shape }
@@ -28,15 +28,27 @@ pub fn best_shift(tape: Tape, passage: Span, opens_message: Bool, scorer: Scorer
   var best: Finding? = none, ahead = WordsAhead.new(rows, scorer)
   var start = if opens_message { 0 } else { opening_punctuation_end(rows, scorer) }
   var figures_score = scorer.in_figures(rows[..start])
+  spec earliest = start
+  proof scores_cut_out(scorer, tape.rows, passage, rows.size)
+  proof score.passage_cut_out(scorer, rows, 0, start, start)
   while start < garbled_end {
-    invariant ahead.is_in_range(rows) and garbled_group_score * start <= figures_score <= 0
-    invariant ahead.is_true_from(start, rows, scorer)
+    invariant ahead.is_in_range(rows) and ahead.is_true_from(start, rows, scorer)
+    invariant figures_score == scorer.figures_score(rows, 0, min(start, rows.size))
+    invariant start >= earliest and scorer.figures.is_group_edge(rows, start)
+    invariant if best is some(found) {
+      found.is_true(scorer, tape.rows, passage) and found.row >= passage.start + earliest
+    }
 
     group = scorer.figures.group_from(rows, start)
+    proof if start < group.end { score.one_group(scorer, rows, 0, start, group.end) }
     var shape = Shape.empty
     for at in start..group.end {
       // A row that's skipped leaves `ahead` behind, and it catches up when it's next asked.
       invariant ahead.is_true_from(at, rows, scorer)
+      invariant shape == scorer.figures.shape(rows, start, at) and shape is not :garbled
+      invariant if best is some(found) {
+        found.is_true(scorer, tape.rows, passage) and found.row >= passage.start + earliest
+      }
 
       class = scorer.figures.class(rows[at])
       if class is :silent { continue }
@@ -45,6 +57,8 @@ pub fn best_shift(tape: Tape, passage: Span, opens_message: Bool, scorer: Scorer
       if rows[at] <= max_row {
         letters_score = ahead.score_from(at, rows, scorer)
         proposed_score = figures_score + letters_score
+        proof score.one_group(scorer, rows, 0, start, at)
+        proof scores_cut_out(scorer, tape.rows, passage, at)
         if best.map(rival => proposed_score > rival.proposed_score) else true {
           best = Finding { row: passage.start + at, literal_score, proposed_score, letters_score }
         }
@@ -60,6 +74,20 @@ pub fn best_shift(tape: Tape, passage: Span, opens_message: Bool, scorer: Scorer
   }
 
   best
+}
+
+// A shift before the passage's row `at` has the same scores on the tape as it has in those rows.
+proof fn scores_cut_out(scorer: Scorer, tape_rows: [u8], passage: Span, at: Int) {
+  require 0 <= at, passage.start + at <= passage.end <= tape_rows.size
+
+  spec rows = tape_rows[passage.start..passage.end]
+  claim scorer.score(rows, 0, at, rows.size)
+    == scorer.score(tape_rows, passage.start, passage.start + at, passage.end)
+  claim scorer.letters_score(rows, at, rows.size)
+    == scorer.letters_score(tape_rows, passage.start + at, passage.end)
+
+  score.passage_cut_out(scorer, tape_rows, passage.start, passage.start + at, passage.end)
+  score.letters_cut_out(scorer, tape_rows, passage.start, passage.end, passage.start + at)
 }
 
 // A passage's score as it stands, and where its last garbled group ends, or 0 if it has none.
@@ -89,7 +117,7 @@ fn read_in_figures(rows: [u8], scorer: Scorer) -> Literal {
 // If a figures shift is followed by a full stop, a ruled line or the like, that's what the operator
 // shifted for, and it isn't the word M. Returns where that punctuation ends, or 0 if there's none.
 fn opening_punctuation_end(rows: [u8], scorer: Scorer) -> Size {
-  claim result <= rows.size
+  claim result <= rows.size and scorer.figures.is_group_edge(rows, result)
   claim scorer.figures.keeps_opening(rows, Span { start: 0, end: rows.size }, result)
 
   start = rows.find_where(row => scorer.figures.class(row) is not :space | :silent) else return 0
