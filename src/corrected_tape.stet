@@ -1,5 +1,6 @@
-// A capture, and a copy that has its corrections spliced in. A *place* is a position in the copy,
-// and a *row* is one in the capture. A tape with no corrections isn't copied.
+// A capture, and the *corrected* tape, which has its corrections spliced in. A *row* is a position
+// in the capture, and a *place* is one in the corrected tape. With no corrections they're the same
+// tape, and it isn't copied.
 part proofs/corrected_tape
 
 import ./code { CodeTable }
@@ -20,20 +21,24 @@ pub spec fn corrected(rows: [u8], corrections: Corrections, end: Int) -> [u8] {
   }
 }
 
-// A run of rows that no line names, and where the copy has it. It may be empty.
+// A run of rows that no line names, and where the corrected tape has it. It may be empty.
 data Stretch { rows: Span, place: Size }
 
 pub type CorrectedTape {
   pub readonly capture: Tape,
   pub readonly corrections: Corrections,
-  mended: Tape?,
+  corrected: Tape?,
   stretches: List<Stretch>,  // They cover the capture, but for one named row between each two.
 }
-  claim (@mended is none) == @corrections.is_empty()
-  claim is_copy_of(if @mended is some(tape) { tape } else { @capture }, @capture, @corrections)
+  claim (@corrected is none) == @corrections.is_empty()
+  claim is_corrected_from(
+    if @corrected is some(tape) { tape } else { @capture },
+    @capture,
+    @corrections,
+  )
   claim are_stretches(@stretches, @capture.rows, @corrections, @capture.size)
 
-spec fn is_copy_of(tape: Tape, capture: Tape, corrections: Corrections) -> Bool {
+spec fn is_corrected_from(tape: Tape, capture: Tape, corrections: Corrections) -> Bool {
   tape.rows == corrected(capture.rows, corrections, capture.rows.size)
     and tape.size == corrected(capture.rows, corrections, capture.size).size
 }
@@ -50,7 +55,7 @@ pub fn CorrectedTape.new(take capture: Tape) -> CorrectedTape {
   proof unnamed_rows_are_copied(capture.rows, Corrections(), 0, capture.size)
   proof unnamed_rows_are_copied(capture.rows, Corrections(), 0, capture.rows.size)
   stretches = [Stretch { rows: capture.whole(), place: 0 }].list()
-  CorrectedTape { capture, corrections: Corrections(), mended: none, stretches }
+  CorrectedTape { capture, corrections: Corrections(), corrected: none, stretches }
 }
 
 // Uses these corrections, unless one of them names a row that's in no message.
@@ -64,8 +69,8 @@ pub fn CorrectedTape.correct(edit self, corrections: Corrections, splitter: Spli
 
   if corrections.is_empty() { return }
   check_rows(@capture, corrections, splitter)
-  (mended, stretches) = splice(@capture, corrections)
-  (@corrections, @mended, @stretches) = (corrections, mended, stretches)
+  (tape, stretches) = splice(@capture, corrections)
+  (@corrections, @corrected, @stretches) = (corrections, tape, stretches)
 }
 
 // Fails with the first line that names a row outside the tape's messages.
@@ -93,7 +98,7 @@ fn check_rows(capture: Tape, corrections: Corrections, splitter: Splitter) fails
 
 fn splice(capture: Tape, corrections: Corrections) -> (Tape, List<Stretch>) {
   proved require every row, _ in corrections { 0 <= row < capture.size }
-  claim is_copy_of(result.0, capture, corrections)
+  claim is_corrected_from(result.0, capture, corrections)
   claim are_stretches(result.1, capture.rows, corrections, capture.size)
 
   named = corrections.keys().sorted()
@@ -124,14 +129,14 @@ fn splice(capture: Tape, corrections: Corrections) -> (Tape, List<Stretch>) {
   (Tape(rows), stretches)
 }
 
-pub fn CorrectedTape.is_corrected(self) -> Bool { @mended is not none }
+pub fn CorrectedTape.is_corrected(self) -> Bool { @corrected is not none }
 
 // The tape as it reads with its corrections.
-pub fn CorrectedTape.current(self) -> read Tape {
-  if @mended is some(tape) { tape } else { @capture }
+pub fn CorrectedTape.corrected(self) -> read Tape {
+  if @corrected is some(tape) { tape } else { @capture }
 }
 
-// Where the copy has the rows that stand for this one, including any that are put in before it.
+// The first place that stands for this row, counting any rows that are put in before it.
 pub spec fn CorrectedTape.place(self, row: Int) -> Int {
   corrected(@capture.rows, @corrections, row).size
 }
@@ -153,7 +158,7 @@ fn CorrectedTape.place_of(self, row: Size) -> Size {
 pub fn CorrectedTape.places_of(self, rows: Span) -> Span {
   require rows.end <= @capture.size
   claim never panics
-  claim @has_places(rows, result) and result.end <= @current().size
+  claim @has_places(rows, result) and result.end <= @corrected().size
 
   proof places_are_in_order(self, rows.start, rows.end)
   Span { start: @place_of(rows.start), end: @place_of(rows.end) }
@@ -161,7 +166,7 @@ pub fn CorrectedTape.places_of(self, rows: Span) -> Span {
 
 // The capture's row that a place counts as. A row that was put in counts as the one its line names.
 pub fn CorrectedTape.row_at(self, place: Size) -> Size {
-  require place < @current().size
+  require place < @corrected().size
   claim never panics
   claim terminates
   claim result < @capture.size and @place(result) <= place < @place(result + 1)
@@ -174,7 +179,7 @@ pub fn CorrectedTape.row_at(self, place: Size) -> Size {
 
 // Does a line name the row that this place counts as?
 pub fn CorrectedTape.is_named(self, place: Size) -> Bool {
-  require place < @current().size
+  require place < @corrected().size
 
   @corrections.has(@row_at(place))
 }

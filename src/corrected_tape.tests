@@ -15,7 +15,7 @@ test "a row that's put in counts as the row that its line names" {
     "ABCDE",
     "replace row 4 with 00001 00001\ndelete row 2\nkeep row 5\ninsert 00100 before row 1",
   )
-  expect tape.current().rows[..tape.current().size] == punch(" ACEEE")
+  expect tape.corrected().rows[..tape.corrected().size] == punch(" ACEEE")
   expect List.filled_by(6, place => tape.row_at(place) + 1) == [1, 1, 3, 4, 4, 5]
   expect List.filled_by(6, row => tape.place_of(row)) == [0, 2, 2, 3, 5, 6]
 }
@@ -35,7 +35,7 @@ test "a row can be named just if it's in a message" (pieces: List<Piece>, row: u
   tape.correct(deletion, Splitter(ita2, leader_size)) catch _ {}
 
   is_in_message = plain.split(rows, leader_size).any(span => span.start <= row < span.end)
-  expect tape.current().size == rows.size - Int(is_in_message)
+  expect tape.corrected().size == rows.size - Int(is_in_message)
 }
 
 test "matches a plain version" (pieces: List<Piece>) {
@@ -45,7 +45,7 @@ test "matches a plain version" (pieces: List<Piece>) {
   tape.correct(drawn, Splitter(ita2, 10))
 
   expected = plain.splice(rows, drawn)
-  expect tape.current().rows[..tape.current().size] == expected.rows
+  expect tape.corrected().rows[..tape.corrected().size] == expected.rows
   for place, row in expected.origins {
     expect tape.row_at(place) == row and tape.is_named(place) == drawn.has(row)
   }

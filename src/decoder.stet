@@ -108,9 +108,10 @@ pub proof fn earlier_rows_are_kept(
 ) {
   require 0 <= end <= row <= rows.size
 
-  spec mended = spliced(table, rows, row)
-  claim is_in_figures(table, mended, end) == is_in_figures(table, rows, end)
-  claim decoded(table, mended, start, end, line_end) == decoded(table, rows, start, end, line_end)
+  spec with_shift = spliced(table, rows, row)
+  claim is_in_figures(table, with_shift, end) == is_in_figures(table, rows, end)
+  claim decoded(table, with_shift, start, end, line_end)
+    == decoded(table, rows, start, end, line_end)
 
   if end > 0 {
     earlier_rows_are_kept(table, rows, start, row, end - 1, line_end)
@@ -130,10 +131,10 @@ pub proof fn reads_as_spliced(
     has_no_shift(table, rows, start, end),
     start <= row <= end
 
-  spec mended = spliced(table, rows, row)
-  claim not is_in_figures(table, mended, end + 1)
+  spec with_shift = spliced(table, rows, row)
+  claim not is_in_figures(table, with_shift, end + 1)
   claim read_as(table, rows, start, row, end, line_end)
-    == decoded(table, mended, start, end + 1, line_end)
+    == decoded(table, with_shift, start, end + 1, line_end)
 
   if row < end {
     reads_as_spliced(table, rows, start, row, end - 1, line_end)

@@ -1,4 +1,5 @@
-// Proposes the letters shifts that a message seems to have lost.
+// Proposes the letters shifts that a message seems to have lost. It's always given the corrected
+// tape, so its positions are places there, and the report turns them into the capture's rows.
 import ./code { CodeTable, max_row }
 import ./decoder { has_no_shift, is_in_figures, is_shift }
 import ./finding { Finding }
@@ -13,14 +14,14 @@ pub type MinScore = Int where -99 <= it <= 99
 pub const default_min_score = 2
 
 // A *passage* is a run of rows in figures, which ends at the next shift or with its message. The
-// proposal is to insert a letters shift before `row`, which is counted from the start of the tape.
+// proposal is to insert a letters shift before `place`.
 pub type Proposal {
   pub readonly passage: Span,
-  pub readonly row: Size,
+  pub readonly place: Size,
   pub readonly literal_score: Int,
   pub readonly proposed_score: Int,
 }
-  claim @passage.start <= @row < @passage.end
+  claim @passage.start <= @place < @passage.end
   claim @proposed_score > @literal_score
   // Only a garbled group costs anything in figures, so ordinary numbers are left alone.
   claim @literal_score < 0
@@ -76,17 +77,17 @@ pub simd fn Proposer.find_passages(self, tape: Tape, message: Message, edit pass
   }
 }
 
-// The scores are those of the passage as it stands, and with a shift at the very row that's named.
+// The scores are those of the passage as it stands, and with a shift at the proposal's very place.
 pub spec fn has_true_scores(proposal: Proposal, tape_rows: [u8], scorer: Scorer) -> Bool {
   Span { start, end } = proposal.passage
   end <= tape_rows.size
     and proposal.literal_score == scorer.passage(tape_rows[start..end], end - start)
-    and proposal.proposed_score == scorer.passage(tape_rows[start..end], proposal.row - start)
+    and proposal.proposed_score == scorer.passage(tape_rows[start..end], proposal.place - start)
 }
 
 // The score of the letters that follow the proposed shift.
 pub spec fn Proposal.letters_score(self, tape_rows: [u8], scorer: Scorer) -> Int {
-  scorer.letters_score(tape_rows, @row, @passage.end)
+  scorer.letters_score(tape_rows, @place, @passage.end)
 }
 
 pub fn Proposer.for_passage(
@@ -107,25 +108,24 @@ pub fn Proposer.for_passage(
   // After a figures shift in its message, the passage's opening punctuation reads as it did.
   claim if result is some(proposal) {
     passage.start == message.start
-      or @scorer.figures.keeps_opening(tape.rows, passage, proposal.row)
+      or @scorer.figures.keeps_opening(tape.rows, passage, proposal.place)
   }
 
   opens_message = passage.start == message.start
-  Finding { row, literal_score, proposed_score, letters_score } = match @quick.best_shift(
-    tape, passage, opens_message, @scorer,
-  ) {
-    :found(finding) => finding
+  finding = match @quick.best_shift(tape, passage, opens_message, @scorer) {
+    :found(found) => found
     :nothing => return none
     :not_ordinary => try search.best_shift(tape, passage, opens_message, @scorer)
   }
 
+  Finding { place, literal_score, proposed_score, letters_score } = finding
   if letters_score < min_score { return none }
 
   // Letters that score less than -1 may cost as much as the garbled figures did, or more.
   if proposed_score <= literal_score { return none }
-  proof score.passage_cut_out(@scorer, tape.rows, passage.start, row, passage.end)
+  proof score.passage_cut_out(@scorer, tape.rows, passage.start, place, passage.end)
   proof score.passage_cut_out(@scorer, tape.rows, passage.start, passage.end, passage.end)
-  Proposal { passage, row, literal_score, proposed_score }
+  Proposal { passage, place, literal_score, proposed_score }
 }
 
 // At a higher limit, a passage keeps the very same proposal if its letters still score enough, and
@@ -151,14 +151,14 @@ pub proof fn raising_the_limit_only_takes_proposals_away(
   }
 }
 
-// The lost shift may still be on the tape, misread. Returns a row that comes just before the
-// proposed one, spaces apart, and is unreadable or only one hole away from the letters shift.
-pub fn Proposal.misread_row(self, tape: Tape, message: Span, table: CodeTable) -> Size? {
+// The lost shift may still be on the tape, misread. Returns the place of a row that comes just
+// before the proposed one, spaces apart, and is unreadable or one hole away from the letters shift.
+pub fn Proposal.misread_place(self, tape: Tape, message: Span, table: CodeTable) -> Size? {
   require @passage.end <= tape.size
-  claim if result is some(row) { message.start <= row < @row }
+  claim if result is some(place) { message.start <= place < @place }
 
   // The shift that opened the passage is a suspect too.
-  for at in reverse max(@passage.start - 1, message.start)..@row {
+  for at in reverse max(@passage.start - 1, message.start)..@place {
     row = tape.rows[at]
     if row > max_row or (row ^ table.letters_shift).count_ones() == 1 { return at }
     if table.glyph(row, :figures).kind is not :space | :silent { break }

@@ -38,16 +38,16 @@ test "a shift that's cut out is put back at the same row, wherever the blocks fa
     expect damaged.remove(lost_at) == ita2.letters_shift
 
     expect proposals_for(sound) == []
-    expect proposals_for(damaged).map(proposal => proposal.row) == [lost_at]
+    expect proposals_for(damaged).map(proposal => proposal.place) == [lost_at]
   }
 }
 
 test "each passage gets its own proposal" {
   expect proposals_for(punch("1 ^THE 2 HERE 3 ^COACH")) == [
-    Proposal { passage: Span { start: 1, end: 7 }, row: 3, literal_score: -2, proposed_score: 3 },
+    Proposal { passage: Span { start: 1, end: 7 }, place: 3, literal_score: -2, proposed_score: 3 },
     Proposal {
       passage: Span { start: 17, end: 24 },
-      row: 19,
+      place: 19,
       literal_score: -2,
       proposed_score: 5,
     },
@@ -70,7 +70,7 @@ test "a shift is proposed up to the limit that its letters just reach" {
   )
   rows = punch(typed + each("", "_ "))
   for min_score in -99..=99 {
-    expect proposals_for(rows, min_score).map(proposal => proposal.row)
+    expect proposals_for(rows, min_score).map(proposal => proposal.place)
       == if letters_score >= min_score { [4] } else { [] }
   }
 }
@@ -85,7 +85,7 @@ test "a passage stays inside its message" {
   tape = Tape(rows)
   found = messages_of(rows, ita2, 3)
   expect in_message(tape, found[0]).map(proposal => proposal.passage) == [Span { start: 1, end: 6 }]
-  expect in_message(tape, found[1]).map(proposal => proposal.row) == [9]
+  expect in_message(tape, found[1]).map(proposal => proposal.place) == [9]
 }
 
 test "splicing in a proposed shift changes that row first, and improves the score" (
@@ -100,12 +100,13 @@ test "splicing in a proposed shift changes that row first, and improves the scor
   literal = plain.row_texts(rows, ita2)
   for proposal in proposals_for(rows, min_score) {
     Span { start, end } = proposal.passage
-    var spliced = plain.row_texts(with_shift(rows, proposal.row), ita2)
-    spliced.remove(proposal.row)
-    expect spliced[..proposal.row] == literal[..proposal.row] and spliced[end..] == literal[end..]
-    expect spliced[proposal.row] != literal[proposal.row]
+    var spliced = plain.row_texts(with_shift(rows, proposal.place), ita2)
+    spliced.remove(proposal.place)
+    expect spliced[..proposal.place] == literal[..proposal.place]
+      and spliced[end..] == literal[end..]
+    expect spliced[proposal.place] != literal[proposal.place]
 
-    expect plain_scorer.passage(rows[start..end], proposal.row - start)
+    expect plain_scorer.passage(rows[start..end], proposal.place - start)
       > plain_scorer.in_figures(rows[start..end])
   }
 }
@@ -157,32 +158,32 @@ test "a shift comes after any opening punctuation, even if every ending of it is
   rows.append(punch(" "))
 
   word = punch(if has_words { "COACH" } else { "TO" })  // TO reads as a number.
-  expect only_proposal(rows + word, table, "COACH TO {endings.join(" ")}", each(2, -99))?.row
+  expect only_proposal(rows + word, table, "COACH TO {endings.join(" ")}", each(2, -99))?.place
     == if has_words { rows.size } else { none }
 }
 
 test "two rows that print the same aren't one row repeated" {
   table = code.parse(fixtures.ita2_text().replace("X /", "M ."))
   rows = punch(each("../", "/..", "./.") + each("", "_ "))
-  expect only_proposal(rows, table, "MMM")?.row == 1
+  expect only_proposal(rows, table, "MMM")?.place == 1
 }
 
-fn misread_rows(rows: [u8]) -> List<Size?> {
+fn misread_places(rows: [u8]) -> List<Size?> {
   tape = Tape(rows)
-  proposals_for(rows).map(proposal => proposal.misread_row(tape, tape.whole(), ita2))
+  proposals_for(rows).map(proposal => proposal.misread_place(tape, tape.whole(), ita2))
 }
 
 test "a shift with one wrong hole is pointed out" {
   var rows = punch(each("120 ]COACH", "1200] COACH"))
   rows[5] = each(0b11110, 0b11101, 0b11011, 0b10111, 0b01111, 200)
-  expect misread_rows(rows) == [5]
+  expect misread_places(rows) == [5]
 }
 
-expect misread_rows(punch("100 ^COACH")) == [none]
+expect misread_places(punch("100 ^COACH")) == [none]
 
 test "a mark that both shifts print goes with the word after it" {
   table = code.parse(fixtures.ita2_text().replace("K (", "("))
   rows = punch("1200 (^COACH")
-  expect only_proposal(rows, table, word_list)?.row == 6
+  expect only_proposal(rows, table, word_list)?.place == 6
   expect table.glyph(rows[6], :letters) == table.glyph(rows[6], :figures)
 }

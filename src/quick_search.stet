@@ -82,9 +82,9 @@ pub inline fn QuickSearch.prefetch(self, tape: Tape, passage: Span, scorer: Scor
   }
 }
 
-data Candidate { row: Size, gain: Int, figures_score: Int }
+data Candidate { place: Size, gain: Int, figures_score: Int }
 
-const no_candidate = Candidate { row: 0, gain: Int.min_value(), figures_score: 0 }
+const no_candidate = Candidate { place: 0, gain: Int.min_value(), figures_score: 0 }
 
 // What the search has found so far. A shift has to come before the end of a garbled group, so
 // `best` wins only once one follows.
@@ -121,7 +121,7 @@ pub simd fn QuickSearch.best_shift(
   claim terminates
   claim if result is :found(finding) { finding.is_true(scorer, tape.rows, passage) }
   claim if result is :found(finding) {
-    opens_message or scorer.figures.keeps_opening(tape.rows, passage, finding.row)
+    opens_message or scorer.figures.keeps_opening(tape.rows, passage, finding.place)
   }
 
   spec context = Context { table: @table, rows: tape.rows, passage }
@@ -175,7 +175,7 @@ pub simd fn QuickSearch.best_shift(
   if winner == no_candidate { return :nothing }
   proposed_score = letters_score + winner.gain
   :found(Finding {
-    row: winner.row,
+    place: winner.place,
     literal_score: figures_score,
     proposed_score,
     letters_score: proposed_score - winner.figures_score,
@@ -292,13 +292,13 @@ inline fn Tally.try_shifts_in(
   proved require group.is_true(lanes.at, scorer, rows, passage),
     @is_true(scorer, rows, passage, lanes.at + group.start)
   claim self == Tally { ..old self, best: @best } and @best.is_true(scorer, rows, passage)
-  claim @best == old @best or @best.row >= lanes.at + group.start
+  claim @best == old @best or @best.place >= lanes.at + group.start
 
   Group { start, end, .. } = group
   gain = @figures_score - @letters_score
   var best = @best
   if gain > best.gain {
-    best = Candidate { row: lanes.at + start, gain, figures_score: @figures_score }
+    best = Candidate { place: lanes.at + start, gain, figures_score: @figures_score }
   }
 
   // A split can only gain more if it trades an unlisted word for a listed ending. It can't leave a
@@ -306,14 +306,18 @@ inline fn Tally.try_shifts_in(
   if group.is_garbled() & (not group.is_listed) {
     for split in start + 1..=masks.first_set_bit(group.garbling) {
       invariant best.is_true(scorer, rows, passage)
-      invariant best == @best or best.row >= lanes.at + start
+      invariant best == @best or best.place >= lanes.at + start
 
       // Each later split leaves a shorter ending, and so gains less.
       split_gain = gain - unlisted_word_score + end - split
       if split_gain <= best.gain { break }
       proof ending_in_letters(lanes, scorer, context.table, rows, passage, spelling, split, end)
       if scorer.words.has(spelling[split..], end - split) {
-        best = Candidate { row: lanes.at + split, gain: split_gain, figures_score: @figures_score }
+        best = Candidate {
+          place: lanes.at + split,
+          gain: split_gain,
+          figures_score: @figures_score,
+        }
       }
     }
   }

@@ -121,7 +121,7 @@ pub fn Reporter.write<E>(
     invariant divides(tape.capture.rows, position.next_start, spans, @splitter.leader_size)
     invariant position.next_start == tape.capture.size
       or has_leader_before(position.next_start, spans, @splitter.leader_size)
-    invariant follower.is_on(tape.current(), @table)
+    invariant follower.is_on(tape.corrected(), @table)
       and follower.message.span.start <= tape.place(position.next_start)
     invariant every section in sections { @is_sound(section, tape) }
     invariant out.whole_text() == before + wording.sections_text(name, @table, tape, sections)
@@ -131,17 +131,17 @@ pub fn Reporter.write<E>(
     proof corrected_tape.places_are_in_order(tape, span.start, position.next_start)
     if tape.is_corrected() {
       proof corrected_tape.unnamed_row_is_kept(tape, span.end)
-      follower.read(tape.current(), tape.places_of(position.message.span), @splitter, @table)
+      follower.read(tape.corrected(), tape.places_of(position.message.span), @splitter, @table)
     } else {
       proof corrected_tape.no_corrections_change_nothing(tape, span.start)
       proof corrected_tape.no_corrections_change_nothing(tape, span.end)
     }
 
-    current = if tape.is_corrected() { follower.message } else { position.message }
+    corrected = if tape.is_corrected() { follower.message } else { position.message }
     count += 1
     out.add(heading_start)
     out.add_number(count)
-    section = @add_message(position.message, current, tape, edit scratch, edit out)
+    section = @add_message(position.message, corrected, tape, edit scratch, edit out)
     spec sections = sections + [section]
     out.offer(print)
   }
@@ -152,34 +152,32 @@ pub fn Reporter.write<E>(
 
 // Each proposal is for a whole passage of the corrected message, and has that passage's true
 // scores. Its letters score enough, it leaves the opening punctuation, and no line names its row.
-// Its type says that the shift raises the score, and that its row is inside the passage.
+// Its type says that the shift raises the score, and that its place is inside the passage.
 pub spec fn Reporter.is_sound(self, section: Section, tape: CorrectedTape) -> Bool {
+  rows = tape.corrected().rows
   tape.has_places(section.span, section.places) and every proposal in section.proposals {
     @proposer is some(proposer)
-      and is_passage(proposal.passage, section.places, tape.current().rows, @table)
-      and has_true_scores(proposal, tape.current().rows, proposer.scorer)
-      and proposal.letters_score(tape.current().rows, proposer.scorer) >= @min_score
+      and is_passage(proposal.passage, section.places, rows, @table)
+      and has_true_scores(proposal, rows, proposer.scorer)
+      and proposal.letters_score(rows, proposer.scorer) >= @min_score
       and (proposal.passage.start == section.places.start
-        or proposer.scorer.figures.keeps_opening(
-          tape.current().rows,
-          proposal.passage,
-          proposal.row,
-        ))
-      and not tape.is_named(proposal.row)
+        or proposer.scorer.figures.keeps_opening(rows, proposal.passage, proposal.place))
+      and not tape.is_named(proposal.place)
   }
 }
 
-// Adds all that comes after the message's number. `current` is the message as it's corrected.
+// Adds all that comes after the message's number. `corrected` is the message as it's corrected.
 simd fn Reporter.add_message(
   self,
   message: Message,
-  current: Message,
+  corrected: Message,
   tape: CorrectedTape,
   edit scratch: Scratch,
   edit out: Page,
 ) -> ProofOnly<Section> {
-  proved require message.is_on(tape.capture, @table), current.is_on(tape.current(), @table)
-  proved require message.span.start < message.span.end, tape.has_places(message.span, current.span)
+  proved require message.is_on(tape.capture, @table), corrected.is_on(tape.corrected(), @table)
+  proved require message.span.start < message.span.end,
+    tape.has_places(message.span, corrected.span)
   claim never panics except [page.Page.grow]
   claim result.span == message.span and @is_sound(result, tape)
   claim out.text() == (old out).text() + wording.section_text(@table, tape, result)
@@ -188,7 +186,7 @@ simd fn Reporter.add_message(
 
   // The passages are found first, so that their words are fetched while the transcript is made.
   if @proposer is some(proposer) {
-    proposer.find_passages(tape.current(), current, edit scratch.passages)
+    proposer.find_passages(tape.corrected(), corrected, edit scratch.passages)
   }
 
   literal = @add_transcript(message, tape.capture, edit scratch.batch, edit out)
@@ -198,18 +196,18 @@ simd fn Reporter.add_message(
   }
 
   differs = tape.is_corrected()
-    and @add_corrected(current, tape.current(), literal, edit scratch.batch, edit out)
+    and @add_corrected(corrected, tape.corrected(), literal, edit scratch.batch, edit out)
   label = if differs { current_label } else { literal_label }
   spec readings = out.text()
-  spec var section = Section { span: message.span, places: current.span, proposals: [] }
+  spec var section = Section { span: message.span, places: corrected.span, proposals: [] }
   proposer = @proposer else return proof_only(section)
   for passage in scratch.passages {
     invariant out.text()
-      == readings + wording.proposals_text(@table, tape, current.span, label, section.proposals)
+      == readings + wording.proposals_text(@table, tape, corrected.span, label, section.proposals)
 
-    if proposer.for_passage(tape.current(), current.span, passage, @min_score) is some(proposal)
-        and not tape.is_named(proposal.row) {
-      @add_proposal(proposal, tape, current.span, label, edit out)
+    if proposer.for_passage(tape.corrected(), corrected.span, passage, @min_score) is some(proposal)
+        and not tape.is_named(proposal.place) {
+      @add_proposal(proposal, tape, corrected.span, label, edit out)
       spec section = Section { ..section, proposals: section.proposals + [proposal] }
     }
   }
@@ -293,29 +291,30 @@ inline fn Reporter.add_proposal(
   label: Str,
   edit out: Page,
 ) {
-  require proposal.passage.end <= tape.current().size
-  proved require is_passage(proposal.passage, message, tape.current().rows, @table)
+  require proposal.passage.end <= tape.corrected().size
+  proved require is_passage(proposal.passage, message, tape.corrected().rows, @table)
   claim out.text()
     == (old out).text() + wording.proposal_text(@table, tape, message, label, proposal)
 
   add_scores(proposal, tape, edit out)
   @add_misread_row(proposal, tape, message, edit out)
+  corrected = tape.corrected()
   Span { start, end } = proposal.passage
   out.add(label)
-  @add_reading(tape.current(), proposal.passage, end, edit out)
-  proof decoder.reads_as_it_stands(@table, tape.current().rows, start, end, end, next_line)
+  @add_reading(corrected, proposal.passage, end, edit out)
+  proof decoder.reads_as_it_stands(@table, corrected.rows, start, end, end, next_line)
   out.add(proposed_label)
-  @add_reading(tape.current(), proposal.passage, proposal.row, edit out)
-  proof decoder.reads_as_spliced(@table, tape.current().rows, start, proposal.row, end, next_line)
+  @add_reading(corrected, proposal.passage, proposal.place, edit out)
+  proof decoder.reads_as_spliced(@table, corrected.rows, start, proposal.place, end, next_line)
   out.add("\n")
 }
 
 inline fn add_scores(proposal: Proposal, tape: CorrectedTape, edit out: Page) {
-  require proposal.passage.end <= tape.current().size
+  require proposal.passage.end <= tape.corrected().size
   claim out.text() == (old out).text() + wording.scores_text(tape, proposal)
 
   out.add("-- Proposal: insert LTRS before row ")
-  out.add_number(tape.row_at(proposal.row) + 1)
+  out.add_number(tape.row_at(proposal.place) + 1)
   out.add("\n   Rows ")
   add_rows(tape.row_at(proposal.passage.start), tape.row_at(proposal.passage.end - 1), edit out)
   out.add(" score ")
@@ -332,10 +331,10 @@ inline fn Reporter.add_misread_row(
   message: Span,
   edit out: Page,
 ) {
-  require proposal.passage.end <= tape.current().size
+  require proposal.passage.end <= tape.corrected().size
   claim out.text() == (old out).text() + wording.misread_text(@table, tape, message, proposal)
 
-  place = proposal.misread_row(tape.current(), message, @table) else return
+  place = proposal.misread_place(tape.corrected(), message, @table) else return
   if tape.is_named(place) { return }
   row = tape.row_at(place)
   out.add("   Row ")

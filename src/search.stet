@@ -17,7 +17,7 @@ pub fn best_shift(tape: Tape, passage: Span, opens_message: Bool, scorer: Scorer
   claim terminates
   claim if result is some(finding) { finding.is_true(scorer, tape.rows, passage) }
   claim if result is some(finding) {
-    opens_message or scorer.figures.keeps_opening(tape.rows, passage, finding.row)
+    opens_message or scorer.figures.keeps_opening(tape.rows, passage, finding.place)
   }
 
   // A shift has to turn some garbled figures into letters, so most passages stop here.
@@ -36,7 +36,7 @@ pub fn best_shift(tape: Tape, passage: Span, opens_message: Bool, scorer: Scorer
     invariant figures_score == scorer.figures_score(rows, 0, min(start, rows.size))
     invariant start >= earliest and scorer.figures.is_group_edge(rows, start)
     invariant if best is some(found) {
-      found.is_true(scorer, tape.rows, passage) and found.row >= passage.start + earliest
+      found.is_true(scorer, tape.rows, passage) and found.place >= passage.start + earliest
     }
 
     group = scorer.figures.group_from(rows, start)
@@ -47,7 +47,7 @@ pub fn best_shift(tape: Tape, passage: Span, opens_message: Bool, scorer: Scorer
       invariant ahead.is_true_from(at, rows, scorer)
       invariant shape == scorer.figures.shape(rows, start, at) and shape is not :garbled
       invariant if best is some(found) {
-        found.is_true(scorer, tape.rows, passage) and found.row >= passage.start + earliest
+        found.is_true(scorer, tape.rows, passage) and found.place >= passage.start + earliest
       }
 
       class = scorer.figures.class(rows[at])
@@ -60,7 +60,7 @@ pub fn best_shift(tape: Tape, passage: Span, opens_message: Bool, scorer: Scorer
         proof score.one_group(scorer, rows, 0, start, at)
         proof scores_cut_out(scorer, tape.rows, passage, at)
         if best.map(rival => proposed_score > rival.proposed_score) else true {
-          best = Finding { row: passage.start + at, literal_score, proposed_score, letters_score }
+          best = Finding { place: passage.start + at, literal_score, proposed_score, letters_score }
         }
       }
 

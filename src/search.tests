@@ -14,7 +14,7 @@ fn finding_in(rows: [u8], opens_message: Bool, with_scorer: Scorer = scorer) -> 
 // Returns the passage as the best shift would leave it, with `^` at the shift.
 fn with_best_shift(typed: Str, opens_message: Bool = false) -> Text? {
   rows = punch(typed).filter(row => row != 27)
-  at = (try finding_in(rows, opens_message)).row - 1
+  at = (try finding_in(rows, opens_message)).place - 1
   "{text_in(rows[..at], :figures, ita2)}^{text_in(rows[at..], :letters, ita2)}"
 }
 
@@ -53,7 +53,7 @@ test "garbled figures have a best shift, even if they spell little" {
 fn plain_finding(rows: [u8], opens_message: Bool, plain: PlainScorer) -> Finding? {
   at = try plain.best_shift(rows, opens_message)
   Finding {
-    row: 1 + at,
+    place: 1 + at,
     literal_score: plain.in_figures(rows),
     proposed_score: plain.passage(rows, at),
     letters_score: plain.in_letters(rows[at..]),

@@ -39,18 +39,18 @@ pub spec fn sections_text(
 pub spec fn section_text(table: CodeTable, tape: CorrectedTape, section: Section) -> [u8] {
   Span { start, end } = section.span
   literal = decoded(table, tape.capture.rows, start, end, "\n")
-  mended = corrected(tape.capture.rows, tape.corrections, tape.capture.rows.size)
-  current = decoded(table, mended, tape.place(start), tape.place(end), "\n")
-  label: [u8] = if current == literal { "   literal:  " } else { "   current:  " }
+  corrected_rows = corrected(tape.capture.rows, tape.corrections, tape.capture.rows.size)
+  reading = decoded(table, corrected_rows, tape.place(start), tape.place(end), "\n")
+  label: [u8] = if reading == literal { "   literal:  " } else { "   current:  " }
   heading_end(table, tape.capture, section.span)
     + with_line_end(literal)
     + "\n"
-    + corrected_text(literal, current)
+    + corrected_text(literal, reading)
     + proposals_text(table, tape, section.places, label, section.proposals)
 }
 
-pub spec fn corrected_text(literal: [u8], current: [u8]) -> [u8] {
-  if current == literal { [] } else { "-- Corrected:\n" + with_line_end(current) + "\n" }
+pub spec fn corrected_text(literal: [u8], reading: [u8]) -> [u8] {
+  if reading == literal { [] } else { "-- Corrected:\n" + with_line_end(reading) + "\n" }
 }
 
 pub spec fn heading_end(table: CodeTable, tape: Tape, span: Span) -> [u8] {
@@ -90,21 +90,21 @@ pub spec fn proposal_text(
   proposal: Proposal,
 ) -> [u8] {
   Span { start, end } = proposal.passage
-  mended = spliced(table, tape.current().rows, proposal.row)
+  with_shift = spliced(table, tape.corrected().rows, proposal.place)
   scores_text(tape, proposal)
     + misread_text(table, tape, message, proposal)
     + label
-    + decoded(table, tape.current().rows, start, end, "\n             ").trim()
+    + decoded(table, tape.corrected().rows, start, end, "\n             ").trim()
     + "\n"
     + "   proposed: "
-    + decoded(table, mended, start, end + 1, "\n             ").trim()
+    + decoded(table, with_shift, start, end + 1, "\n             ").trim()
     + "\n\n"
 }
 
 pub spec fn scores_text(tape: CorrectedTape, proposal: Proposal) -> [u8] {
   Span { start, end } = proposal.passage
-  if end > tape.current().size { return [] }
-  "-- Proposal: insert LTRS before row {tape.row_at(proposal.row) + 1}\n"
+  if end > tape.corrected().size { return [] }
+  "-- Proposal: insert LTRS before row {tape.row_at(proposal.place) + 1}\n"
     + "   Rows {tape.row_at(start) + 1}-{tape.row_at(end - 1) + 1} score {proposal.literal_score}"
     + " as they are, and {proposal.proposed_score} with the shift.\n"
 }
@@ -115,8 +115,8 @@ pub spec fn misread_text(
   message: Span,
   proposal: Proposal,
 ) -> [u8] {
-  if proposal.passage.end > tape.current().size { return [] }
-  place = proposal.misread_row(tape.current(), message, table) else return []
+  if proposal.passage.end > tape.corrected().size { return [] }
+  place = proposal.misread_place(tape.corrected(), message, table) else return []
   if tape.is_named(place) { return [] }
   row = tape.row_at(place)
   "   Row {row + 1} ({code.holes(tape.capture.rows[row])}) may be that shift, misread.\n"

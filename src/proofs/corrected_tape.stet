@@ -1,7 +1,7 @@
-// How a corrected copy is built from its stretches, and what one more correction does to it.
+// How a corrected tape is built from its stretches, and what one more correction does to it.
 part of corrected_tape
 
-// The copy's stretches as far as the row `end`, each at its true place.
+// The stretches as far as the row `end`, each at its true place.
 spec fn are_stretches(
   stretches: [Stretch],
   rows: [u8],
@@ -44,23 +44,23 @@ proof fn later_rows_only_add(rows: [u8], corrections: Corrections, middle: Int, 
 
 pub proof fn places_are_in_order(tape: CorrectedTape, earlier: Int, later: Int) {
   require 0 <= earlier <= later <= tape.capture.size
-  claim tape.place(earlier) <= tape.place(later) <= tape.current().size
+  claim tape.place(earlier) <= tape.place(later) <= tape.corrected().size
 
   later_rows_only_add(tape.capture.rows, tape.corrections, later, tape.capture.size)
 }
 
 pub proof fn unnamed_row_is_kept(tape: CorrectedTape, row: Int) {
   require 0 <= row <= tape.capture.size, not tape.corrections.has(row)
-  claim tape.place(row) < tape.current().rows.size
-    and tape.current().rows[tape.place(row)] == tape.capture.rows[row]
+  claim tape.place(row) < tape.corrected().rows.size
+    and tape.corrected().rows[tape.place(row)] == tape.capture.rows[row]
 
   later_rows_only_add(tape.capture.rows, tape.corrections, row + 1, tape.capture.rows.size)
 }
 
-// With no corrections, the copy is the capture and every place is its own row.
+// With no corrections, the corrected tape is the capture and every place is its own row.
 pub proof fn no_corrections_change_nothing(tape: CorrectedTape, row: Int) {
   require tape.corrections.is_empty(), 0 <= row <= tape.capture.size
-  claim tape.current().rows == tape.capture.rows and tape.place(row) == row
+  claim tape.corrected().rows == tape.capture.rows and tape.place(row) == row
 }
 
 // `more` has one more line than `corrections`, which inserts a letters shift before the row.
@@ -86,10 +86,10 @@ pub proof fn accepting_a_proposal(
   more: Corrections,
   table: CodeTable,
 ) {
-  require place < tape.current().size
+  require place < tape.corrected().size
   require adds_a_shift(more, tape.corrections, tape.row_at(place), table)
   claim corrected(tape.capture.rows, more, tape.capture.rows.size)
-    == spliced(table, tape.current().rows, place)
+    == spliced(table, tape.corrected().rows, place)
 
   spec rows = tape.capture.rows
   one_more_shift(rows, tape.corrections, more, tape.row_at(place), table, rows.size)

@@ -20,13 +20,13 @@ spec fn is_plain_letter(scorer: Scorer, row: u8, traits: u8) -> Bool {
     and ((traits & is_digit) != 0) == (scorer.figures.class(row) is :digit)
 }
 
-// The candidate has the score of the figures before its row, and its gain over the whole passage in
-// letters.
+// The candidate has the score of the figures before its place, and its gain over the whole passage
+// in letters.
 spec fn Candidate.is_true(self, scorer: Scorer, rows: [u8], passage: Span) -> Bool {
-  passage.start <= @row < passage.end
-    and @figures_score == scorer.figures_score(rows, passage.start, @row)
+  passage.start <= @place < passage.end
+    and @figures_score == scorer.figures_score(rows, passage.start, @place)
     and @gain + scorer.letters_score(rows, passage.start, passage.end)
-      == scorer.score(rows, passage.start, @row, passage.end)
+      == scorer.score(rows, passage.start, @place, passage.end)
 }
 
 // The totals are those of the passage's rows before `done`.
@@ -55,8 +55,8 @@ spec fn Tally.is_clear_of_opening(
     } else {
       scorer.figures.keeps_opening(rows, passage, done)
     })
-    and (@best == no_candidate or scorer.figures.keeps_opening(rows, passage, @best.row))
-    and (@winner == no_candidate or scorer.figures.keeps_opening(rows, passage, @winner.row))
+    and (@best == no_candidate or scorer.figures.keeps_opening(rows, passage, @best.place))
+    and (@winner == no_candidate or scorer.figures.keeps_opening(rows, passage, @winner.place))
 }
 
 // The first `size` lanes are ordinary rows of the passage, but for lane 0, which is a boundary. A
