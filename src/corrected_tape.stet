@@ -5,7 +5,7 @@ part proofs/corrected_tape
 
 import ./code { CodeTable }
 import ./corrections { BadLine, Corrections }
-import ./decoder { spliced }
+import ./decoder { is_blank, spliced }
 import ./division { is_in_a_message, is_undivided }
 import ./messages { Splitter }
 import ./tape { Span, Tape }

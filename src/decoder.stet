@@ -1,5 +1,5 @@
 // The plain decoder that the claims compare with. It reads a row at a time, and is never run.
-import ./code { CodeTable, Shift, blank_row }
+import ./code { CodeTable, blank_row }
 
 pub spec fn is_shift(table: CodeTable, row: u8) -> Bool {
   row == table.letters_shift or row == table.figures_shift
@@ -33,14 +33,6 @@ pub spec fn has_no_shift(table: CodeTable, rows: [u8], start: Int, end: Int) -> 
 pub proof fn only_shifts_change_the_shift(table: CodeTable, rows: [u8], start: Int, end: Int) {
   require has_no_shift(table, rows, start, end)
   claim is_in_figures(table, rows, end) == is_in_figures(table, rows, start)
-}
-
-pub proof fn last_shift_counts(table: CodeTable, rows: [u8], start: Int, end: Int, before: Shift) {
-  require 0 <= start <= end <= rows.size, (before is :figures) == is_in_figures(table, rows, start)
-  claim (table.shift_by_rows(rows[start..end], before) is :figures)
-    == is_in_figures(table, rows, end)
-
-  if start < end { last_shift_counts(table, rows, start, end - 1, before) }
 }
 
 // What a row prints in a shift. A line's end is printed as `line_end`.

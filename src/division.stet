@@ -21,6 +21,20 @@ pub spec fn is_in_a_message(rows: [u8], row: Int, leader_size: Int) -> Bool {
   }
 }
 
+// The blank rows at each end of the tape count as leaders here, however few they are.
+pub proof fn leader_is_in_no_message(
+  rows: [u8],
+  size: Int,
+  leader: Span,
+  leader_size: Int,
+  row: Int,
+) {
+  require is_blank(rows, leader.start, leader.end), is_blank(rows, size, rows.size)
+  require leader.start == 0 or leader.end == size or leader.end - leader.start >= leader_size
+  require leader.start <= row < leader.end, leader_size >= 1
+  claim not is_in_a_message(rows, row, leader_size)
+}
+
 // These are the messages of the rows before `end`. All other rows are blank, and there's a leader
 // between each two.
 pub spec fn divides(rows: [u8], end: Int, messages: [Span], leader_size: Int) -> Bool {

@@ -1,6 +1,6 @@
 // Separates a tape's messages at its leaders, and classifies each one's rows on the way.
 import masks
-import ./code { CodeTable, Shift, blank_row }
+import ./code { CodeTable, blank_row }
 import ./decoder { is_blank, is_in_figures, is_shift }
 import ./division { has_no_leader, is_undivided }
 import ./figures { Figures, Sieve }
@@ -150,12 +150,25 @@ pub type Position {
   in_figures: Bool,
 }
 
-// The position is at a punched row or the tape's end, and has the plain decoder's shift there.
+// The position has the plain decoder's shift.
+pub spec fn Position.has_true_shift(self, tape: Tape, table: CodeTable) -> Bool {
+  @in_figures == is_in_figures(table, tape.rows, @next_start)
+}
+
+// The position is at the tape's end, or at a punched row with the true shift.
 pub spec fn Position.is_on(self, tape: Tape, table: CodeTable) -> Bool {
   @next_start <= tape.size
     and (@next_start == tape.size
-      or (tape.rows[@next_start] != blank_row
-        and @in_figures == is_in_figures(table, tape.rows, @next_start)))
+      or (tape.rows[@next_start] != blank_row and @has_true_shift(tape, table)))
+}
+
+// The message starts at `start`, and only a leader or the tape's end comes after it.
+pub spec fn Position.is_after_message(self, tape: Tape, start: Int, leader_size: Int) -> Bool {
+  span = @message.span
+  span.start == start
+    and is_undivided(tape.rows, span, leader_size)
+    and is_blank(tape.rows, span.end, @next_start)
+    and (@next_start == tape.size or @next_start - span.end >= leader_size)
 }
 
 pub fn Splitter.start(self, tape: Tape) -> Position {
@@ -174,42 +187,19 @@ pub simd fn Splitter.advance(self, tape: Tape, edit position: Position) -> Bool 
   claim result == (old position.next_start < tape.size)
   claim if not result { position.next_start == tape.size }
   claim if result { position.message.is_on(tape, @table) }
-
-  // The message starts at the position, and only a leader or the tape's end comes after it.
   claim if result {
-    span = position.message.span
-    span.start == old position.next_start
-      and is_undivided(tape.rows, span, @leader_size)
-      and is_blank(tape.rows, span.end, position.next_start)
-      and (position.next_start == tape.size or position.next_start - span.end >= @leader_size)
+    position.is_after_message(tape, old position.next_start, @leader_size)
   }
 
   start = position.next_start
   if start == tape.size { return false }
 
-  edit blocks = position.message.blocks
-  blocks.clear()
-  var at = start, in_figures = position.in_figures, all_unreadable: u64 = 0, gap_end = start
-  loop {
-    invariant at == start + blocks.size * block_size and at <= tape.size
-
-    // The carry from block to block is the plain decoder's shift.
-    invariant in_figures == is_in_figures(@table, tape.rows, at)
-    invariant every index in 0..blocks.size {
-      blocks[index].describes(@table, tape.rows, start + index * block_size)
-    }
-
+  var gap_end = start  // Where the last gap ended, so that none is measured twice.
+  @read_message(tape, edit position, at => {
     invariant is_one_message(tape, start, at, gap_end, @leader_size)
 
-    rows = tape.block(at)
-    unreadable = unreadable_rows(rows)
-    all_unreadable |= unreadable
-    block = @classify(tape, at, in_figures, unreadable)
-    in_figures = (block.figures >> 63) == 1
-    blocks.push(block)
-
     // The padding is blank, so every message comes to a gap that ends it.
-    var blank = rows_equal_to(rows, blank_row)
+    var blank = rows_equal_to(tape.block(at), blank_row)
     spec var seen = 0
     while blank != 0 {
       invariant 0 <= seen <= 64
@@ -227,61 +217,81 @@ pub simd fn Splitter.advance(self, tape: Tape, edit position: Position) -> Bool 
       spec seen = lane + 1
       if gap < gap_end { continue }
       gap_end = next_punched(tape, gap)
-      if gap_end < tape.size and gap_end - gap < @leader_size { continue }
+      if gap_end == tape.size or gap_end - gap >= @leader_size {
+        return Span { start: gap, end: gap_end }
+      }
+    }
 
-      proof if gap_end > gap {
-        decoder.blanks_keep_the_shift(@table, tape.rows, gap, gap_end)
+    none
+  })
+
+  true
+}
+
+// Reads a message that's already known to end at this leader, whatever blank rows it has before it.
+pub simd fn Splitter.advance_past(self, tape: Tape, leader: Span, edit position: Position) {
+  require position.next_start <= leader.start, leader.end <= tape.size
+  proved require position.has_true_shift(tape, @table)
+  proved require is_blank(tape.rows, leader.start, leader.end), tape.rows[leader.start] == blank_row
+  claim never panics
+  claim terminates
+  claim position.message.span == Span { start: old position.next_start, end: leader.start }
+  claim position.message.is_on(tape, @table) and position.next_start == leader.end
+  claim leader.start == leader.end or position.has_true_shift(tape, @table)
+
+  @read_message(tape, edit position, at => {
+    invariant at <= leader.start
+
+    if leader.start < at + block_size { leader } else { none }
+  })
+}
+
+// Classifies the next message's rows a block at a time. `leader_in` is given each block's first
+// row, and returns the leader that ends the message, if that starts in the block.
+inline fn Splitter.read_message(
+  self,
+  tape: Tape,
+  edit position: Position,
+  leader_in: fn(Int) -> Span?,
+) {
+  proved require position.has_true_shift(tape, @table)
+
+  start = position.next_start
+  edit blocks = position.message.blocks
+  blocks.clear()
+  var at = start, in_figures = position.in_figures, all_unreadable: u64 = 0
+  loop {
+    invariant at == start + blocks.size * block_size
+
+    // The carry from block to block is the plain decoder's shift.
+    invariant in_figures == is_in_figures(@table, tape.rows, at)
+    invariant every index in 0..blocks.size {
+      blocks[index].describes(@table, tape.rows, start + index * block_size)
+    }
+
+    unreadable = unreadable_rows(tape.block(at))
+    all_unreadable |= unreadable
+    block = @classify(tape, at, in_figures, unreadable)
+    in_figures = (block.figures >> 63) == 1
+    blocks.push(block)
+
+    if leader_in(at) is some(leader) {
+      proof if leader.start < leader.end and is_blank(tape.rows, leader.start, leader.end) {
+        decoder.blanks_keep_the_shift(@table, tape.rows, leader.start, leader.end)
       }
 
       blocks[0].suspect_first_row()
-      position.message.span = Span { start, end: gap }
+      position.message.span = Span { start, end: leader.start }
       position.has_unreadable = position.has_unreadable or all_unreadable != 0
-      position.next_start = gap_end
-      position.in_figures = ((block.figures >> lane) & 1) == 1  // Blank tape may be a shift.
-      return true
+      position.next_start = leader.end
+
+      // Blank tape may be a shift, so this is the state after the leader's first row.
+      position.in_figures = ((block.figures >> (leader.start - at)) & 1) == 1
+      return
     }
 
     at += block_size
   }
-}
-
-// Reads messages whose spans are already known, as they are on a corrected tape, whose leaders no
-// longer say where they end.
-pub type Follower { pub readonly message: Message = Message {}, first_shift: Shift = :letters }
-
-pub spec fn Follower.is_on(self, tape: Tape, table: CodeTable) -> Bool {
-  (@first_shift is :figures) == is_in_figures(table, tape.rows, @message.span.start)
-}
-
-pub fn Follower.new() -> Follower { Follower {} }
-
-// Reads the message that has this span, which can't start before the last one.
-pub simd fn Follower.read(edit self, tape: Tape, span: Span, splitter: Splitter, table: CodeTable) {
-  require @message.span.start <= span.start, span.end <= tape.size
-  proved require splitter.table == table, @is_on(tape, table), tape.rows[span.end] == blank_row
-  claim never panics
-  claim terminates
-  claim @is_on(tape, table) and @message.span == span and @message.is_on(tape, table)
-
-  proof decoder.last_shift_counts(table, tape.rows, @message.span.start, span.start, @first_shift)
-  @first_shift = table.shift_after(tape.rows[@message.span.start..span.start], @first_shift)
-  @message.span = span
-  edit blocks = @message.blocks
-  blocks.clear()
-  var in_figures = @first_shift is :figures
-  for index in 0..(span.end - span.start) / block_size + 1 {
-    invariant blocks.size == index
-
-    // The carry from block to block is the plain decoder's shift.
-    invariant in_figures == is_in_figures(table, tape.rows, span.start + index * block_size)
-
-    at = span.start + index * block_size
-    block = splitter.classify(tape, at, in_figures, unreadable_rows(tape.block(at)))
-    in_figures = (block.figures >> 63) == 1
-    blocks.push(block)
-  }
-
-  blocks[0].suspect_first_row()
 }
 
 // No gap that starts before `end` ends the message, and the last one that was measured ends at

@@ -5,9 +5,10 @@ import ./corrected_tape { CorrectedTape, are_in_messages }
 import ./corrections { Corrections }
 import ./decoder { decoded, read_as }
 import ./division { divides, has_leader_before }
-import ./messages { Follower, LeaderSize, Message, Splitter }
+import ./messages { LeaderSize, Message, Splitter }
 import ./page { Page }
 import ./proposals { MinScore, Proposal, Proposer, default_min_score, has_true_scores, is_passage }
+import ./reader { Reader }
 import ./score { Scorer }
 import ./tape { Span, Tape }
 import ./transcript { Batch, Printer }
@@ -108,46 +109,33 @@ pub fn Reporter.write<E>(
   }
 
   heading_start = "== {name}, message "
-  var position = @splitter.start(tape.capture)
-  var follower = Follower()
+  var reader = Reader(tape, @splitter)
   var scratch = Scratch {}
   var count = 0
   spec before = out.whole_text()
   spec var sections: List<Section> = []
   loop {
     spec spans = sections.map(section => section.span)
+    spec next_start = reader.in_capture.next_start
 
-    invariant position.is_on(tape.capture, @table) and count == sections.size
-    invariant divides(tape.capture.rows, position.next_start, spans, @splitter.leader_size)
-    invariant position.next_start == tape.capture.size
-      or has_leader_before(position.next_start, spans, @splitter.leader_size)
-    invariant follower.is_on(tape.corrected(), @table)
-      and follower.message.span.start <= tape.place(position.next_start)
+    invariant reader.is_on(tape, @splitter) and count == sections.size
+    invariant divides(tape.capture.rows, next_start, spans, @splitter.leader_size)
+    invariant next_start == tape.capture.size
+      or has_leader_before(next_start, spans, @splitter.leader_size)
     invariant every section in sections { @is_sound(section, tape) }
     invariant out.whole_text() == before + wording.sections_text(name, @table, tape, sections)
 
-    if not @splitter.advance(tape.capture, edit position) { break }
-    spec span = position.message.span
-    proof corrected_tape.places_are_in_order(tape, span.start, position.next_start)
-    if tape.is_corrected() {
-      proof corrected_tape.unnamed_row_is_kept(tape, span.end)
-      follower.read(tape.corrected(), tape.places_of(position.message.span), @splitter, @table)
-    } else {
-      proof corrected_tape.no_corrections_change_nothing(tape, span.start)
-      proof corrected_tape.no_corrections_change_nothing(tape, span.end)
-    }
-
-    corrected = if tape.is_corrected() { follower.message } else { position.message }
+    if not reader.advance(tape, @splitter) { break }
     count += 1
     out.add(heading_start)
     out.add_number(count)
-    section = @add_message(position.message, corrected, tape, edit scratch, edit out)
+    section = @add_message(reader, tape, edit scratch, edit out)
     spec sections = sections + [section]
     out.offer(print)
   }
 
   if count == 0 { out.add("== {name}, no messages\n\n") }
-  Summary { has_unreadable: position.has_unreadable, sections: proof_only(sections) }
+  Summary { has_unreadable: reader.in_capture.has_unreadable, sections: proof_only(sections) }
 }
 
 // Each proposal is for a whole passage of the corrected message, and has that passage's true
@@ -166,40 +154,34 @@ pub spec fn Reporter.is_sound(self, section: Section, tape: CorrectedTape) -> Bo
   }
 }
 
-// Adds all that comes after the message's number. `corrected` is the message as it's corrected.
+// Adds all that comes after the number of the reader's message.
 simd fn Reporter.add_message(
   self,
-  message: Message,
-  corrected: Message,
+  reader: Reader,
   tape: CorrectedTape,
   edit scratch: Scratch,
   edit out: Page,
 ) -> ProofOnly<Section> {
-  proved require message.is_on(tape.capture, @table), corrected.is_on(tape.corrected(), @table)
-  proved require message.span.start < message.span.end,
-    tape.has_places(message.span, corrected.span)
+  proved require reader.has_message(tape, @splitter)
   claim never panics except [page.Page.grow]
-  claim result.span == message.span and @is_sound(result, tape)
+  claim result.span == reader.literal().span and @is_sound(result, tape)
   claim out.text() == (old out).text() + wording.section_text(@table, tape, result)
 
-  @add_heading_end(message.span, tape.capture, edit out)
+  literal = reader.literal()
+  corrected = reader.corrected()
+  @add_heading_end(literal.span, tape.capture, edit out)
 
   // The passages are found first, so that their words are fetched while the transcript is made.
   if @proposer is some(proposer) {
     proposer.find_passages(tape.corrected(), corrected, edit scratch.passages)
   }
 
-  literal = @add_transcript(message, tape.capture, edit scratch.batch, edit out)
-  proof if not tape.is_corrected() {
-    corrected_tape.no_corrections_change_nothing(tape, message.span.start)
-    corrected_tape.no_corrections_change_nothing(tape, message.span.end)
-  }
-
+  transcript = @add_transcript(literal, tape.capture, edit scratch.batch, edit out)
   differs = tape.is_corrected()
-    and @add_corrected(corrected, tape.corrected(), literal, edit scratch.batch, edit out)
+    and @add_corrected(corrected, tape.corrected(), transcript, edit scratch.batch, edit out)
   label = if differs { current_label } else { literal_label }
   spec readings = out.text()
-  spec var section = Section { span: message.span, places: corrected.span, proposals: [] }
+  spec var section = Section { span: literal.span, places: corrected.span, proposals: [] }
   proposer = @proposer else return proof_only(section)
   for passage in scratch.passages {
     invariant out.text()

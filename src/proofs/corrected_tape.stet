@@ -49,12 +49,23 @@ pub proof fn places_are_in_order(tape: CorrectedTape, earlier: Int, later: Int) 
   later_rows_only_add(tape.capture.rows, tape.corrections, later, tape.capture.size)
 }
 
-pub proof fn unnamed_row_is_kept(tape: CorrectedTape, row: Int) {
-  require 0 <= row <= tape.capture.size, not tape.corrections.has(row)
-  claim tape.place(row) < tape.corrected().rows.size
-    and tape.corrected().rows[tape.place(row)] == tape.capture.rows[row]
+// No line names a row of a leader, so the corrected tape has the same blank rows in its place.
+pub proof fn leader_is_kept(tape: CorrectedTape, leader: Span, leader_size: Int) {
+  require leader_size >= 1, are_in_messages(tape.corrections, tape.capture, leader_size)
+  require leader.end <= tape.capture.size, is_blank(tape.capture.rows, leader.start, leader.end)
+  require leader.start == 0
+    or leader.end == tape.capture.size
+    or leader.end - leader.start >= leader_size
+  claim tape.place(leader.end) == tape.place(leader.start) + (leader.end - leader.start)
+  claim is_blank(tape.corrected().rows, tape.place(leader.start), tape.place(leader.end))
 
-  later_rows_only_add(tape.capture.rows, tape.corrections, row + 1, tape.capture.rows.size)
+  spec rows = tape.capture.rows
+  prove every row in leader.start..leader.end { not tape.corrections.has(row) } by {
+    division.leader_is_in_no_message(rows, tape.capture.size, leader, leader_size, row)
+  }
+
+  unnamed_rows_are_copied(rows, tape.corrections, leader.start, leader.end)
+  later_rows_only_add(rows, tape.corrections, leader.end, rows.size)
 }
 
 // With no corrections, the corrected tape is the capture and every place is its own row.
