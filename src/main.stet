@@ -1,7 +1,7 @@
 // papertape --code TABLE [--words LIST]... [--min-score POINTS] [--leader ROWS]
 //           [--corrections FILE] [--rows A-B] TAPE...
 //
-// Reads the files, and prints a report on each tape. Only this module uses ports.
+// Reads the files, and prints a report on each tape.
 import cli
 import cores
 import io
@@ -9,6 +9,7 @@ import printf
 import system
 import tasks
 import ./code { CodeTable, max_row }
+import ./complaints { Complaint, ExitStatus, bad_input }
 import ./corrected_tape { CorrectedTape }
 import ./corrections { ByTape, Corrections }
 import ./listing { RowRange }
@@ -43,61 +44,53 @@ Options is cli.Cli {
   tapes as "TAPE"
 }
 
-const exit_damaged: u8 = 1
-const exit_bad_input: u8 = 2
-const exit_output_lost: u8 = 3
-
 fn main() -> u8 {
   options = cli.read<Options>("papertape") catch e { return cli.report(e) }
-  table = read_table(options.code) catch e { return complain(exit_bad_input, e.message) }
+  var status = ExitStatus()
+  run(options, edit status) catch complaint { status.complain(complaint) }
+  status.code
+}
 
-  // Bad word lists or corrections don't hold back the transcripts, and a bad tape doesn't hold back
-  // the others.
-  (scorer, lists_code) = read_scorer(options.words, table)
-  (corrections, corrections_code) = read_corrections(options.corrections, options.tapes, table)
+// Fails with a complaint that stops the run. Bad word lists or corrections don't hold back the
+// transcripts, and a bad tape doesn't hold back the others.
+fn run(options: Options, edit status: ExitStatus) fails Complaint {
+  table = read_table(options.code)
+  scorer = read_scorer(options.words, table, edit status)
+  corrections = read_corrections(options.corrections, options.tapes, table, edit status)
   reporter = Reporter(table, scorer, options.leader, options.min_score)
-  job = Job { reporter, corrections, rows: options.rows }
-  tapes_code = print_tapes(options.tapes, job) catch e {
-    complain(exit_output_lost, "the output is incomplete: {e.unquoted()}")
-  }
-
-  max(max(lists_code, corrections_code), tapes_code)
+  print_tapes(options.tapes, Job { reporter, corrections, rows: options.rows }, edit status)
 }
 
-type BadInput { message: Text }
-
-fn read_text(file: cli.File) -> Text fails BadInput {
-  io.read_text(file.path()) catch e { fail BadInput { message: e.unquoted() } }
+fn read_text(file: cli.File) -> Text fails Complaint {
+  io.read_text(file.path()) catch e { fail bad_input(e.unquoted()) }
 }
 
-fn read_table(file: cli.File) -> CodeTable fails BadInput {
+fn read_table(file: cli.File) -> CodeTable fails Complaint {
   text = read_text(file)
-  code.parse(text) catch e { fail BadInput { message: "{file.text()}: {e}" } }
+  code.parse(text) catch e { fail bad_input("{file.text()}: {e}") }
 }
 
-// Reports each list that can't be used, and returns the exit code that they call for. There's a
-// scorer only if some lists are named, and all of them can be used.
-fn read_scorer(files: [cli.File], table: CodeTable) -> (Scorer?, u8) {
-  var lists = List<Spelling>(), exit_code: u8 = 0
+// Complains of each list that can't be used. There's a scorer only if some lists are named, and all
+// of them can be used.
+fn read_scorer(files: [cli.File], table: CodeTable, edit status: ExitStatus) -> Scorer? {
+  var lists = List<Spelling>()
   for file in files {
     lists.push(read_list(file, table)) catch e {
-      exit_code = complain(exit_bad_input, "{e.message}, so nothing is proposed")
+      status.complain(bad_input("{e.message}, so nothing is proposed"))
     }
   }
 
-  (if lists.is_empty() or exit_code != 0 { none } else { Scorer(lists, table) }, exit_code)
+  if lists.is_empty() or lists.size < files.size { none } else { Scorer(lists, table) }
 }
 
-fn read_list(file: cli.File, table: CodeTable) -> Spelling fails BadInput {
+fn read_list(file: cli.File, table: CodeTable) -> Spelling fails Complaint {
   // UTF-16 with no byte-order mark can pass for UTF-8, with zero bytes between its letters.
   text = read_text(file)
-  if text.has(0) {
-    fail BadInput { message: io.error(file.path(), :not_utf8).unquoted() }
-  }
+  if text.has(0) { fail bad_input(io.error(file.path(), :not_utf8).unquoted()) }
 
   list = Spelling(text, table)
   if not list.has_words() {
-    fail BadInput { message: "{file.text()}: no word in it can be spelled with the code table" }
+    fail bad_input("{file.text()}: no word in it can be spelled with the code table")
   }
 
   list
@@ -110,37 +103,38 @@ fn CorrectionsFile.for_tape(self, tape: cli.File) -> read Corrections? {
   @by_tape.get(system.raw_name_bytes(tape.text()))
 }
 
-// Reports a file that can't be used, or that names none of the tapes, and returns the exit code
-// that it calls for.
+// Complains of a file that can't be used or that names none of the tapes, and then returns none.
 fn read_corrections(
-  named: cli.File?,
+  file: cli.File?,
   tapes: [cli.File],
   table: CodeTable,
-) -> (CorrectionsFile?, u8) {
-  file = named else return (none, 0)
-  by_tape = corrections.parse(io.read(file.path()), table) catch e {
-    problem = match e {
-      io.Error(unread) => "{unread.unquoted()}"
-      corrections.BadLine(line) => "{file.text()}: {line}"
-    }
-
-    return (none, complain(exit_bad_input, "{problem}, so no corrections are used"))
+  edit status: ExitStatus,
+) -> CorrectionsFile? {
+  corrections_for(tapes, try file, table) catch e {
+    status.complain(Complaint { ..e, message: "{e.message}, so no corrections are used" })
+    none
   }
-
-  ours = CorrectionsFile { name: file.text(), by_tape }
-  if tapes.any(tape => ours.for_tape(tape) is not none) { return (ours, 0) }
-
-  // One file serves a whole collection, so this needn't be a mistake.
-  (none, complain(0, "{ours.name}: names none of this run's tapes, so no corrections are used"))
 }
 
-// What's wrong with a tape, or with its corrections. It's printed after the tape's report.
-data Complaint { exit_code: u8, message: Text }
+fn corrections_for(tapes: [cli.File], file: cli.File, table: CodeTable) -> CorrectionsFile
+    fails Complaint {
+  contents = io.read(file.path()) catch e { fail bad_input(e.unquoted()) }
+  by_tape = corrections.parse(contents, table) catch e { fail bad_input("{file.text()}: {e}") }
+  ours = CorrectionsFile { name: file.text(), by_tape }
+
+  // One file serves a whole collection, so a run may well have none of its tapes.
+  if tapes.all(tape => ours.for_tape(tape) is none) {
+    fail Complaint { severity: :notice, message: "{ours.name}: names none of this run's tapes" }
+  }
+
+  ours
+}
 
 // What's done with each tape.
 type Job { reporter: Reporter, corrections: CorrectionsFile?, rows: RowRange? }
 
-// Corrects the tape, and adds its report to `page`, which is offered to `print` as it grows.
+// Corrects the tape, and adds its report to `page`, which is offered to `print` as it grows. The
+// complaints are to be printed after the report.
 fn Job.write<E>(
   self,
   file: cli.File,
@@ -153,8 +147,7 @@ fn Job.write<E>(
   var complaints = List<Complaint>()
   if @corrections is some(ours) and ours.for_tape(file) is some(its) {
     @reporter.correct(edit tape, its) catch e {
-      message = "{ours.name}: {e}, so {file.text()} goes without its corrections"
-      complaints.push(Complaint { exit_code: exit_bad_input, message })
+      complaints.push(bad_input("{ours.name}: {e}, so {file.text()} goes without its corrections"))
     }
   }
 
@@ -163,10 +156,7 @@ fn Job.write<E>(
     listing.write(range, tape.capture, @reporter.table, edit page, print)
   }
 
-  if summary.has_unreadable {
-    complaints.push(Complaint { exit_code: exit_damaged, message: damage_to(file, tape.capture) })
-  }
-
+  if summary.has_unreadable { complaints.push(damage_to(file, tape.capture)) }
   complaints
 }
 
@@ -191,17 +181,21 @@ fn PageStack.pop(edit self, core: tasks.UnitId) -> Page? { @by_core.get_or_inser
 
 locked port SparePages = PageStack { push, pop }
 
-// Makes the reports on all cores, and prints them in order. Returns the highest exit code that a
-// tape calls for. It fails only if output is lost.
-fn print_tapes(files: [cli.File], job: Job) -> u8 {
+// Makes the reports on all cores, and prints them in order, each with its complaints after it. It
+// fails only if output is lost.
+fn print_tapes(files: [cli.File], job: Job, edit status: ExitStatus) fails Complaint {
   with SparePages = PageStack {} {
-    cores.fold(
+    status = cores.fold(
       files,
       :in_order,
-      u8(0),
+      status,
       file => prepare(file, job),
-      (edit exit_code, take prepared) => { exit_code = max(exit_code, print(prepared, job)) },
-    )
+      (edit so_far, take prepared) => {
+        for complaint in print(prepared, job) { so_far.complain(complaint) }
+      },
+    ) catch e {
+      fail Complaint { severity: :output_lost, message: "the output is incomplete: {e.unquoted()}" }
+    }
   }
 }
 
@@ -216,13 +210,13 @@ fn prepare(file: cli.File, job: Job) -> Prepared {
   :ready(page, core, complaints)
 }
 
-// Returns the exit code that this tape calls for.
-fn print(take prepared: Prepared, job: Job) -> u8 {
+// Prints the tape's report, and returns the complaints that follow it.
+fn print(take prepared: Prepared, job: Job) -> List<Complaint> {
   match take prepared {
     :ready(page, core, complaints) => {
       io.with_stdout(add => add(page.text()))
       SparePages.push(core, page)
-      complain_of(complaints)
+      complaints
     }
     :waiting(file) => print_in_turn(file, job)
   }
@@ -236,8 +230,8 @@ fn read_ahead(path: Path) -> List<u8>? {
   io.read(path, max_bytes: max_rows_ahead) catch _ { none }
 }
 
-fn print_in_turn(file: cli.File, job: Job) -> u8 {
-  rows = io.read(file.path()) catch e { return complain(exit_bad_input, e.unquoted()) }
+fn print_in_turn(file: cli.File, job: Job) -> List<Complaint> {
+  rows = io.read(file.path()) catch e { return [bad_input(e.unquoted())] }
   var tape = CorrectedTape(Tape(rows)), page = Page(), complaints = List<Complaint>()
   io.with_stdout(add => {
     complaints = job.write(file, edit tape, edit page, part => {
@@ -249,28 +243,14 @@ fn print_in_turn(file: cli.File, job: Job) -> u8 {
     add(page.text())
   })
 
-  complain_of(complaints)
+  complaints
 }
 
 fn shown_name(file: cli.File) -> Text { printf.replace_control_chars(file.text()) }
 
-fn damage_to(file: cli.File, tape: Tape) -> Text {
+fn damage_to(file: cli.File, tape: Tape) -> Complaint {
   first = tape.find(0, unreadable_rows)
   count = tape.count(tape.whole(), row => row > max_row).with_noun("row has", "rows have")
-  "{file.text()}: {count} more than five holes, starting at row {first + 1}"
-}
-
-// Returns the highest exit code that they call for.
-fn complain_of(complaints: [Complaint]) -> u8 {
-  var exit_code: u8 = 0
-  for each in complaints {
-    exit_code = max(exit_code, complain(each.exit_code, each.message))
-  }
-
-  exit_code
-}
-
-// Prints the message on standard error, with any control characters escaped, and returns the code.
-fn complain(exit_code: u8, message: Str) -> u8 {
-  io.report(exit_code, "papertape: {system.unquoted_line(message)}")
+  message = "{file.text()}: {count} more than five holes, starting at row {first + 1}"
+  Complaint { severity: :damaged_tape, message }
 }
