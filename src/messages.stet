@@ -240,8 +240,6 @@ pub simd fn Splitter.advance_past(self, tape: Tape, leader: Span, edit position:
   claim leader.start == leader.end or position.has_true_shift(tape, @table)
 
   @read_message(tape, edit position, at => {
-    invariant at <= leader.start
-
     if leader.start < at + block_size { leader } else { none }
   })
 }

@@ -253,10 +253,6 @@ inline fn Lanes.group(
   claim result.is_true(@at, scorer, rows, passage)
 
   garbling = @garbling & lanes_between(start, end)
-  prove every k in 0..64 {
-    has_bit(garbling, k) == (start <= k < end and has_bit(@garbling, k))
-  }
-
   spec first = min(masks.first_set_bit(garbling), end)
   proof group_in_figures(self, scorer, table, rows, passage, start, end, first)
   proof ending_in_letters(self, scorer, table, rows, passage, spelling, start, end)
@@ -305,9 +301,6 @@ inline fn Tally.try_shifts_in(
   // garbled part before it, so it comes no later than the first garbling.
   if group.is_garbled() & (not group.is_listed) {
     for split in start + 1..=masks.first_set_bit(group.garbling) {
-      invariant best.is_true(scorer, rows, passage)
-      invariant best == @best or best.place >= lanes.at + start
-
       // Each later split leaves a shorter ending, and so gains less.
       split_gain = gain - unlisted_word_score + end - split
       if split_gain <= best.gain { break }

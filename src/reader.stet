@@ -47,7 +47,6 @@ pub fn Reader.new(tape: CorrectedTape, splitter: Splitter) -> Reader {
   spec leader = Span { start: 0, end: start.next_start }
   proof corrected_tape.leader_is_kept(tape, leader, splitter.leader_size)
   proof if leader.end > 0 {
-    decoder.blanks_keep_the_shift(splitter.table, tape.capture.rows, 0, leader.end)
     decoder.blanks_keep_the_shift(splitter.table, tape.corrected().rows, 0, leader.end)
   }
 
@@ -82,7 +81,6 @@ pub inline fn Reader.advance(edit self, tape: CorrectedTape, splitter: Splitter)
     splitter.advance_past(tape.corrected(), tape.places_of(leader), edit position)
   } else {
     proof corrected_tape.no_corrections_change_nothing(tape, span.start)
-    proof corrected_tape.no_corrections_change_nothing(tape, span.end)
   }
 
   true

@@ -35,6 +35,8 @@ pub fn best_shift(tape: Tape, passage: Span, opens_message: Bool, scorer: Scorer
     invariant ahead.is_in_range(rows) and ahead.is_true_from(start, rows, scorer)
     invariant figures_score == scorer.figures_score(rows, 0, min(start, rows.size))
     invariant start >= earliest and scorer.figures.is_group_edge(rows, start)
+
+    // The running scores are the true ones, so the best shift needn't be scored again.
     invariant if best is some(found) {
       found.is_true(scorer, tape.rows, passage) and found.place >= passage.start + earliest
     }
@@ -87,7 +89,6 @@ proof fn scores_cut_out(scorer: Scorer, tape_rows: [u8], passage: Span, at: Int)
     == scorer.letters_score(tape_rows, passage.start + at, passage.end)
 
   score.passage_cut_out(scorer, tape_rows, passage.start, passage.start + at, passage.end)
-  score.letters_cut_out(scorer, tape_rows, passage.start, passage.end, passage.start + at)
 }
 
 // A passage's score as it stands, and where its last garbled group ends, or 0 if it has none.
@@ -100,7 +101,6 @@ fn read_in_figures(rows: [u8], scorer: Scorer) -> Literal {
   var literal = Literal { score: 0, garbled_end: 0 }, start: Size = 0
   while start < rows.size {
     invariant literal.score == scorer.figures_score(rows, 0, min(start, rows.size))
-    invariant (literal.garbled_end > 0) == (literal.score < 0)
 
     group = scorer.figures.group_from(rows, start)
     proof score.one_group(scorer, rows, 0, start, group.end)
@@ -167,6 +167,8 @@ fn WordsAhead.score_from(edit self, at: Size, rows: [u8], scorer: Scorer) -> Int
 
     start = @word_end + 1
     @word_end = scorer.words.word_end(rows, start)
+
+    // The separator before this word scores nothing.
     proof score.one_word(scorer, rows, start - 1, start - 1, rows.size)
 
     // The word that's now at the position is no longer one of the later ones.

@@ -60,6 +60,8 @@ pub proof fn leader_is_kept(tape: CorrectedTape, leader: Span, leader_size: Int)
   claim is_blank(tape.corrected().rows, tape.place(leader.start), tape.place(leader.end))
 
   spec rows = tape.capture.rows
+
+  // A line can only name a row that's in a message.
   prove every row in leader.start..leader.end { not tape.corrections.has(row) } by {
     division.leader_is_in_no_message(rows, tape.capture.size, leader, leader_size, row)
   }
