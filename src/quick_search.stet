@@ -138,17 +138,12 @@ pub simd fn QuickSearch.best_shift(
     spelling[..block_size].copy_from(lanes.line)
     var groups = Runs(lanes.in_groups)
     loop {
-      // The totals are the scorer's, as far as the end of the last group.
-      invariant tally.is_true(scorer, tape.rows, passage, max(at + groups.done, passage.start))
-      invariant opens_message
-        or tally.is_clear_of_opening(
-          scorer,
-          tape.rows,
-          passage,
-          max(at + groups.done, passage.start),
-        )
-
       spec done = max(at + groups.done, passage.start)
+
+      // The totals are the scorer's, as far as the end of the last group.
+      invariant tally.is_true(scorer, tape.rows, passage, done)
+      invariant opens_message or tally.is_clear_of_opening(scorer, tape.rows, passage, done)
+
       (start, end) = groups.next() else {
         proof skip_lanes(tally, lanes, scorer, @table, tape.rows, passage, done, lanes.size)
         break
@@ -200,15 +195,17 @@ inline fn QuickSearch.lanes_at(self, tape: Tape, passage: Span, at: Size) -> Lan
   size = if remaining < block_size { remaining } else { last_set_bit(boundaries | 1) }
   if size == 0 or (boundaries & 1) == 0 or (odd & first_bits(remaining)) != 0 { return none }
 
+  // These two masks mark the first of the rows that they compare, and `Lanes` marks the last.
   garbling = @sieve.garbling(tape, at, boundaries)
   next_rows = tape.block(at + 1)
+  changes = masks.bitmask_x64(k => rows[k] != next_rows[k])
   Lanes {
     at,
     size,
     line,
     in_groups: ~boundaries & first_bits(size),
     digits,
-    changes: masks.bitmask_x64(k => rows[k] != next_rows[k]) <<% 1,
+    changes: changes <<% 1,
     garbling: garbling <<% 2,
   }
 }
@@ -223,16 +220,16 @@ inline fn lanes_between(start: Size, end: Size) -> u64 {
 }
 
 // A run of lanes between two boundaries, which is one group in figures and one word in letters.
-data Group {
+data LaneGroup {
   start: Size,
   end: Size,
   garbling: u64,  // Its part of the block's mask. The group is plausible up to the first bit.
   is_listed: Bool,
 }
 
-inline fn Group.is_garbled(self) -> Bool { @garbling != 0 }
+inline fn LaneGroup.is_garbled(self) -> Bool { @garbling != 0 }
 
-inline fn Group.word_score(self) -> Int {
+inline fn LaneGroup.word_score(self) -> Int {
   if @is_listed { @end - @start } else { unlisted_word_score }
 }
 
@@ -244,7 +241,7 @@ inline fn Lanes.group(
   spelling: [u8],
   scorer: Scorer,
   context: ProofOnly<Context>,
-) -> Group {
+) -> LaneGroup {
   spec table = context.table
   spec rows = context.rows
   spec passage = context.passage
@@ -256,15 +253,15 @@ inline fn Lanes.group(
   spec first = min(masks.first_set_bit(garbling), end)
   proof group_in_figures(self, scorer, table, rows, passage, start, end, first)
   proof ending_in_letters(self, scorer, table, rows, passage, spelling, start, end)
-  Group { start, end, garbling, is_listed: scorer.words.has(spelling[start..], end - start) }
+  LaneGroup { start, end, garbling, is_listed: scorer.words.has(spelling[start..], end - start) }
 }
 
 // Is the group one or two marks, or one mark's row repeated?
-inline fn Lanes.is_punctuation(self, group: Group) -> Bool {
+inline fn Lanes.is_punctuation(self, group: LaneGroup) -> Bool {
   proved require group.start < group.end < block_size
   claim result or @rule_out_punctuation(group.start, group.end)
 
-  Group { start, end, .. } = group
+  LaneGroup { start, end, .. } = group
   has_digit = (@digits & lanes_between(start, end)) != 0
 
   // The first row is left out, since it always differs from the boundary before it.
@@ -275,7 +272,7 @@ inline fn Lanes.is_punctuation(self, group: Group) -> Bool {
 // Tries a shift before the group, and wherever it can be split. The group hasn't been added yet.
 inline fn Tally.try_shifts_in(
   edit self,
-  group: Group,
+  group: LaneGroup,
   lanes: Lanes,
   spelling: [u8],
   scorer: Scorer,
@@ -290,7 +287,7 @@ inline fn Tally.try_shifts_in(
   claim self == Tally { ..old self, best: @best } and @best.is_true(scorer, rows, passage)
   claim @best == old @best or @best.place >= lanes.at + group.start
 
-  Group { start, end, .. } = group
+  LaneGroup { start, end, .. } = group
   gain = @figures_score - @letters_score
   var best = @best
   if gain > best.gain {
@@ -299,7 +296,7 @@ inline fn Tally.try_shifts_in(
 
   // A split can only gain more if it trades an unlisted word for a listed ending. It can't leave a
   // garbled part before it, so it comes no later than the first garbling.
-  if group.is_garbled() & (not group.is_listed) {
+  if group.is_garbled() and not group.is_listed {
     for split in start + 1..=masks.first_set_bit(group.garbling) {
       // Each later split leaves a shorter ending, and so gains less.
       split_gain = gain - unlisted_word_score + end - split
@@ -318,7 +315,8 @@ inline fn Tally.try_shifts_in(
   @best = best
 }
 
-inline fn Tally.add(edit self, group: Group) {
+// Adds the group's two scores to the totals.
+inline fn Tally.add(edit self, group: LaneGroup) {
   if group.is_garbled() { @winner = @best }
   @figures_score += Int(group.is_garbled()) * garbled_group_score
   @letters_score += group.word_score()

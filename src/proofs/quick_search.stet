@@ -96,7 +96,7 @@ spec fn Lanes.are_spelled(self, spelling: [u8], scorer: Scorer, context: Context
 
 // In the block at `at`, the group costs its penalty from its first garbling on, and in letters it
 // adds its word's score.
-spec fn Group.is_true(self, at: Int, scorer: Scorer, rows: [u8], passage: Span) -> Bool {
+spec fn LaneGroup.is_true(self, at: Int, scorer: Scorer, rows: [u8], passage: Span) -> Bool {
   first = masks.first_set_bit(@garbling)
   earlier = scorer.figures_score(rows, passage.start, at + @start)
   @start < @end < block_size
